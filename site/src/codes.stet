@@ -1,0 +1,40 @@
+// The codes on the cages' signs, and what makes two of them easy to mistake for each other.
+
+pub type Code = Text where is_code(it), "Use 2 to 4 letters or digits."
+
+pub table Likeness | reason: Str {
+  swapped          | "Two characters trade places."
+  same_shapes      | "Their characters have similar shapes."
+  one_apart        | "Only one character differs."
+}
+
+// In a hurry, or in marker pen, each of these can pass for the others in its group.
+const similar_shapes: List<Text> = [
+  "0ODQ", "1IL", "17", "2Z", "38B", "4A", "5S", "6G", "69", "CG", "EF", "MN", "PR", "UV",
+]
+
+fn is_code(text: Str) -> Bool {
+  2 <= text.size <= 4 and text.bytes.all(c => c is 'A'..='Z' | '0'..='9')
+}
+
+pub fn read(typed: Str) -> Code? { Code.of(typed.trim().upper_ascii()) }
+
+fn have_same_shape(a: u8, b: u8) -> Bool {
+  similar_shapes.any(group => group.bytes.has(a) and group.bytes.has(b))
+}
+
+// Says why two codes look alike, or gives none if they don't.
+pub fn likeness(a: Str, b: Str) -> Likeness? {
+  if a.size != b.size { return none }
+  var differences = List<Int>()
+  for i in 0..a.size {
+    if a[i] != b[i] { differences.push(i) }
+  }
+
+  if differences is [i, j] and a[i] == b[j] and a[j] == b[i] { return :swapped }
+  if differences.all(i => have_same_shape(a[i], b[i])) { return :same_shapes }
+
+  // One character is half of a two-character code, which is difference enough.
+  if differences.size == 1 and a.size > 2 { return :one_apart }
+  none
+}
