@@ -1,0 +1,40 @@
+fn pairs_where(is_pair: fn(Route, Route) -> Bool) -> List<Text> {
+  var found = List<Text>()
+  for i, a in Route.all {
+    for b in Route.all[i + 1..] {
+      if is_pair(a, b) { found.push("{Floor().code(a)} {Floor().code(b)}") }
+    }
+  }
+
+  found
+}
+
+test "neighbors stand side by side, and not across the aisle or round the end of a row" {
+  expect pairs_where((a, b) => Floor().are_neighbors(a, b))
+    == ["K14 M6", "M6 N6", "N6 T29", "T29 B80", "S52 B30", "B30 H7", "H7 K41", "K41 S25"]
+}
+
+test "the first floor has four pairs of look-alike codes" {
+  expect pairs_where((a, b) => Floor().likeness(a, b) is not none)
+    == ["K14 K41", "M6 N6", "B80 B30", "S52 S25"]
+}
+
+test "the walk goes up one row and down the other, wherever the cages stand" {
+  var floor = Floor()
+  floor.swap(:kiln_lane, :harbor)
+  expect floor.walking_order().map(route => floor.code(route)).join(" ")
+    == "H7 M6 N6 T29 B80 S25 K41 K14 B30 S52"
+}
+
+test "a sign can't take another cage's code" {
+  var floor = Floor()
+  expect floor.rewrite_sign(:harbor, "K14") fails CodeTaken { by: :kiln_lane }
+  floor.rewrite_sign(:kiln_lane, "KILN")
+  expect floor.likeness(:kiln_lane, :kingsway) is none
+}
+
+test "a saved floor with two cages in one bay isn't loaded" {
+  saved = json.encode(Floor())
+  expect json.try_decode<Floor>(saved) == Floor()
+  expect json.try_decode<Floor>(saved.replace(`"bay":1`, `"bay":0`)) is none
+}
