@@ -1,0 +1,106 @@
+// The count itself: where every parcel is, and how far each cage's check has got.
+import json { Json }
+import ./floor { Route, bay_count }
+
+pub data Stray { found_in: Route, belongs_in: Route } where found_in != belongs_in
+
+// A parcel is one of these, so it can't be both in a cage and on the carry pile.
+pub type Parcel = sorted(Route) | carried(Stray) | delivered(Stray)
+
+pub table Stage | label: Str {
+  open          | "Open"
+  checked       | "Checked"
+  closed        | "Closed"
+}
+
+// One thing that the lead writes down, and so one step for Undo.
+pub type Entry =
+  | belongs(Route)
+  | stray(Stray)
+  | miscounted(Stray)  // A parcel that was counted as belonging turns out to be a stray.
+  | dropped(parcel: Size)
+  | checked(Route)
+  | closed(Route)
+  | reopened(Route)
+
+pub Entry is Json
+
+pub type Tally { pub readonly parcels: List<Parcel>, stages: [Stage; bay_count] }
+  // No van leaves while one of its parcels is still on the pile.
+  claim every parcel in @parcels {
+    if parcel is :carried(stray) { @stages[Int(stray.belongs_in)] != :closed }
+  }
+
+// The cage that the parcel is in now, which is none while it's on the pile.
+pub fn Parcel.cage(self) -> Route? {
+  match self {
+    :sorted(route) => route
+    :carried(_) => none
+    :delivered(stray) => stray.belongs_in
+  }
+}
+
+pub fn Parcel.mistake(self) -> Stray? {
+  match self {
+    :sorted(_) => none
+    :carried(stray) | :delivered(stray) => stray
+  }
+}
+
+pub fn Parcel.is_bound_for(self, route: Route) -> Bool {
+  self is :carried(stray) and stray.belongs_in == route
+}
+
+pub fn Tally.new() -> Tally { Tally { parcels: [], stages: [:open; bay_count] } }
+
+pub fn Tally.stage(self, route: Route) -> Stage { @stages[Int(route)] }
+pub fn Tally.in_cage(self, route: Route) -> Int { @parcels.count(it => it.cage() == route) }
+pub fn Tally.on_pile(self) -> Int { @parcels.count(it => it is :carried(_)) }
+pub fn Tally.waiting_for(self, route: Route) -> Int { @parcels.count(it => it.is_bound_for(route)) }
+
+// Every mistake that has been found, whether or not it has been put right.
+pub fn Tally.strays(self) -> List<Stray> { @parcels.filter_map(it => it.mistake()) }
+
+pub fn Tally.allows(self, entry: Entry) -> Bool {
+  match entry {
+    :belongs(route) | :checked(route) => @stage(route) == :open
+    :stray(_) => true
+    :miscounted(stray) => @parcels.has(:sorted(stray.found_in))
+    :dropped(parcel) => @parcels.get(parcel) is some(:carried(_))
+    :closed(route) => @stage(route) == :checked and @waiting_for(route) == 0
+    :reopened(route) => @stage(route) != :open
+  }
+}
+
+// Returns false, and changes nothing, if the entry isn't allowed. rules.stet says what's proved.
+pub fn Tally.apply(edit self, entry: Entry) -> Bool {
+  if not @allows(entry) { return false }
+
+  match entry {
+    :belongs(route) => @parcels.push(:sorted(route))
+    :stray(stray) => {
+      @reopen_for(stray)
+      @parcels.push(:carried(stray))
+    }
+    :miscounted(stray) => {
+      @reopen_for(stray)
+      parcel = @parcels.find_last_where(it => it == :sorted(stray.found_in))
+      @parcels[parcel else panic("a miscount needs a counted parcel")] = :carried(stray)
+    }
+    :dropped(parcel) => {
+      :carried(stray) = @parcels[parcel] else panic("only a carried parcel can be dropped")
+      @parcels[parcel] = :delivered(stray)
+    }
+    :checked(route) => @stages[Int(route)] = :checked
+    :closed(route) => @stages[Int(route)] = :closed
+    :reopened(route) => @stages[Int(route)] = :open
+  }
+
+  true
+}
+
+// One cage has been opened to take the stray out, and the other has to be opened to take it in.
+fn Tally.reopen_for(edit self, stray: Stray) {
+  if @stage(stray.found_in) == :closed { @stages[Int(stray.found_in)] = :checked }
+  if @stage(stray.belongs_in) == :closed { @stages[Int(stray.belongs_in)] = :checked }
+}

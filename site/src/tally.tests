@@ -1,0 +1,41 @@
+const to_harbor = Stray { found_in: :tannery, belongs_in: :harbor }
+
+fn tally_of(entries: [Entry]) -> Tally {
+  var count = Tally()
+  for entry in entries { expect count.apply(entry) }
+  count
+}
+
+test "a stray counts on the pile, and then in its own cage" {
+  var count = tally_of([:belongs(:tannery), :stray(to_harbor)])
+  expect (count.in_cage(:tannery), count.on_pile(), count.in_cage(:harbor)) == (1, 1, 0)
+  expect count.apply(:dropped(1))
+  expect (count.in_cage(:tannery), count.on_pile(), count.in_cage(:harbor)) == (1, 0, 1)
+  expect count.strays() == [to_harbor]
+}
+
+test "only a parcel on the pile can be dropped off" {
+  var count = tally_of([:belongs(:tannery), :stray(to_harbor), :dropped(1)])
+  for parcel in 0..3 { expect not count.apply(:dropped(parcel)) }
+}
+
+test "a miscounted parcel moves to the pile, and isn't counted again" {
+  var count = tally_of([:belongs(:tannery), :belongs(:spinney), :miscounted(to_harbor)])
+  expect count.parcels == [:carried(to_harbor), :sorted(:spinney)]
+  expect not count.apply(:miscounted(to_harbor))
+}
+
+test "a cage waits for its check and its strays, and a later stray reopens it" {
+  var count = tally_of([:stray(to_harbor)])
+  expect not count.apply(:closed(:spinney))
+  expect count.apply(:checked(:harbor)) and not count.apply(:closed(:harbor))
+  expect count.apply(:dropped(0)) and count.apply(:closed(:harbor))
+  expect count.apply(:stray(to_harbor))
+  expect count.stage(:harbor) == :checked
+}
+
+test "a checked cage takes no more strokes until it's reopened" {
+  var count = tally_of([:checked(:harbor)])
+  expect not count.apply(:belongs(:harbor))
+  expect count.apply(:reopened(:harbor)) and count.apply(:belongs(:harbor))
+}
