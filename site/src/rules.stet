@@ -2,12 +2,6 @@
 import ./floor { Route }
 import ./tally { Entry, Parcel, Stray, Tally }
 
-fn after(before: Tally, entry: Entry) -> Tally {
-  var changed = before
-  _ = changed.apply(entry)
-  changed
-}
-
 // The ten cages' figures and the pile's add up to the number of parcels.
 pub proof fn each_parcel_counts_once(count: Tally) {
   claim Route.all.sum(route => count.in_cage(route)) + count.on_pile() == count.parcels.size
@@ -16,22 +10,22 @@ pub proof fn each_parcel_counts_once(count: Tally) {
 // Only the big button and a new stray add a parcel, and nothing takes one away.
 pub proof fn only_a_new_parcel_adds_to_the_total(before: Tally, entry: Entry) {
   spec is_new = before.allows(entry) and entry is :belongs(_) | :stray(_)
-  claim after(before, entry).parcels.size == before.parcels.size + Int(is_new)
+  claim before.after(entry).parcels.size == before.parcels.size + Int(is_new)
 }
 
 pub proof fn a_parcel_that_belongs_stays_in_its_cage(before: Tally, route: Route) {
   require before.stage(route) == :open
-  claim after(before, :belongs(route)).parcels == before.parcels + [Parcel.sorted(route)]
+  claim before.after(:belongs(route)).parcels == before.parcels + [Parcel.sorted(route)]
 }
 
 pub proof fn a_stray_joins_the_pile(before: Tally, stray: Stray) {
-  claim after(before, :stray(stray)).parcels == before.parcels + [Parcel.carried(stray)]
+  claim before.after(:stray(stray)).parcels == before.parcels + [Parcel.carried(stray)]
 }
 
 pub proof fn a_drop_moves_one_parcel_to_its_own_cage(before: Tally, parcel: Size, stray: Stray) {
   require before.parcels.get(parcel) == Parcel.carried(stray)
 
-  spec now = after(before, :dropped(parcel))
+  spec now = before.after(:dropped(parcel))
   claim now.on_pile() == before.on_pile() - 1
   claim every route: Route {
     now.in_cage(route) == before.in_cage(route) + Int(route == stray.belongs_in)
@@ -41,12 +35,12 @@ pub proof fn a_drop_moves_one_parcel_to_its_own_cage(before: Tally, parcel: Size
 // No entry, a delivery included, changes where a stray was found or where it belonged.
 pub proof fn a_mistake_is_never_erased(before: Tally, entry: Entry) {
   claim every i, parcel in before.parcels {
-    parcel.mistake() is none or after(before, entry).parcels[i].mistake() == parcel.mistake()
+    parcel.mistake() is none or before.after(entry).parcels[i].mistake() == parcel.mistake()
   }
 }
 
 pub proof fn a_delivery_leaves_the_list_of_strays_alone(before: Tally, parcel: Size) {
-  claim after(before, :dropped(parcel)).strays() == before.strays()
+  claim before.after(:dropped(parcel)).strays() == before.strays()
 }
 
 // A cage closes when it's asked to, if it's checked and nothing on the pile is for it, and in no
@@ -58,13 +52,13 @@ pub proof fn a_cage_closes_only_when_ready(before: Tally, entry: Entry, route: R
     parcel is :carried(stray) and stray.belongs_in == route
   }
 
-  claim (after(before, entry).stage(route) == :closed)
+  claim (before.after(entry).stage(route) == :closed)
     == (entry == :closed(route) and before.stage(route) == :checked and not is_owed)
 }
 
 pub proof fn only_the_lead_marks_a_cage_checked(before: Tally, entry: Entry, route: Route) {
   require before.stage(route) == :open
-  claim (after(before, entry).stage(route) != :open) == (entry == :checked(route))
+  claim (before.after(entry).stage(route) != :open) == (entry == :checked(route))
 }
 
 pub proof fn a_later_stray_reopens_a_cage(before: Tally, entry: Entry, stray: Stray, route: Route) {
@@ -72,5 +66,5 @@ pub proof fn a_later_stray_reopens_a_cage(before: Tally, entry: Entry, stray: St
   require before.stage(route) == :closed
 
   spec is_involved = route == stray.belongs_in or route == stray.found_in
-  claim after(before, entry).stage(route) == if is_involved { :checked } else { :closed }
+  claim before.after(entry).stage(route) == if is_involved { :checked } else { :closed }
 }

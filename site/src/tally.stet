@@ -99,6 +99,13 @@ pub fn Tally.apply(edit self, entry: Entry) -> Bool {
   true
 }
 
+// The same as a value, for claims that compare a tally before and after an entry.
+pub fn Tally.after(self, entry: Entry) -> Tally {
+  var changed = self
+  _ = changed.apply(entry)
+  changed
+}
+
 // One cage has been opened to take the stray out, and the other has to be opened to take it in.
 fn Tally.reopen_for(edit self, stray: Stray) {
   if @stage(stray.found_in) == :closed { @stages[Int(stray.found_in)] = :checked }
