@@ -1,0 +1,72 @@
+// Gathers strays into pairs of confused cages, and says what each pair has in common.
+import ./floor { Floor, Route }
+import ./tally { Stray }
+
+pub type Cause = neighbors | look_alike | both | neither
+
+// Two cages, in one fixed order, so that strays in either direction make the same pair.
+pub data Pair { first: Route, second: Route } where Int(first) < Int(second)
+
+pub data MixUp { pair: Pair, strays: Int, cause: Cause }
+
+pub fn Pair.of(stray: Stray) -> Pair {
+  claim result.has(stray.found_in) and result.has(stray.belongs_in)
+
+  if Int(stray.found_in) < Int(stray.belongs_in) {
+    Pair { first: stray.found_in, second: stray.belongs_in }
+  } else {
+    Pair { first: stray.belongs_in, second: stray.found_in }
+  }
+}
+
+pub fn Pair.has(self, route: Route) -> Bool { @first == route or @second == route }
+
+pub fn Pair.name(self, floor: Floor) -> Text { "{floor.code(@first)} and {floor.code(@second)}" }
+
+table cause_when(are_neighbors: Bool, look_alike: Bool) -> Cause {
+  true  | false => :neighbors
+  false | true  => :look_alike
+  true  | true  => :both
+  false | false => :neither
+}
+
+pub fn Pair.cause(self, floor: Floor) -> Cause {
+  claim (result is :neighbors | :both) == floor.are_neighbors(@first, @second)
+  claim (result is :look_alike | :both) == (floor.likeness(@first, @second) is not none)
+
+  cause_when(floor.are_neighbors(@first, @second), floor.likeness(@first, @second) is not none)
+}
+
+// The worst mix-up comes first.
+pub fn gather(strays: [Stray], floor: Floor) -> List<MixUp> {
+  claim every mix_up in result {
+    mix_up.strays == strays.count(stray => Pair.of(stray) == mix_up.pair)
+      and mix_up.strays > 0
+      and mix_up.cause == mix_up.pair.cause(floor)
+  }
+
+  claim every i in 1..result.size { result[i - 1].strays >= result[i].strays }
+
+  // No stray is left out, or blamed on two causes.
+  claim every stray in strays {
+    any mix_up in result { mix_up.pair == Pair.of(stray) }
+  }
+
+  claim result.sum(mix_up => mix_up.strays) == strays.size
+
+  var counts = Map<Pair, Int>()
+  for done, stray in strays {
+    invariant every pair: Pair {
+      (counts.get(pair) else 0) == strays[..done].count(it => Pair.of(it) == pair)
+    }
+
+    invariant every earlier in strays[..done] { counts.has(Pair.of(earlier)) }
+    invariant every _, count in counts { count > 0 }
+    invariant counts.values().sum() == done
+
+    counts.get_or_insert(Pair.of(stray), 0) += 1
+  }
+
+  found = counts.map((pair, count) => MixUp { pair, strays: count, cause: pair.cause(floor) })
+  found.sorted_by(mix_up => -mix_up.strays)
+}
