@@ -1,0 +1,53 @@
+// The daybook, which is everything that the page saves.
+import json { Json }
+import time { Date }
+import ./floor { Floor, Route }
+import ./journal { Journal }
+import ./tally { Entry, Tally }
+
+// A day keeps the floor that it began on, since that's the floor that its strays went astray on.
+pub data Day { date: Date, floor: Floor, journal: Journal } where not journal.entries.is_empty()
+
+pub type Book {
+  pub readonly next_floor: Floor,
+  pub readonly today: Day?,  // A day begins with its first entry, and takes that entry's date.
+  pub cage_in_hand: Route,
+}
+
+pub Book is Json
+
+pub fn Book.new() -> Book {
+  Book { next_floor: Floor(), today: none, cage_in_hand: :kiln_lane }
+}
+
+pub fn Book.floor(self) -> Floor { @today?.floor else @next_floor }
+pub fn Book.journal(self) -> Journal { @today?.journal else Journal() }
+
+pub fn Book.write(edit self, entry: Entry, date: Date) -> Bool {
+  claim result == (old self).journal().tally.allows(entry)
+  claim @journal().tally == (old self).journal().tally.after(entry)
+
+  var journal = @journal()
+  if not journal.write(entry) { return false }
+  @today = Day { date: @today?.date else date, floor: @floor(), journal }
+  true
+}
+
+pub fn Book.undo(edit self) -> Entry? {
+  Day { date, floor, journal } = try @today.take()
+  var shorter = journal
+  entry = shorter.undo()
+  if not shorter.entries.is_empty() { @today = Day { date, floor, journal: shorter } }
+  entry
+}
+
+pub proof fn undo_restores_the_whole_book(before: Book, entry: Entry, date: Date) {
+  require before.journal().tally.allows(entry)
+  claim written_and_undone(before, entry, date) == before
+}
+
+fn written_and_undone(take book: Book, entry: Entry, date: Date) -> Book {
+  _ = book.write(entry, date)
+  _ = book.undo()
+  book
+}
