@@ -1,0 +1,17 @@
+.heading { display: flex; align-items: center; gap: 0.6rem }
+
+.sign {
+  padding: 0.15rem 0.55rem;
+  border: 2px solid var(--ink);
+  border-radius: 3px;
+  background: var(--label);
+  font-size: 1.75rem;
+  font-weight: 700;
+  line-height: 1.2;
+}
+
+.place { font-size: 1.15rem; line-height: 1.15 }
+.total { display: flex; align-items: baseline; gap: 0.4rem; margin-left: auto; white-space: nowrap }
+.figure { font-size: clamp(3rem, 8dvh, 4.25rem); font-weight: 400; line-height: 1; font-variant-numeric: lining-nums tabular-nums }
+.sheet { position: relative; margin-top: 0.25rem }
+.forward { font-size: 0.8rem; line-height: 1.2; text-align: right }

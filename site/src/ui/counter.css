@@ -1,0 +1,8 @@
+.counter {
+  display: flex;
+  flex-direction: column;
+  justify-content: space-between;
+  gap: 0.4rem;
+  min-height: 100%;
+  padding: 0.5rem 0.875rem 0.7rem;
+}

@@ -1,0 +1,28 @@
+import icons { Icon }
+import ../desk
+import ../wording { describe }
+
+// The last entry, beside the button that takes it back.
+pub view UndoLine() {
+  <div class="undo-line">
+    <p role="status">
+      if desk.undone is some(entry) {
+        <span class="undone">
+          <span class="sr-only">"Undone: "</span>
+          <del>{describe(entry, desk.count, desk.todays_floor)}</del>
+        </span>
+      }
+      if desk.entries.last() is some(entry) {
+        <span class="last">
+          <span class="caps">"No. {desk.entries.size} "</span>
+          {describe(entry, desk.count, desk.todays_floor)}
+        </span>
+      } else {
+        <span class="last aside">"No entries yet."</span>
+      }
+    </p>
+    <button disabled={desk.entries.is_empty()} on.click={desk.undo()}>
+      <Icon name={icons.undo_2}/>"Undo"
+    </button>
+  </div>
+}
