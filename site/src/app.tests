@@ -1,5 +1,5 @@
-import test_tabs { css, open_tab }
-import ./helpers { count_parcels, text_of }
+import test_tabs { css, open_blank_tab, open_tab }
+import ./helpers { count_parcels, go_to, take_step, text_of }
 
 with test_tabs
 
@@ -33,4 +33,39 @@ test "the count and its Undo outlast a reload, and two tabs share them" {
   tab.reload()
   tab.click("Undo")
   expect text_of(tab, ".figure") == "5" and text_of(other, ".figure") == "5"
+}
+
+test "a cage is checked, closed and left for the next, and keeps its own count" {
+  tab = open_tab("/")
+  count_parcels(tab, 2)
+  expect not tab.is_visible("Close K14")
+  tab.click("Cage checked")
+  take_step(tab, "Close K14")
+  expect text_of(tab, ".cage-card .stamp") == "Closed"
+  take_step(tab, "On to M6")
+  count_parcels(tab, 1)
+  tab.click("Change cage")
+  expect tab.texts(css(".choices small"))[..3]
+    == ["Closed, 2 in cage", "Open, 1 in cage", "Open, 0 in cage"]
+  tab.click("Cancel")
+  go_to(tab, "K14")
+  tab.click("Count more")
+  count_parcels(tab, 1)
+  expect text_of(tab, ".figure") == "3" and text_of(tab, ".cage-card .stamp") == ""
+}
+
+test "a double tap on the way to the next cage counts nothing there" {
+  tab = open_tab("/")
+  tab.click("Cage checked")
+  take_step(tab, "Close K14")
+  tab.double_click("On to M6")
+  expect text_of(tab, ".sign") == "M6" and text_of(tab, ".figure") == "0"
+}
+
+test "quick taps of a finger each count once" {
+  tab = open_blank_tab()
+  tab.add_touch_screen()
+  tab.visit("/")
+  for _ in 0..3 { tab.tap("Belongs") }
+  expect text_of(tab, ".figure") == "3"
 }

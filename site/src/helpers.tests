@@ -1,7 +1,18 @@
-import test_tabs { BrowserTab, css }
+import test_tabs { BrowserTab, css, wait }
 
 pub fn text_of(tab: BrowserTab, selector: Str) -> Text { tab.texts(css(selector)).join(" | ") }
 
 pub fn count_parcels(tab: BrowserTab, parcels: Int) {
   for _ in 0..parcels { tab.click("Belongs") }
+}
+
+// Presses the big button, and pauses as a person would before the next press.
+pub fn take_step(tab: BrowserTab, label: Str) {
+  tab.click(label)
+  wait(500ms)
+}
+
+pub fn go_to(tab: BrowserTab, code: Str) {
+  tab.click("Change cage")
+  tab.click("Go to {code}")
 }

@@ -1,4 +1,4 @@
-.heading { display: flex; align-items: center; gap: 0.6rem }
+.heading, .cage { display: flex; align-items: center; gap: 0.6rem }
 
 .sign {
   padding: 0.15rem 0.55rem;
@@ -10,8 +10,11 @@
   line-height: 1.2;
 }
 
+.change { display: flex; align-items: center; font-size: 0.85rem; line-height: 1.15; white-space: nowrap }
 .place { font-size: 1.15rem; line-height: 1.15 }
 .total { display: flex; align-items: baseline; gap: 0.4rem; margin-left: auto; white-space: nowrap }
 .figure { font-size: clamp(3rem, 8dvh, 4.25rem); font-weight: 400; line-height: 1; font-variant-numeric: lining-nums tabular-nums }
-.sheet { position: relative; margin-top: 0.25rem }
+.rows { position: relative; margin-top: 0.25rem }
 .forward { font-size: 0.8rem; line-height: 1.2; text-align: right }
+.stamp { position: absolute; top: 0.5rem; right: 0.5rem; background: #f5ecd6cc; font-size: 1.1rem }
+.stamp.checked { color: var(--ink) }

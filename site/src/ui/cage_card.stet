@@ -1,10 +1,15 @@
 // The cage that's being checked: its sign, its figure and its strokes.
+import icons { Icon }
 import ../desk
+import ./cage_picker { CagePicker }
 import ./strokes { Strokes }
 
 const stroke_rows = 2
 
 pub view CageCard() {
+  var is_picking = false
+
+  live stage = desk.count.stage(desk.cage)
   live parcels = desk.count.parcels.filter(it => it.cage() == desk.cage)
 
   // When the rows are full, their total is brought forward and they start again.
@@ -15,17 +20,31 @@ pub view CageCard() {
 
   <section class="cage-card" aria-label="The cage in hand">
     <div class="heading">
-      <h2 class="sign">{desk.todays_floor.code(desk.cage)}</h2>
-      <p class="place">{desk.cage.place}</p>
+      <button
+        class="plain cage"
+        aria-label="Change cage"
+        aria-describedby="cage-name"
+        on.click={@is_picking = true}
+      >
+        <b class="sign" id="cage-name">{desk.todays_floor.code(desk.cage)}</b>
+        <span>
+          <span class="place">{desk.cage.place}</span>
+          <span class="change aside">"change cage"<Icon name={icons.chevron_down}/></span>
+        </span>
+      </button>
       <p class="total">
         <span class="caps">"In cage"</span><b class="figure">{desk.count.in_cage(desk.cage)}</b>
       </p>
     </div>
-    <div class="sheet">
+    <div class="rows">
       <Strokes count={@drawn.size} rows={stroke_rows} red={@red}/>
       if @brought_forward > 0 {
         <p class="forward aside">"{@brought_forward} brought forward"</p>
       }
+      if @stage != :open {
+        <p class="stamp {@stage.name}" key={@stage}>{@stage.label}</p>
+      }
     </div>
+    if @is_picking { <CagePicker on.close={@is_picking = false}/> }
   </section>
 }

@@ -1,0 +1,25 @@
+import ../desk
+import ./sheet { Sheet }
+
+pub view CagePicker(on.close) {
+  <Sheet title="Which cage are you at?" on.close={on.close()}>
+    <div class="choices">
+      for route in desk.todays_floor.walking_order() {
+        code = desk.todays_floor.code(route)
+        stage = desk.count.stage(route)
+        <button
+          class="plain {stage.name}"
+          aria-label="Go to {code}"
+          aria-current={if route == desk.cage { "true" }}
+          on.click={
+            desk.walk_to(route)
+            on.close()
+          }
+        >
+          <span><b>{code}</b>" {route.place} "</span>
+          <small>"{stage.label}, {desk.count.in_cage(route)} in cage"</small>
+        </button>
+      }
+    </div>
+  </Sheet>
+}

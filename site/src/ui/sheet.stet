@@ -1,0 +1,15 @@
+import icons { Icon }
+import widgets/dialog
+
+// A question that rises from the bottom of the screen, where a thumb can answer it.
+pub view Sheet(title: Str, on.close, children: view()) {
+  <dialog.Sheet side={:bottom} class="slip" aria-label={title} on.close={on.close()}>
+    <div class="top">
+      <h2>{title}</h2>
+      <button class="ghost" aria-label="Cancel" on.click={on.close()}>
+        <Icon name={icons.x}/>
+      </button>
+    </div>
+    children()
+  </dialog.Sheet>
+}
