@@ -34,6 +34,8 @@
 }
 
 body { background: var(--cloth) }
+h1, h2, h3, h4, p, ul, ol, dl, dd { margin: 0 }
+ul, ol { padding: 0; list-style: none }
 
 /* Quick taps are counting, and mustn't zoom the page or select a button's words. */
 button {
@@ -44,7 +46,7 @@ button {
 }
 
 button:not(.plain, table *) { min-height: 2.75rem; height: auto; white-space: normal }
-button:not(.plain, .ghost, .link, .primary, .danger, [role=tab], table *) { border-color: var(--ink) }
+button:not(.plain, .ghost, .link, .primary, .danger, [role=tab], table *) { border: 1px solid var(--ink); background: none }
 
 .caps {
   color: var(--faded);

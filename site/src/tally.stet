@@ -61,6 +61,12 @@ pub fn Tally.waiting_for(self, route: Route) -> Int { @parcels.count(it => it.is
 // Every mistake that has been found, whether or not it has been put right.
 pub fn Tally.strays(self) -> List<Stray> { @parcels.filter_map(it => it.mistake()) }
 
+pub fn Tally.pile(self) -> List<Stray> {
+  claim result.size == @on_pile()
+
+  @parcels.filter_map(it => if it is :carried(stray) { some(stray) } else { none })
+}
+
 pub fn Tally.allows(self, entry: Entry) -> Bool {
   match entry {
     :belongs(route) | :checked(route) => @stage(route) == :open

@@ -2,6 +2,8 @@
 
 button {
   display: grid;
+  justify-content: start;
+  gap: 0;
   padding: 0.45rem 0.6rem;
   border: 1px solid var(--ink);
   border-radius: 4px;

@@ -6,7 +6,7 @@
   max-height: 11rem;
 }
 
-button { padding: 0.25rem; background: none; line-height: 1.15 }
+button { padding: 0.25rem; line-height: 1.15 }
 
 .big {
   display: grid;

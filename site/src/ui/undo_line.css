@@ -2,4 +2,4 @@
 p { display: grid; line-height: 1.2 }
 .caps { margin-right: 0.2rem; letter-spacing: 0.04em }
 del { color: var(--faded); font-size: 0.85rem; text-decoration-color: var(--red) }
-button { flex: none; background: none }
+button { flex: none }

@@ -1,0 +1,35 @@
+.plan { display: grid; grid-template-columns: repeat(5, minmax(0, 1fr)); container-type: inline-size }
+.bay { display: grid; grid-row: 1; grid-template-columns: minmax(0, 1fr); padding: 0 2px }
+.by-doors { grid-row: 3 }
+
+.aisle { grid-area: 2 / 1 / 3 / -1; width: 100%; color: var(--red) }
+path { fill: none; stroke: currentColor; stroke-width: 2.2; stroke-linecap: round; animation: appear 0.5s }
+.carried { stroke-dasharray: 1 6; stroke-width: 2.8 }
+circle { fill: var(--label); stroke: currentColor; stroke-width: 1.5 }
+text { fill: currentColor; font-size: 19px; font-weight: 700; text-anchor: middle; dominant-baseline: central }
+.aisle-name { fill: #9d8d6b; font-style: italic; font-weight: 400; letter-spacing: 0.35em }
+
+.wire {
+  --mesh: #1f2c4d2e;
+  --sign: var(--label);
+  position: relative;
+  display: grid;
+  align-content: center;
+  height: clamp(2.9rem, 7.6dvh, 3.9rem);
+  border: 1.5px solid;
+  border-radius: 3px;
+  background:
+    repeating-linear-gradient(45deg, var(--mesh) 0 1px, transparent 1px 5px),
+    repeating-linear-gradient(-45deg, var(--mesh) 0 1px, transparent 1px 5px);
+  line-height: 1.1;
+  text-align: center;
+  white-space: nowrap;
+}
+
+.code, .town { background: var(--sign) }
+.code { padding-top: 1px; font-size: 5.2cqw }
+.town { padding-bottom: 2px; font-size: 3.2cqw }
+.closed { --mesh: #2c5f4166; --sign: #dfe5c9; color: var(--green) }
+.in-hand { --mesh: #f5ecd655; --sign: var(--ink); border-color: var(--ink); background-color: var(--ink); color: var(--paper) }
+
+@keyframes appear { from { opacity: 0; stroke-width: 9 } }

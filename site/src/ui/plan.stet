@@ -1,0 +1,56 @@
+// The plan of the floor: two rows of cages, and the strays' arcs in the aisle between them.
+import ../arcs { aisle_length, aisle_width }
+import ../floor { Floor, Route, bays_in_row }
+import ../mix_ups { Pair }
+import ../tally { Stray }
+
+// `carried` are those of the strays that are still on the pile, whose threads are dotted.
+pub view Plan(
+  layout: Floor,
+  strays: [Stray],
+  carried: [Stray] = [],
+  shows_causes: Bool = false,
+  cage: view(Route),
+) {
+  live laid = arcs.lay_out(mix_ups.gather(strays, layout), layout)
+  live spoken = @laid.map(it => "{it.mix_up.pair.name(layout)}: {it.mix_up.strays}").join(", ")
+
+  <div class="plan">
+    for route in Route.all.sorted_by(it => layout.bay(it)) {
+      <div class="bay" class.by-doors={layout.bay(route) >= bays_in_row}>cage(route)</div>
+    }
+    <svg
+      viewBox="0 0 {aisle_length} {aisle_width}"
+      class="aisle"
+      role="img"
+      aria-label={if strays.is_empty() { "No strays" } else { "Strays between {@spoken}" }}
+    >
+      if strays.is_empty() {
+        <text class="aisle-name" x={aisle_length / 2.0} y={aisle_width / 2.0}>"the aisle"</text>
+      }
+      for arc in @laid key arc.mix_up.pair {
+        delivered = arc.threads.size - carried.count(it => Pair.of(it) == arc.mix_up.pair)
+        <g class={if shows_causes { arc.mix_up.cause.name }}>
+          for i, thread in arc.threads key i {
+            <path d={thread.path()} class.carried={i >= delivered}/>
+          }
+        </g>
+      }
+      for arc in @laid key arc.mix_up.pair {
+        <g class={if shows_causes { arc.mix_up.cause.name }}>
+          <circle cx={arc.label.x} cy={arc.label.y} r={arcs.label_radius}/>
+          <text x={arc.label.x} y={arc.label.y}>{arc.mix_up.strays}</text>
+        </g>
+      }
+    </svg>
+  </div>
+}
+
+// A wire cage with its sign. `children` are marks for its corners.
+pub view Cage(layout: Floor, route: Route, children: view(), ...span) {
+  <span class="wire" ...>
+    <b class="code">{layout.code(route)}</b>
+    <span class="town">{route.place}</span>
+    children()
+  </span>
+}

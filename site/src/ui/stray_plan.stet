@@ -1,0 +1,90 @@
+// The plan that the lead taps to say where a stray belongs.
+import icons { Icon }
+import ../desk
+import ../floor { Route }
+import ../tally { Entry, Stray }
+import ./plan { Cage, Plan }
+import ./sheet { Sheet }
+
+pub view StrayPlan() {
+  var in_doubt: Stray? = none
+
+  action point_to_big_button() {
+    restart if running
+
+    await sleep(3s)
+  }
+
+  fn tap(route: Route) {
+    if route == desk.cage { return point_to_big_button() }
+    point_to_big_button.stop()
+    stray = Stray { found_in: desk.cage, belongs_in: route }
+    if desk.count.stage(desk.cage) == :open { desk.write(:stray(stray)) } else { @in_doubt = stray }
+  }
+
+  <section class="stray-plan" aria-label="Floor plan">
+    <p class="prompt aside" aria-live="polite">
+      if point_to_big_button.running {
+        <b>"That’s the cage you’re at. Nothing was counted."</b>
+      } else {
+        "A stray? Tap the cage it belongs in."
+      }
+    </p>
+    <Plan layout={desk.todays_floor} strays={desk.count.strays()} carried={desk.count.pile()}>
+      view cage(route) { <CageButton route={route} on.tap={tap(route)}/> }
+    </Plan>
+    if @in_doubt is some(stray) { <LateStray stray={stray} on.close={@in_doubt = none}/> }
+  </section>
+}
+
+view CageButton(route: Route, on.tap) {
+  live stage = desk.count.stage(route)
+  live waiting = desk.count.waiting_for(route)
+
+  <button class="plain" aria-label="Belongs in {desk.todays_floor.code(route)}" on.click={on.tap()}>
+    <Cage
+      layout={desk.todays_floor}
+      route={route}
+      class.closed={@stage == :closed}
+      class.in-hand={route == desk.cage}
+    >
+      if @stage != :open {
+        <span class="mark stage">
+          <Icon name={if @stage == :closed { icons.lock } else { icons.check }}/>
+        </span>
+      }
+      if @waiting > 0 { <span class="mark waiting">{@waiting}</span> }
+    </Cage>
+  </button>
+}
+
+// Once a cage is checked, its parcels have been counted, and a tap on the plan could mean three
+// things. Guessing would count a parcel twice, or record a stray that never was.
+view LateStray(stray: Stray, on.close) {
+  live here = desk.todays_floor.code(stray.found_in)
+  live there = desk.todays_floor.code(stray.belongs_in)
+
+  fn answer(entry: Entry) {
+    desk.write(entry)
+    on.close()
+  }
+
+  <Sheet title="{@here} is already checked" on.close={on.close()}>
+    <div class="answers">
+      <button
+        class="primary"
+        on.click={
+          desk.walk_to(stray.belongs_in)
+          on.close()
+        }
+      >
+        "Go to {@there}"
+      </button>
+      <p class="aside">"Or did you find a parcel for {@there} in {@here}?"</p>
+      <button on.click={answer(:stray(stray))}>"A stray I hadn’t counted"</button>
+      if desk.count.allows(:miscounted(stray)) {
+        <button on.click={answer(:miscounted(stray))}>"A stray I’d counted as belonging"</button>
+      }
+    </div>
+  </Sheet>
+}
