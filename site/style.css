@@ -48,6 +48,9 @@ button {
 button:not(.plain, table *) { min-height: 2.75rem; height: auto; white-space: normal }
 button:not(.plain, .ghost, .link, .primary, .danger, [role=tab], table *) { border: 1px solid var(--ink); background: none }
 
+.part { display: grid; grid-template-columns: minmax(0, 1fr); gap: 0.7rem; padding: 1rem 0.875rem; outline: none }
+.part h2 { font-size: 1.6rem; font-weight: 400; line-height: 1.15 }
+
 .caps {
   color: var(--faded);
   font-size: 0.72rem;

@@ -25,4 +25,41 @@ h1 {
   text-transform: uppercase;
 }
 
-main { flex: 1; min-height: 0; overflow-y: auto }
+main { display: grid; flex: 1; grid-template: minmax(0, 1fr) auto / minmax(0, 1fr); min-height: 0 }
+.leaf { position: relative; margin: 0; padding: 0; overflow-y: auto; scrollbar-width: thin; scrollbar-color: var(--rule) transparent }
+
+/* The tabs hang from the foot of the page, like a ledger's index. */
+.index {
+  display: flex;
+  gap: 3px;
+  margin: 0;
+  padding: 0 0.5rem max(0.35rem, env(safe-area-inset-bottom));
+  border: 0;
+  background: var(--cloth);
+  box-shadow: none;
+}
+
+.index :global([role=tab]) {
+  flex: 1;
+  justify-content: center;
+  margin: 0;
+  padding: 0;
+  border: 0;
+  border-radius: 0 0 10px 10px;
+  background: #cdbb8f;
+  box-shadow: inset 0 5px 5px -3px #0006;
+  color: var(--ink);
+  font-size: 1rem;
+}
+
+.index :global([role=tab][aria-selected=true]) { background: var(--paper); box-shadow: none; font-weight: 700 }
+
+.pile-size {
+  min-width: 1.35rem;
+  padding: 0 0.3rem;
+  border-radius: 1rem;
+  background: var(--red);
+  color: var(--label);
+  font-size: 0.875rem;
+  line-height: 1.35rem;
+}

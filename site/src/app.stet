@@ -1,8 +1,17 @@
 import locale
+import widgets/tabs
 import ./desk
+import ./ui/carry_pile { CarryPile }
 import ./ui/counter { Counter }
 
+table Leaf | title: Str {
+  count    | "Count"
+  carry    | "Carry"
+}
+
 view Page() {
+  var leaf = Leaf.count
+
   <div class="daybook">
     <header>
       <h1>"Stray Parcel Tally"</h1>
@@ -10,6 +19,28 @@ view Page() {
         if desk.daybook.today is some(day) { {locale.date(day.date)} } else { "A fresh page" }
       </p>
     </header>
-    <main><Counter/></main>
+    <main>
+      <tabs.Panel id="leaves" class="leaf" key={@leaf}>
+        match @leaf {
+          :count => <Counter/>
+          :carry => <CarryPile/>
+        }
+      </tabs.Panel>
+      <tabs.Tabs
+        id="leaves"
+        class="index"
+        aria-label="Pages"
+        items={Leaf.all}
+        selected={@leaf}
+        on.select={@leaf = value}
+      >
+        view label(item) {
+          {item.title}
+          if item == :carry and desk.count.on_pile() > 0 {
+            " " <b class="pile-size">{desk.count.on_pile()}</b>
+          }
+        }
+      </tabs.Tabs>
+    </main>
   </div>
 }

@@ -16,3 +16,13 @@ pub fn go_to(tab: BrowserTab, code: Str) {
   tab.click("Change cage")
   tab.click("Go to {code}")
 }
+
+pub fn turn_to(tab: BrowserTab, title: Str) {
+  position = ["Count", "Carry", "Closing", "Floor"].find(title) else panic("no such tab")
+  tab.click(css("[role=tab]:nth-of-type({position + 1})"))
+}
+
+pub fn find_strays(tab: BrowserTab, found_in: Str, belong_in: [Str]) {
+  go_to(tab, found_in)
+  for code in belong_in { tab.click("Belongs in {code}") }
+}

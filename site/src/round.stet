@@ -1,6 +1,6 @@
 // The lead's round of the cages, and what there is to do next at each.
 import ./floor { Floor, Route }
-import ./tally { Tally }
+import ./tally { Stray, Tally }
 
 pub type Step = count | drop(parcel: Size) | close | walk_to(Route) | finish
 
@@ -25,4 +25,18 @@ fn next_cage(count: Tally, floor: Floor, route: Route) -> Route? {
   here = order.find(route) else panic("every cage is on the walk")
   ahead = order[here + 1..] + order[..here]
   ahead.filter(it => count.stage(it) != :closed).min_by(it => Int(count.stage(it)))
+}
+
+pub data Tag { parcel: Size, stray: Stray, is_carried: Bool }
+
+// A tag for each of the day's strays, in the order that the walk passes their cages.
+pub fn tags(count: Tally, floor: Floor) -> List<Tag> {
+  var found = List<Tag>()
+  for parcel, state in count.parcels {
+    stray = state.mistake() else continue
+    found.push(Tag { parcel, stray, is_carried: state is :carried(_) })
+  }
+
+  order = floor.walking_order()
+  found.sorted_by(it => order.find(it.stray.belongs_in) else panic("every cage is on the walk"))
 }

@@ -15,6 +15,8 @@
 .total { display: flex; align-items: baseline; gap: 0.4rem; margin-left: auto; white-space: nowrap }
 .figure { font-size: clamp(3rem, 8dvh, 4.25rem); font-weight: 400; line-height: 1; font-variant-numeric: lining-nums tabular-nums }
 .rows { position: relative; margin-top: 0.25rem }
-.forward { font-size: 0.8rem; line-height: 1.2; text-align: right }
+.notes { display: flex; justify-content: space-between; gap: 0.5rem; min-height: 1.3em; font-size: 0.85rem; line-height: 1.3 }
+.reminder { color: var(--red) }
+.forward { flex: none }
 .stamp { position: absolute; top: 0.5rem; right: 0.5rem; background: #f5ecd6cc; font-size: 1.1rem }
 .stamp.checked { color: var(--ink) }

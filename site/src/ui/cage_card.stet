@@ -11,6 +11,7 @@ pub view CageCard() {
 
   live stage = desk.count.stage(desk.cage)
   live parcels = desk.count.parcels.filter(it => it.cage() == desk.cage)
+  live dropped_here = @parcels.count(it => it is :delivered(_))
 
   // When the rows are full, their total is brought forward and they start again.
   live brought_forward =
@@ -38,13 +39,20 @@ pub view CageCard() {
     </div>
     <div class="rows">
       <Strokes count={@drawn.size} rows={stroke_rows} red={@red}/>
-      if @brought_forward > 0 {
-        <p class="forward aside">"{@brought_forward} brought forward"</p>
-      }
       if @stage != :open {
         <p class="stamp {@stage.name}" key={@stage}>{@stage.label}</p>
       }
     </div>
+    <p class="notes aside">
+      <span class="reminder">
+        if @stage == :open and @dropped_here > 0 {
+          "Skip the {@dropped_here} dropped off: already counted."
+        }
+      </span>
+      if @brought_forward > 0 {
+        <span class="forward">"{@brought_forward} brought forward"</span>
+      }
+    </p>
     if @is_picking { <CagePicker on.close={@is_picking = false}/> }
   </section>
 }

@@ -4,11 +4,11 @@ import ./controls { Controls }
 import ./stray_plan { StrayPlan }
 import ./undo_line { UndoLine }
 
-pub view Counter() {
+pub view Counter(on.finish) {
   <div class="counter">
     <CageCard/>
     <StrayPlan/>
     <UndoLine/>
-    <Controls/>
+    <Controls on.finish={on.finish()}/>
   </div>
 }

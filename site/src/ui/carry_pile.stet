@@ -1,0 +1,74 @@
+// The carry pile, as a tag for each stray in the order that the lead walks past their cages.
+import ../desk
+import ../floor { Route }
+import ../round
+
+pub view CarryPile() {
+  // A tag stays a moment after its drop, so the next one doesn't slide under a second tap.
+  var just_dropped = List<Size>()
+
+  live tags = round.tags(desk.count, desk.todays_floor)
+    .filter(it => it.is_carried or @just_dropped.has(it.parcel))
+  live ready = desk.todays_floor.walking_order().filter(it => desk.count.allows(:closed(it)))
+
+  action drop_off(parcel: Size) {
+    restart if running
+
+    desk.write(:dropped(parcel))
+    @just_dropped.push(parcel)
+    await sleep(2s)
+    @just_dropped.clear()
+  }
+
+  // The next cage's button takes this one's place, so a double tap is given time to pass.
+  action close(route: Route) {
+    skip if running
+
+    desk.write(:closed(route))
+    await sleep(400ms)
+  }
+
+  <section class="part" tabindex="-1">
+    <h2>"The carry pile"</h2>
+    if @tags.is_empty() {
+      <p class="aside">"Nothing to carry. A stray waits here until you drop it off."</p>
+    } else {
+      <ul class="tags">
+        for tag in @tags key tag.parcel {
+          <Tag tag={tag} on.drop={drop_off(tag.parcel)}/>
+        }
+      </ul>
+    }
+    if not @ready.is_empty() {
+      <h3 class="caps">"Ready to close"</h3>
+      <div class="row">
+        for route in @ready {
+          <button on.click={close(route)}>"Close cage {desk.todays_floor.code(route)}"</button>
+        }
+      </div>
+    }
+  </section>
+}
+
+view Tag(tag: round.Tag, on.drop) {
+  live code = desk.todays_floor.code(tag.stray.belongs_in)
+
+  <li class="tag">
+    <div>
+      <p class="address"><b>{@code}</b>" {tag.stray.belongs_in.place}"</p>
+      <p class="origin">
+        "Found in {desk.todays_floor.code(tag.stray.found_in)}."
+        if desk.count.stage(tag.stray.belongs_in) == :open {
+          " Leave it on top, and skip it when you check {@code}."
+        }
+      </p>
+    </div>
+    if tag.is_carried {
+      <button aria-label="Drop off parcel {tag.parcel + 1} at {@code}" on.click={on.drop()}>
+        "Drop off"
+      </button>
+    } else {
+      <span class="stamp">"Dropped"</span>
+    }
+  </li>
+}

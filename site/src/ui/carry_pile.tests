@@ -1,0 +1,42 @@
+import test_tabs { css, open_tab, wait }
+import ../helpers { count_parcels, find_strays, go_to, text_of, turn_to }
+
+with test_tabs
+
+test "the pile is in walking order, and a drop takes just that parcel off it" {
+  tab = open_tab("/")
+  find_strays(tab, "K14", ["S52", "S25", "M6"])
+  turn_to(tab, "Carry")
+  expect text_of(tab, ".address") == "M6 Millbrook | S25 Spinney | S52 Saltmarsh"
+  tab.click("Drop off parcel 2 at S25")
+  expect text_of(tab, ".pile-size") == "2" and text_of(tab, ".tag:nth-child(2) .stamp") == "Dropped"
+  wait(3s)
+  expect text_of(tab, ".address") == "M6 Millbrook | S52 Saltmarsh"
+}
+
+test "a stray that's dropped in an unchecked cage is flagged, so it isn't counted twice" {
+  tab = open_tab("/")
+  find_strays(tab, "K14", ["M6"])
+  turn_to(tab, "Carry")
+  expect text_of(tab, ".origin") == "Found in K14. Leave it on top, and skip it when you check M6."
+  tab.click("Drop off parcel 1 at M6")
+  turn_to(tab, "Count")
+  go_to(tab, "M6")
+  count_parcels(tab, 2)
+  expect text_of(tab, ".reminder") == "Skip the 1 dropped off: already counted."
+  expect text_of(tab, ".figure") == "3"
+}
+
+test "a checked cage can be closed from the pile once its last stray is in" {
+  tab = open_tab("/")
+  tab.click("Cage checked")
+  find_strays(tab, "M6", ["K14"])
+  turn_to(tab, "Carry")
+  expect text_of(tab, ".origin") == "Found in M6." and not tab.is_visible("Close cage K14")
+  tab.click("Drop off parcel 1 at K14")
+  tab.click("Close cage K14")
+  wait(3s)
+  expect tab.is_visible("Nothing to carry. A stray waits here until you drop it off.")
+  turn_to(tab, "Count")
+  expect text_of(tab, ".stray-plan .closed .code") == "K14"
+}
