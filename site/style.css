@@ -3,7 +3,7 @@
 @palette { color: #1f2c4d; gray: warm }
 
 /* Each view's own styles are beside it, in src/. These are the paper and the inks that they share. */
-:root {
+:root.light {
   color-scheme: only light;
 
   --paper: #f5ecd6;
@@ -24,6 +24,7 @@
   --accent: #efe4c9;
   --foreground: #1f2c4d;
   --muted-foreground: #64573f;
+  --primary-text: #1f2c4d;
   --input: #7d7056;
   --border: #cfc09b;
 
@@ -60,6 +61,12 @@ button:not(.plain, .ghost, .link, .primary, .danger, [role=tab], table *) { bord
 }
 
 .aside { color: var(--faded); font-style: italic }
+
+/* Each cause of a mix-up has its own ink. */
+.neighbors { color: #1b5a96 }
+.look_alike { color: var(--red) }
+.both { color: #74388f }
+.neither { color: var(--faded) }
 
 .stamp {
   display: inline-block;

@@ -2,11 +2,13 @@ import locale
 import widgets/tabs
 import ./desk
 import ./ui/carry_pile { CarryPile }
+import ./ui/closing { Closing }
 import ./ui/counter { Counter }
 
 table Leaf | title: Str {
   count    | "Count"
   carry    | "Carry"
+  closing  | "Closing"
 }
 
 view Page() {
@@ -22,8 +24,9 @@ view Page() {
     <main>
       <tabs.Panel id="leaves" class="leaf" key={@leaf}>
         match @leaf {
-          :count => <Counter/>
+          :count => <Counter on.finish={@leaf = :closing}/>
           :carry => <CarryPile/>
+          :closing => <Closing/>
         }
       </tabs.Panel>
       <tabs.Tabs

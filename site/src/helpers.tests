@@ -26,3 +26,13 @@ pub fn find_strays(tab: BrowserTab, found_in: Str, belong_in: [Str]) {
   go_to(tab, found_in)
   for code in belong_in { tab.click("Belongs in {code}") }
 }
+
+// Five parcels that belong, and ten strays: four from look-alike codes, three from neighbors, two
+// from both and one from neither.
+pub fn count_a_muddled_morning(tab: BrowserTab) {
+  count_parcels(tab, 5)
+  find_strays(tab, "K14", ["K41", "K41", "H7", "K41"])
+  find_strays(tab, "K41", ["K14", "H7"])
+  find_strays(tab, "T29", ["B80", "B80"])
+  find_strays(tab, "N6", ["M6", "M6"])
+}

@@ -2,7 +2,12 @@
 import ./floor { Floor, Route }
 import ./tally { Stray }
 
-pub type Cause = neighbors | look_alike | both | neither
+pub table Cause | title: Str          | advice: Str {
+  neighbors     | "Neighboring cages" | "Move a cage."
+  look_alike    | "Look-alike codes"  | "Rewrite a sign."
+  both          | "Both at once"      | "Change one thing, and watch."
+  neither       | "No clear cause"    | "Ask at the sorting bench."
+}
 
 // Two cages, in one fixed order, so that strays in either direction make the same pair.
 pub data Pair { first: Route, second: Route } where Int(first) < Int(second)

@@ -1,0 +1,40 @@
+// All that a closing page says about one day.
+import json { Json }
+import time { Date }
+import ./floor { Floor, Route }
+import ./mix_ups { Cause, Pair }
+import ./rules
+import ./tally { Stage, Stray, Tally }
+
+pub data CageTotal { route: Route, in_cage: Int, stage: Stage }
+
+pub data Summary {
+  date: Date,
+  floor: Floor,
+  cages: List<CageTotal>,
+  on_pile: Int,
+  strays: List<Stray>,
+}
+
+pub Summary is Json
+
+pub fn Summary.of(date: Date, floor: Floor, count: Tally) -> Summary {
+  claim result.parcels() == count.parcels.size
+  claim result.strays == count.strays()
+
+  proof rules.each_parcel_counts_once(count)
+  cages = Route.all.map(route => CageTotal {
+    route,
+    in_cage: count.in_cage(route),
+    stage: count.stage(route),
+  })
+
+  Summary { date, floor, cages, on_pile: count.on_pile(), strays: count.strays() }
+}
+
+pub fn Summary.parcels(self) -> Int { @cages.sum(it => it.in_cage) + @on_pile }
+pub fn Summary.closed(self) -> Int { @cages.count(it => it.stage == :closed) }
+
+pub fn Summary.strays_from(self, cause: Cause) -> Int {
+  @strays.count(stray => Pair.of(stray).cause(@floor) == cause)
+}

@@ -1,0 +1,96 @@
+// The closing page: the day's figures, and what's behind its strays.
+import locale
+import ../desk
+import ../floor { bay_count }
+import ../mix_ups { Cause, MixUp }
+import ../summary { Summary }
+import ./cage_ledger { CageLedger }
+import ./findings { Findings }
+import ./plan { Cage, Plan }
+
+pub view Closing() {
+  if desk.daybook.today is some(day) {
+    <Report day={Summary.of(day.date, day.floor, day.journal.tally)}/>
+  } else {
+    <section class="part">
+      <h2>"The closing page"</h2>
+      <p class="aside">
+        "Once you’ve counted, this page sorts the strays by cause, and tells you whether to move a cage or rewrite its sign."
+      </p>
+    </section>
+  }
+}
+
+view Report(day: Summary) {
+  live found = mix_ups.gather(day.strays, day.floor)
+
+  <section class="part">
+    <p class="date caps">{locale.date(day.date, :full)}</p>
+    <Verdict day={day} found={@found}/>
+    <Figures day={day}/>
+    <Plan layout={day.floor} strays={day.strays} shows_causes={true}>
+      view cage(route) { <Cage layout={day.floor} route={route}/> }
+    </Plan>
+    if not day.strays.is_empty() { <Split day={day}/> }
+  </section>
+  for cause in Cause.all {
+    of_cause = @found.filter(it => it.cause == cause)
+
+    // That one of the two main causes is absent is a finding in itself.
+    if cause is :neighbors | :look_alike or not of_cause.is_empty() {
+      <Findings day={day} cause={cause} found={of_cause}/>
+    }
+  }
+  <CageLedger day={day}/>
+}
+
+view Verdict(day: Summary, found: [MixUp]) {
+  <div class="verdict">
+    match found.first() {
+      none => {
+        <h2>"A clean sheet."</h2>
+        <p>"No strays have been found."</p>
+      }
+      some(worst) if worst.strays == 1 => {
+        <h2>"No pattern on this page."</h2>
+        <p>"No two cages were confused more than once."</p>
+      }
+      some(worst) => {
+        ties = found.count(it => it.strays == worst.strays) - 1
+        <h2 class={worst.cause.name}>{worst.cause.advice}</h2>
+        <p>
+          "{worst.pair.name(day.floor)} were confused most, {worst.strays} times"
+          if ties > 0 {
+            ", level with {ties.with_noun("other pair", "other pairs")}."
+          } else {
+            "."
+          }
+        </p>
+      }
+    }
+  </div>
+}
+
+view Figures(day: Summary) {
+  <dl class="figures">
+    <div><dt class="caps">"Parcels"</dt><dd>{day.parcels()}</dd></div>
+    <div><dt class="caps">"Strays"</dt><dd>{day.strays.size}</dd></div>
+    <div><dt class="caps">"On pile"</dt><dd>{day.on_pile}</dd></div>
+    <div><dt class="caps">"Closed"</dt><dd>{day.closed()}<small>"/{bay_count}"</small></dd></div>
+  </dl>
+  if day.closed() == bay_count { <p class="stamp">"Clear for the vans"</p> }
+}
+
+// A bar that shares the strays out among their causes, and is the key to the arcs' colors.
+view Split(day: Summary) {
+  <div class="shares" aria-hidden="true">
+    for cause in Cause.all if day.strays_from(cause) > 0 {
+      <span class={cause.name} style.flex-grow={day.strays_from(cause)}></span>
+    }
+  </div>
+  <ul class="legend">
+    for cause in Cause.all {
+      <li class={cause.name}><b>{day.strays_from(cause)}</b>" {cause.title}"</li>
+    }
+  </ul>
+}

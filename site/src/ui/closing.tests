@@ -1,0 +1,66 @@
+import test_tabs { css, open_tab }
+import ../helpers { count_a_muddled_morning, find_strays, take_step, text_of, turn_to }
+
+with test_tabs
+
+test "the closing page separates neighbors from look-alikes" {
+  tab = open_tab("/")
+  count_a_muddled_morning(tab)
+  turn_to(tab, "Closing")
+  expect text_of(tab, ".verdict > *")
+    == "Rewrite a sign. | K14 and K41 were confused most, 4 times."
+  expect text_of(tab, ".legend li")
+    == "3 Neighboring cages | 4 Look-alike codes | 2 Both at once | 1 No clear cause"
+  expect (tab.attribute(css(".shares .neighbors"), "style") else "").contains("3")
+  expect text_of(tab, ".neighbors h4") == "T29 and B80 2 | H7 and K41 1"
+  expect text_of(tab, ".look_alike h4") == "K14 and K41 4"
+  expect text_of(tab, ".both h4") == "M6 and N6 2"
+  expect text_of(tab, ".neither h4") == "K14 and H7 1"
+  expect text_of(tab, ".look_alike .evidence")
+    == "1 for K14 went in K41. 3 for K41 went in K14. Two characters trade places."
+  expect tab.count(css(".look_alike .strokes path")) == 4
+  expect tab.count(css(".aisle .neighbors path")) == 3
+    and text_of(tab, ".aisle .neighbors text") == "2 | 1"
+}
+
+test "a delivery moves a parcel between the figures, and leaves the mistake on the page" {
+  tab = open_tab("/")
+  count_a_muddled_morning(tab)
+  turn_to(tab, "Closing")
+  expect text_of(tab, ".figures dd") == "15 | 10 | 10 | 0/10"
+  turn_to(tab, "Carry")
+  tab.click("Drop off parcel 6 at K41")
+  turn_to(tab, "Closing")
+  expect text_of(tab, ".figures dd") == "15 | 10 | 9 | 0/10"
+  expect text_of(tab, ".look_alike h4") == "K14 and K41 4"
+  cells = tab.texts(css(".ledger tbody td"))
+  expect cells[..5] == ["K14", "5", "4", "1", "Open"]
+  expect cells[40..45] == ["K41", "1", "2", "3", "Open"]
+}
+
+test "the verdict owns up to single strays and to ties" {
+  tab = open_tab("/")
+  for verdict in [
+    "No two cages were confused more than once.",
+    "K14 and M6 were confused most, 2 times, level with 1 other pair.",
+  ] {
+    turn_to(tab, "Count")
+    find_strays(tab, "K14", ["M6", "K41"])
+    turn_to(tab, "Closing")
+    expect text_of(tab, ".verdict p") == verdict and not tab.is_visible("Clear for the vans")
+  }
+}
+
+test "the big button leads round the whole floor to the closing page" {
+  tab = open_tab("/")
+  for i, code in ["K14", "M6", "N6", "T29", "B80", "S25", "K41", "H7", "B30", "S52"] {
+    if i > 0 { take_step(tab, "On to {code}") }
+    tab.click("Belongs")
+    tab.click("Cage checked")
+    take_step(tab, "Close {code}")
+  }
+
+  take_step(tab, "Closing page")
+  expect text_of(tab, ".figures dd") == "10 | 0 | 0 | 10/10"
+  expect tab.is_visible("A clean sheet.") and tab.is_visible("Clear for the vans")
+}

@@ -1,0 +1,44 @@
+// The mix-ups that have one cause, worst first.
+import ../mix_ups { Cause, MixUp, Pair }
+import ../summary { Summary }
+import ../tally { Stray }
+import ./strokes { Strokes }
+
+pub view Findings(day: Summary, cause: Cause, found: [MixUp]) {
+  <section class="part findings {cause.name}" aria-label={cause.title}>
+    <div class="heading">
+      <h3>{cause.title}</h3>
+      <p>
+        if found.is_empty() { "None." } else { {cause.advice} }
+      </p>
+    </div>
+    for mix_up in found key mix_up.pair { <Finding day={day} mix_up={mix_up}/> }
+  </section>
+}
+
+view Finding(day: Summary, mix_up: MixUp) {
+  <article class="finding">
+    <h4><span>"{mix_up.pair.name(day.floor)} "</span><span>{mix_up.strays}</span></h4>
+    <Strokes count={mix_up.strays} rows={mix_up.strays.ceil_div(strokes.room_in(1))}/>
+    <p class="evidence">{evidence(day, mix_up.pair).join(" ")}</p>
+  </article>
+}
+
+fn evidence(day: Summary, pair: Pair) -> List<Text> {
+  var sentences = List<Text>()
+  for (belongs_in, found_in) in [(pair.first, pair.second), (pair.second, pair.first)] {
+    strays = day.strays.count(it => it == Stray { found_in, belongs_in })
+    if strays > 0 {
+      sentences.push(
+        "{strays} for {day.floor.code(belongs_in)} went in {day.floor.code(found_in)}."
+      )
+    }
+  }
+
+  if day.floor.are_neighbors(pair.first, pair.second) { sentences.push("They stand side by side.") }
+  if day.floor.likeness(pair.first, pair.second) is some(likeness) {
+    sentences.push(likeness.reason)
+  }
+
+  sentences
+}
