@@ -46,7 +46,7 @@ button {
   -webkit-tap-highlight-color: transparent;
 }
 
-button:not(.plain, table *) { min-height: 2.75rem; height: auto; white-space: normal }
+button:not(.plain, .link, table *) { min-height: 2.75rem; height: auto; white-space: normal }
 button:not(.plain, .ghost, .link, .primary, .danger, [role=tab], table *) { border: 1px solid var(--ink); background: none }
 
 .part { display: grid; grid-template-columns: minmax(0, 1fr); gap: 0.7rem; padding: 1rem 0.875rem; outline: none }

@@ -1,9 +1,13 @@
 import locale
+import widgets/dialog
 import widgets/tabs
 import ./desk
 import ./ui/carry_pile { CarryPile }
 import ./ui/closing { Closing }
 import ./ui/counter { Counter }
+
+// Turning the page can't be undone, so it's always asked about first.
+claim before desk.turn_page() { dialog.confirm returned true }
 
 table Leaf | title: Str {
   count    | "Count"
@@ -21,12 +25,18 @@ view Page() {
         if desk.daybook.today is some(day) { {locale.date(day.date)} } else { "A fresh page" }
       </p>
     </header>
+    if desk.daybook.today is some(day) and day.date < desk.date_now {
+      <p class="banner">
+        "An earlier day’s page is still open. "
+        <button class="link" on.click={@leaf = :closing}>"Finish it"</button>
+      </p>
+    }
     <main>
       <tabs.Panel id="leaves" class="leaf" key={@leaf}>
         match @leaf {
           :count => <Counter on.finish={@leaf = :closing}/>
           :carry => <CarryPile/>
-          :closing => <Closing/>
+          :closing => <Closing on.turn={@leaf = :count}/>
         }
       </tabs.Panel>
       <tabs.Tabs
@@ -45,5 +55,6 @@ view Page() {
         }
       </tabs.Tabs>
     </main>
+    <dialog.ConfirmDialog/>
   </div>
 }

@@ -3,7 +3,11 @@ import json { Json }
 import time { Date }
 import ./floor { Floor, Route }
 import ./journal { Journal }
-import ./tally { Entry, Tally }
+import ./summary { Summary }
+import ./tally { Entry }
+
+// The whole book is saved at every tap, so it mustn't grow without end.
+pub const pages_kept = 30
 
 // A day keeps the floor that it began on, since that's the floor that its strays went astray on.
 pub data Day { date: Date, floor: Floor, journal: Journal } where not journal.entries.is_empty()
@@ -11,13 +15,16 @@ pub data Day { date: Date, floor: Floor, journal: Journal } where not journal.en
 pub type Book {
   pub readonly next_floor: Floor,
   pub readonly today: Day?,  // A day begins with its first entry, and takes that entry's date.
+  pub readonly past: List<Summary>,  // The newest is first.
   pub cage_in_hand: Route,
 }
 
 pub Book is Json
 
+pub fn Day.summary(self) -> Summary { Summary.of(@date, @floor, @journal.tally) }
+
 pub fn Book.new() -> Book {
-  Book { next_floor: Floor(), today: none, cage_in_hand: :kiln_lane }
+  Book { next_floor: Floor(), today: none, past: [], cage_in_hand: :kiln_lane }
 }
 
 pub fn Book.floor(self) -> Floor { @today?.floor else @next_floor }
@@ -39,6 +46,31 @@ pub fn Book.undo(edit self) -> Entry? {
   entry = shorter.undo()
   if not shorter.entries.is_empty() { @today = Day { date, floor, journal: shorter } }
   entry
+}
+
+// Files the day's closing page and leaves a fresh one. Returns false, and changes nothing, if
+// there's no day to file or a parcel would be lost with the pile.
+pub fn Book.turn_page(edit self) -> Bool {
+  claim result == (old @today is some(day) and day.journal.tally.on_pile() == 0)
+  claim if not result { identical(self, old self) }
+  claim if result {
+    @today is none and @past[0].strays == (old self).journal().tally.strays()
+  }
+
+  page = @today?.summary() else return false
+  if page.on_pile > 0 { return false }
+  @past.truncate(pages_kept - 1)
+  @past.insert(0, page)
+  @today = none
+  @cage_in_hand = @next_floor.walking_order()[0]
+  true
+}
+
+// Every closing page, with the newest first.
+pub fn Book.pages(self) -> List<Summary> {
+  var pages = @past
+  if @today is some(day) { pages.insert(0, day.summary()) }
+  pages
 }
 
 pub proof fn undo_restores_the_whole_book(before: Book, entry: Entry, date: Date) {

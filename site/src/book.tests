@@ -14,3 +14,13 @@ test "undoing every entry leaves a blank book" {
   expect book.undo() is none
   expect book == Book()
 }
+
+test "the book keeps its thirty newest pages" {
+  var book = Book()
+  for number in 1..=31 {
+    expect book.write(:belongs(:harbor), day("2027-01-{number.zero_pad(2)}")) and book.turn_page()
+  }
+
+  expect book.past.size == 30
+  expect book.past[0].date == day("2027-01-31") and book.past[29].date == day("2027-01-02")
+}

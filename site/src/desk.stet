@@ -11,6 +11,8 @@ live saved = storage.slot("daybook", Book(), area: :unsent, on.outside_change: @
 // The entry that Undo has just taken back, until the next one is made.
 pub var undone: Entry? = none
 
+pub var date_now = local_date()
+
 pub live daybook = @saved.value
 pub live todays_floor = @daybook.floor()
 pub live entries = @daybook.journal().entries
@@ -29,3 +31,15 @@ pub fn write(entry: Entry) {
 pub fn undo() { @undone = @saved.change(it => it.undo()) }
 
 pub fn walk_to(route: Route) { @saved.change(it => it.cage_in_hand = route) }
+
+pub fn turn_page() -> Bool {
+  @undone = none
+  @saved.change(it => it.turn_page())
+}
+
+task follow_the_date {
+  loop {
+    await sleep(10s)
+    @date_now = local_date()
+  }
+}

@@ -36,3 +36,17 @@ pub fn count_a_muddled_morning(tab: BrowserTab) {
   find_strays(tab, "T29", ["B80", "B80"])
   find_strays(tab, "N6", ["M6", "M6"])
 }
+
+pub fn turn_the_page(tab: BrowserTab) {
+  turn_to(tab, "Closing")
+  tab.click("Turn the page")
+  tab.click("Turn it")
+}
+
+// Finds strays for one cage in another, and delivers them, on a page that has no other parcels.
+pub fn confuse(tab: BrowserTab, found_in: Str, belongs_in: Str, times: Int) {
+  turn_to(tab, "Count")
+  for _ in 0..times { find_strays(tab, found_in, [belongs_in]) }
+  turn_to(tab, "Carry")
+  for parcel in 1..=times { tab.click("Drop off parcel {parcel} at {belongs_in}") }
+}

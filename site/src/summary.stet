@@ -38,3 +38,5 @@ pub fn Summary.closed(self) -> Int { @cages.count(it => it.stage == :closed) }
 pub fn Summary.strays_from(self, cause: Cause) -> Int {
   @strays.count(stray => Pair.of(stray).cause(@floor) == cause)
 }
+
+pub fn Summary.strays_between(self, pair: Pair) -> Int { @strays.count(it => Pair.of(it) == pair) }

@@ -1,3 +1,5 @@
+nav { display: flex; align-items: center; justify-content: space-between; padding: 0.25rem 0.25rem 0 }
+.overview { padding-top: 0 }
 .date, .verdict { text-align: center }
 .verdict h2 { font-size: 2rem; font-style: italic }
 

@@ -1,4 +1,5 @@
 // The closing page: the day's figures, and what's behind its strays.
+import icons { Icon }
 import locale
 import ../desk
 import ../floor { bay_count }
@@ -7,10 +8,38 @@ import ../summary { Summary }
 import ./cage_ledger { CageLedger }
 import ./findings { Findings }
 import ./plan { Cage, Plan }
+import ./turn_page { TurnPage }
 
-pub view Closing() {
-  if desk.daybook.today is some(day) {
-    <Report day={Summary.of(day.date, day.floor, day.journal.tally)}/>
+pub view Closing(on.turn) {
+  var pages_back = 0
+
+  live pages = desk.daybook.pages()
+
+  // Undo, or another tab, can take away the page that was being read.
+  live shown = min(@pages_back, @pages.size - 1)
+
+  if @pages.get(@shown) is some(day) {
+    <nav aria-label="Days">
+      <button
+        class="ghost"
+        aria-label="Earlier page"
+        disabled={@shown == @pages.size - 1}
+        on.click={@pages_back = @shown + 1}
+      >
+        <Icon name={icons.chevron_left}/>
+      </button>
+      <p class="date caps">{locale.date(day.date, :full)}</p>
+      <button
+        class="ghost"
+        aria-label="Later page"
+        disabled={@shown == 0}
+        on.click={@pages_back = @shown - 1}
+      >
+        <Icon name={icons.chevron_right}/>
+      </button>
+    </nav>
+    <Report day={day} earlier={@pages[@shown + 1..]}/>
+    if @shown == 0 and desk.daybook.today is not none { <TurnPage day={day} on.turn={on.turn()}/> }
   } else {
     <section class="part">
       <h2>"The closing page"</h2>
@@ -21,11 +50,10 @@ pub view Closing() {
   }
 }
 
-view Report(day: Summary) {
+view Report(day: Summary, earlier: [Summary]) {
   live found = mix_ups.gather(day.strays, day.floor)
 
-  <section class="part">
-    <p class="date caps">{locale.date(day.date, :full)}</p>
+  <section class="part overview">
     <Verdict day={day} found={@found}/>
     <Figures day={day}/>
     <Plan layout={day.floor} strays={day.strays} shows_causes={true}>
@@ -38,7 +66,7 @@ view Report(day: Summary) {
 
     // That one of the two main causes is absent is a finding in itself.
     if cause is :neighbors | :look_alike or not of_cause.is_empty() {
-      <Findings day={day} cause={cause} found={of_cause}/>
+      <Findings day={day} earlier={earlier} cause={cause} found={of_cause}/>
     }
   }
   <CageLedger day={day}/>

@@ -1,10 +1,13 @@
 // The mix-ups that have one cause, worst first.
+import locale
 import ../mix_ups { Cause, MixUp, Pair }
 import ../summary { Summary }
 import ../tally { Stray }
 import ./strokes { Strokes }
 
-pub view Findings(day: Summary, cause: Cause, found: [MixUp]) {
+const pages_compared = 5
+
+pub view Findings(day: Summary, earlier: [Summary], cause: Cause, found: [MixUp]) {
   <section class="part findings {cause.name}" aria-label={cause.title}>
     <div class="heading">
       <h3>{cause.title}</h3>
@@ -12,15 +15,26 @@ pub view Findings(day: Summary, cause: Cause, found: [MixUp]) {
         if found.is_empty() { "None." } else { {cause.advice} }
       </p>
     </div>
-    for mix_up in found key mix_up.pair { <Finding day={day} mix_up={mix_up}/> }
+    for mix_up in found key mix_up.pair { <Finding day={day} earlier={earlier} mix_up={mix_up}/> }
   </section>
 }
 
-view Finding(day: Summary, mix_up: MixUp) {
+view Finding(day: Summary, earlier: [Summary], mix_up: MixUp) {
+  live recent = earlier[..min(earlier.size, pages_compared)].reversed()
+
   <article class="finding">
     <h4><span>"{mix_up.pair.name(day.floor)} "</span><span>{mix_up.strays}</span></h4>
     <Strokes count={mix_up.strays} rows={mix_up.strays.ceil_div(strokes.room_in(1))}/>
     <p class="evidence">{evidence(day, mix_up.pair).join(" ")}</p>
+    if not @recent.is_empty() {
+      <ol class="history" aria-label="On earlier pages">
+        for i, page in @recent key i {
+          <li>
+            "{locale.date(page.date, :month_and_day)} " <b>{page.strays_between(mix_up.pair)}</b>
+          </li>
+        }
+      </ol>
+    }
   </article>
 }
 

@@ -1,0 +1,61 @@
+import test_tabs { open_tab, wait }
+import ../helpers { confuse, find_strays, text_of, turn_the_page, turn_to }
+
+with test_tabs
+
+test "the page can't be turned on a parcel that's being carried" {
+  tab = open_tab("/")
+  find_strays(tab, "K14", ["M6"])
+  turn_to(tab, "Closing")
+  expect tab.is_disabled("Turn the page")
+  expect text_of(tab, ".turn-page p") == "First drop off the 1 parcel on the carry pile."
+}
+
+test "a stray from another tab stops a turn that's waiting for its answer" {
+  tab = open_tab("/")
+  tab.click("Belongs")
+  turn_to(tab, "Closing")
+  tab.click("Turn the page")
+  open_tab("/").click("Belongs in M6")
+  tab.click("Turn it")
+  expect text_of(tab, ".figures dd") == "2 | 1 | 1 | 0/10" and tab.is_disabled("Turn the page")
+}
+
+test "turning asks first, and leaves a fresh page that Undo can't reach past" {
+  tab = open_tab("/")
+  confuse(tab, "K41", "K14", 1)
+  turn_to(tab, "Closing")
+  tab.click("Turn the page")
+  expect text_of(tab, "dialog").contains("10 cages aren’t closed.")
+  tab.click("Not yet")
+  turn_the_page(tab)
+  expect text_of(tab, ".sign") == "K14" and text_of(tab, ".figure") == "0"
+  expect tab.is_disabled("Undo")
+}
+
+test "a mix-up shows its count on earlier pages, which can still be read" {
+  tab = open_tab("/")
+  for (other, times) in [("K41", 3), ("M6", 1)] {
+    confuse(tab, "K14", other, times)
+    turn_the_page(tab)
+    wait(24h)
+  }
+
+  tab.reload()
+  confuse(tab, "K41", "K14", 2)
+  turn_to(tab, "Closing")
+  expect text_of(tab, ".history li") == "Mar 1 3 | Mar 2 0"
+  for _ in 0..2 { tab.click("Earlier page") }
+  expect text_of(tab, ".date") == "Monday, March 1, 2027"
+  expect text_of(tab, ".finding h4") == "K14 and K41 3" and text_of(tab, ".history li") == ""
+  expect tab.is_disabled("Earlier page") and not tab.is_visible("Turn the page")
+}
+
+test "a page that's left open overnight says so" {
+  tab = open_tab("/")
+  tab.click("Belongs")
+  expect not tab.is_visible("Finish it")
+  wait(24h)
+  tab.click("Finish it")
+  expect tab.is_visible("Turn the page")
+}
