@@ -5,6 +5,7 @@ import ./desk
 import ./ui/carry_pile { CarryPile }
 import ./ui/closing { Closing }
 import ./ui/counter { Counter }
+import ./ui/floor_page { FloorPage }
 
 // Turning the page can't be undone, so it's always asked about first.
 claim before desk.turn_page() { dialog.confirm returned true }
@@ -13,6 +14,7 @@ table Leaf | title: Str {
   count    | "Count"
   carry    | "Carry"
   closing  | "Closing"
+  floor    | "Floor"
 }
 
 view Page() {
@@ -37,6 +39,7 @@ view Page() {
           :count => <Counter on.finish={@leaf = :closing}/>
           :carry => <CarryPile/>
           :closing => <Closing on.turn={@leaf = :count}/>
+          :floor => <FloorPage/>
         }
       </tabs.Panel>
       <tabs.Tabs

@@ -13,7 +13,7 @@ pub const pages_kept = 30
 pub data Day { date: Date, floor: Floor, journal: Journal } where not journal.entries.is_empty()
 
 pub type Book {
-  pub readonly next_floor: Floor,
+  pub next_floor: Floor,  // The floor that the next day will begin on.
   pub readonly today: Day?,  // A day begins with its first entry, and takes that entry's date.
   pub readonly past: List<Summary>,  // The newest is first.
   pub cage_in_hand: Route,

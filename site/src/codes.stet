@@ -1,6 +1,6 @@
 // The codes on the cages' signs, and what makes two of them easy to mistake for each other.
 
-pub type Code = Text where is_code(it), "Use 2 to 4 letters or digits."
+pub type Code = Text where is_code(it)
 
 pub table Likeness | reason: Str {
   swapped          | "Two characters trade places."

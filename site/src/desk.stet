@@ -3,7 +3,9 @@ import locale
 import storage
 import time { Date }
 import ./book { Book }
+import ./codes { Code }
 import ./floor { Route }
+import ./summary
 import ./tally { Entry }
 
 live saved = storage.slot("daybook", Book(), area: :unsent, on.outside_change: @undone = none)
@@ -17,6 +19,8 @@ pub live daybook = @saved.value
 pub live todays_floor = @daybook.floor()
 pub live entries = @daybook.journal().entries
 pub live count = @daybook.journal().tally
+pub live pages = @daybook.pages()
+pub live recent_strays = summary.recent(@pages).flat_map(it => it.strays)
 pub live cage = @daybook.cage_in_hand
 
 fn local_date() -> Date { locale.local_date(Clock.now()) else time.date(Clock.now()) }
@@ -24,6 +28,7 @@ fn local_date() -> Date { locale.local_date(Clock.now()) else time.date(Clock.no
 // An entry is only refused if another tab got there first, and the page then shows that tab's work.
 pub fn write(entry: Entry) {
   date = local_date()
+  @date_now = date
   @saved.change(it => { _ = it.write(entry, date) })
   @undone = none
 }
@@ -32,14 +37,23 @@ pub fn undo() { @undone = @saved.change(it => it.undo()) }
 
 pub fn walk_to(route: Route) { @saved.change(it => it.cage_in_hand = route) }
 
+// Fails with CodeTaken, and changes nothing, if another cage has the code.
+pub fn change_cage(route: Route, code: Code, trading_with: Route?) {
+  @saved.change(it => {
+    it.next_floor.rewrite_sign(route, code)
+    if trading_with is some(other) { it.next_floor.swap(route, other) }
+  })
+}
+
 pub fn turn_page() -> Bool {
   @undone = none
   @saved.change(it => it.turn_page())
 }
 
+// A phone may be put away with the page open, and taken out again the next morning.
 task follow_the_date {
   loop {
-    await sleep(10s)
+    await Window.wait_for(["visibilitychange", "focus"])
     @date_now = local_date()
   }
 }

@@ -100,3 +100,25 @@ pub fn Floor.rewrite_sign(edit self, route: Route, code: Code) {
 
   @cages[Int(route)].code = code
 }
+
+// What someone has to do in the depot to make the floor `before` into this one.
+pub fn Floor.jobs_since(self, before: Floor) -> List<Text> {
+  var jobs = List<Text>()
+  for route in Route.all {
+    if @code(route) != before.code(route) {
+      jobs.push("Rewrite {before.code(route)} as {@code(route)}.")
+    }
+
+    if @bay(route) != before.bay(route) {
+      row = if @bay(route) < bays_in_row { "on the back wall" } else { "by the van doors" }
+      jobs.push("Wheel {@code(route)} to bay {@bay(route) % bays_in_row + 1} {row}.")
+    }
+  }
+
+  jobs
+}
+
+// The other cages whose signs look like `code`.
+pub fn Floor.look_alikes(self, route: Route, code: Str) -> List<Route> {
+  Route.all.filter(other => other != route and codes.likeness(code, @code(other)) is not none)
+}

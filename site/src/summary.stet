@@ -40,3 +40,6 @@ pub fn Summary.strays_from(self, cause: Cause) -> Int {
 }
 
 pub fn Summary.strays_between(self, pair: Pair) -> Int { @strays.count(it => Pair.of(it) == pair) }
+
+// About a working week of the pages, which have the newest first.
+pub fn recent(pages: [Summary]) -> [Summary] { pages[..min(pages.size, 5)] }

@@ -13,17 +13,15 @@ import ./turn_page { TurnPage }
 pub view Closing(on.turn) {
   var pages_back = 0
 
-  live pages = desk.daybook.pages()
-
   // Undo, or another tab, can take away the page that was being read.
-  live shown = min(@pages_back, @pages.size - 1)
+  live shown = min(@pages_back, desk.pages.size - 1)
 
-  if @pages.get(@shown) is some(day) {
+  if desk.pages.get(@shown) is some(day) {
     <nav aria-label="Days">
       <button
         class="ghost"
         aria-label="Earlier page"
-        disabled={@shown == @pages.size - 1}
+        disabled={@shown == desk.pages.size - 1}
         on.click={@pages_back = @shown + 1}
       >
         <Icon name={icons.chevron_left}/>
@@ -38,7 +36,7 @@ pub view Closing(on.turn) {
         <Icon name={icons.chevron_right}/>
       </button>
     </nav>
-    <Report day={day} earlier={@pages[@shown + 1..]}/>
+    <Report day={day} earlier={desk.pages[@shown + 1..]}/>
     if @shown == 0 and desk.daybook.today is not none { <TurnPage day={day} on.turn={on.turn()}/> }
   } else {
     <section class="part">

@@ -5,8 +5,6 @@ import ../summary { Summary }
 import ../tally { Stray }
 import ./strokes { Strokes }
 
-const pages_compared = 5
-
 pub view Findings(day: Summary, earlier: [Summary], cause: Cause, found: [MixUp]) {
   <section class="part findings {cause.name}" aria-label={cause.title}>
     <div class="heading">
@@ -20,7 +18,7 @@ pub view Findings(day: Summary, earlier: [Summary], cause: Cause, found: [MixUp]
 }
 
 view Finding(day: Summary, earlier: [Summary], mix_up: MixUp) {
-  live recent = earlier[..min(earlier.size, pages_compared)].reversed()
+  live recent = summary.recent(earlier).reversed()
 
   <article class="finding">
     <h4><span>"{mix_up.pair.name(day.floor)} "</span><span>{mix_up.strays}</span></h4>

@@ -55,7 +55,9 @@ test "a page that's left open overnight says so" {
   tab = open_tab("/")
   tab.click("Belongs")
   expect not tab.is_visible("Finish it")
+  tab.hide()
   wait(24h)
+  tab.show()
   tab.click("Finish it")
   expect tab.is_visible("Turn the page")
 }

@@ -1,0 +1,65 @@
+import ../codes
+import ../desk
+import ../floor { Route }
+import ./sheet { Sheet }
+
+const code_rule = "Use 2 to 4 letters or digits."
+
+pub view CageForm(route: Route, on.close) {
+  var typed: Text = desk.daybook.next_floor.code(route)
+  var trading_with: Route? = none
+  var problem = ""
+
+  live layout = desk.daybook.next_floor
+  live similar = @layout.look_alikes(route, codes.read(@typed) else "").map(it => @layout.code(it))
+
+  fn save() {
+    code = codes.read(@typed) else {
+      @problem = code_rule
+      return
+    }
+
+    desk.change_cage(route, code, @trading_with) catch taken {
+      @problem = "{taken.by.place} already has that code."
+      return
+    }
+
+    on.close()
+  }
+
+  <Sheet title="The {route.place} cage" on.close={on.close()}>
+    <form on.submit={save()}>
+      <label>
+        "Code on its sign"
+        <input
+          autocapitalize="characters"
+          autocomplete="off"
+          spellcheck="false"
+          value={edit @typed}
+          on.input={@problem = ""}
+        />
+      </label>
+      <p class="code-hint aside" aria-live="polite">
+        if not @problem.is_empty() {
+          <span class="danger">{@problem}</span>
+        } else if codes.read(@typed) is none {
+          {code_rule}
+        } else if not @similar.is_empty() {
+          "That looks like {@similar.join(" and ")}."
+        } else {
+          "That looks like no other sign."
+        }
+      </p>
+      <label>
+        "Trade places with"
+        <select value={edit @trading_with}>
+          <option value="">"Leave it where it is"</option>
+          for other in @layout.walking_order() if other != route {
+            <option value={other.name}>"{@layout.code(other)} {other.place}"</option>
+          }
+        </select>
+      </label>
+      <footer><button class="primary">"Save"</button></footer>
+    </form>
+  </Sheet>
+}

@@ -1,0 +1,64 @@
+// Where the lead moves cages and rewrites signs.
+import ../desk
+import ../floor { Route }
+import ../mix_ups { Pair }
+import ./cage_form { CageForm }
+import ./plan { Cage, Plan }
+
+pub view FloorPage() {
+  var editing: Route? = none
+
+  live layout = desk.daybook.next_floor
+  live jobs = @layout.jobs_since(desk.pages.first()?.floor else @layout)
+
+  <section class="part floor-page">
+    <h2>"The floor"</h2>
+    <p class="aside">
+      "Tap a cage to move it or rewrite its sign."
+      if desk.daybook.today is not none { " Changes begin when you turn the page." }
+    </p>
+    <p class="wall caps">"Back wall"</p>
+    <Plan layout={@layout} strays={desk.recent_strays} shows_causes={true}>
+      view cage(route) {
+        <button class="plain" aria-label="Change {@layout.code(route)}" on.click={@editing = route}>
+          <Cage layout={@layout} route={route}/>
+        </button>
+      }
+    </Plan>
+    <p class="doors caps">"Van doors"</p>
+    if not desk.recent_strays.is_empty() {
+      <p class="aside">
+        "These are the last five pages’ strays. An arc keeps its color while its cages are "
+        <span class="neighbors">"neighbors"</span>", "
+        <span class="look_alike">"look-alikes"</span>
+        " or "
+        <span class="both">"both"</span>"."
+      </p>
+    }
+    if not @jobs.is_empty() {
+      <h3 class="caps">"Before the next sort"</h3>
+      <ul class="jobs">
+        for job in @jobs { <li>{job}</li> }
+      </ul>
+    }
+    <h3 class="caps">"Signs that look alike"</h3>
+    <LookAlikes/>
+  </section>
+  if @editing is some(route) { <CageForm route={route} on.close={@editing = none}/> }
+}
+
+view LookAlikes() {
+  live layout = desk.daybook.next_floor
+  live pairs = Route.all.flat_map(first => {
+    later = @layout.look_alikes(first, @layout.code(first)).filter(it => Int(first) < Int(it))
+    later.map(second => Pair { first, second })
+  })
+
+  <ul class="look-alikes">
+    for pair in @pairs key pair {
+      likeness = @layout.likeness(pair.first, pair.second) else continue
+      <li><b>"{pair.name(@layout)}. "</b>{likeness.reason}</li>
+    }
+    if @pairs.is_empty() { <li>"None. Every sign is distinct."</li> }
+  </ul>
+}

@@ -1,0 +1,49 @@
+import test_tabs { open_tab }
+import ../helpers { confuse, text_of, turn_the_page, turn_to }
+
+with test_tabs
+
+const first_floor = "K14 | M6 | N6 | T29 | B80 | S52 | B30 | H7 | K41 | S25"
+
+test "changes wait for the next page, and never change why a past stray happened" {
+  tab = open_tab("/")
+  confuse(tab, "M6", "N6", 2)
+  turn_to(tab, "Floor")
+  tab.click("Change M6")
+  tab.type("Code on its sign", "mill")
+  tab.type("Trade places with", "H7 Harbor")
+  tab.click("Save")
+  expect text_of(tab, ".jobs li")
+    == "Rewrite M6 as MILL. | Wheel MILL to bay 3 by the van doors. | Wheel H7 to bay 2 on the back wall."
+  expect text_of(tab, ".look-alikes b") == "K14 and K41. | B80 and B30. | S52 and S25."
+  expect text_of(tab, ".floor-page .aisle .neither text") == "2"
+  turn_to(tab, "Count")
+  expect text_of(tab, ".stray-plan .code") == first_floor
+  turn_the_page(tab)
+  expect text_of(tab, ".stray-plan .code")
+    == "K14 | H7 | N6 | T29 | B80 | S52 | B30 | MILL | K41 | S25"
+  turn_to(tab, "Closing")
+  expect text_of(tab, ".both h4") == "M6 and N6 2"
+}
+
+test "a bad code is refused with its reason, and half a form changes nothing" {
+  tab = open_tab("/")
+  turn_to(tab, "Floor")
+  tab.click("Change H7")
+  tab.type("Code on its sign", "t92")
+  expect text_of(tab, ".code-hint") == "That looks like T29."
+  tab.type("Trade places with", "M6 Millbrook")
+  for (typed, problem) in [
+    ("", "Use 2 to 4 letters or digits."),
+    ("k14", "Kiln Lane already has that code."),
+  ] {
+    tab.type("Code on its sign", typed)
+    tab.click("Save")
+    expect text_of(tab, ".code-hint") == problem
+  }
+
+  tab.click("Cancel")
+  expect text_of(tab, ".floor-page .code") == first_floor
+  tab.click("Change H7")
+  expect tab.value("Code on its sign") == "H7"
+}
