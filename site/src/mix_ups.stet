@@ -42,6 +42,13 @@ pub fn Pair.cause(self, floor: Floor) -> Cause {
   cause_when(floor.are_neighbors(@first, @second), floor.likeness(@first, @second) is not none)
 }
 
+// Whether something that the pair had in common on one floor is gone on the next.
+pub fn Pair.is_eased(self, before: Floor, after: Floor) -> Bool {
+  is_parted = before.are_neighbors(@first, @second) and not after.are_neighbors(@first, @second)
+  was_alike = before.likeness(@first, @second) is not none
+  is_parted or (was_alike and after.likeness(@first, @second) is none)
+}
+
 // The worst mix-up comes first.
 pub fn gather(strays: [Stray], floor: Floor) -> List<MixUp> {
   claim every mix_up in result {

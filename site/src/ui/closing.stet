@@ -36,7 +36,7 @@ pub view Closing(on.turn) {
         <Icon name={icons.chevron_right}/>
       </button>
     </nav>
-    <Report day={day} earlier={desk.pages[@shown + 1..]}/>
+    <Report day={day} earlier={desk.pages[@shown + 1..]} is_latest={@shown == 0}/>
     if @shown == 0 and desk.daybook.today is not none { <TurnPage day={day} on.turn={on.turn()}/> }
   } else {
     <section class="part">
@@ -48,7 +48,7 @@ pub view Closing(on.turn) {
   }
 }
 
-view Report(day: Summary, earlier: [Summary]) {
+view Report(day: Summary, earlier: [Summary], is_latest: Bool) {
   live found = mix_ups.gather(day.strays, day.floor)
 
   <section class="part overview">
@@ -64,7 +64,7 @@ view Report(day: Summary, earlier: [Summary]) {
 
     // That one of the two main causes is absent is a finding in itself.
     if cause is :neighbors | :look_alike or not of_cause.is_empty() {
-      <Findings day={day} earlier={earlier} cause={cause} found={of_cause}/>
+      <Findings day={day} earlier={earlier} cause={cause} found={of_cause} is_latest={is_latest}/>
     }
   }
   <CageLedger day={day}/>

@@ -64,3 +64,22 @@ test "the big button leads round the whole floor to the closing page" {
   expect text_of(tab, ".figures dd") == "10 | 0 | 0 | 10/10"
   expect tab.is_visible("A clean sheet.") and tab.is_visible("Clear for the vans")
 }
+
+test "a repeated mix-up comes with a remedy, which one tap plans for the next page" {
+  tab = open_tab("/")
+  count_a_muddled_morning(tab)
+  turn_to(tab, "Closing")
+
+  // Swapping B80 with M6 parts T29 from B80, and also M6 from N6.
+  expect text_of(tab, ".suggestion")
+    == "Swap B80 with M6 | Rewrite K14 as KILN | Rewrite M6 as MILL"
+  tab.click("Rewrite K14 as KILN")
+  tab.click("Swap B80 with M6")
+  expect tab.count(css(".suggestion .stamp")) == 3
+  turn_to(tab, "Floor")
+  expect tab.texts(css(".jobs li")) == [
+    "Rewrite K14 as KILN.",
+    "Wheel M6 to bay 5 on the back wall.",
+    "Wheel B80 to bay 2 on the back wall.",
+  ]
+}

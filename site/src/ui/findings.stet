@@ -4,8 +4,9 @@ import ../mix_ups { Cause, MixUp, Pair }
 import ../summary { Summary }
 import ../tally { Stray }
 import ./strokes { Strokes }
+import ./suggestion { Suggestion }
 
-pub view Findings(day: Summary, earlier: [Summary], cause: Cause, found: [MixUp]) {
+pub view Findings(day: Summary, earlier: [Summary], cause: Cause, found: [MixUp], is_latest: Bool) {
   <section class="part findings {cause.name}" aria-label={cause.title}>
     <div class="heading">
       <h3>{cause.title}</h3>
@@ -13,7 +14,12 @@ pub view Findings(day: Summary, earlier: [Summary], cause: Cause, found: [MixUp]
         if found.is_empty() { "None." } else { {cause.advice} }
       </p>
     </div>
-    for mix_up in found key mix_up.pair { <Finding day={day} earlier={earlier} mix_up={mix_up}/> }
+    for mix_up in found key mix_up.pair {
+      <Finding day={day} earlier={earlier} mix_up={mix_up}/>
+
+      // One stray may be bad luck, and is no reason to rearrange the depot.
+      if is_latest and mix_up.strays > 1 { <Suggestion day={day} mix_up={mix_up}/> }
+    }
   </section>
 }
 
