@@ -48,6 +48,7 @@ button {
 
 button:not(.plain, .link, table *) { min-height: 2.75rem; height: auto; white-space: normal }
 button:not(.plain, .ghost, .link, .primary, .danger, [role=tab], table *) { border: 1px solid var(--ink); background: none }
+button.link { color: var(--ink); text-decoration: underline }
 
 .part { display: grid; grid-template-columns: minmax(0, 1fr); gap: 0.7rem; padding: 1rem 0.875rem; outline: none }
 .part h2 { font-size: 1.6rem; font-weight: 400; line-height: 1.15 }

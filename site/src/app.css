@@ -25,9 +25,6 @@ h1 {
   text-transform: uppercase;
 }
 
-.banner { margin: 0 0.875rem; padding: 0.3rem 0.5rem; background: var(--manila); font-size: 0.9rem; text-align: center }
-.banner button { font-weight: 700; text-decoration: underline }
-
 main { display: grid; flex: 1; grid-template: minmax(0, 1fr) auto / minmax(0, 1fr); min-height: 0 }
 .leaf { position: relative; margin: 0; padding: 0; overflow-y: auto; scrollbar-width: thin; scrollbar-color: var(--rule) transparent }
 

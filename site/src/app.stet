@@ -2,6 +2,7 @@ import locale
 import widgets/dialog
 import widgets/tabs
 import ./desk
+import ./ui/banner { Banner }
 import ./ui/carry_pile { CarryPile }
 import ./ui/closing { Closing }
 import ./ui/counter { Counter }
@@ -27,12 +28,7 @@ view Page() {
         if desk.daybook.today is some(day) { {locale.date(day.date)} } else { "A fresh page" }
       </p>
     </header>
-    if desk.daybook.today is some(day) and day.date < desk.date_now {
-      <p class="banner">
-        "An earlier day’s page is still open. "
-        <button class="link" on.click={@leaf = :closing}>"Finish it"</button>
-      </p>
-    }
+    <Banner on.finish={@leaf = :closing}/>
     <main>
       <tabs.Panel id="leaves" class="leaf" key={@leaf}>
         match @leaf {

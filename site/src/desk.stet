@@ -5,17 +5,21 @@ import time { Date }
 import ./book { Book }
 import ./codes { Code }
 import ./floor { Route }
+import ./sample
 import ./summary
 import ./tally { Entry }
 
 live saved = storage.slot("daybook", Book(), area: :unsent, on.outside_change: @undone = none)
+
+// While the sample is open, it stands in for the saved book.
+pub var specimen: Book? = none
 
 // The entry that Undo has just taken back, until the next one is made.
 pub var undone: Entry? = none
 
 pub var date_now = local_date()
 
-pub live daybook = @saved.value
+pub live daybook = @specimen else @saved.value
 pub live todays_floor = @daybook.floor()
 pub live entries = @daybook.journal().entries
 pub live count = @daybook.journal().tally
@@ -25,21 +29,26 @@ pub live cage = @daybook.cage_in_hand
 
 fn local_date() -> Date { locale.local_date(Clock.now()) else time.date(Clock.now()) }
 
+fn change<R: Owned, E>(make_change: pure fn(edit Book) -> R fails E) -> R fails E {
+  if edit @specimen is some(open) { return make_change(edit open) }
+  @saved.change(make_change)
+}
+
 // An entry is only refused if another tab got there first, and the page then shows that tab's work.
 pub fn write(entry: Entry) {
   date = local_date()
   @date_now = date
-  @saved.change(it => { _ = it.write(entry, date) })
+  change(it => { _ = it.write(entry, date) })
   @undone = none
 }
 
-pub fn undo() { @undone = @saved.change(it => it.undo()) }
+pub fn undo() { @undone = change(it => it.undo()) }
 
-pub fn walk_to(route: Route) { @saved.change(it => it.cage_in_hand = route) }
+pub fn walk_to(route: Route) { change(it => it.cage_in_hand = route) }
 
 // Fails with CodeTaken, and changes nothing, if another cage has the code.
 pub fn change_cage(route: Route, code: Code, trading_with: Route?) {
-  @saved.change(it => {
+  change(it => {
     it.next_floor.rewrite_sign(route, code)
     if trading_with is some(other) { it.next_floor.swap(route, other) }
   })
@@ -47,7 +56,17 @@ pub fn change_cage(route: Route, code: Code, trading_with: Route?) {
 
 pub fn turn_page() -> Bool {
   @undone = none
-  @saved.change(it => it.turn_page())
+  change(it => it.turn_page())
+}
+
+pub fn open_sample() {
+  @specimen = sample.week(@date_now)
+  @undone = none
+}
+
+pub fn close_sample() {
+  @specimen = none
+  @undone = none
 }
 
 // A phone may be put away with the page open, and taken out again the next morning.

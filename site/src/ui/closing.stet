@@ -44,6 +44,7 @@ pub view Closing(on.turn) {
       <p class="aside">
         "Once you’ve counted, this page sorts the strays by cause, and tells you whether to move a cage or rewrite its sign."
       </p>
+      <button on.click={desk.open_sample()}>"See a sample"</button>
     </section>
   }
 }

@@ -43,6 +43,12 @@ pub view FloorPage() {
     }
     <h3 class="caps">"Signs that look alike"</h3>
     <LookAlikes/>
+    if desk.specimen is none {
+      <p class="aside">
+        "Showing someone round? "
+        <button class="link" on.click={desk.open_sample()}>"Open the sample book"</button>
+      </p>
+    }
   </section>
   if @editing is some(route) { <CageForm route={route} on.close={@editing = none}/> }
 }

@@ -18,7 +18,12 @@ pub view UndoLine() {
           {describe(entry, desk.count, desk.todays_floor)}
         </span>
       } else {
-        <span class="last aside">"No entries yet."</span>
+        <span class="last aside">
+          "No entries yet. "
+          if desk.pages.is_empty() {
+            <button class="link" on.click={desk.open_sample()}>"Try a sample"</button>
+          }
+        </span>
       }
     </p>
     <button disabled={desk.entries.is_empty()} on.click={desk.undo()}>

@@ -1,0 +1,17 @@
+import test_tabs { open_tab }
+import ./helpers { count_parcels, text_of, turn_to }
+
+test "the sample can be played with, and leaves the real book alone" with test_tabs {
+  tab = open_tab("/")
+  count_parcels(tab, 2)
+  turn_to(tab, "Floor")
+  tab.click("Open the sample book")
+  turn_to(tab, "Closing")
+  expect text_of(tab, ".figures dd") == "318 | 19 | 4 | 7/10"
+  expect text_of(tab, ".look_alike .history b") == "5 | 6 | 5 | 0 | 1 | 2"
+  turn_to(tab, "Count")
+  count_parcels(tab, 1)
+  expect text_of(tab, ".figure") == "36"
+  tab.click("Back to my book")
+  expect text_of(tab, ".figure") == "2"
+}
