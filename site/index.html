@@ -6,6 +6,7 @@
   <meta name="description" content="A daybook for checking parcel cages, which shows the ones that keep getting confused.">
   <meta name="theme-color" content="#f5ecd6">
   <title>Stray Parcel Tally</title>
+  <link rel="icon" href="/icon.svg">
   %SCRIPTS%
   %STYLES%
 </head>

@@ -34,7 +34,7 @@
   --radius: 4px;
 }
 
-body { background: var(--cloth) }
+html, body { background: var(--cloth) }
 h1, h2, h3, h4, p, ul, ol, dl, dd { margin: 0 }
 ul, ol { padding: 0; list-style: none }
 

@@ -63,3 +63,10 @@ main { display: grid; flex: 1; grid-template: minmax(0, 1fr) auto / minmax(0, 1f
   font-size: 0.875rem;
   line-height: 1.35rem;
 }
+
+.spread { max-width: 62rem; height: min(100dvh - 2rem, 56rem); margin-top: max(1.5rem, 50dvh - 28rem); border-radius: 10px 10px 0 0 }
+.spread header { margin-inline: 1.875rem; padding-top: 0.9rem }
+.spread main { grid-template-columns: repeat(2, minmax(0, 1fr)) }
+.spread .leaf { padding: 0.5rem 1rem; box-shadow: inset 1.25rem 0 1.25rem -1.25rem #6b4e1c66 }
+.spread .left-page { box-shadow: inset -1.25rem 0 1.25rem -1.25rem #6b4e1c66 }
+.spread .index { grid-column: 1 / -1; padding-left: 52% }

@@ -1,4 +1,6 @@
 import locale
+import site
+import viewport
 import widgets/dialog
 import widgets/tabs
 import ./desk
@@ -7,6 +9,9 @@ import ./ui/carry_pile { CarryPile }
 import ./ui/closing { Closing }
 import ./ui/counter { Counter }
 import ./ui/floor_page { FloorPage }
+
+// A depot's signal can be poor, so the page keeps a copy of itself on the phone.
+const config = site.Config { offline: site.Offline {} }
 
 // Turning the page can't be undone, so it's always asked about first.
 claim before desk.turn_page() { dialog.confirm returned true }
@@ -19,22 +24,30 @@ table Leaf | title: Str {
 }
 
 view Page() {
-  var leaf = Leaf.count
+  var chosen = Leaf.count
 
-  <div class="daybook">
+  // On a wide screen the book lies open, with the count always on its left page.
+  live is_spread = viewport.width >= 900
+  live leaves = Leaf.all.filter(it => not (@is_spread and it == :count))
+  live leaf = if @leaves.has(@chosen) { @chosen } else { Leaf.closing }
+
+  <div class="daybook" class.spread={@is_spread}>
     <header>
       <h1>"Stray Parcel Tally"</h1>
       <p class="aside">
         if desk.daybook.today is some(day) { {locale.date(day.date)} } else { "A fresh page" }
       </p>
     </header>
-    <Banner on.finish={@leaf = :closing}/>
+    <Banner on.finish={@chosen = :closing}/>
     <main>
+      if @is_spread {
+        <div class="leaf left-page"><Counter on.finish={@chosen = :closing}/></div>
+      }
       <tabs.Panel id="leaves" class="leaf" key={@leaf}>
         match @leaf {
-          :count => <Counter on.finish={@leaf = :closing}/>
+          :count => <Counter on.finish={@chosen = :closing}/>
           :carry => <CarryPile/>
-          :closing => <Closing on.turn={@leaf = :count}/>
+          :closing => <Closing on.turn={@chosen = :count}/>
           :floor => <FloorPage/>
         }
       </tabs.Panel>
@@ -42,9 +55,9 @@ view Page() {
         id="leaves"
         class="index"
         aria-label="Pages"
-        items={Leaf.all}
+        items={@leaves}
         selected={@leaf}
-        on.select={@leaf = value}
+        on.select={@chosen = value}
       >
         view label(item) {
           {item.title}

@@ -1,10 +1,10 @@
-import test_tabs { css, open_blank_tab, open_tab }
-import ./helpers { count_parcels, go_to, take_step, text_of }
+import test_tabs { css, open_blank_tab }
+import ./helpers { count_parcels, go_to, open_phone, take_step, text_of, turn_to }
 
 with test_tabs
 
 test "each press adds one to the figure and one stroke, and Undo takes one back" {
-  tab = open_tab("/")
+  tab = open_phone()
   expect tab.is_disabled("Undo")
   count_parcels(tab, 7)
   tab.click("Undo")
@@ -14,7 +14,7 @@ test "each press adds one to the figure and one stroke, and Undo takes one back"
 }
 
 test "a hundred strokes are brought forward" {
-  tab = open_tab("/")
+  tab = open_phone()
   count_parcels(tab, 100)
   expect tab.count(css(".cage-card .strokes path")) == 100 and text_of(tab, ".forward") == ""
   count_parcels(tab, 1)
@@ -23,8 +23,8 @@ test "a hundred strokes are brought forward" {
 }
 
 test "the count and its Undo outlast a reload, and two tabs share them" {
-  tab = open_tab("/")
-  other = open_tab("/")
+  tab = open_phone()
+  other = open_phone()
   for _ in 0..3 {
     tab.click("Belongs")
     other.click("Belongs")
@@ -36,7 +36,7 @@ test "the count and its Undo outlast a reload, and two tabs share them" {
 }
 
 test "a cage is checked, closed and left for the next, and keeps its own count" {
-  tab = open_tab("/")
+  tab = open_phone()
   count_parcels(tab, 2)
   expect not tab.is_visible("Close K14")
   tab.click("Cage checked")
@@ -55,7 +55,7 @@ test "a cage is checked, closed and left for the next, and keeps its own count" 
 }
 
 test "a double tap on the way to the next cage counts nothing there" {
-  tab = open_tab("/")
+  tab = open_phone()
   tab.click("Cage checked")
   take_step(tab, "Close K14")
   tab.double_click("On to M6")
@@ -71,7 +71,7 @@ test "quick taps of a finger each count once" {
 }
 
 test "strays build up as threads between their two cages, and count in neither" {
-  tab = open_tab("/")
+  tab = open_phone()
   for code in ["K41", "M6", "K41"] { tab.click("Belongs in {code}") }
   go_to(tab, "K41")
   tab.click("Belongs in K14")
@@ -85,14 +85,14 @@ test "strays build up as threads between their two cages, and count in neither" 
 }
 
 test "tapping the cage in hand records nothing, and says so" {
-  tab = open_tab("/")
+  tab = open_phone()
   tab.click("Belongs in K14")
   expect tab.is_disabled("Undo")
   expect text_of(tab, ".prompt") == "That’s the cage you’re at. Nothing was counted."
 }
 
 test "a later stray reopens a closed cage, and one Undo reverses all of that" {
-  tab = open_tab("/")
+  tab = open_phone()
   tab.click("Cage checked")
   take_step(tab, "Close K14")
   take_step(tab, "On to M6")
@@ -104,7 +104,7 @@ test "a later stray reopens a closed cage, and one Undo reverses all of that" {
 }
 
 test "a cage can't close until its strays are dropped off, and their arcs stay" {
-  tab = open_tab("/")
+  tab = open_phone()
   for _ in 0..2 { tab.click("Belongs in M6") }
   go_to(tab, "M6")
   tab.click("Cage checked")
@@ -118,7 +118,7 @@ test "a cage can't close until its strays are dropped off, and their arcs stay" 
 }
 
 test "at a checked cage, a tap on the plan asks what it means" {
-  tab = open_tab("/")
+  tab = open_phone()
   count_parcels(tab, 3)
   tab.click("Cage checked")
   for (answer, in_cage, waiting) in [
@@ -131,4 +131,29 @@ test "at a checked cage, a tap on the plan asks what it means" {
     tab.click(answer)
     expect text_of(tab, ".figure") == in_cage and text_of(tab, ".waiting") == waiting
   }
+}
+
+test "a wide screen shows the count beside the closing page, which follows it" {
+  tab = open_phone()
+  tab.resize(1280, 800)
+  count_parcels(tab, 2)
+  tab.click("Belongs in K41")
+  expect text_of(tab, ".figures dd") == "3 | 1 | 1 | 0/10"
+}
+
+test "on a small phone, the big button is in reach and nothing runs off the side" {
+  tab = open_phone()
+  tab.resize(360, 640)
+  tab.click("Try a sample")
+  big = tab.bounding_box("Belongs")
+  expect big.height >= 80.0 and big.y + big.height <= tab.bounding_box(css(".index")).y
+  for title in ["Count", "Carry", "Closing", "Floor"] {
+    turn_to(tab, title)
+    expect not tab.overflows_horizontally(css(".leaf"))
+  }
+}
+
+test "random use never breaks the page" {
+  set_time_limit(120s)
+  open_phone().run_random_steps(60)
 }

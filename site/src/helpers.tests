@@ -1,4 +1,10 @@
-import test_tabs { BrowserTab, css, wait }
+import test_tabs { BrowserTab, css, open_tab, wait }
+
+pub fn open_phone() -> BrowserTab {
+  tab = open_tab("/")
+  tab.resize(390, 740)
+  tab
+}
 
 pub fn text_of(tab: BrowserTab, selector: Str) -> Text { tab.texts(css(selector)).join(" | ") }
 

@@ -1,8 +1,8 @@
-import test_tabs { open_tab }
-import ./helpers { count_parcels, text_of, turn_to }
+import test_tabs
+import ./helpers { count_parcels, open_phone, text_of, turn_to }
 
 test "the sample can be played with, and leaves the real book alone" with test_tabs {
-  tab = open_tab("/")
+  tab = open_phone()
   count_parcels(tab, 2)
   turn_to(tab, "Floor")
   tab.click("Open the sample book")

@@ -1,10 +1,10 @@
-import test_tabs { css, open_tab, wait }
-import ../helpers { count_parcels, find_strays, go_to, text_of, turn_to }
+import test_tabs { css, wait }
+import ../helpers { count_parcels, find_strays, go_to, open_phone, text_of, turn_to }
 
 with test_tabs
 
 test "the pile is in walking order, and a drop takes just that parcel off it" {
-  tab = open_tab("/")
+  tab = open_phone()
   find_strays(tab, "K14", ["S52", "S25", "M6"])
   turn_to(tab, "Carry")
   expect text_of(tab, ".address") == "M6 Millbrook | S25 Spinney | S52 Saltmarsh"
@@ -15,7 +15,7 @@ test "the pile is in walking order, and a drop takes just that parcel off it" {
 }
 
 test "a stray that's dropped in an unchecked cage is flagged, so it isn't counted twice" {
-  tab = open_tab("/")
+  tab = open_phone()
   find_strays(tab, "K14", ["M6"])
   turn_to(tab, "Carry")
   expect text_of(tab, ".origin") == "Found in K14. Leave it on top, and skip it when you check M6."
@@ -28,7 +28,7 @@ test "a stray that's dropped in an unchecked cage is flagged, so it isn't counte
 }
 
 test "a checked cage can be closed from the pile once its last stray is in" {
-  tab = open_tab("/")
+  tab = open_phone()
   tab.click("Cage checked")
   find_strays(tab, "M6", ["K14"])
   turn_to(tab, "Carry")

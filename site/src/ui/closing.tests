@@ -1,10 +1,10 @@
-import test_tabs { css, open_tab }
-import ../helpers { count_a_muddled_morning, find_strays, take_step, text_of, turn_to }
+import test_tabs { css }
+import ../helpers { count_a_muddled_morning, find_strays, open_phone, take_step, text_of, turn_to }
 
 with test_tabs
 
 test "the closing page separates neighbors from look-alikes" {
-  tab = open_tab("/")
+  tab = open_phone()
   count_a_muddled_morning(tab)
   turn_to(tab, "Closing")
   expect text_of(tab, ".verdict > *")
@@ -24,7 +24,7 @@ test "the closing page separates neighbors from look-alikes" {
 }
 
 test "a delivery moves a parcel between the figures, and leaves the mistake on the page" {
-  tab = open_tab("/")
+  tab = open_phone()
   count_a_muddled_morning(tab)
   turn_to(tab, "Closing")
   expect text_of(tab, ".figures dd") == "15 | 10 | 10 | 0/10"
@@ -39,7 +39,7 @@ test "a delivery moves a parcel between the figures, and leaves the mistake on t
 }
 
 test "the verdict owns up to single strays and to ties" {
-  tab = open_tab("/")
+  tab = open_phone()
   for verdict in [
     "No two cages were confused more than once.",
     "K14 and M6 were confused most, 2 times, level with 1 other pair.",
@@ -52,7 +52,7 @@ test "the verdict owns up to single strays and to ties" {
 }
 
 test "the big button leads round the whole floor to the closing page" {
-  tab = open_tab("/")
+  tab = open_phone()
   for i, code in ["K14", "M6", "N6", "T29", "B80", "S25", "K41", "H7", "B30", "S52"] {
     if i > 0 { take_step(tab, "On to {code}") }
     tab.click("Belongs")
@@ -66,7 +66,7 @@ test "the big button leads round the whole floor to the closing page" {
 }
 
 test "a repeated mix-up comes with a remedy, which one tap plans for the next page" {
-  tab = open_tab("/")
+  tab = open_phone()
   count_a_muddled_morning(tab)
   turn_to(tab, "Closing")
 

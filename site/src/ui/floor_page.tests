@@ -1,12 +1,12 @@
-import test_tabs { open_tab }
-import ../helpers { confuse, text_of, turn_the_page, turn_to }
+import test_tabs
+import ../helpers { confuse, open_phone, text_of, turn_the_page, turn_to }
 
 with test_tabs
 
 const first_floor = "K14 | M6 | N6 | T29 | B80 | S52 | B30 | H7 | K41 | S25"
 
 test "changes wait for the next page, and never change why a past stray happened" {
-  tab = open_tab("/")
+  tab = open_phone()
   confuse(tab, "M6", "N6", 2)
   turn_to(tab, "Floor")
   tab.click("Change M6")
@@ -27,7 +27,7 @@ test "changes wait for the next page, and never change why a past stray happened
 }
 
 test "a bad code is refused with its reason, and half a form changes nothing" {
-  tab = open_tab("/")
+  tab = open_phone()
   turn_to(tab, "Floor")
   tab.click("Change H7")
   tab.type("Code on its sign", "t92")

@@ -1,10 +1,10 @@
-import test_tabs { open_tab, wait }
-import ../helpers { confuse, find_strays, text_of, turn_the_page, turn_to }
+import test_tabs { wait }
+import ../helpers { confuse, find_strays, open_phone, text_of, turn_the_page, turn_to }
 
 with test_tabs
 
 test "the page can't be turned on a parcel that's being carried" {
-  tab = open_tab("/")
+  tab = open_phone()
   find_strays(tab, "K14", ["M6"])
   turn_to(tab, "Closing")
   expect tab.is_disabled("Turn the page")
@@ -12,17 +12,17 @@ test "the page can't be turned on a parcel that's being carried" {
 }
 
 test "a stray from another tab stops a turn that's waiting for its answer" {
-  tab = open_tab("/")
+  tab = open_phone()
   tab.click("Belongs")
   turn_to(tab, "Closing")
   tab.click("Turn the page")
-  open_tab("/").click("Belongs in M6")
+  open_phone().click("Belongs in M6")
   tab.click("Turn it")
   expect text_of(tab, ".figures dd") == "2 | 1 | 1 | 0/10" and tab.is_disabled("Turn the page")
 }
 
 test "turning asks first, and leaves a fresh page that Undo can't reach past" {
-  tab = open_tab("/")
+  tab = open_phone()
   confuse(tab, "K41", "K14", 1)
   turn_to(tab, "Closing")
   tab.click("Turn the page")
@@ -34,7 +34,7 @@ test "turning asks first, and leaves a fresh page that Undo can't reach past" {
 }
 
 test "a mix-up shows its count on earlier pages, which can still be read" {
-  tab = open_tab("/")
+  tab = open_phone()
   for (other, times) in [("K41", 3), ("M6", 1)] {
     confuse(tab, "K14", other, times)
     turn_the_page(tab)
@@ -52,7 +52,7 @@ test "a mix-up shows its count on earlier pages, which can still be read" {
 }
 
 test "a page that's left open overnight says so" {
-  tab = open_tab("/")
+  tab = open_phone()
   tab.click("Belongs")
   expect not tab.is_visible("Finish it")
   tab.hide()
