@@ -46,7 +46,7 @@ view Page() {
       <tabs.Panel id="leaves" class="leaf" key={@leaf}>
         match @leaf {
           :count => <Counter on.finish={@chosen = :closing}/>
-          :carry => <CarryPile/>
+          :carry => <CarryPile has_undo={not @is_spread}/>
           :closing => <Closing on.turn={@chosen = :count}/>
           :floor => <FloorPage/>
         }

@@ -157,3 +157,9 @@ test "random use never breaks the page" {
   set_time_limit(120s)
   open_phone().run_random_steps(60)
 }
+
+test "a double tap on Cage checked leaves the cage checked" {
+  tab = open_phone()
+  tab.double_click("Cage checked")
+  expect text_of(tab, ".undo-line .last") == "No. 1 K14 checked"
+}

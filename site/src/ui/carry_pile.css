@@ -1,3 +1,14 @@
+section.pile { display: flex; flex-direction: column; min-height: 100%; padding-bottom: 0 }
+
+.foot {
+  position: sticky;
+  bottom: 0;
+  margin: auto -0.875rem 0;
+  padding: 0.6rem 0.875rem;
+  border-top: 1px solid var(--rule);
+  background: var(--paper);
+}
+
 .tags { display: grid; gap: 0.5rem }
 
 /* A manila luggage tag, with clipped corners and an eyelet. */

@@ -2,8 +2,9 @@
 import ../desk
 import ../floor { Route }
 import ../round
+import ./undo_line { UndoLine }
 
-pub view CarryPile() {
+pub view CarryPile(has_undo: Bool) {
   // A tag stays a moment after its drop, so the next one doesn't slide under a second tap.
   var just_dropped = List<Size>()
 
@@ -28,7 +29,7 @@ pub view CarryPile() {
     await sleep(400ms)
   }
 
-  <section class="part" tabindex="-1">
+  <section class="part pile" tabindex="-1">
     <h2>"The carry pile"</h2>
     if @tags.is_empty() {
       <p class="aside">"Nothing to carry. A stray waits here until you drop it off."</p>
@@ -47,6 +48,7 @@ pub view CarryPile() {
         }
       </div>
     }
+    if has_undo { <div class="foot"><UndoLine/></div> }
   </section>
 }
 

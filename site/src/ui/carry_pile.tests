@@ -40,3 +40,14 @@ test "a checked cage can be closed from the pile once its last stray is in" {
   turn_to(tab, "Count")
   expect text_of(tab, ".stray-plan .closed .code") == "K14"
 }
+
+test "a double tap drops one parcel, and Undo puts it back on the pile" {
+  tab = open_phone()
+  find_strays(tab, "K14", ["M6", "M6"])
+  turn_to(tab, "Carry")
+  tab.double_click("Drop off parcel 1 at M6")
+  expect text_of(tab, ".pile-size") == "1"
+  tab.click("Undo")
+  expect text_of(tab, ".pile-size") == "2" and text_of(tab, ".undo-line del") == "Dropped off at M6"
+  expect text_of(tab, ".undo-line .last") == "No. 2 Stray in K14, for M6"
+}

@@ -3,7 +3,7 @@ import browser
 import ../desk
 import ../round { Step }
 
-// For this long after the big button has changed its job, a press is taken for a double tap.
+// For this long after a button has changed its job, a press is taken for a double tap.
 const settling_time = 400ms
 
 pub view Controls(on.finish) {
@@ -13,6 +13,13 @@ pub view Controls(on.finish) {
   action settle() {
     restart if running
 
+    await sleep(settling_time)
+  }
+
+  action toggle_checked() {
+    skip if running
+
+    desk.write(if @step == :count { :checked(desk.cage) } else { :reopened(desk.cage) })
     await sleep(settling_time)
   }
 
@@ -30,11 +37,7 @@ pub view Controls(on.finish) {
   }
 
   <div class="controls">
-    <button
-      on.click={desk.write(
-        if @step == :count { :checked(desk.cage) } else { :reopened(desk.cage) }
-      )}
-    >
+    <button on.click={toggle_checked()}>
       if @step == :count { "Cage checked" } else { "Count more" }
     </button>
     <button
