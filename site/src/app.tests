@@ -163,3 +163,23 @@ test "a double tap on Cage checked leaves the cage checked" {
   tab.double_click("Cage checked")
   expect text_of(tab, ".undo-line .last") == "No. 1 K14 checked"
 }
+
+test "when storage is full, the count goes on, and is saved once there's room" {
+  tab = open_phone()
+  count_parcels(tab, 1)
+  tab.set_storage_full(true)
+  count_parcels(tab, 2)
+  expect text_of(tab, ".figure") == "3"
+  expect text_of(tab, ".banner") == "This browser isn’t saving the book. Keep the page open."
+  tab.set_storage_full(false)
+  count_parcels(tab, 1)
+  tab.reload()
+  expect text_of(tab, ".figure") == "4" and text_of(tab, ".banner") == ""
+}
+
+test "a damaged book is reported" {
+  tab = open_phone()
+  tab.store(:unsent, "daybook", "smudged")
+  tab.reload()
+  expect text_of(tab, ".banner") == "The saved book couldn’t be read, so this is a new one."
+}

@@ -9,7 +9,13 @@ import ./sample
 import ./summary
 import ./tally { Entry }
 
-live saved = storage.slot("daybook", Book(), area: :unsent, on.outside_change: @undone = none)
+live saved = storage.slot(
+  "daybook",
+  Book(),
+  area: :unsent,
+  shows_notice: false,
+  on.outside_change: @undone = none,
+)
 
 // While the sample is open, it stands in for the saved book.
 pub var specimen: Book? = none
@@ -20,6 +26,8 @@ pub var undone: Entry? = none
 pub var date_now = local_date()
 
 pub live daybook = @specimen else @saved.value
+pub live is_unreadable = @saved.is_unreadable
+pub live is_unsaved = @saved.has_failed
 pub live todays_floor = @daybook.floor()
 pub live entries = @daybook.journal().entries
 pub live count = @daybook.journal().tally
