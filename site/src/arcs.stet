@@ -1,4 +1,4 @@
-// Lays out the arcs in the aisle, with a thread for each stray and a number for each pair.
+// Lays out the arcs in the aisle, with a thread for each stray.
 import ./floor { Bay, Floor, bays_in_row }
 import ./mix_ups { MixUp }
 
@@ -7,20 +7,23 @@ pub const aisle_length = bay_width * F64(bays_in_row)
 pub const aisle_width = 150.0
 pub const label_radius = 14.0
 
+// On a bad morning, numbering every arc would bury the worst ones, which come first.
+const arcs_numbered = 8
+
 pub data Point { x: F64, y: F64 }
-pub data Arc { mix_up: MixUp, threads: List<Curve>, label: Point }
+pub data Arc { mix_up: MixUp, threads: List<Curve>, label: Point? }
 
 // A cubic Bézier curve.
 pub data Curve { start: Point, leaving: Point, arriving: Point, end: Point }
 
 pub fn lay_out(found: [MixUp], floor: Floor) -> List<Arc> {
   bays = found.map(it => (floor.bay(it.pair.first), floor.bay(it.pair.second)))
-  spines = bays.map(((from, to)) => curve(from, to, 0.0))
+  spines = bays[..min(bays.size, arcs_numbered)].map(((from, to)) => curve(from, to, 0.0))
   var laid = List<Arc>()
   for i, mix_up in found {
     (from, to) = bays[i]
     threads = List.filled_by(mix_up.strays, it => curve(from, to, fan_out(it, mix_up.strays)))
-    label = place_label(spines[i], spines, laid.map(it => it.label))
+    label = spines.get(i).map(spine => place_label(spine, spines, laid.filter_map(it => it.label)))
     laid.push(Arc { mix_up, threads, label })
   }
 

@@ -1,3 +1,4 @@
+import ./floor { Route }
 import ./tally { Stray }
 
 test "two arcs that cross in the middle keep their numbers apart, and off the crossing" {
@@ -5,9 +6,16 @@ test "two arcs that cross in the middle keep their numbers apart, and off the cr
     Stray { found_in: :kiln_lane, belongs_in: :spinney },
     Stray { found_in: :bell_hill, belongs_in: :saltmarsh },
   ]
-  laid = lay_out(mix_ups.gather(crossing, Floor()), Floor())
-  expect laid.all(it => it.label.distance_to(Point { x: 250.0, y: 75.0 }) >= 28.0)
-  expect laid[0].label.distance_to(laid[1].label) >= 28.0
+  labels = lay_out(mix_ups.gather(crossing, Floor()), Floor()).filter_map(it => it.label)
+  expect labels.all(it => it.distance_to(Point { x: 250.0, y: 75.0 }) >= 28.0)
+  expect labels[0].distance_to(labels[1]) >= 28.0
+}
+
+test "of nine arcs, the worst eight are numbered" {
+  var strays = Route.all[1..].map(it => Stray { found_in: :kiln_lane, belongs_in: it })
+  strays.push(Stray { found_in: :spinney, belongs_in: :kiln_lane })
+  bare = lay_out(mix_ups.gather(strays, Floor()), Floor()).filter(it => it.label is none)
+  expect bare.map(it => it.mix_up.pair.name(Floor())) == ["K14 and K41"]
 }
 
 test "every stray has a thread, which stays in the aisle" (strays: List<Stray>) {

@@ -10,8 +10,8 @@ pub view CageLedger(day: Summary) {
   live columns = [
     data_table.column("code", "Cage", sortable: false),
     data_table.column("in_cage", "Holds", numeric: true),
-    data_table.column("found_here", "Took", numeric: true),
-    data_table.column("found_elsewhere", "Lost", numeric: true),
+    data_table.column("found_here", "From", numeric: true),
+    data_table.column("found_elsewhere", "For", numeric: true),
     data_table.column("stage", "State", sortable: false),
   ]
   live table = data_table.table(lines(day), line => line.code, @columns)
@@ -20,7 +20,7 @@ pub view CageLedger(day: Summary) {
     <h3>"Cage by cage"</h3>
     <data_table.Table table={@table} label="Cage by cage" cards={false}/>
     <p class="aside">
-      "A cage took the strays that were found in it, and lost those that belonged in it."
+      "“From” counts the strays taken out of a cage, and “For” those that belonged in it."
     </p>
   </section>
 }

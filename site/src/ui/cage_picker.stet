@@ -10,6 +10,7 @@ pub view CagePicker(on.close) {
         <button
           class="plain {stage.name}"
           aria-label="Go to {code}"
+          aria-describedby="state-{route.name}"
           aria-current={if route == desk.cage { "true" }}
           on.click={
             desk.walk_to(route)
@@ -17,7 +18,9 @@ pub view CagePicker(on.close) {
           }
         >
           <span><b>{code}</b>" {route.place} "</span>
-          <small>"{stage.label}, {desk.count.in_cage(route)} in cage"</small>
+          <small id="state-{route.name}">
+            "{stage.label}, {desk.count.in_cage(route)} in cage"
+          </small>
         </button>
       }
     </div>

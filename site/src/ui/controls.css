@@ -3,7 +3,8 @@
   flex: 1 0 5.25rem;
   grid-template-columns: 5.5rem 1fr;
   gap: 0.5rem;
-  max-height: 11rem;
+  max-height: 10rem;
+  margin-top: 0.25rem;
 }
 
 button { padding: 0.25rem; line-height: 1.15 }

@@ -5,6 +5,7 @@
 .aisle { grid-area: 2 / 1 / 3 / -1; width: 100%; color: var(--red) }
 path { fill: none; stroke: currentColor; stroke-width: 2.2; stroke-linecap: round; animation: appear 0.5s }
 .carried { stroke-dasharray: 1 6; stroke-width: 2.8 }
+.minor { opacity: 0.3 }
 circle { fill: var(--label); stroke: currentColor; stroke-width: 1.5 }
 text { fill: currentColor; font-size: 19px; font-weight: 700; text-anchor: middle; dominant-baseline: central }
 .aisle-name { fill: #9d8d6b; font-style: italic; font-weight: 400; letter-spacing: 0.35em }

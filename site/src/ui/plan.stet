@@ -30,16 +30,17 @@ pub view Plan(
       }
       for arc in @laid key arc.mix_up.pair {
         delivered = arc.threads.size - carried.count(it => Pair.of(it) == arc.mix_up.pair)
-        <g class={if shows_causes { arc.mix_up.cause.name }}>
+        <g class={if shows_causes { arc.mix_up.cause.name }} class.minor={arc.label is none}>
           for i, thread in arc.threads key i {
             <path d={thread.path()} class.carried={i >= delivered}/>
           }
         </g>
       }
       for arc in @laid key arc.mix_up.pair {
+        label = arc.label else continue
         <g class={if shows_causes { arc.mix_up.cause.name }}>
-          <circle cx={arc.label.x} cy={arc.label.y} r={arcs.label_radius}/>
-          <text x={arc.label.x} y={arc.label.y}>{arc.mix_up.strays}</text>
+          <circle cx={label.x} cy={label.y} r={arcs.label_radius}/>
+          <text x={label.x} y={label.y}>{arc.mix_up.strays}</text>
         </g>
       }
     </svg>

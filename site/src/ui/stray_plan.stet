@@ -41,7 +41,12 @@ view CageButton(route: Route, on.tap) {
   live stage = desk.count.stage(route)
   live waiting = desk.count.waiting_for(route)
 
-  <button class="plain" aria-label="Belongs in {desk.todays_floor.code(route)}" on.click={on.tap()}>
+  <button
+    class="plain"
+    aria-label="Belongs in {desk.todays_floor.code(route)}"
+    title="{route.place}: {@stage.name}, with {@waiting} on the pile"
+    on.click={on.tap()}
+  >
     <Cage
       layout={desk.todays_floor}
       route={route}
