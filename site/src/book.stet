@@ -41,6 +41,9 @@ pub fn Book.write(edit self, entry: Entry, date: Date) -> Bool {
 }
 
 pub fn Book.undo(edit self) -> Entry? {
+  spec before = (old self).journal().entries
+  claim @journal().entries == before[..max(0, before.size - 1)]
+
   Day { date, floor, journal } = try @today.take()
   var shorter = journal
   entry = shorter.undo()

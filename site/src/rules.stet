@@ -20,6 +20,17 @@ pub proof fn a_parcel_that_belongs_stays_in_its_cage(before: Tally, route: Route
 
 pub proof fn a_stray_joins_the_pile(before: Tally, stray: Stray) {
   claim before.after(:stray(stray)).parcels == before.parcels + [Parcel.carried(stray)]
+  claim before.after(:stray(stray)).strays() == before.strays() + [stray]
+}
+
+pub proof fn a_miscount_moves_one_parcel_to_the_pile(before: Tally, stray: Stray) {
+  require before.parcels.has(:sorted(stray.found_in))
+
+  spec now = before.after(:miscounted(stray))
+  claim now.on_pile() == before.on_pile() + 1
+  claim every route: Route {
+    now.in_cage(route) == before.in_cage(route) - Int(route == stray.found_in)
+  }
 }
 
 pub proof fn a_drop_moves_one_parcel_to_its_own_cage(before: Tally, parcel: Size, stray: Stray) {
