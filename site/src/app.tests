@@ -80,6 +80,7 @@ test "strays build up as threads between their two cages, and count in neither" 
   expect text_of(tab, ".waiting") == "1 | 1 | 2" and text_of(tab, ".figure") == "0"
 
   // K14 is first along the wall, and K41 is fourth along the doors.
+  expect text_of(tab, ".by-doors .code") == "S52 | B30 | H7 | K41 | S25"
   thread = tab.attribute(css(".stray-plan .aisle g:first-of-type path:first-of-type"), "d") else ""
   expect thread.starts_with("M50.0 0.0 ") and thread.ends_with(" 350.0 150.0")
 }

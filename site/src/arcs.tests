@@ -26,3 +26,18 @@ test "every stray has a thread, which stays in the aisle" (strays: List<Stray>) 
     expect 0.0 < middle.x < 500.0 and 0.0 < middle.y < 150.0
   }
 }
+
+test "a thread joins the fronts of its two cages, wherever they stand" (
+  stray: Stray,
+  moved: Route,
+) {
+  var floor = Floor()
+  floor.swap(stray.found_in, moved)
+  thread = lay_out(mix_ups.gather([stray], floor), floor)[0].threads[0]
+  reached = [thread.start, thread.end].map(end => {
+    (end.x / 100.0).floor() + (if end.y == 150.0 { 5.0 } else { end.y })
+  })
+
+  expect reached.has(F64(floor.bay(stray.found_in)))
+    and reached.has(F64(floor.bay(stray.belongs_in)))
+}

@@ -83,3 +83,12 @@ test "a repeated mix-up comes with a remedy, which one tap plans for the next pa
     "Wheel B80 to bay 2 on the back wall.",
   ]
 }
+
+test "a cage that's only checked is ticked on the plan, and isn't counted as closed" {
+  tab = open_phone()
+  tab.click("Cage checked")
+  expect text_of(tab, ".wire:has(.stage) .code") == "K14"
+  turn_to(tab, "Closing")
+  expect text_of(tab, ".figures dd") == "0 | 0 | 0 | 0/10"
+  expect tab.texts(css(".ledger tbody td:last-child"))[..2] == ["Checked", "Open"]
+}

@@ -47,3 +47,14 @@ test "a bad code is refused with its reason, and half a form changes nothing" {
   tab.click("Change H7")
   expect tab.value("Code on its sign") == "H7"
 }
+
+test "the floor shows the strays of the last five pages" {
+  tab = open_phone()
+  for times in [3, 1, 1, 1, 1, 2] {
+    confuse(tab, "K14", "K41", times)
+    turn_the_page(tab)
+  }
+
+  turn_to(tab, "Floor")
+  expect text_of(tab, ".aisle .look_alike text") == "6"
+}

@@ -45,7 +45,9 @@ test "a mix-up shows its count on earlier pages, which can still be read" {
   confuse(tab, "K41", "K14", 2)
   turn_to(tab, "Closing")
   expect text_of(tab, ".history li") == "Mar 1 3 | Mar 2 0"
+  expect tab.is_visible("Rewrite K14 as KILN")
   for _ in 0..2 { tab.click("Earlier page") }
+  expect not tab.is_visible("Rewrite K14 as KILN")
   expect text_of(tab, ".date") == "Monday, March 1, 2027"
   expect text_of(tab, ".finding h4") == "K14 and K41 3" and text_of(tab, ".history li") == ""
   expect tab.is_disabled("Earlier page") and not tab.is_visible("Turn the page")
