@@ -25,11 +25,18 @@ table Leaf | title: Str {
 
 view Page() {
   var chosen = Leaf.count
+  var times_finished = 0
 
   // On a wide screen the book lies open, with the count always on its left page.
   live is_spread = viewport.width >= 900
   live leaves = Leaf.all.filter(it => not (@is_spread and it == :count))
   live leaf = if @leaves.has(@chosen) { @chosen } else { Leaf.closing }
+
+  // The closing page may be open already, at an earlier day. A new key brings it back to today.
+  fn finish() {
+    @chosen = :closing
+    @times_finished += 1
+  }
 
   <div class="daybook" class.spread={@is_spread}>
     <header>
@@ -38,14 +45,14 @@ view Page() {
         if desk.daybook.today is some(day) { {locale.date(day.date)} } else { "A fresh page" }
       </p>
     </header>
-    <Banner on.finish={@chosen = :closing}/>
+    <Banner on.finish={finish()}/>
     <main>
       if @is_spread {
-        <div class="leaf left-page"><Counter on.finish={@chosen = :closing}/></div>
+        <div class="leaf left-page"><Counter on.finish={finish()}/></div>
       }
-      <tabs.Panel id="leaves" class="leaf" key={@leaf}>
+      <tabs.Panel id="leaves" class="leaf" key={(@leaf, @times_finished)}>
         match @leaf {
-          :count => <Counter on.finish={@chosen = :closing}/>
+          :count => <Counter on.finish={finish()}/>
           :carry => <CarryPile has_undo={not @is_spread}/>
           :closing => <Closing on.turn={@chosen = :count}/>
           :floor => <FloorPage/>

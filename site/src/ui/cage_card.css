@@ -12,7 +12,7 @@
 
 .change { display: flex; align-items: center; font-size: 0.85rem; line-height: 1.15; white-space: nowrap }
 .place { font-size: 1.15rem; line-height: 1.15 }
-.total { display: flex; align-items: baseline; gap: 0.4rem; margin-left: auto; white-space: nowrap }
+.total { display: flex; align-items: last baseline; gap: 0.4rem; margin-left: auto; line-height: 1.1; text-align: right }
 .figure { font-size: clamp(3rem, 8dvh, 4.25rem); font-weight: 400; line-height: 1; font-variant-numeric: lining-nums tabular-nums }
 .rows { position: relative; margin-top: 0.25rem }
 .notes { display: flex; justify-content: space-between; gap: 0.5rem; min-height: 1.3em; font-size: 0.85rem; line-height: 1.3 }

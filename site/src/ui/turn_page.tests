@@ -63,3 +63,16 @@ test "a page that's left open overnight says so" {
   tab.click("Finish it")
   expect tab.is_visible("Turn the page")
 }
+
+test "Finish it goes to the open page, even from an earlier one" {
+  tab = open_phone()
+  tab.click("Belongs")
+  turn_the_page(tab)
+  tab.click("Belongs")
+  wait(24h)
+  tab.reload()
+  turn_to(tab, "Closing")
+  tab.click("Earlier page")
+  tab.click("Finish it")
+  expect tab.is_visible("Turn the page")
+}
