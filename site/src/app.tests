@@ -184,3 +184,16 @@ test "a damaged book is reported" {
   tab.reload()
   expect text_of(tab, ".banner") == "The saved book couldn’t be read, so this is a new one."
 }
+
+test "after a first visit, the page opens with no network, and the count goes on" {
+  tab = open_phone()
+  count_parcels(tab, 2)
+  tab.set_network(:offline)
+  tab.reload()
+  count_parcels(tab, 1)
+  tab.click("Belongs in M6")
+  tab.close()
+  later = open_phone()
+  turn_to(later, "Closing")
+  expect text_of(later, ".figures dd") == "4 | 1 | 1 | 0/10"
+}
