@@ -2,9 +2,31 @@
 import ./floor { Route }
 import ./tally { Entry, Parcel, Stray, Tally }
 
+pub proof fn a_day_starts_with_every_cage_open_and_empty(route: Route) {
+  claim Tally().parcels.is_empty() and Tally().stage(route) == :open
+}
+
 // The ten cages' figures and the pile's add up to the number of parcels.
 pub proof fn each_parcel_counts_once(count: Tally) {
   claim Route.all.sum(route => count.in_cage(route)) + count.on_pile() == count.parcels.size
+}
+
+// Other claims speak of the entries that are allowed, so this one says which those are.
+pub proof fn an_entry_is_refused_only_for_a_reason(count: Tally, entry: Entry) {
+  claim count.allows(entry) == match entry {
+    :belongs(route) | :checked(route) => count.stage(route) == :open
+    :stray(_) => true
+    :miscounted(stray) => any parcel in count.parcels { parcel == :sorted(stray.found_in) }
+    :dropped(parcel) => parcel < count.parcels.size and count.parcels[parcel] is :carried(_)
+    :closed(route) => count.stage(route) == :checked and not is_owed_a_parcel(count, route)
+    :reopened(route) => count.stage(route) is :checked | :closed
+  }
+
+  claim count.allows(entry) or count.after(entry) == count
+}
+
+spec fn is_owed_a_parcel(count: Tally, route: Route) -> Bool {
+  any parcel in count.parcels { parcel is :carried(stray) and stray.belongs_in == route }
 }
 
 // Only the big button and a new stray add a parcel, and nothing takes one away.
@@ -31,6 +53,11 @@ pub proof fn a_miscount_moves_one_parcel_to_the_pile(before: Tally, stray: Stray
   claim every route: Route {
     now.in_cage(route) == before.in_cage(route) - Int(route == stray.found_in)
   }
+
+  claim every i, parcel in before.parcels {
+    now.parcels[i] == parcel
+      or (parcel == :sorted(stray.found_in) and now.parcels[i] == :carried(stray))
+  }
 }
 
 pub proof fn a_drop_moves_one_parcel_to_its_own_cage(before: Tally, parcel: Size, stray: Stray) {
@@ -41,6 +68,15 @@ pub proof fn a_drop_moves_one_parcel_to_its_own_cage(before: Tally, parcel: Size
   claim every route: Route {
     now.in_cage(route) == before.in_cage(route) + Int(route == stray.belongs_in)
   }
+
+  claim every i, was in before.parcels {
+    now.parcels[i] == if i == parcel { Parcel.delivered(stray) } else { was }
+  }
+}
+
+pub proof fn checking_closing_and_count_more_move_no_parcel(before: Tally, entry: Entry) {
+  require entry is :checked(_) | :closed(_) | :reopened(_)
+  claim before.after(entry).parcels == before.parcels
 }
 
 // No entry, a delivery included, changes where a stray was found or where it belonged.
@@ -58,13 +94,10 @@ pub proof fn a_delivery_leaves_the_list_of_strays_alone(before: Tally, parcel: S
 // other way.
 pub proof fn a_cage_closes_only_when_ready(before: Tally, entry: Entry, route: Route) {
   require before.stage(route) != :closed
-
-  spec is_owed = any parcel in before.parcels {
-    parcel is :carried(stray) and stray.belongs_in == route
-  }
-
   claim (before.after(entry).stage(route) == :closed)
-    == (entry == :closed(route) and before.stage(route) == :checked and not is_owed)
+    == (entry == :closed(route)
+      and before.stage(route) == :checked
+      and not is_owed_a_parcel(before, route))
 }
 
 pub proof fn only_the_lead_marks_a_cage_checked(before: Tally, entry: Entry, route: Route) {
@@ -78,4 +111,25 @@ pub proof fn a_later_stray_reopens_a_cage(before: Tally, entry: Entry, stray: St
 
   spec is_involved = route == stray.belongs_in or route == stray.found_in
   claim before.after(entry).stage(route) == if is_involved { :checked } else { :closed }
+}
+
+pub proof fn count_more_opens_its_own_cage(before: Tally, route: Route) {
+  claim before.after(:reopened(route)).stage(route) == :open
+}
+
+// A check that's lost would have the lead count the same parcels again.
+pub proof fn only_count_more_unchecks_a_cage(before: Tally, entry: Entry, route: Route) {
+  require before.stage(route) != :open
+  claim (before.after(entry).stage(route) == :open) == (entry == :reopened(route))
+}
+
+pub proof fn an_entry_leaves_other_cages_stages_alone(before: Tally, entry: Entry, route: Route) {
+  spec may_change = match entry {
+    :belongs(_) | :dropped(_) => false
+    :stray(stray) | :miscounted(stray) =>
+      before.stage(route) == :closed and (route == stray.found_in or route == stray.belongs_in)
+    :checked(named) | :closed(named) | :reopened(named) => route == named
+  }
+
+  claim may_change or before.after(entry).stage(route) == before.stage(route)
 }

@@ -63,6 +63,9 @@ pub fn Tally.strays(self) -> List<Stray> { @parcels.filter_map(it => it.mistake(
 
 pub fn Tally.pile(self) -> List<Stray> {
   claim result.size == @on_pile()
+  claim every stray: Stray {
+    result.count(it => it == stray) == @parcels.count(it => it == :carried(stray))
+  }
 
   @parcels.filter_map(it => if it is :carried(stray) { some(stray) } else { none })
 }
