@@ -18,6 +18,8 @@ pub type Book {
   pub readonly past: List<Summary>,  // The newest is first.
   pub cage_in_hand: Route,
 }
+  // Only turning the page touches the filed pages.
+  claim every method except [turn_page] { @past == old @past }
 
 pub Book is Json
 
@@ -33,6 +35,10 @@ pub fn Book.journal(self) -> Journal { @today?.journal else Journal() }
 pub fn Book.write(edit self, entry: Entry, date: Date) -> Bool {
   claim result == (old self).journal().tally.allows(entry)
   claim @journal().tally == (old self).journal().tally.after(entry)
+  claim if not result { identical(self, old self) }
+  claim identical(self, Book { ..old self, today: @today })
+  claim @floor() == (old self).floor()
+  claim if result { @today?.date == ((old @today)?.date else date) }
 
   var journal = @journal()
   if not journal.write(entry) { return false }
@@ -43,6 +49,11 @@ pub fn Book.write(edit self, entry: Entry, date: Date) -> Bool {
 pub fn Book.undo(edit self) -> Entry? {
   spec before = (old self).journal().entries
   claim @journal().entries == before[..max(0, before.size - 1)]
+  claim result == before.last()
+  claim identical(self, Book { ..old self, today: @today })
+  claim if @today is some(day) {
+    day.date == (old @today)?.date and day.floor == (old self).floor()
+  }
 
   Day { date, floor, journal } = try @today.take()
   var shorter = journal
@@ -56,9 +67,18 @@ pub fn Book.undo(edit self) -> Entry? {
 pub fn Book.turn_page(edit self) -> Bool {
   claim result == (old @today is some(day) and day.journal.tally.on_pile() == 0)
   claim if not result { identical(self, old self) }
-  claim if result {
-    @today is none and @past[0].strays == (old self).journal().tally.strays()
+  claim if result and old @today is some(day) {
+    @today is none and @past[0].records(day.date, day.floor, day.journal.tally)
   }
+
+  // No parcel goes missing in the filing.
+  claim if result {
+    @past[0].cages.sum(it => it.in_cage) == (old self).journal().tally.parcels.size
+  }
+
+  // The earlier pages stay as they were, and one only goes when it would be the thirty-first.
+  claim if result { @past[1..] == (old @past)[..min(old @past.size, 29)] }
+  claim @next_floor == old @next_floor
 
   page = @today?.summary() else return false
   if page.on_pile > 0 { return false }
@@ -71,6 +91,11 @@ pub fn Book.turn_page(edit self) -> Bool {
 
 // Every closing page, with the newest first.
 pub fn Book.pages(self) -> List<Summary> {
+  claim match @today {
+    some(day) => result[0].records(day.date, day.floor, day.journal.tally) and result[1..] == @past
+    none => result == @past
+  }
+
   var pages = @past
   if @today is some(day) { pages.insert(0, day.summary()) }
   pages

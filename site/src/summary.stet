@@ -18,9 +18,24 @@ pub data Summary {
 
 pub Summary is Json
 
+// Whether this is a whole and true record of a day.
+pub spec fn Summary.records(self, date: Date, floor: Floor, count: Tally) -> Bool {
+  @date == date
+    and @floor == floor
+    and @strays == count.strays()
+    and @on_pile == count.on_pile()
+    and @cages.size == Route.all.size
+    and every route: Route {
+      line = @cages[Int(route)]
+      line.route == route
+        and line.in_cage == count.in_cage(route)
+        and line.stage == count.stage(route)
+    }
+}
+
 pub fn Summary.of(date: Date, floor: Floor, count: Tally) -> Summary {
-  claim result.parcels() == count.parcels.size
-  claim result.strays == count.strays()
+  claim result.cages.sum(it => it.in_cage) + result.on_pile == count.parcels.size
+  claim result.records(date, floor, count)
 
   proof rules.each_parcel_counts_once(count)
   cages = Route.all.map(route => CageTotal {
@@ -40,6 +55,12 @@ pub fn Summary.strays_from(self, cause: Cause) -> Int {
 }
 
 pub fn Summary.strays_between(self, pair: Pair) -> Int { @strays.count(it => Pair.of(it) == pair) }
+
+pub proof fn a_page_totals_its_parcels_and_closed_cages(date: Date, floor: Floor, count: Tally) {
+  spec page = Summary.of(date, floor, count)
+  claim page.parcels() == count.parcels.size
+  claim page.closed() == Route.all.count(route => count.stage(route) == :closed)
+}
 
 // About a working week of the pages, which have the newest first.
 pub fn recent(pages: [Summary]) -> [Summary] { pages[..min(pages.size, 5)] }

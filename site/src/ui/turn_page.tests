@@ -1,5 +1,7 @@
-import test_tabs { wait }
-import ../helpers { confuse, find_strays, open_phone, text_of, turn_the_page, turn_to }
+import test_tabs { css, wait }
+import ../helpers {
+  confuse, count_parcels, find_strays, open_phone, take_step, text_of, turn_the_page, turn_to,
+}
 
 with test_tabs
 
@@ -31,6 +33,24 @@ test "turning asks first, and leaves a fresh page that Undo can't reach past" {
   turn_the_page(tab)
   expect text_of(tab, ".sign") == "K14" and text_of(tab, ".figure") == "0"
   expect tab.is_disabled("Undo")
+}
+
+test "a filed page keeps its figures, through a reload and a later day" {
+  tab = open_phone()
+  confuse(tab, "K14", "M6", 2)
+  turn_to(tab, "Count")
+  count_parcels(tab, 3)
+  tab.click("Cage checked")
+  take_step(tab, "Close K14")
+  turn_the_page(tab)
+  count_parcels(tab, 1)
+  turn_the_page(tab)
+  tab.reload()
+  turn_to(tab, "Closing")
+  expect text_of(tab, ".figures dd") == "1 | 0 | 0 | 0/10" and not tab.is_visible("Turn the page")
+  tab.click("Earlier page")
+  expect text_of(tab, ".figures dd") == "5 | 2 | 0 | 1/10"
+  expect tab.texts(css(".ledger tbody td"))[..10].join(" ") == "K14 3 2 0 Closed M6 2 0 2 Open"
 }
 
 test "a mix-up shows its count on earlier pages, which can still be read" {
