@@ -1,0 +1,9 @@
+{"next_floor":{"cages":[{"bay":0,"code":"KILN"},{"bay":1,"code":"M6"},{"bay":2,"code":"N6"},{"bay":3,"code":"T29"},{"bay":4,"code":"B80"},{"bay":5,"code":"S52"},{"bay":6,"code":"B30"},{"bay":7,"code":"H7"},{"bay":8,"code":"K41"},{"bay":9,"code":"S25"}]},
+"today":{"date":"2027-01-08",
+"floor":{"cages":[{"bay":0,"code":"K14"},{"bay":1,"code":"M6"},{"bay":2,"code":"N6"},{"bay":3,"code":"T29"},{"bay":4,"code":"B80"},{"bay":5,"code":"S52"},{"bay":6,"code":"B30"},{"bay":7,"code":"H7"},{"bay":8,"code":"K41"},{"bay":9,"code":"S25"}]},
+"journal":[{"belongs":"tannery"},{"belongs":"tannery"},{"stray":{"found_in":"tannery","belongs_in":"harbor"}},{"dropped":2},{"checked":"harbor"},{"closed":"harbor"},{"reopened":"harbor"},{"miscounted":{"found_in":"tannery","belongs_in":"harbor"}}]},
+"past":[{"date":"2027-01-07",
+"floor":{"cages":[{"bay":0,"code":"K14"},{"bay":1,"code":"M6"},{"bay":2,"code":"N6"},{"bay":3,"code":"T29"},{"bay":4,"code":"B80"},{"bay":5,"code":"S52"},{"bay":6,"code":"B30"},{"bay":7,"code":"H7"},{"bay":8,"code":"K41"},{"bay":9,"code":"S25"}]},
+"cages":[{"route":"kiln_lane","in_cage":0,"stage":"open"},{"route":"millbrook","in_cage":0,"stage":"open"},{"route":"northgate","in_cage":0,"stage":"open"},{"route":"tannery","in_cage":1,"stage":"checked"},{"route":"bell_hill","in_cage":0,"stage":"open"},{"route":"saltmarsh","in_cage":0,"stage":"open"},{"route":"bridge_end","in_cage":0,"stage":"open"},{"route":"harbor","in_cage":1,"stage":"closed"},{"route":"kingsway","in_cage":0,"stage":"open"},{"route":"spinney","in_cage":0,"stage":"open"}],
+"on_pile":0,"strays":[{"found_in":"tannery","belongs_in":"harbor"}]}],
+"cage_in_hand":"tannery"}
