@@ -4,10 +4,15 @@ import ./tally { Entry, Tally }
 
 pub type Journal { pub readonly entries: List<Entry>, pub readonly tally: Tally }
   claim identical(@tally, replayed(@entries))
+  claim were_all_allowed(@entries)
 
 spec fn replayed(entries: [Entry]) -> Tally {
   last = entries.last() else return Tally()
   replayed(entries[..entries.size - 1]).after(last)
+}
+
+spec fn were_all_allowed(entries: [Entry]) -> Bool {
+  every i, entry in entries { replayed(entries[..i]).allows(entry) }
 }
 
 pub fn Journal.new() -> Journal { Journal { entries: [], tally: Tally() } }
@@ -64,6 +69,7 @@ pub Journal is StandIn {
 
   fn from_stand_in(take entries: List<Entry>) -> Journal? {
     claim if result is some(journal) { journal.entries == entries }
+    claim (result is not none) == were_all_allowed(entries)
 
     var journal = Journal()
     for entry in entries {
@@ -72,4 +78,9 @@ pub Journal is StandIn {
 
     journal
   }
+}
+
+// A journal that wouldn't load would take the whole book with it.
+pub proof fn a_saved_journal_always_loads(journal: Journal) {
+  claim Journal.from_stand_in(journal.stand_in()) == journal
 }
