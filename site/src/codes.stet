@@ -25,9 +25,15 @@ fn have_same_shape(a: u8, b: u8) -> Bool {
 
 // Says why two codes look alike, or gives none if they don't.
 pub fn likeness(a: Str, b: Str) -> Likeness? {
+  claim result == likeness_as_defined(a.bytes, b.bytes)
+
   if a.size != b.size { return none }
   var differences = List<Int>()
   for i in 0..a.size {
+    invariant every k in differences { 0 <= k < i and a[k] != b[k] }
+    invariant every k in 0..i { a[k] == b[k] or differences.has(k) }
+    invariant every n in 1..differences.size { differences[n - 1] < differences[n] }
+
     if a[i] != b[i] { differences.push(i) }
   }
 
@@ -36,5 +42,27 @@ pub fn likeness(a: Str, b: Str) -> Likeness? {
 
   // One character is half of a two-character code, which is difference enough.
   if differences.size == 1 and a.size > 2 { return :one_apart }
+  none
+}
+
+// README.md's definition. Where several reasons apply, the first is given.
+spec fn likeness_as_defined(a: [u8], b: [u8]) -> Likeness? {
+  if a.size != b.size { return none }
+  is_swap = any j in 0..a.size {
+    any i in 0..j {
+      a[i] != a[j]
+        and a[i] == b[j]
+        and a[j] == b[i]
+        and every k in 0..a.size { k == i or k == j or a[k] == b[k] }
+    }
+  }
+
+  is_one_apart = any i in 0..a.size {
+    every k in 0..a.size { (a[k] != b[k]) == (k == i) }
+  }
+
+  if is_swap { return :swapped }
+  if every i in 0..a.size { a[i] == b[i] or have_same_shape(a[i], b[i]) } { return :same_shapes }
+  if is_one_apart and a.size >= 3 { return :one_apart }
   none
 }

@@ -29,3 +29,15 @@ test "a typed code is tidied, or refused" {
   expect read(" k14 ") == "K14"
   for typed in ["", "K", "K1411", "K 1", "É1"] { expect read(typed) is none }
 }
+
+test "these characters have similar shapes, and no others do" {
+  characters = "0123456789ABCDEFGHIJKLMNOPQRSTUVWXYZ".bytes
+  var pairs = List<Text>()
+  for i, a in characters {
+    for b in characters[i + 1..] {
+      if have_same_shape(a, b) { pairs.push("{Char(a)}{Char(b)}") }
+    }
+  }
+
+  expect pairs.join(" ") == "0D 0O 0Q 17 1I 1L 2Z 38 3B 4A 5S 69 6G 8B CG DO DQ EF IL MN OQ PR UV"
+}

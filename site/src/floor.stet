@@ -67,6 +67,10 @@ pub fn Floor.walking_order(self) -> List<Route> {
 
 // Neighbors stand side by side. The aisle is too wide for a parcel to go over it by accident.
 pub fn Floor.are_neighbors(self, a: Route, b: Route) -> Bool {
+  // Bays 4 and 5 are in different rows.
+  spec lower = min(@bay(a), @bay(b))
+  claim result == (max(@bay(a), @bay(b)) == lower + 1 and lower != 4)
+
   @bay(a) / bays_in_row == @bay(b) / bays_in_row and (@bay(a) - @bay(b)).abs() == 1
 }
 

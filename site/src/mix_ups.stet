@@ -1,4 +1,5 @@
 // Gathers strays into pairs of confused cages, and says what each pair has in common.
+import ./codes
 import ./floor { Floor, Route }
 import ./tally { Stray }
 
@@ -37,7 +38,8 @@ table cause_when(are_neighbors: Bool, look_alike: Bool) -> Cause {
 
 pub fn Pair.cause(self, floor: Floor) -> Cause {
   claim (result is :neighbors | :both) == floor.are_neighbors(@first, @second)
-  claim (result is :look_alike | :both) == (floor.likeness(@first, @second) is not none)
+  claim (result is :look_alike | :both)
+    == (codes.likeness(floor.code(@first), floor.code(@second)) is not none)
 
   cause_when(floor.are_neighbors(@first, @second), floor.likeness(@first, @second) is not none)
 }
