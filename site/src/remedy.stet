@@ -11,6 +11,24 @@ pub type Remedy = trade(Route, Route) | rewrite(Route, Code)
 
 // With both causes, the sign goes first, since a pen is lighter than a cage.
 pub fn propose(pair: Pair, floor: Floor, strays: [Stray]) -> Remedy? {
+  claim if result is some(:trade(a, b)) {
+    not traded(floor, a, b).are_neighbors(pair.first, pair.second)
+  }
+
+  claim if result is some(:rewrite(route, code)) {
+    pair.has(route) and every other: Route {
+      other == route
+        or (code != floor.code(other) and codes.likeness(code, floor.code(other)) is none)
+    }
+  }
+
+  // The remedy fits the cause.
+  claim match result {
+    some(:trade(_, _)) => pair.cause(floor) == :neighbors
+    some(:rewrite(_, _)) => pair.cause(floor) is :look_alike | :both
+    none => true
+  }
+
   match pair.cause(floor) {
     :neighbors => best_trade(pair, floor, strays).map(((a, b)) => Remedy.trade(a, b))
     :look_alike | :both => :rewrite(pair.first, try distinct_code(pair.first, floor))

@@ -6,6 +6,16 @@ pub type Step = count | drop(parcel: Size) | close | walk_to(Route) | finish
 
 // Strays are dropped off after the count, so that they can't be counted a second time.
 pub fn next_step(count: Tally, floor: Floor, route: Route) -> Step {
+  claim (result == :count) == (count.stage(route) == :open)
+  claim (result == :finish) == every other: Route { count.stage(other) == :closed }
+
+  // The big button never offers an entry that would be refused, or another cage's parcel.
+  claim (result == :close) == count.allows(:closed(route))
+  claim if result is :drop(parcel) { count.parcels[parcel].is_bound_for(route) }
+  claim if result is :walk_to(next) {
+    count.stage(route) == :closed and count.stage(next) != :closed
+  }
+
   match count.stage(route) {
     :open => :count
     :checked => match count.parcels.find_where(it => it.is_bound_for(route)) {
@@ -21,9 +31,19 @@ pub fn next_step(count: Tally, floor: Floor, route: Route) -> Step {
 
 // Every cage gets its check before any gets a second visit.
 fn next_cage(count: Tally, floor: Floor, route: Route) -> Route? {
+  claim if result is none {
+    every other: Route { other == route or count.stage(other) == :closed }
+  }
+
+  claim if result is some(next) and count.stage(next) != :open {
+    every other: Route { other == route or count.stage(other) != :open }
+  }
+
   order = floor.walking_order()
   here = order.find(route) else panic("every cage is on the walk")
   ahead = order[here + 1..] + order[..here]
+  prove every other: Route { order.has(other) }
+  prove every other: Route { other == route or ahead.has(other) }
   ahead.filter(it => count.stage(it) != :closed).min_by(it => Int(count.stage(it)))
 }
 
@@ -31,6 +51,13 @@ pub data Tag { parcel: Size, stray: Stray, is_carried: Bool }
 
 // A tag for each of the day's strays, in the order that the walk passes their cages.
 pub fn tags(count: Tally, floor: Floor) -> List<Tag> {
+  claim result.size == count.strays().size
+  claim every parcel, state in count.parcels {
+    if state.mistake() is some(stray) {
+      result.has(Tag { parcel, stray, is_carried: state == :carried(stray) })
+    }
+  }
+
   var found = List<Tag>()
   for parcel, state in count.parcels {
     stray = state.mistake() else continue
