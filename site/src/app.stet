@@ -3,7 +3,9 @@ import site
 import viewport
 import widgets/dialog
 import widgets/tabs
+import ./book
 import ./desk
+import ./sample
 import ./ui/banner { Banner }
 import ./ui/carry_pile { CarryPile }
 import ./ui/closing { Closing }
@@ -14,7 +16,8 @@ import ./ui/floor_page { FloorPage }
 const config = site.Config { offline: site.Offline {} }
 
 // Turning the page can't be undone, so it's always asked about first.
-claim before desk.turn_page() { dialog.confirm returned true }
+claim before desk.turn_page(_) { dialog.confirm returned true }
+claim never uses book.Book.turn_page except [desk.turn_page, sample.week]
 
 table Leaf | title: Str {
   count    | "Count"

@@ -63,9 +63,10 @@ pub fn Book.undo(edit self) -> Entry? {
 }
 
 // Files the day's closing page and leaves a fresh one. Returns false, and changes nothing, if
-// there's no day to file or a parcel would be lost with the pile.
-pub fn Book.turn_page(edit self) -> Bool {
-  claim result == (old @today is some(day) and day.journal.tally.on_pile() == 0)
+// the open page isn't the one that the lead agreed to, or a parcel would be lost with the pile.
+pub fn Book.turn_page(edit self, agreed: Summary) -> Bool {
+  claim result
+    == (old @today is some(day) and day.summary() == agreed and day.journal.tally.on_pile() == 0)
   claim if not result { identical(self, old self) }
   claim if result and old @today is some(day) {
     @today is none and @past[0].records(day.date, day.floor, day.journal.tally)
@@ -81,7 +82,7 @@ pub fn Book.turn_page(edit self) -> Bool {
   claim @next_floor == old @next_floor
 
   page = @today?.summary() else return false
-  if page.on_pile > 0 { return false }
+  if page != agreed or page.on_pile > 0 { return false }
   @past.truncate(pages_kept - 1)
   @past.insert(0, page)
   @today = none

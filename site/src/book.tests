@@ -21,7 +21,8 @@ test "undoing every entry leaves a blank book" {
 test "the book keeps its thirty newest pages" {
   var book = Book()
   for number in 1..=31 {
-    expect book.write(:belongs(:harbor), day("2027-01-{number.zero_pad(2)}")) and book.turn_page()
+    expect book.write(:belongs(:harbor), day("2027-01-{number.zero_pad(2)}"))
+      and book.turn_page(book.pages()[0])
   }
 
   expect book.past.size == 30

@@ -6,7 +6,7 @@ import ./book { Book }
 import ./codes { Code }
 import ./floor { Route }
 import ./sample
-import ./summary
+import ./summary { Summary }
 import ./tally { Entry }
 
 live saved = storage.slot(
@@ -62,9 +62,9 @@ pub fn change_cage(route: Route, code: Code, trading_with: Route?) {
   })
 }
 
-pub fn turn_page() -> Bool {
+pub fn turn_page(agreed: Summary) -> Bool {
   @undone = none
-  change(it => it.turn_page())
+  change(it => it.turn_page(agreed))
 }
 
 pub fn open_sample() {

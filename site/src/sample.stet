@@ -33,7 +33,7 @@ pub fn week(today: Date) -> Book {
     }
 
     close_checked_cages(edit sample, date)
-    if not is_today { _ = sample.turn_page() }
+    if not is_today { _ = sample.turn_page(sample.pages()[0]) }
   }
 
   sample.cage_in_hand = cage_reached

@@ -11,6 +11,8 @@ pub view TurnPage(day: Summary, on.turn) {
   action ask() {
     skip if running
 
+    // Another tab may change the page, or begin a new day, while the question waits.
+    asked_about = copy day
     warning = if @unclosed > 0 {
       "{@unclosed.with_noun("cage isn’t", "cages aren’t")} closed. "
     } else {
@@ -19,7 +21,7 @@ pub view TurnPage(day: Summary, on.turn) {
 
     detail = "{warning}You’ll be able to read this page afterward, but not to change it."
     if await dialog.confirm("Turn the page?", detail, accept: "Turn it", decline: "Not yet") {
-      if desk.turn_page() { await on.turn() }
+      if desk.turn_page(asked_about) { await on.turn() }
     }
   }
 

@@ -23,6 +23,20 @@ test "a stray from another tab stops a turn that's waiting for its answer" {
   expect text_of(tab, ".figures dd") == "2 | 1 | 1 | 0/10" and tab.is_disabled("Turn the page")
 }
 
+test "a yes that was left waiting doesn't end a day that another tab has begun since" {
+  tab = open_phone()
+  other = open_phone()
+  tab.click("Belongs")
+  turn_to(tab, "Closing")
+  tab.click("Turn the page")
+  turn_the_page(other)
+  count_parcels(other, 2)
+  tab.click("Turn it")
+  expect text_of(other, ".figure") == "2"
+  turn_the_page(tab)
+  expect text_of(other, ".figure") == "0"
+}
+
 test "turning asks first, and leaves a fresh page that Undo can't reach past" {
   tab = open_phone()
   confuse(tab, "K41", "K14", 1)
