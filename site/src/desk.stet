@@ -77,10 +77,12 @@ pub fn close_sample() {
   @undone = none
 }
 
-// A phone may be put away with the page open, and taken out again the next morning.
-task follow_the_date {
+// A phone may be put away with the page open, and taken out again the next morning. A tab that
+// was frozen meanwhile hasn't heard what the others saved.
+task catch_up {
   loop {
     await Window.wait_for(["visibilitychange", "focus"])
     @date_now = local_date()
+    @saved.read_again()
   }
 }
