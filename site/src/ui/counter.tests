@@ -1,0 +1,159 @@
+// Plays random taps on the page, and on a plain model of README.md that shares none of its code.
+import random
+import test_tabs { BrowserTab, css }
+import ../helpers { go_to, open_phone, take_step, text_of, turn_to }
+
+// With only three cages, taps often meet at the same one.
+table Cage | code: Str {
+  k14      | "K14"
+  m6       | "M6"
+  n6       | "N6"
+}
+
+type Tap =
+  | big_button(Cage)
+  | small_button(Cage)
+  | check_and_close(Cage)
+  | stray(Cage, belongs_in: Cage, was_counted: Bool)
+  | undo
+  | reload
+
+fn random_taps(seed: u64) -> List<Tap> {
+  var rng = random.new(seed)
+  List.filled_by(60, _ => {
+    cage = Cage.all[rng.below(3)]
+    match rng.below(12) {
+      0..=2 => Tap.big_button(cage)
+      3 | 4 => :small_button(cage)
+      5 => :check_and_close(cage)
+      6..=8 => :stray(cage, Cage.all[rng.below(3)], rng.below(2) == 0)
+      9 | 10 => :undo
+      else => :reload
+    }
+  })
+}
+
+data Line {
+  counted: Int = 0,
+  dropped: Int = 0,
+  owed: Int = 0,
+  taken_out: Int = 0,
+  stage: Text = "Open",
+}
+
+type Model { lines: [Line; 3] = [Line {}, Line {}, Line {}], history: List<[Line; 3]> = [] }
+
+fn Model.begin_entry(edit self) { @history.push(@lines) }
+
+fn Model.play(edit self, tab: BrowserTab, tap: Tap) {
+  match tap {
+    :big_button(cage) => @press_big(tab, cage)
+    :small_button(cage) => @press_small(tab, cage)
+    :check_and_close(cage) => {
+      if @lines[Int(cage)].stage == "Open" { @press_small(tab, cage) }
+      while @lines[Int(cage)].stage != "Closed" { @press_big(tab, cage) }
+    }
+    :stray(cage, belongs_in, was_counted) => @find_stray(tab, cage, belongs_in, was_counted)
+    :undo => if @history.pop() is some(earlier) {
+      tab.click("Undo")
+      @lines = earlier
+    }
+    :reload => tab.reload()
+  }
+}
+
+fn stand_at(tab: BrowserTab, cage: Cage) {
+  if text_of(tab, ".sign") != cage.code { go_to(tab, cage.code) }
+}
+
+fn Model.press_big(edit self, tab: BrowserTab, cage: Cage) {
+  stand_at(tab, cage)
+  if @lines[Int(cage)].stage == "Closed" { return }
+  @begin_entry()
+  edit line = @lines[Int(cage)]
+  if line.stage == "Open" {
+    tab.click("Belongs")
+    line.counted += 1
+  } else if line.owed > 0 {
+    expect text_of(tab, ".big .detail") == "{line.owed} on the pile before {cage.code} can close"
+    take_step(tab, "Drop one off")
+    line.owed -= 1
+    line.dropped += 1
+  } else {
+    take_step(tab, "Close {cage.code}")
+    line.stage = "Closed"
+  }
+}
+
+fn Model.press_small(edit self, tab: BrowserTab, cage: Cage) {
+  stand_at(tab, cage)
+  @begin_entry()
+  edit line = @lines[Int(cage)]
+  take_step(tab, if line.stage == "Open" { "Cage checked" } else { "Count more" })
+  line.stage = if line.stage == "Open" { "Checked" } else { "Open" }
+}
+
+fn Model.find_stray(edit self, tab: BrowserTab, cage: Cage, belongs_in: Cage, was_counted: Bool) {
+  stand_at(tab, cage)
+  tab.click("Belongs in {belongs_in.code}")
+  if belongs_in == cage { return }
+  @begin_entry()
+  edit line = @lines[Int(cage)]
+  if line.stage != "Open" {
+    miscount = "A stray I’d counted as belonging"
+    expect tab.is_visible(miscount) == (line.counted > 0)
+    if was_counted and line.counted > 0 {
+      tab.click(miscount)
+      line.counted -= 1
+    } else {
+      tab.click("A stray I hadn’t counted")
+    }
+  }
+
+  line.taken_out += 1
+  @lines[Int(belongs_in)].owed += 1
+  for involved in [cage, belongs_in] {
+    if @lines[Int(involved)].stage == "Closed" { @lines[Int(involved)].stage = "Checked" }
+  }
+}
+
+fn Model.expect_count_screen(self, tab: BrowserTab) {
+  sign = text_of(tab, ".sign")
+  here = @lines[Cage.all.find_where(it => it.code == sign) else panic("she's at another cage")]
+  expect text_of(tab, ".figure") == "{here.counted + here.dropped}"
+  expect text_of(tab, ".cage-card .stamp") == here.stage.replace("Open", "")
+  expect text_of(tab, ".reminder").is_empty() == (here.stage != "Open" or here.dropped == 0)
+  pile = @lines.sum(it => it.owed)
+  expect text_of(tab, ".pile-size") == if pile > 0 { "{pile}" } else { "" }
+  expect tab.is_disabled("Undo") == @history.is_empty()
+}
+
+fn Model.expect_closing_page(self, tab: BrowserTab) {
+  parcels = @lines.sum(it => it.counted + it.taken_out)
+  (strays, pile) = (@lines.sum(it => it.taken_out), @lines.sum(it => it.owed))
+  closed = @lines.count(it => it.stage == "Closed")
+  expect text_of(tab, ".figures dd") == "{parcels} | {strays} | {pile} | {closed}/10"
+  cells = tab.texts(css(".ledger tbody td"))
+  for i, line in @lines {
+    expect cells[5 * i + 1..5 * i + 5].join(" ")
+      == "{line.counted + line.dropped} {line.taken_out} {line.owed + line.dropped} {line.stage}"
+  }
+}
+
+test "the screens agree with a plain model" with test_tabs {
+  set_time_limit(120s)
+  taps = random_taps(each(1, 2, 3, 4))
+  tab = open_phone()
+  var model = Model {}
+  for stretch in taps.chunks(10) {
+    for tap in stretch {
+      model.play(tab, tap)
+      model.expect_count_screen(tab)
+    }
+
+    if model.history.is_empty() { continue }
+    turn_to(tab, "Closing")
+    model.expect_closing_page(tab)
+    turn_to(tab, "Count")
+  }
+}
