@@ -1,5 +1,5 @@
-import test_tabs
-import ./helpers { count_parcels, open_phone, text_of, turn_to }
+import test_tabs { css }
+import ./helpers { count_parcels, open_phone, text_of, turn_the_page, turn_to }
 
 test "the sample can be played with, and leaves the real book alone" with test_tabs {
   tab = open_phone()
@@ -14,4 +14,24 @@ test "the sample can be played with, and leaves the real book alone" with test_t
   expect text_of(tab, ".figure") == "36"
   tab.click("Back to my book")
   expect text_of(tab, ".figure") == "2"
+}
+
+test "nothing that's done in the sample is saved" with test_tabs {
+  tab = open_phone()
+  count_parcels(tab, 2)
+  saved = tab.stored(:unsent, "daybook")
+  turn_to(tab, "Floor")
+  tab.click("Open the sample book")
+  turn_to(tab, "Carry")
+  for tag in 1..=4 { tab.click(css(".tag:nth-child({tag}) button")) }
+  turn_to(tab, "Closing")
+  tab.click("Rewrite K14 as KILN")
+  turn_the_page(tab)
+  expect text_of(tab, ".sign") == "KILN"
+  for label in ["Change cage", "Go to M6", "Belongs", "Undo", "Back to my book"] {
+    tab.click(label)
+  }
+
+  expect saved is not none and tab.stored(:unsent, "daybook") == saved
+  expect text_of(tab, ".undo-line p") == "No. 2 1 counted in K14"
 }
