@@ -1,5 +1,5 @@
 import test_tabs { css, open_blank_tab }
-import ./helpers { count_parcels, go_to, open_phone, take_step, text_of, turn_to }
+import ./helpers { confuse, count_parcels, go_to, open_phone, take_step, text_of, turn_to }
 
 with test_tabs
 
@@ -20,6 +20,16 @@ test "a hundred strokes are brought forward" {
   count_parcels(tab, 1)
   expect tab.count(css(".cage-card .strokes path")) == 1
   expect text_of(tab, ".forward") == "100 brought forward" and text_of(tab, ".figure") == "101"
+}
+
+test "a red stroke is brought forward with the rest" {
+  tab = open_phone()
+  confuse(tab, "M6", "K14", 1)
+  turn_to(tab, "Count")
+  go_to(tab, "K14")
+  expect tab.count(css(".cage-card .strokes .red")) == 1
+  count_parcels(tab, 100)
+  expect tab.count(css(".cage-card .strokes .red")) == 0
 }
 
 test "the count and its Undo outlast a reload, and two tabs share them" {
@@ -178,11 +188,13 @@ test "when storage is full, the count goes on, and is saved once there's room" {
   expect text_of(tab, ".figure") == "4" and text_of(tab, ".banner") == ""
 }
 
-test "a damaged book is reported" {
+test "a damaged book is reported, and set aside when the new one is saved" {
   tab = open_phone()
   tab.store(:unsent, "daybook", "smudged")
   tab.reload()
   expect text_of(tab, ".banner") == "The saved book couldn’t be read, so this is a new one."
+  count_parcels(tab, 1)
+  expect tab.stored(:unsent, "daybook.unread") == "smudged"
 }
 
 test "after a first visit, the page opens with no network, and the count goes on" {

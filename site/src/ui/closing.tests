@@ -1,5 +1,7 @@
 import test_tabs { css }
-import ../helpers { count_a_muddled_morning, find_strays, open_phone, take_step, text_of, turn_to }
+import ../helpers {
+  count_a_muddled_morning, find_strays, go_to, open_phone, take_step, text_of, turn_to,
+}
 
 with test_tabs
 
@@ -18,6 +20,11 @@ test "the closing page separates neighbors from look-alikes" {
   expect text_of(tab, ".neither h4") == "K14 and H7 1"
   expect text_of(tab, ".look_alike .evidence")
     == "1 for K14 went in K41. 3 for K41 went in K14. Two characters trade places."
+  expect text_of(tab, ".both .evidence")
+    == "2 for M6 went in N6. They stand side by side. Their characters have similar shapes."
+  expect text_of(tab, ".neither .evidence") == "1 for H7 went in K14."
+  expect text_of(tab, ".findings .heading p")
+    == "Move a cage. | Rewrite a sign. | Change one thing, and watch. | Ask at the sorting bench."
   expect tab.count(css(".look_alike .strokes path")) == 4
   expect tab.count(css(".aisle .neighbors path")) == 3
     and text_of(tab, ".aisle .neighbors text") == "2 | 1"
@@ -91,4 +98,22 @@ test "a cage that's only checked is ticked on the plan, and isn't counted as clo
   turn_to(tab, "Closing")
   expect text_of(tab, ".figures dd") == "0 | 0 | 0 | 0/10"
   expect tab.texts(css(".ledger tbody td:last-child"))[..2] == ["Checked", "Open"]
+}
+
+test "with one cage still to close, the vans aren't cleared, and turning the page warns of it" {
+  tab = open_phone()
+  codes = ["K14", "M6", "N6", "T29", "B80", "S25", "K41", "H7", "B30", "S52"]
+  for code in codes {
+    go_to(tab, code)
+    take_step(tab, "Cage checked")
+  }
+
+  turn_to(tab, "Carry")
+  for code in codes[1..] { take_step(tab, "Close cage {code}") }
+  turn_to(tab, "Closing")
+  expect text_of(tab, ".figures dd") == "0 | 0 | 0 | 9/10"
+    and not tab.is_visible("Clear for the vans")
+  expect tab.texts(css(".ledger tbody td:last-child"))[..2] == ["Checked", "Closed"]
+  tab.click("Turn the page")
+  expect text_of(tab, "dialog").contains("? 1 cage isn’t closed.")
 }

@@ -110,3 +110,16 @@ test "Finish it goes to the open page, even from an earlier one" {
   tab.click("Finish it")
   expect tab.is_visible("Turn the page")
 }
+
+test "a mix-up is set beside five earlier pages, and the arrows go one page at a time" {
+  tab = open_phone()
+  for times in [1, 3, 1, 2, 1, 2, 1] {
+    confuse(tab, "K14", "K41", times)
+    turn_the_page(tab)
+  }
+
+  turn_to(tab, "Closing")
+  expect text_of(tab, ".history b") == "3 | 1 | 2 | 1 | 2"
+  for label in ["Earlier page", "Earlier page", "Later page"] { tab.click(label) }
+  expect text_of(tab, ".history b") == "1 | 3 | 1 | 2 | 1"
+}
