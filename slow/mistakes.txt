@@ -1,0 +1,104 @@
+The first cage by the doors is drawn on the back wall
+ui/plan.stet: test site/src/app.tests
+- layout.bay(route) >= bays_in_row
++ layout.bay(route) > bays_in_row
+
+An arc starts where its cage first stood
+arcs.stet: test site/src/arcs.tests
+- (floor.bay(it.pair.first),
++ (Floor().bay(it.pair.first),
+
+A checked cage has no tick on the plan
+ui/stray_plan.stet: test site/src/ui/closing.tests
+- if @stage != :open {
++ if @stage == :closed {
+
+A checked cage counts as closed
+summary.stet: test site/src/ui/closing.tests
+- it.stage == :closed
++ it.stage != :open
+
+The floor shows the strays of six pages
+summary.stet: test site/src/ui/floor_page.tests
+- min(pages.size, 5)
++ min(pages.size, 6)
+
+An earlier page offers suggestions
+ui/closing.stet: test site/src/ui/turn_page.tests
+- is_latest={@shown == 0}
++ is_latest={true}
+
+A page is filed with no cage figures
+book.stet: prove
+- @past.insert(0, page)
++ @past.insert(0, Summary { ..page, cages: [] })
+
+A page is filed with tomorrow's floor
+book.stet: prove
+- @past.insert(0, page)
++ @past.insert(0, Summary { ..page, floor: @next_floor })
+
+Turning the page tears out an earlier one too soon
+book.stet: prove
+- @past.truncate(pages_kept - 1)
++ @past.truncate(pages_kept - 2)
+
+Turning the page blanks the earlier pages' figures
+book.stet: prove
+- @past.insert(0, page)
++ @past = [page] + @past.map(it => Summary { ..it, cages: [] })
+
+An entry moves the day to the planned floor
+book.stet: prove
+- floor: @floor(), journal }
++ floor: @next_floor, journal }
+
+Undo turns the page without asking
+desk.stet: check
+- change(it => it.undo())
++ change(it => if it.turn_page(it.pages()[0]) { none } else { it.undo() })
+
+Count more opens every cage
+tally.stet: prove
+- :reopened(route) => @stages[Int(route)] = :open
++ :reopened(_) => @stages = [:open; bay_count]
+
+Count more leaves its cage checked
+tally.stet: prove
+- :reopened(route) => @stages[Int(route)] = :open
++ :reopened(route) => @stages[Int(route)] = :checked
+
+A drop-off unchecks the cage that the stray was found in
+tally.stet: prove
+- @parcels[parcel] = :delivered(stray)
++ @parcels[parcel] = :delivered(stray); @stages[Int(stray.found_in)] = :open
+
+A stray unchecks a cage that's checked and not closed
+tally.stet: prove
+- { @stages[Int(stray.found_in)] = :checked }
++ { @stages[Int(stray.found_in)] = :checked } else { @stages[Int(stray.found_in)] = :open }
+
+A long day won't load
+journal.stet: prove
+- if not journal.write(entry) { return none }
++ if entries.size > 5000 or not journal.write(entry) { return none }
+
+The big button drops off another cage's parcel
+round.stet: prove
+- find_where(it => it.is_bound_for(route))
++ find_where(it => it is :carried(_))
+
+Codes of four characters are never one apart
+codes.stet: prove
+- differences.size == 1 and a.size > 2
++ differences.size == 1 and a.size == 3
+
+A new code is suggested for the wrong cage of the pair
+remedy.stet: prove
+- :rewrite(pair.first, try
++ :rewrite(pair.second, try
+
+The page keeps no copy for use offline
+app.stet: test site/src/app.tests
+- site.Config { offline: site.Offline {} }
++ site.Config {}
