@@ -33,6 +33,7 @@ pub fn Book.floor(self) -> Floor { @today?.floor else @next_floor }
 pub fn Book.journal(self) -> Journal { @today?.journal else Journal() }
 
 pub fn Book.write(edit self, entry: Entry, date: Date) -> Bool {
+  claim never panics
   claim result == (old self).journal().tally.allows(entry)
   claim @journal().tally == (old self).journal().tally.after(entry)
   claim if not result { identical(self, old self) }
@@ -50,6 +51,7 @@ pub fn Book.undo(edit self) -> Entry? {
   spec before = (old self).journal().entries
   claim @journal().entries == before[..max(0, before.size - 1)]
   claim result == before.last()
+  claim never panics
   claim identical(self, Book { ..old self, today: @today })
   claim if @today is some(day) {
     day.date == (old @today)?.date and day.floor == (old self).floor()
@@ -65,6 +67,7 @@ pub fn Book.undo(edit self) -> Entry? {
 // Files the day's closing page and leaves a fresh one. Returns false, and changes nothing, if
 // the open page isn't the one that the lead agreed to, or a parcel would be lost with the pile.
 pub fn Book.turn_page(edit self, agreed: Summary) -> Bool {
+  claim never panics
   claim result
     == (old @today is some(day) and day.summary() == agreed and day.journal.tally.on_pile() == 0)
   claim if not result { identical(self, old self) }

@@ -65,6 +65,11 @@ fn best_trade(pair: Pair, floor: Floor, strays: [Stray]) -> (Route, Route)? {
 }
 
 fn traded(take floor: Floor, a: Route, b: Route) -> Floor {
+  claim every route: Route {
+    result.bay(route)
+      == (old floor).bay(if route == a { b } else if route == b { a } else { route })
+  }
+
   floor.swap(a, b)
   floor
 }
