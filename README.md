@@ -6,10 +6,11 @@ which cages keep getting confused, so you know whether to move a cage or rewrite
 It's written in Stet, whose pages are experimental. It has no server, and keeps the book in your
 browser. It has only been tried in Chromium, and not on a real phone.
 
-    stet run --watch    # serves it at http://127.0.0.1:8080 (needs Node 22.15 or later)
-    stet test           # runs the tests, some of them in Chromium
-    stet prove          # proves the claims
-    stet release        # writes the site to site/dist
+    stet run --watch         # serves it at http://127.0.0.1:8080 (needs Node 22.15 or later)
+    stet test --scripts      # runs the tests, some of them in Chromium
+    stet prove               # proves the claims
+    slow/plant-mistakes.mjs  # plants mistakes in a copy, to see that those two catch them
+    stet release             # writes the site to site/dist
 
 ## Using it
 
@@ -37,17 +38,44 @@ These are proved, for every state and every entry.
   can. No closed cage ever has a parcel on the pile.
 - **A later stray reopens** the cage that it belongs in and the one that it was found in, and no
   others. They stay checked.
-- **Undo reverses one whole entry.** An entry and then Undo leave the book exactly as it was.
+- **Only Count more unchecks a cage,** and only its own. Checking, closing and Count more move no
+  parcel and touch no other cage. Belongs and a drop-off never check, uncheck, close or reopen one.
+- **Undo reverses one whole entry.** An entry and then Undo leave the book exactly as it was. An entry
+  that's refused changes nothing.
+- **The big button's next step is one that can be taken.** It drops off only this cage's strays, and
+  leads to the closing page just when every cage is closed. Every stray has one tag.
 - **Every stray is in exactly one mix-up,** each mix-up has the right count, and the worst is first.
-- **The page can't be turned while a parcel is on the pile,** and the filed page has all its strays.
-  That turning always asks first is proved too, by Stet's experimental model of a page.
-- **No two cages share a bay or a code.** A suggested swap parts the pair, and a suggested code looks
-  like no other sign, going by the two definitions below.
+  Its cause follows the definitions of neighbors and look-alikes below.
+- **Turning the page files the whole day:** its date, its floor, its strays, and each cage's figure
+  and state. It's refused just when a parcel is on the pile, or the open page isn't the one that was
+  agreed to. That it always asks first is proved too, by Stet's experimental model of a page.
+- **Filed pages stay as they were.** No entry or Undo touches them, and a turn keeps the newest 29 in
+  order, behind the new one. A day keeps the date and the floor that it began with.
+- **A day's saved entries always replay** to the same count.
+- **No two cages share a bay or a code.** A suggested swap parts the pair, and a suggested code is for
+  one of the pair and looks like no other sign.
 
-These are only tested: which cages count as neighbors or look-alikes, and so which cause a mix-up is
-given; that there's a suggestion at all, and how good it is; the order of the round; saving, loading
-and two tabs at once; and all that the screens draw and their buttons do. Opening with no network,
-after a first visit, was only tried by hand.
+### Where the proofs stop
+
+They cover the book and what's worked out from it, and not the browser or the screens. Making an
+entry, undoing one and turning the page are proved never to panic. Other claims are about calls that
+return, so they take it that adding up a page's parcels doesn't overflow.
+
+These are only tested:
+
+- All that the screens draw, and what their buttons ask of the book, including which page a turn was
+  agreed for. Random rounds are played on the page and on a plain model, which have to agree.
+- Which characters have similar shapes; the order of the round and of the tags; the totals by cause
+  and on earlier pages; that there's a suggestion at all, and how good it is.
+- Writing the book as JSON and reading it back, including one that the first release saved; full
+  storage; the local date; and that the sample saves nothing.
+- Two tabs at once. A browser has no lock on its storage, so if both save within a few milliseconds,
+  one entry may be lost.
+- Opening with no network, after a first visit. test/opens-offline.mjs tries the built site in a
+  restarted Chromium, with its server stopped.
+
+A saved book is checked at run time, as it loads. If its floors or today's entries break a rule, it's
+set aside and the page says so. A filed page's figures are taken as they were saved.
 
 The page can't see parcels, so it can't stop you pressing Belongs for a stray that you've already
 dropped in that cage. It warns you on the tag, and again at the cage.
@@ -65,11 +93,13 @@ dropped in that cage. It warns you on the tag, and again at the cage.
 - You may turn the page with cages still open, since a route may not run, and you're told how many.
   Undo reaches back to the start of the day. It doesn't cover turning the page, changing the floor
   or changing cage.
+- If another tab changes the page while you're being asked about turning it, it isn't turned. You see
+  the new figures, and can ask again.
 - The book keeps its last 30 closing pages, and only the eight worst arcs on a plan are numbered.
 
 ## The code
 
-Everything is in site/src, with tests and styles beside what they're for.
+The page is all in site/src, with tests and styles beside what they're for.
 
 | Files | What they hold |
 |-|-|
