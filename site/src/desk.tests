@@ -82,3 +82,12 @@ test "a struck-out entry goes when the book moves on" {
 
   expect text_of(tab, ".undo-line del") == ""
 }
+
+test "the browser asks before a reload throws away parcels that couldn't be saved" {
+  tab = open_phone()
+  count_parcels(tab, 1)
+  tab.set_storage_full(true)
+  count_parcels(tab, 5)
+  tab.reload()
+  expect tab.browser_messages() == ["Leave site?"]
+}
