@@ -1,5 +1,7 @@
-import test_tabs { open_blank_tab, wait }
-import ./helpers { count_parcels, go_to, open_phone, take_step, text_of, turn_the_page, turn_to }
+import test_tabs { BrowserTab, open_blank_tab, wait }
+import ./helpers {
+  change_on_floor, count_parcels, go_to, open_phone, take_step, text_of, turn_the_page, turn_to,
+}
 
 with test_tabs
 
@@ -90,4 +92,32 @@ test "the browser asks before a reload throws away parcels that couldn't be save
   count_parcels(tab, 5)
   tab.reload()
   expect tab.browser_messages() == ["Leave site?"]
+}
+
+type Change = entry | undo | walk | new_sign | turn
+
+fn make(tab: BrowserTab, kind: Change) {
+  match kind {
+    :entry => tab.click("Belongs")
+    :undo => tab.click("Undo")
+    :walk => go_to(tab, "H7")
+    :new_sign => change_on_floor(tab, "M6", "Code on its sign", "MILL")
+    :turn => turn_the_page(tab)
+  }
+}
+
+test "a change that can't be saved is guarded until there's room, and then saves itself" {
+  set_time_limit(120s)
+  kind = each(Change.all)
+  (tab, with_room) = (open_phone(), open_phone(browser: "another"))
+  for phone in [tab, with_room] { phone.click("Belongs") }
+  tab.set_storage_full(true)
+  for phone in [tab, with_room] { make(phone, kind) }
+
+  is_room_made = each(true, false)
+  tab.set_storage_full(not is_room_made)
+  wait(10s)
+  expect (tab.stored(:unsent, "daybook") == with_room.stored(:unsent, "daybook")) == is_room_made
+  tab.reload()
+  expect tab.browser_messages().join("") == if is_room_made { "" } else { "Leave site?" }
 }

@@ -1,7 +1,7 @@
 import test_tabs { BrowserTab, css, open_tab, wait }
 
-pub fn open_phone() -> BrowserTab {
-  tab = open_tab("/")
+pub fn open_phone(browser: Str = "tab") -> BrowserTab {
+  tab = open_tab("/", browser)
   tab.resize(390, 740)
   tab
 }
@@ -26,6 +26,13 @@ pub fn go_to(tab: BrowserTab, code: Str) {
 pub fn turn_to(tab: BrowserTab, title: Str) {
   position = ["Count", "Carry", "Closing", "Floor"].find(title) else panic("no such tab")
   tab.click(css("[role=tab]:nth-of-type({position + 1})"))
+}
+
+pub fn change_on_floor(tab: BrowserTab, code: Str, field: Str, answer: Str) {
+  turn_to(tab, "Floor")
+  tab.click("Change {code}")
+  tab.type(field, answer)
+  tab.click("Save")
 }
 
 pub fn find_strays(tab: BrowserTab, found_in: Str, belong_in: [Str]) {

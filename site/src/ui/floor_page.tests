@@ -1,16 +1,11 @@
-import test_tabs { BrowserTab }
-import ../helpers { confuse, find_strays, open_phone, take_step, text_of, turn_the_page, turn_to }
+import test_tabs
+import ../helpers {
+  change_on_floor, confuse, find_strays, open_phone, take_step, text_of, turn_the_page, turn_to,
+}
 
 with test_tabs
 
 const first_floor = "K14 | M6 | N6 | T29 | B80 | S52 | B30 | H7 | K41 | S25"
-
-fn change_cage(tab: BrowserTab, code: Str, field: Str, answer: Str) {
-  turn_to(tab, "Floor")
-  tab.click("Change {code}")
-  tab.type(field, answer)
-  tab.click("Save")
-}
 
 test "changes wait for the next page, and never change why a past stray happened" {
   tab = open_phone()
@@ -69,8 +64,8 @@ test "the floor shows the strays of the last five pages" {
 test "today's round goes by the signs and bays as they stand, whatever is planned" {
   tab = open_phone()
   tab.click("Belongs")
-  change_cage(tab, "M6", "Code on its sign", "MILL")
-  change_cage(tab, "MILL", "Trade places with", "H7 Harbor")
+  change_on_floor(tab, "M6", "Code on its sign", "MILL")
+  change_on_floor(tab, "MILL", "Trade places with", "H7 Harbor")
   expect tab.is_visible("Wheel MILL to bay 3 by the van doors.")
   turn_to(tab, "Count")
   find_strays(tab, "K14", ["N6", "M6"])
@@ -89,7 +84,7 @@ test "today's round goes by the signs and bays as they stand, whatever is planne
 test "the jobs stay listed until the next day begins" {
   tab = open_phone()
   tab.click("Belongs")
-  change_cage(tab, "M6", "Code on its sign", "MILL")
+  change_on_floor(tab, "M6", "Code on its sign", "MILL")
   turn_the_page(tab)
   turn_to(tab, "Floor")
   expect text_of(tab, ".jobs li") == "Rewrite M6 as MILL."
