@@ -1,5 +1,6 @@
 // The page's state: the saved book, and the ways that the views may change it.
 import locale
+import router
 import storage
 import time { Date }
 import ./book { Book }
@@ -84,5 +85,21 @@ task catch_up {
     await Window.wait_for(["visibilitychange", "focus"])
     @date_now = local_date()
     @saved.read_again()
+  }
+}
+
+task guard_unsaved_work {
+  run while @is_unsaved
+
+  await router.ask_before_leaving("Leave, and lose what hasn’t been saved?")
+}
+
+// A failed save goes along with the next one, but the day's last tap has no next one.
+task retry_saving {
+  run while @is_unsaved
+
+  loop {
+    await sleep(2s)
+    @saved.change(_ => {})
   }
 }

@@ -121,3 +121,15 @@ test "a change that can't be saved is guarded until there's room, and then saves
   tab.reload()
   expect tab.browser_messages().join("") == if is_room_made { "" } else { "Leave site?" }
 }
+
+test "trying to save again erases neither tab's parcels" {
+  (tab, other) = (open_phone(), open_phone())
+  tab.set_storage_full(true)
+  count_parcels(tab, 3)
+  tab.set_storage_full(false)
+  count_parcels(other, 1)
+  wait(10s)
+  other.reload()
+  expect text_of(tab, ".figure") == "3" and text_of(other, ".figure") == "1"
+  expect text_of(tab, ".banner") == "This browser isn’t saving the book. Keep the page open."
+}
