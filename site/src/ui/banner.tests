@@ -1,4 +1,5 @@
-import test_tabs { BrowserTab, open_blank_tab, wait }
+import test_tabs { BrowserTab, css, open_blank_tab, wait }
+import ../helpers { turn_to }
 
 with test_tabs
 
@@ -26,4 +27,25 @@ test "a page that's kept open because it can't be saved still warns the next day
   wait(3m)
   tab.show()
   expect tab.is_visible("Finish it")
+}
+
+test "the banners are just those that apply, in every combination" {
+  set_time_limit(120s)
+  (is_full, is_in_sample, is_next_day) = (each(false, true), each(false, true), each(false, true))
+  tab = open_an_hour_before_midnight()
+  wait(58m)
+  tab.set_storage_full(is_full)
+  tab.click("Belongs")
+  if is_in_sample {
+    turn_to(tab, "Floor")
+    tab.click("Open the sample book")
+  }
+
+  wait(if is_next_day { 3m } else { 1m })
+  banners = [
+    (is_full, "This browser isn’t saving the book. Keep the page open."),
+    (is_in_sample, "A sample. Nothing here is saved. Back to my book"),
+    (is_next_day and not is_in_sample, "An earlier day’s page is still open. Finish it"),
+  ]
+  expect tab.texts(css(".banner")).join(" ") == banners.filter(it => it.0).map(it => it.1).join(" ")
 }
