@@ -88,6 +88,14 @@ task catch_up {
   }
 }
 
+// A screen that stays on hears of nothing at midnight.
+task follow_the_date {
+  loop {
+    await sleep(1m)
+    @date_now = local_date()
+  }
+}
+
 task guard_unsaved_work {
   run while @is_unsaved
 
