@@ -93,3 +93,13 @@ test "the jobs stay listed until the next day begins" {
   turn_to(tab, "Floor")
   expect text_of(tab, ".jobs li") == ""
 }
+
+test "moving a cage doesn't put back a sign that another tab has rewritten since" {
+  tab = open_phone()
+  turn_to(tab, "Floor")
+  tab.click("Change K14")
+  change_on_floor(open_phone(), "K14", "Code on its sign", "KILN")
+  tab.type("Trade places with", "H7 Harbor")
+  tab.click("Save")
+  expect text_of(tab, ".by-doors .code") == "S52 | B30 | KILN | K41 | S25"
+}
