@@ -1,4 +1,4 @@
-import test_tabs
+import test_tabs { css }
 import ../helpers {
   change_on_floor, confuse, find_strays, open_phone, take_step, text_of, turn_the_page, turn_to,
 }
@@ -102,4 +102,26 @@ test "moving a cage doesn't put back a sign that another tab has rewritten since
   tab.type("Trade places with", "H7 Harbor")
   tab.click("Save")
   expect text_of(tab, ".by-doors .code") == "S52 | B30 | KILN | K41 | S25"
+}
+
+test "a form that was left open does just what a fresh one would" {
+  set_time_limit(120s)
+  theirs = each(("Code on its sign", "KILN"), ("Trade places with", "N6 Northgate"))
+  mine = each(
+    ("Code on its sign", "LANE"),
+    ("Trade places with", "H7 Harbor"),
+    ("Trade places with", "Leave it where it is"),
+  )
+  kiln_lane = css(".floor-page button", showing: "Kiln Lane")
+  (left_open, fresh) = (open_phone(), open_phone(browser: "another"))
+  turn_to(left_open, "Floor")
+  left_open.click(kiln_lane)
+  for tab in [open_phone(), fresh] { change_on_floor(tab, "K14", theirs.0, theirs.1) }
+  fresh.click(kiln_lane)
+  for tab in [left_open, fresh] {
+    tab.type(mine.0, mine.1)
+    tab.click("Save")
+  }
+
+  expect text_of(left_open, ".floor-page .code") == text_of(fresh, ".floor-page .code")
 }
