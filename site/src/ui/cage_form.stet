@@ -6,11 +6,14 @@ import ./sheet { Sheet }
 const code_rule = "Use 2 to 4 letters or digits."
 
 pub view CageForm(route: Route, on.close) {
-  var typed: Text = desk.daybook.next_floor.code(route)
+  var retyped: Text? = none
   var trading_with: Route? = none
   var problem = ""
 
   live layout = desk.daybook.next_floor
+
+  // Until she types, the field follows the sign, which another tab may rewrite.
+  live typed: Text = @retyped else @layout.code(route)
   live similar = @layout.look_alikes(route, codes.read(@typed) else "").map(it => @layout.code(it))
 
   fn save() {
@@ -35,8 +38,11 @@ pub view CageForm(route: Route, on.close) {
           autocapitalize="characters"
           autocomplete="off"
           spellcheck="false"
-          value={edit @typed}
-          on.input={@problem = ""}
+          value={@typed}
+          on.input={
+            @retyped = value
+            @problem = ""
+          }
         />
       </label>
       <p class="code-hint aside" aria-live="polite">
