@@ -1,6 +1,7 @@
 // The daybook, which is everything that the page saves.
 import json { Json }
 import time { Date }
+import ./codes { Code }
 import ./floor { Floor, Route }
 import ./journal { Journal }
 import ./summary { Summary }
@@ -13,7 +14,7 @@ pub const pages_kept = 30
 pub data Day { date: Date, floor: Floor, journal: Journal } where not journal.entries.is_empty()
 
 pub type Book {
-  pub next_floor: Floor,  // The floor that the next day will begin on.
+  pub readonly next_floor: Floor,  // The floor that the next day will begin on.
   pub readonly today: Day?,  // A day begins with its first entry, and takes that entry's date.
   pub readonly past: List<Summary>,  // The newest is first.
   pub cage_in_hand: Route,
@@ -64,6 +65,26 @@ pub fn Book.undo(edit self) -> Entry? {
   entry
 }
 
+// Fails with CodeTaken, and changes nothing, if another cage has the code.
+pub fn Book.change_cage(edit self, route: Route, code: Code, trading_with: Route?) {
+  claim if fails { self == old self }
+  claim identical(@today, old @today)
+
+  // A round that's waiting to begin does so at the first bay, whichever cage now stands there.
+  claim if (old self).is_at_the_start() {
+    @is_at_the_start()
+  } else {
+    @cage_in_hand == old @cage_in_hand
+  }
+
+  @next_floor.rewrite_sign(route, code)
+  if trading_with is some(other) { @next_floor.swap(route, other) }
+}
+
+fn Book.is_at_the_start(self) -> Bool {
+  @today is none and @cage_in_hand == @next_floor.walking_order()[0]
+}
+
 // Files the day's closing page and leaves a fresh one. Returns false, and changes nothing, if
 // the open page isn't the one that the lead agreed to, or a parcel would be lost with the pile.
 pub fn Book.turn_page(edit self, agreed: Summary) -> Bool {
@@ -83,6 +104,7 @@ pub fn Book.turn_page(edit self, agreed: Summary) -> Bool {
   // The earlier pages stay as they were, and one only goes when it would be the thirty-first.
   claim if result { @past[1..] == (old @past)[..min(old @past.size, 29)] }
   claim @next_floor == old @next_floor
+  claim if result { @is_at_the_start() }
 
   page = @today?.summary() else return false
   if page != agreed or page.on_pile > 0 { return false }

@@ -55,12 +55,8 @@ pub fn undo() { @undone = change(it => it.undo()) }
 
 pub fn walk_to(route: Route) { change(it => it.cage_in_hand = route) }
 
-// Fails with CodeTaken, and changes nothing, if another cage has the code.
 pub fn change_cage(route: Route, code: Code, trading_with: Route?) {
-  change(it => {
-    it.next_floor.rewrite_sign(route, code)
-    if trading_with is some(other) { it.next_floor.swap(route, other) }
-  })
+  change(it => it.change_cage(route, code, trading_with))
 }
 
 pub fn turn_page(agreed: Summary) -> Bool {
