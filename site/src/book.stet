@@ -77,8 +77,10 @@ pub fn Book.change_cage(edit self, route: Route, code: Code, trading_with: Route
     @cage_in_hand == old @cage_in_hand
   }
 
+  was_at_the_start = @is_at_the_start()
   @next_floor.rewrite_sign(route, code)
   if trading_with is some(other) { @next_floor.swap(route, other) }
+  if was_at_the_start { @cage_in_hand = @next_floor.walking_order()[0] }
 }
 
 fn Book.is_at_the_start(self) -> Bool {
