@@ -123,3 +123,14 @@ test "a mix-up is set beside five earlier pages, and the arrows go one page at a
   for label in ["Earlier page", "Earlier page", "Later page"] { tab.click(label) }
   expect text_of(tab, ".history b") == "1 | 3 | 1 | 2 | 1"
 }
+
+test "a filed page whose figures are too large to add up is reported, and doesn't panic" {
+  tab = open_phone()
+  tab.click("Belongs")
+  turn_the_page(tab)
+  book = tab.stored(:unsent, "daybook") else panic("nothing was saved")
+  tab.store(:unsent, "daybook", book.replace(`"in_cage":0`, `"in_cage":9223372036854775807`))
+  tab.reload()
+  turn_to(tab, "Closing")
+  expect text_of(tab, ".banner") == "The saved book couldn’t be read, so this is a new one."
+}
