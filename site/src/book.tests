@@ -38,3 +38,18 @@ test "a book that the first release saved still loads, with the same figures" {
   expect book.journal().entries.size == 8 and book.cage_in_hand == :tannery
   expect json.try_decode<Book>(json.encode(book)) == book
 }
+
+test "a filed page loads only with a count for each of the ten cages, and one for the pile" {
+  page = json.encode(json.decode<Book>(first_book.utf8_lossy()).past[0])
+  expect json.try_decode<Summary>(page) is not none
+  for figure in [`"in_cage":`, `"on_pile":`] {
+    for bad in [-1, Int.max_value()] {
+      expect json.try_decode<Summary>(page.replace("{figure}0", "{figure}{bad}")) is none
+    }
+  }
+
+  line = `{"route":"kiln_lane","in_cage":0,"stage":"open"},`
+  for bad in ["", line.repeat(2), line.replace("kiln_lane", "harbor")] {
+    expect json.try_decode<Summary>(page.replace(line, bad)) is none
+  }
+}

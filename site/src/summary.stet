@@ -47,7 +47,12 @@ pub fn Summary.of(date: Date, floor: Floor, count: Tally) -> Summary {
   Summary { date, floor, cages, on_pile: count.on_pile(), strays: count.strays() }
 }
 
-pub fn Summary.parcels(self) -> Int { @cages.sum(it => it.in_cage) + @on_pile }
+pub fn Summary.parcels(self) -> Int {
+  claim never panics
+
+  @cages.sum(it => it.in_cage) + @on_pile
+}
+
 pub fn Summary.closed(self) -> Int { @cages.count(it => it.stage == :closed) }
 
 pub fn Summary.strays_from(self, cause: Cause) -> Int {
