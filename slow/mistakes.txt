@@ -31,12 +31,12 @@ ui/closing.stet: test site/src/ui/turn_page.tests
 A page is filed with no cage figures
 book.stet: prove
 - @past.insert(0, page)
-+ @past.insert(0, Summary { ..page, cages: [] })
++ @past.insert(0, Summary.of(page.date, page.floor, Journal().tally))
 
 A page is filed with tomorrow's floor
 book.stet: prove
 - @past.insert(0, page)
-+ @past.insert(0, Summary { ..page, floor: @next_floor })
++ @past.insert(0, Summary.of(page.date, @next_floor, @journal().tally))
 
 Turning the page tears out an earlier one too soon
 book.stet: prove
@@ -46,7 +46,7 @@ book.stet: prove
 Turning the page blanks the earlier pages' figures
 book.stet: prove
 - @past.insert(0, page)
-+ @past = [page] + @past.map(it => Summary { ..it, cages: [] })
++ @past = [page] + @past.map(it => Summary.of(it.date, it.floor, Journal().tally))
 
 An entry moves the day to the planned floor
 book.stet: prove

@@ -8,13 +8,17 @@ import ./tally { Stage, Stray, Tally }
 
 pub data CageTotal { route: Route, in_cage: Int, stage: Stage }
 
-pub data Summary {
-  date: Date,
-  floor: Floor,
-  cages: List<CageTotal>,
-  on_pile: Int,
-  strays: List<Stray>,
+pub type Summary {
+  pub readonly date: Date,
+  pub readonly floor: Floor,
+  pub readonly cages: List<CageTotal>,
+  pub readonly on_pile: Int,
+  pub readonly strays: List<Stray>,
 }
+  // There's a count for each cage and one for the pile. A filed page is tested as it loads.
+  claim @cages.size == Route.all.size
+  claim every i, line in @cages { Int(line.route) == i and Size.of(line.in_cage) is not none }
+  claim Size.of(@on_pile) is not none
 
 pub Summary is Json
 
