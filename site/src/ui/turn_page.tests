@@ -134,3 +134,15 @@ test "a filed page whose figures are too large to add up is reported, and doesn'
   turn_to(tab, "Closing")
   expect text_of(tab, ".banner") == "The saved book couldn’t be read, so this is a new one."
 }
+
+const not_turned = "The page wasn’t turned, because another tab changed it."
+
+test "she's told when her yes didn't turn the page" {
+  tab = open_phone()
+  tab.click("Belongs")
+  turn_to(tab, "Closing")
+  tab.click("Turn the page")
+  open_phone().click("Belongs")
+  tab.click("Turn it")
+  expect tab.has_text(css("body"), not_turned)
+}
