@@ -1,6 +1,7 @@
 import test_tabs { css, wait }
 import ../helpers {
-  confuse, count_parcels, find_strays, open_phone, take_step, text_of, turn_the_page, turn_to,
+  confuse, count_parcels, find_strays, go_to, open_phone, take_step, text_of, turn_the_page,
+  turn_to,
 }
 
 with test_tabs
@@ -145,4 +146,30 @@ test "she's told when her yes didn't turn the page" {
   open_phone().click("Belongs")
   tab.click("Turn it")
   expect tab.has_text(css("body"), not_turned)
+}
+
+type Meanwhile = nothing | walk | entry | undo | new_day
+
+test "a yes either files the page, or says that it didn't" {
+  set_time_limit(120s)
+  meanwhile = each(Meanwhile.all)
+  (tab, other) = (open_phone(), open_phone())
+  count_parcels(tab, 2)
+  turn_to(tab, "Closing")
+  tab.click("Turn the page")
+  match meanwhile {
+    :nothing => {}
+    :walk => go_to(other, "H7")
+    :entry => other.click("Belongs in M6")
+    :undo => other.click("Undo")
+    :new_day => {
+      turn_the_page(other)
+      other.click("Belongs")
+    }
+  }
+
+  tab.click("Turn it")
+  is_unchanged = meanwhile is :nothing | :walk
+  expect (text_of(tab, "header .aside") == "A fresh page") == is_unchanged
+  expect tab.has_text(css("body"), not_turned) != is_unchanged
 }
