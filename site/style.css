@@ -63,6 +63,9 @@ button.link { color: var(--ink); text-decoration: underline }
 
 .aside { color: var(--faded); font-style: italic }
 
+/* At the foot of the screen, a toast would cover the big button. */
+.toasts { --toasts-inset: 1rem 1rem auto auto }
+
 /* Each cause of a mix-up has its own ink. */
 .neighbors { color: #1b5a96 }
 .look_alike { color: var(--red) }

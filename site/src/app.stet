@@ -3,6 +3,7 @@ import site
 import viewport
 import widgets/dialog
 import widgets/tabs
+import widgets/toasts
 import ./book
 import ./desk
 import ./sample
@@ -78,5 +79,6 @@ view Page() {
       </tabs.Tabs>
     </main>
     <dialog.ConfirmDialog/>
+    <toasts.ToastList/>
   </div>
 }

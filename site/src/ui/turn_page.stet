@@ -1,4 +1,5 @@
 import widgets/dialog
+import widgets/toasts
 import ../book { pages_kept }
 import ../desk
 import ../floor { bay_count }
@@ -21,7 +22,11 @@ pub view TurnPage(day: Summary, on.turn) {
 
     detail = "{warning}You’ll be able to read this page afterward, but not to change it."
     if await dialog.confirm("Turn the page?", detail, accept: "Turn it", decline: "Not yet") {
-      if desk.turn_page(asked_about) { await on.turn() }
+      if desk.turn_page(asked_about) {
+        await on.turn()
+      } else {
+        toasts.show("The page wasn’t turned, because another tab changed it.", kind: :warning)
+      }
     }
   }
 
