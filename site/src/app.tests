@@ -171,6 +171,25 @@ test "the big button fits in what a small phone's browser leaves of its screen" 
   expect big.y + big.height <= tab.bounding_box(css(".index")).y
 }
 
+test "the big button is always in view, and on an upright phone so is every button of the count" {
+  set_time_limit(120s)
+  tab = open_phone()
+  for has_banner in [false, true] {
+    if has_banner { tab.click("Try a sample") }
+    for (width, height) in [
+      (667, 330), (932, 400), (320, 520), (375, 553), (412, 625), (430, 660),
+    ] {
+      tab.resize(width, height)
+      (big, foot) = (tab.bounding_box("Belongs"), tab.bounding_box(css(".index")).y)
+      expect big.height >= 56.0 and big.y + big.height <= foot
+      if width > height { continue }
+      for button in tab.bounding_boxes(css(".counter button:not(.controls *)")) {
+        expect button.y >= 0.0 and button.y + button.height <= big.y
+      }
+    }
+  }
+}
+
 test "random use never breaks the page" {
   set_time_limit(120s)
   open_phone().run_random_steps(60)
