@@ -26,7 +26,7 @@ h1 {
 }
 
 main { display: grid; flex: 1; grid-template: minmax(0, 1fr) auto / minmax(0, 1fr); min-height: 0 }
-.leaf { position: relative; margin: 0; padding: 0; overflow-y: auto; scrollbar-width: thin; scrollbar-color: var(--rule) transparent }
+.leaf { position: relative; margin: 0; padding: 0; overflow-y: auto; scroll-padding-bottom: 5rem; scrollbar-width: thin; scrollbar-color: var(--rule) transparent }
 
 /* The tabs hang from the foot of the page, like a ledger's index. */
 .index {
@@ -68,5 +68,5 @@ main { display: grid; flex: 1; grid-template: minmax(0, 1fr) auto / minmax(0, 1f
 .spread header { margin-inline: 1.875rem; padding-top: 0.9rem }
 .spread main { grid-template-columns: repeat(2, minmax(0, 1fr)) }
 .spread .leaf { padding: 0.5rem 1rem; box-shadow: inset 1.25rem 0 1.25rem -1.25rem #6b4e1c66 }
-.spread .left-page { box-shadow: inset -1.25rem 0 1.25rem -1.25rem #6b4e1c66 }
+.spread .left-page { padding-bottom: 0; box-shadow: inset -1.25rem 0 1.25rem -1.25rem #6b4e1c66 }
 .spread .index { grid-column: 1 / -1; padding-left: 52% }

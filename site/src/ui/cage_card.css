@@ -20,3 +20,9 @@
 .forward { flex: none }
 .stamp { position: absolute; top: 0.5rem; right: 0.5rem; background: #f5ecd6cc; font-size: 1.1rem }
 .stamp.checked { color: var(--ink) }
+
+@media (max-height: 680px) {
+  .figure { font-size: 2.5rem }
+  .rows { margin-top: 0 }
+  .rows :global(.strokes) { width: 75% }
+}

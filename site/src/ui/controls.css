@@ -1,10 +1,14 @@
+/* If the count has to scroll, the big button stays under her thumb. */
 .controls {
+  position: sticky;
+  bottom: 0;
   display: grid;
-  flex: 1 0 5.25rem;
+  flex: 1 0 3.5rem;
   grid-template-columns: 5.5rem 1fr;
   gap: 0.5rem;
   max-height: 10rem;
   margin-top: 0.25rem;
+  background: var(--paper);
 }
 
 button { padding: 0.25rem; line-height: 1.15 }
@@ -35,3 +39,9 @@ button { padding: 0.25rem; line-height: 1.15 }
 
 .counting b { font-size: 2.1rem; font-weight: 400; letter-spacing: 0.03em }
 .counting:active { background: #33446f; box-shadow: inset 0 0 0 1px #f5ecd688, 0 1px 0 #0d1428 }
+
+@media (max-height: 680px) {
+  .controls { margin-top: 0 }
+  .big { gap: 0; padding-block: 0 }
+  .big b { font-size: 1.5rem }
+}

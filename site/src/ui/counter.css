@@ -6,3 +6,7 @@
   min-height: 100%;
   padding: 0.5rem 0.875rem 0.7rem;
 }
+
+@media (max-height: 680px) {
+  .counter { gap: 0.15rem; padding-block: 0.2rem 0.4rem }
+}

@@ -34,3 +34,7 @@ text { fill: currentColor; font-size: 19px; font-weight: 700; text-anchor: middl
 .in-hand { --mesh: #f5ecd655; --sign: var(--ink); border-color: var(--ink); background-color: var(--ink); color: var(--paper) }
 
 @keyframes appear { from { opacity: 0; stroke-width: 9 } }
+
+@media (max-height: 680px) {
+  .wire { height: max(2.75rem, 11.5cqw) }
+}
