@@ -53,6 +53,11 @@ book.stet: prove
 - floor: @floor(), journal }
 + floor: @next_floor, journal }
 
+A new day begins on yesterday's floor, whatever was planned
+book.stet: prove
+- { @today?.floor else @next_floor }
++ { @today?.floor else @past.first()?.floor else @next_floor }
+
 Undo turns the page without asking
 desk.stet: check
 - change(it => it.undo())

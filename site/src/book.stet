@@ -41,6 +41,7 @@ pub fn Book.write(edit self, entry: Entry, date: Date) -> Bool {
   claim identical(self, Book { ..old self, today: @today })
   claim @floor() == (old self).floor()
   claim if result { @today?.date == ((old @today)?.date else date) }
+  claim if result { @today?.floor == ((old @today)?.floor else @next_floor) }
 
   var journal = @journal()
   if not journal.write(entry) { return false }
