@@ -12,6 +12,29 @@ browser. It has only been tried in Chromium, and not on a real phone.
     slow/plant-mistakes.mjs  # plants mistakes in a copy, to see that those two catch them
     stet release             # writes the site to site/dist
 
+## Questions for the owner
+
+1. **Should the page ask more, so that one real parcel can't be entered twice?** It can't see parcels,
+   and each of these counts one as two. Asking would cost a tap on ordinary parcels too.
+   - You drop a stray in an unchecked cage, and then press Belongs for it. You're warned on the tag and
+     at the cage. Drop-offs could instead wait until the cage is checked.
+   - You press Belongs, see that it's a stray, and tap its cage without an Undo first. Only a checked
+     cage asks whether you'd counted it.
+   - You drop a stray in a cage, find that it belongs in a third, and tap that one. There's no entry
+     for sending a delivered stray on.
+2. **What about a stray whose van has gone?** The page won't turn until it's marked as dropped off. It
+   could instead stay on tomorrow's pile.
+3. **Should a planned job wait until it's ticked off?** The next day takes it as done, and its strays
+   are sorted by a floor that may not be the real one. Undoing all of a day's entries also brings in
+   the planned floor, since there's then no day.
+4. **What should the headline advise when the worst pairs tie?** It follows the pair that was found
+   first, and says that there's a tie. It could give both pieces of advice.
+5. **Will two people ever count in one browser at once?** It has no lock on its storage, so of two
+   entries made within a few milliseconds in two windows, one can be lost. Preventing that means
+   saving each entry by itself, and a rule for entries that conflict.
+6. **Is a damaged book worth rescuing?** One bad figure sets all of it aside, where only the browser's
+   developer tools can reach it. The page could instead keep the pages that it can read.
+
 ## Using it
 
 To look round first, press **Try a sample**. It leaves your own book alone.
@@ -50,7 +73,9 @@ These are proved, for every state and every entry.
   and state. It's refused just when a parcel is on the pile, or the open page isn't the one that was
   agreed to. That it always asks first is proved too, by Stet's experimental model of a page.
 - **Filed pages stay as they were.** No entry or Undo touches them, and a turn keeps the newest 29 in
-  order, behind the new one. A day keeps the date and the floor that it began with.
+  order, behind the new one.
+- **A day begins on the planned floor,** and keeps that and its date for as long as it has an entry.
+  After a turn, the cage in hand is the first of the walk, even if cages are then moved.
 - **A day's saved entries always replay** to the same count.
 - **No two cages share a bay or a code.** A suggested swap parts the pair, and a suggested code is for
   one of the pair and looks like no other sign.
@@ -58,27 +83,25 @@ These are proved, for every state and every entry.
 ### Where the proofs stop
 
 They cover the book and what's worked out from it, and not the browser or the screens. Making an
-entry, undoing one and turning the page are proved never to panic. Other claims are about calls that
-return, so they take it that adding up a page's parcels doesn't overflow.
+entry, undoing one, turning the page and adding up a page are proved never to panic. Other claims
+are about calls that return. None stops the page's own code from replacing the whole book.
 
 These are only tested:
 
 - All that the screens draw, and what their buttons ask of the book, including which page a turn was
   agreed for. Random rounds are played on the page and on a plain model, which have to agree.
 - Which characters have similar shapes; the order of the round and of the tags; the totals by cause
-  and on earlier pages; that there's a suggestion at all, and how good it is.
+  and on earlier pages; that there's a suggestion at all, how good it is, and when it counts as
+  planned; the list of jobs.
 - Writing the book as JSON and reading it back, including one that the first release saved; full
   storage; the local date; and that the sample saves nothing.
-- Two tabs at once. A browser has no lock on its storage, so if both save within a few milliseconds,
-  one entry may be lost.
+- Two tabs that take turns. For two that save at the same moment, see question 5.
 - Opening with no network, after a first visit. test/opens-offline.mjs tries the built site in a
   restarted Chromium, with its server stopped.
 
-A saved book is checked at run time, as it loads. If its floors or today's entries break a rule, it's
-set aside and the page says so. A filed page's figures are taken as they were saved.
-
-The page can't see parcels, so it can't stop you pressing Belongs for a stray that you've already
-dropped in that cage. It warns you on the tag, and again at the cage.
+A saved book is checked at run time, as it loads. If its floors or today's entries break a rule, or a
+filed page has a missing or impossible figure, it's set aside and the page says so. A figure that's
+possible but wrong isn't noticed.
 
 ## Where the brief was silent
 
@@ -93,8 +116,11 @@ dropped in that cage. It warns you on the tag, and again at the cage.
 - You may turn the page with cages still open, since a route may not run, and you're told how many.
   Undo reaches back to the start of the day. It doesn't cover turning the page, changing the floor
   or changing cage.
-- If another tab changes the page while you're being asked about turning it, it isn't turned. You see
-  the new figures, and can ask again.
+- If another tab changes the page while you're being asked about turning it, it isn't turned. You're
+  told so, and can ask again.
+- A page that's still open after midnight says so, and takes entries until you turn it.
+- If the book can't be saved, the count goes on and the page says so. It tries again every two
+  seconds, and meanwhile has the browser ask before you leave. A phone may still close it unasked.
 - The book keeps its last 30 closing pages, and only the eight worst arcs on a plan are numbered.
 
 ## The code
@@ -110,9 +136,9 @@ The page is all in site/src, with tests and styles beside what they're for.
 | desk | The page's state |
 | app, ui/ | The views |
 
-It uses Stet's look, tabs, dialogs, icons and data table. It leaves out these parts:
+It uses Stet's look, tabs, dialogs, toasts, icons and data table. It leaves out these parts:
 
 - extra/undo keeps copies in memory, and this Undo has to outlast a reload and name its entry.
-- Toasts would cover the big button, so the last entry has a line of its own.
+- A toast for each entry would be in the way of the count, so the last entry has a line of its own.
 - extra/sortable shifts every item between two places, where a swap moves only two heavy cages.
 - Shortcuts need a keyboard, and this is for one thumb.
