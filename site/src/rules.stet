@@ -74,6 +74,19 @@ pub proof fn a_drop_moves_one_parcel_to_its_own_cage(before: Tally, parcel: Size
   }
 }
 
+// Whatever has become of a stray, the lead never has to enter it again to give it its right cage.
+pub proof fn one_entry_can_put_any_stray_right(before: Tally, parcel: Size, right: Stray) {
+  require parcel < before.parcels.size
+  require before.parcels[parcel].mistake() is some(wrong)
+    and wrong.found_in == right.found_in
+    and wrong != right
+
+  claim any entry: Entry {
+    now = before.after(entry)
+    now.parcels.size == before.parcels.size and now.parcels[parcel] == :carried(right)
+  }
+}
+
 pub proof fn checking_closing_and_count_more_move_no_parcel(before: Tally, entry: Entry) {
   require entry is :checked(_) | :closed(_) | :reopened(_)
   claim before.after(entry).parcels == before.parcels
