@@ -10,6 +10,7 @@ type Step =
   | stray(Few, Few)
   | miscount(Few, Few)
   | drop
+  | send_on(parcel: Few, to: Few)
   | check(Few)
   | close(Few)
   | reopen(Few)
@@ -26,6 +27,7 @@ fn entry_for(step: Step, count: Tally) -> Entry? {
     :stray(from, to) => :stray(try stray_between(from, to))
     :miscount(from, to) => :miscounted(try stray_between(from, to))
     :drop => :dropped(try count.parcels.find_where(it => it is :carried(_)))
+    :send_on(parcel, to) => :sent_on(parcel, Route.all[to])
     :check(i) => :checked(Route.all[i])
     :close(i) => :closed(Route.all[i])
     :reopen(i) => :reopened(Route.all[i])

@@ -20,6 +20,10 @@ pub proof fn an_entry_is_refused_only_for_a_reason(count: Tally, entry: Entry) {
     :dropped(parcel) => parcel < count.parcels.size and count.parcels[parcel] is :carried(_)
     :closed(route) => count.stage(route) == :checked and not is_owed_a_parcel(count, route)
     :reopened(route) => count.stage(route) is :checked | :closed
+    :sent_on(parcel, to) => parcel < count.parcels.size
+      and count.parcels[parcel] is :carried(stray) | :delivered(stray)
+      and to != stray.found_in
+      and to != stray.belongs_in
   }
 
   claim count.allows(entry) or count.after(entry) == count
@@ -74,6 +78,41 @@ pub proof fn a_drop_moves_one_parcel_to_its_own_cage(before: Tally, parcel: Size
   }
 }
 
+pub proof fn sending_on_moves_one_parcel_to_the_pile(before: Tally, parcel: Size, to: Route) {
+  require before.allows(:sent_on(parcel, to))
+
+  spec now = before.after(:sent_on(parcel, to))
+  claim now.parcels[parcel] is :carried(stray) and stray.belongs_in == to
+  claim every i, was in before.parcels { i == parcel or now.parcels[i] == was }
+}
+
+pub proof fn sending_on_keeps_the_totals_and_where_each_stray_was_found(
+  before: Tally,
+  parcel: Size,
+  to: Route,
+) {
+  spec now = before.after(:sent_on(parcel, to))
+  claim now.parcels.size == before.parcels.size
+  claim now.strays().size == before.strays().size
+  claim every i, was in before.parcels {
+    now.parcels[i].mistake()?.found_in == was.mistake()?.found_in
+  }
+}
+
+pub proof fn sending_on_reopens_just_the_cages_that_it_has_to(
+  before: Tally,
+  parcel: Size,
+  to: Route,
+  route: Route,
+) {
+  require before.allows(:sent_on(parcel, to))
+
+  spec is_involved =
+    route == to or (before.parcels[parcel] is :delivered(stray) and stray.belongs_in == route)
+  claim before.after(:sent_on(parcel, to)).stage(route)
+    == if is_involved and before.stage(route) == :closed { :checked } else { before.stage(route) }
+}
+
 // Whatever has become of a stray, the lead never has to enter it again to give it its right cage.
 pub proof fn one_entry_can_put_any_stray_right(before: Tally, parcel: Size, right: Stray) {
   require parcel < before.parcels.size
@@ -85,6 +124,8 @@ pub proof fn one_entry_can_put_any_stray_right(before: Tally, parcel: Size, righ
     now = before.after(entry)
     now.parcels.size == before.parcels.size and now.parcels[parcel] == :carried(right)
   }
+
+  prove before.after(:sent_on(parcel, right.belongs_in)).parcels[parcel] == :carried(right)
 }
 
 pub proof fn checking_closing_and_count_more_move_no_parcel(before: Tally, entry: Entry) {
@@ -92,10 +133,15 @@ pub proof fn checking_closing_and_count_more_move_no_parcel(before: Tally, entry
   claim before.after(entry).parcels == before.parcels
 }
 
-// No entry, a delivery included, changes where a stray was found or where it belonged.
+// No entry, a delivery included, changes where a stray was found. Only sending that very stray on
+// changes where it belongs.
 pub proof fn a_mistake_is_never_erased(before: Tally, entry: Entry) {
   claim every i, parcel in before.parcels {
-    parcel.mistake() is none or before.after(entry).parcels[i].mistake() == parcel.mistake()
+    if parcel.mistake() is some(was) {
+      before.after(entry).parcels[i].mistake() is some(now)
+        and now.found_in == was.found_in
+        and (now.belongs_in == was.belongs_in or entry == :sent_on(i, now.belongs_in))
+    }
   }
 }
 
@@ -142,6 +188,8 @@ pub proof fn an_entry_leaves_other_cages_stages_alone(before: Tally, entry: Entr
     :stray(stray) | :miscounted(stray) =>
       before.stage(route) == :closed and (route == stray.found_in or route == stray.belongs_in)
     :checked(named) | :closed(named) | :reopened(named) => route == named
+    :sent_on(parcel, to) => before.stage(route) == :closed
+      and (route == to or before.parcels.get(parcel)?.cage() == route)
   }
 
   claim may_change or before.after(entry).stage(route) == before.stage(route)

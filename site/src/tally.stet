@@ -22,6 +22,7 @@ pub type Entry =
   | checked(Route)
   | closed(Route)
   | reopened(Route)
+  | sent_on(parcel: Size, to: Route)  // A stray turns out to belong in another cage.
 
 pub Entry is Json
 
@@ -78,6 +79,9 @@ pub fn Tally.allows(self, entry: Entry) -> Bool {
     :dropped(parcel) => @parcels.get(parcel) is some(:carried(_))
     :closed(route) => @stage(route) == :checked and @waiting_for(route) == 0
     :reopened(route) => @stage(route) != :open
+    :sent_on(parcel, to) => @parcels.get(parcel)?.mistake() is some(stray)
+      and to != stray.found_in
+      and to != stray.belongs_in
   }
 }
 
@@ -103,6 +107,12 @@ pub fn Tally.apply(edit self, entry: Entry) -> Bool {
     :checked(route) => @stages[Int(route)] = :checked
     :closed(route) => @stages[Int(route)] = :closed
     :reopened(route) => @stages[Int(route)] = :open
+    :sent_on(parcel, to) => {
+      stray = @parcels[parcel].mistake() else panic("only a stray can be sent on")
+      if @parcels[parcel].cage() is some(taken_from) { @reopen(taken_from) }
+      @reopen(to)
+      @parcels[parcel] = :carried(Stray { ..stray, belongs_in: to })
+    }
   }
 
   true
@@ -117,6 +127,10 @@ pub fn Tally.after(self, entry: Entry) -> Tally {
 
 // One cage has been opened to take the stray out, and the other has to be opened to take it in.
 fn Tally.reopen_for(edit self, stray: Stray) {
-  if @stage(stray.found_in) == :closed { @stages[Int(stray.found_in)] = :checked }
-  if @stage(stray.belongs_in) == :closed { @stages[Int(stray.belongs_in)] = :checked }
+  @reopen(stray.found_in)
+  @reopen(stray.belongs_in)
+}
+
+fn Tally.reopen(edit self, route: Route) {
+  if @stage(route) == :closed { @stages[Int(route)] = :checked }
 }

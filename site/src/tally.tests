@@ -39,3 +39,19 @@ test "a checked cage takes no more strokes until it's reopened" {
   expect not count.apply(:belongs(:harbor))
   expect count.apply(:reopened(:harbor)) and count.apply(:belongs(:harbor))
 }
+
+test "a stray can be sent on again and again, and stays one stray" {
+  var count = tally_of([:stray(to_harbor), :dropped(0), :sent_on(0, :spinney)])
+  expect count.parcels == [:carried(Stray { found_in: :tannery, belongs_in: :spinney })]
+  expect count.apply(:sent_on(0, :harbor))
+  expect count.parcels == [:carried(to_harbor)]
+}
+
+test "only a stray can be sent on, and not to the cage that it's for or was found in" {
+  var count = tally_of([:belongs(:tannery), :stray(to_harbor)])
+  for entry in [
+    Entry.sent_on(0, :spinney), :sent_on(1, :harbor), :sent_on(1, :tannery), :sent_on(2, :spinney),
+  ] {
+    expect not count.apply(entry)
+  }
+}

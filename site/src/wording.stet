@@ -15,5 +15,9 @@ pub fn describe(entry: Entry, count: Tally, floor: Floor) -> Text {
     :checked(route) => "{floor.code(route)} checked"
     :closed(route) => "{floor.code(route)} closed"
     :reopened(route) => "{floor.code(route)} reopened"
+    :sent_on(parcel, to) => match count.parcels.get(parcel)?.mistake() {
+      some(stray) => "Stray in {floor.code(stray.found_in)}, sent on to {floor.code(to)}"
+      none => panic("only a stray is sent on")
+    }
   }
 }
