@@ -20,8 +20,6 @@ browser. It has only been tried in Chromium, and not on a real phone.
      at the cage. Drop-offs could instead wait until the cage is checked.
    - You press Belongs, see that it's a stray, and tap its cage without an Undo first. Only a checked
      cage asks whether you'd counted it.
-   - You drop a stray in a cage, find that it belongs in a third, and tap that one. There's no entry
-     for sending a delivered stray on.
 2. **What about a stray whose van has gone?** The page won't turn until it's marked as dropped off. It
    could instead stay on tomorrow's pile.
 3. **Should a planned job wait until it's ticked off?** The next day takes it as done, and its strays
@@ -44,6 +42,8 @@ To look round first, press **Try a sample**. It leaves your own book alone.
   it. After **Cage checked**, the big button drops off that cage's strays, closes it, and takes you
   to the next.
 - **Carry.** The pile is a tag for each stray, in walking order. Drop them off in any order.
+  Those that you've dropped off are listed below. If any stray turns out to belong somewhere else,
+  press its **Send on**, and tap the right cage.
 - **Closing.** Mix-ups are sorted by cause, each beside its count on earlier days. Where neighbors
   or look-alikes were confused more than once that day, one tap plans a swap or a new sign.
   **Turn the page** ends the day.
@@ -54,9 +54,13 @@ To look round first, press **Try a sample**. It leaves your own book alone.
 These are proved, for every state and every entry.
 
 - **Each parcel counts once.** The cages' figures and the pile's add up to the number of parcels.
-  Only Belongs and a new stray add one. A drop-off or a corrected miscount just moves one.
-- **Delivering a stray never erases the mistake.** No entry changes where a stray was found or where
-  it belonged.
+  Only Belongs and a new stray add one. A drop-off, a corrected miscount or sending on just moves one.
+- **Delivering a stray never erases the mistake.** No entry changes where a stray was found, and
+  only sending it on changes where it belongs.
+- **Sending a stray on** puts it on the pile for its new cage, and touches no other parcel. There are
+  as many parcels and strays as before. It reopens the new cage and any that the parcel is taken out
+  of, and no others. They stay checked. Any of today's strays can go to any cage, except the one that
+  it's already for and the one that it was found in.
 - **A cage closes only when it's checked and nothing on the pile belongs in it,** and then it always
   can. No closed cage ever has a parcel on the pile.
 - **A later stray reopens** the cage that it belongs in and the one that it was found in, and no

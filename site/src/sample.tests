@@ -23,7 +23,7 @@ test "nothing that's done in the sample is saved" with test_tabs {
   turn_to(tab, "Floor")
   tab.click("Open the sample book")
   turn_to(tab, "Carry")
-  for tag in 1..=4 { tab.click(css(".tag:nth-child({tag}) button")) }
+  for tag in 1..=4 { tab.click(css(".tag:nth-child({tag}) button:not(.send-on)")) }
   turn_to(tab, "Closing")
   tab.click("Rewrite K14 as KILN")
   turn_the_page(tab)

@@ -1,15 +1,19 @@
 // The carry pile, as a tag for each stray in the order that the lead walks past their cages.
+// The strays that she has dropped off are listed below it, so that any of them can be sent on.
 import ../desk
 import ../floor { Route }
 import ../round
+import ./send_on { SendOn }
 import ./undo_line { UndoLine }
 
 pub view CarryPile(has_undo: Bool) {
   // A tag stays a moment after its drop, so the next one doesn't slide under a second tap.
   var just_dropped = List<Size>()
+  var sending: round.Tag? = none
 
-  live tags = round.tags(desk.count, desk.todays_floor)
-    .filter(it => it.is_carried or @just_dropped.has(it.parcel))
+  live all_tags = round.tags(desk.count, desk.todays_floor)
+  live tags = @all_tags.filter(it => it.is_carried or @just_dropped.has(it.parcel))
+  live dropped = @all_tags.filter(it => not it.is_carried)
   live ready = desk.todays_floor.walking_order().filter(it => desk.count.allows(:closed(it)))
 
   action drop_off(parcel: Size) {
@@ -36,7 +40,7 @@ pub view CarryPile(has_undo: Bool) {
     } else {
       <ul class="tags">
         for tag in @tags key tag.parcel {
-          <Tag tag={tag} on.drop={drop_off(tag.parcel)}/>
+          <Tag tag={tag} on.drop={drop_off(tag.parcel)} on.send={@sending = tag}/>
         }
       </ul>
     }
@@ -48,11 +52,18 @@ pub view CarryPile(has_undo: Bool) {
         }
       </div>
     }
+    if not @dropped.is_empty() {
+      <h3 class="caps">"Dropped off today"</h3>
+      <ul class="dropped">
+        for tag in @dropped key tag.parcel { <DroppedStray tag={tag} on.send={@sending = tag}/> }
+      </ul>
+    }
     if has_undo { <div class="foot"><UndoLine/></div> }
   </section>
+  if @sending is some(tag) { <SendOn tag={tag} on.close={@sending = none}/> }
 }
 
-view Tag(tag: round.Tag, on.drop) {
+view Tag(tag: round.Tag, on.drop, on.send) {
   live code = desk.todays_floor.code(tag.stray.belongs_in)
 
   <li class="tag">
@@ -69,8 +80,32 @@ view Tag(tag: round.Tag, on.drop) {
       <button aria-label="Drop off parcel {tag.parcel + 1} at {@code}" on.click={on.drop()}>
         "Drop off"
       </button>
+      <SendOnButton tag={tag} on.send={on.send()}/>
     } else {
       <span class="stamp">"Dropped"</span>
     }
   </li>
+}
+
+view DroppedStray(tag: round.Tag, on.send) {
+  <li>
+    <p>
+      <b>{desk.todays_floor.code(tag.stray.belongs_in)}</b>" {tag.stray.belongs_in.place} "
+      <small class="aside">"Found in {desk.todays_floor.code(tag.stray.found_in)}."</small>
+    </p>
+    <SendOnButton tag={tag} on.send={on.send()}/>
+  </li>
+}
+
+view SendOnButton(tag: round.Tag, on.send) {
+  live code = desk.todays_floor.code(tag.stray.belongs_in)
+  live origin = desk.todays_floor.code(tag.stray.found_in)
+
+  <button
+    class="link send-on"
+    aria-label="Send on parcel {tag.parcel + 1}, for {@code}, found in {@origin}"
+    on.click={on.send()}
+  >
+    "Send on"
+  </button>
 }

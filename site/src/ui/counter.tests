@@ -15,19 +15,21 @@ type Tap =
   | small_button(Cage)
   | check_and_close(Cage)
   | stray(Cage, belongs_in: Cage, was_counted: Bool)
+  | send_on(pick: Int, to: Cage)
   | undo
   | reload
 
 fn random_taps(seed: u64) -> List<Tap> {
   var rng = random.new(seed)
-  List.filled_by(60, _ => {
+  List.filled_by(70, _ => {
     cage = Cage.all[rng.below(3)]
-    match rng.below(12) {
+    match rng.below(14) {
       0..=2 => Tap.big_button(cage)
       3 | 4 => :small_button(cage)
       5 => :check_and_close(cage)
       6..=8 => :stray(cage, Cage.all[rng.below(3)], rng.below(2) == 0)
       9 | 10 => :undo
+      11 | 12 => :send_on(rng.below(60), cage)
       else => :reload
     }
   })
@@ -54,6 +56,7 @@ fn Model.play(edit self, tab: BrowserTab, tap: Tap) {
       while @lines[Int(cage)].stage != "Closed" { @press_big(tab, cage) }
     }
     :stray(cage, belongs_in, was_counted) => @find_stray(tab, cage, belongs_in, was_counted)
+    :send_on(pick, to) => @send_on(tab, pick, to)
     :undo => if @history.pop() is some(earlier) {
       tab.click("Undo")
       @lines = earlier
@@ -112,14 +115,50 @@ fn Model.find_stray(edit self, tab: BrowserTab, cage: Cage, belongs_in: Cage, wa
 
   line.taken_out += 1
   @lines[Int(belongs_in)].owed += 1
-  for involved in [cage, belongs_in] {
-    if @lines[Int(involved)].stage == "Closed" { @lines[Int(involved)].stage = "Checked" }
+  for involved in [cage, belongs_in] { @reopen(involved) }
+}
+
+fn Model.send_on(edit self, tab: BrowserTab, pick: Int, to: Cage) {
+  (strays, pile) = (@lines.sum(it => it.taken_out), @lines.sum(it => it.owed))
+  if strays == 0 { return }
+  turn_to(tab, "Carry")
+  number = pick % strays + 1
+  row = if number <= pile {
+    ".tag:nth-child({number})"
+  } else {
+    ".dropped li:nth-child({number - pile})"
   }
+
+  from = cage_named(text_of(tab, "{row} b"))
+  is_refused = to == from or text_of(tab, row).contains("Found in {to.code}.")
+  tab.click(css("{row} .send-on"))
+  expect tab.is_disabled("Send to {to.code}") == is_refused
+  tab.click(if is_refused { "Cancel" } else { "Send to {to.code}" })
+  turn_to(tab, "Count")
+  if is_refused { return }
+
+  @begin_entry()
+  if number <= pile {
+    @lines[Int(from)].owed -= 1
+  } else {
+    @lines[Int(from)].dropped -= 1
+    @reopen(from)
+  }
+
+  @lines[Int(to)].owed += 1
+  @reopen(to)
+}
+
+fn Model.reopen(edit self, cage: Cage) {
+  if @lines[Int(cage)].stage == "Closed" { @lines[Int(cage)].stage = "Checked" }
+}
+
+fn cage_named(code: Str) -> Cage {
+  Cage.all.first_where(it => it.code == code) else panic("that's another cage")
 }
 
 fn Model.expect_count_screen(self, tab: BrowserTab) {
-  sign = text_of(tab, ".sign")
-  here = @lines[Cage.all.find_where(it => it.code == sign) else panic("she's at another cage")]
+  here = @lines[Int(cage_named(text_of(tab, ".sign")))]
   expect text_of(tab, ".figure") == "{here.counted + here.dropped}"
   expect text_of(tab, ".cage-card .stamp") == here.stage.replace("Open", "")
   expect text_of(tab, ".reminder").is_empty() == (here.stage != "Open" or here.dropped == 0)

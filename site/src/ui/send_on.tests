@@ -1,7 +1,25 @@
-import test_tabs
-import ../helpers { confuse, open_phone, text_of, turn_to }
+import test_tabs { BrowserTab, css, wait }
+import ../helpers {
+  confuse, count_parcels, find_strays, go_to, open_phone, take_step, text_of, turn_to,
+}
 
 with test_tabs
+
+fn check_and_close(tab: BrowserTab, codes: [Str]) {
+  turn_to(tab, "Count")
+  for code in codes {
+    go_to(tab, code)
+    take_step(tab, "Cage checked")
+    take_step(tab, "Close {code}")
+  }
+}
+
+// What the closing page says that a cage holds, and its state.
+fn ledger_line(tab: BrowserTab, code: Str) -> Text {
+  cells = tab.texts(css(".ledger tbody td"))
+  start = cells.find(code) else panic("no such cage")
+  "{cells[start + 1]} {cells[start + 4]}"
+}
 
 test "a stray that was dropped in the wrong cage is still one parcel and one mistake" {
   tab = open_phone()
@@ -11,4 +29,100 @@ test "a stray that was dropped in the wrong cage is still one parcel and one mis
   turn_to(tab, "Closing")
   expect text_of(tab, ".figures dd") == "1 | 1 | 1 | 0/10"
   expect text_of(tab, ".finding h4") == "K14 and S52 1"
+}
+
+test "sending on reopens the cage that it leaves and the one that it's for, until one Undo" {
+  tab = open_phone()
+  count_parcels(tab, 2)
+  tab.click("Belongs in S25")
+  turn_to(tab, "Carry")
+  tab.click("Drop off parcel 3 at S25")
+  check_and_close(tab, ["S25", "S52"])
+  turn_to(tab, "Carry")
+  tab.click("Send on parcel 3, for S25, found in K14")
+  tab.click("Send to S52")
+  expect text_of(tab, ".undo-line .last") == "No. 9 Stray in K14, sent on to S52"
+
+  is_undone = each(false, true)
+  if is_undone {
+    tab.reload()
+    tab.click("Undo")
+    expect text_of(tab, ".undo-line del") == "Stray in K14, sent on to S52"
+    turn_to(tab, "Closing")
+    expect text_of(tab, ".figures dd") == "3 | 1 | 0 | 2/10"
+    expect ["K14", "S25", "S52"].map(it => ledger_line(tab, it))
+      == ["2 Open", "1 Closed", "0 Closed"]
+    expect text_of(tab, ".finding h4") == "K14 and S25 1"
+  } else {
+    turn_to(tab, "Closing")
+    expect text_of(tab, ".figures dd") == "3 | 1 | 1 | 0/10"
+    expect ["K14", "S25", "S52"].map(it => ledger_line(tab, it))
+      == ["2 Open", "0 Checked", "0 Checked"]
+    expect text_of(tab, ".finding h4") == "K14 and S52 1"
+    expect tab.name_of(css(".aisle")) == "Strays between K14 and S52: 1"
+    turn_to(tab, "Carry")
+    expect text_of(tab, ".pile .row button") == "Close cage S25"
+    tab.click("Drop off parcel 3 at S52")
+    expect text_of(tab, ".pile .row button") == "Close cage S25 | Close cage S52"
+  }
+}
+
+test "of two strays in one cage, only the one that's picked is sent on" {
+  tab = open_phone()
+  for found_in in ["K14", "M6"] { find_strays(tab, found_in, ["S25"]) }
+  turn_to(tab, "Carry")
+  for parcel in 1..=2 { tab.click("Drop off parcel {parcel} at S25") }
+  expect text_of(tab, ".dropped p") == "S25 Spinney Found in K14. | S25 Spinney Found in M6."
+  tab.click("Send on parcel 1, for S25, found in K14")
+  expect text_of(tab, "dialog button:disabled .code") == "K14 | S25"
+  tab.click("Send to K41")
+  tab.click("Drop off parcel 1 at K41")
+  turn_to(tab, "Closing")
+  expect text_of(tab, ".figures dd") == "2 | 2 | 0 | 0/10"
+  expect ["S25", "K41"].map(it => ledger_line(tab, it)) == ["1 Open", "1 Open"]
+  expect text_of(tab, ".look_alike h4") == "K14 and K41 1"
+  expect text_of(tab, ".neither h4") == "M6 and S25 1"
+}
+
+test "a stray that's sent on from the pile reopens only its new cage" {
+  tab = open_phone()
+  tab.click("Belongs in S25")
+  check_and_close(tab, ["K14", "S52"])
+  go_to(tab, "S25")
+  tab.click("Cage checked")
+  turn_to(tab, "Carry")
+  expect text_of(tab, ".pile .row button") == ""
+  tab.click("Send on parcel 1, for S25, found in K14")
+  tab.click("Send to S52")
+  expect text_of(tab, ".tag p") == "S52 Saltmarsh | Found in K14."
+  expect text_of(tab, ".pile .row button") == "Close cage S25"
+  turn_to(tab, "Closing")
+  expect ["K14", "S52"].map(it => ledger_line(tab, it)) == ["0 Closed", "0 Checked"]
+}
+
+test "the question goes if another tab takes its stray away, and isn't asked of the next one" {
+  (tab, other) = (open_phone(), open_phone())
+  tab.click("Belongs in S25")
+  turn_to(tab, "Carry")
+  tab.click("Send on parcel 1, for S25, found in K14")
+  other.click("Belongs")
+  expect tab.is_visible("Send to S52")
+  for label in ["Undo", "Undo", "Belongs in S25"] { other.click(label) }
+  expect not tab.is_visible("Send to S52")
+}
+
+test "a double tap picks no cage on the way in, and presses nothing on the way out" {
+  set_time_limit(120s)
+  tab = open_phone()
+  for _ in 0..5 { tab.click("Belongs in M6") }
+  turn_to(tab, "Carry")
+  for parcel in reverse 1..=5 {
+    tab.double_click("Send on parcel {parcel}, for M6, found in K14")
+    wait(1s)
+    code = if parcel % 2 == 0 { "B80" } else { "S25" }
+    tab.double_click("Send to {code}")
+    wait(1s)
+    expect text_of(tab, ".pile .undo-line p") == "No. {11 - parcel} Stray in K14, sent on to {code}"
+    expect tab.count(css("dialog")) == 0
+  }
 }

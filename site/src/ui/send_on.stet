@@ -1,0 +1,37 @@
+// Asks which cage a stray really belongs in.
+import ../desk
+import ../round { Tag }
+import ./plan { Cage, Plan }
+import ./sheet { Sheet }
+
+pub view SendOn(tag: Tag, on.close) {
+  live layout = desk.todays_floor
+
+  // Another tab can take this stray away, and then give its number to a different parcel.
+  task close_if_changed {
+    run while desk.count.parcels.get(tag.parcel)?.mistake() != tag.stray
+
+    on.close()
+  }
+
+  <Sheet title="Where does it belong?" on.close={on.close()}>
+    <p class="aside">
+      "This stray was found in {@layout.code(tag.stray.found_in)}, and is down for {@layout.code(tag.stray.belongs_in)}. Tap its right cage."
+    </p>
+    <Plan layout={@layout} strays={[tag.stray]}>
+      view cage(route) {
+        <button
+          class="plain"
+          aria-label="Send to {@layout.code(route)}"
+          disabled={not desk.count.allows(:sent_on(tag.parcel, route))}
+          on.click={
+            desk.write(:sent_on(tag.parcel, route))
+            on.close()
+          }
+        >
+          <Cage layout={@layout} route={route}/>
+        </button>
+      }
+    </Plan>
+  </Sheet>
+}
