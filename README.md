@@ -114,7 +114,8 @@ possible but wrong isn't noticed.
   by characters of similar shape (B80, B30), or by one character in three or four.
 - A pair can be **both**, or **neither**. Those get their own headings, and not a guess.
 - At a cage that's already checked, a tap on the plan asks whether you're moving on, have found a
-  new stray, or had counted that stray as belonging. A wrong guess would count it twice.
+  new stray, had counted that stray as belonging, or had brought it there, which sends it on. A wrong
+  guess would count it twice.
 - A day begins with its first entry, and keeps the floor that it began on. Changes to the floor apply
   from the next day, so they never alter why a past stray happened.
 - You may turn the page with cages still open, since a route may not run, and you're told how many.

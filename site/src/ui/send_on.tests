@@ -126,3 +126,23 @@ test "a double tap picks no cage on the way in, and presses nothing on the way o
     expect tab.count(css("dialog")) == 0
   }
 }
+
+test "a checked cage's question has an answer for a stray that was dropped off there" {
+  tab = open_phone()
+  find_strays(tab, "K14", ["S25", "S25"])
+  for found_in in ["M6", "S52", "N6"] { find_strays(tab, found_in, ["S25"]) }
+  find_strays(tab, "T29", ["H7"])
+  turn_to(tab, "Carry")
+  for parcel in 1..=4 { tab.click("Drop off parcel {parcel} at S25") }
+  tab.click("Drop off parcel 6 at H7")
+  turn_to(tab, "Count")
+  go_to(tab, "S25")
+  tab.click("Cage checked")
+  tab.click("Belongs in S52")
+  expect tab.texts(css(".answers button"))[2..]
+    == ["A stray I’d brought here from K14", "A stray I’d brought here from M6"]
+  tab.click("A stray I’d brought here from M6")
+  expect text_of(tab, ".undo-line .last") == "No. 13 Stray in M6, sent on to S52"
+  turn_to(tab, "Closing")
+  expect text_of(tab, ".figures dd") == "6 | 6 | 2 | 0/10"
+}

@@ -2,6 +2,7 @@
 import icons { Icon }
 import ../desk
 import ../floor { Route }
+import ../round
 import ../tally { Entry, Stray }
 import ./plan { Cage, Plan }
 import ./sheet { Sheet }
@@ -63,11 +64,17 @@ view CageButton(route: Route, on.tap) {
   </button>
 }
 
-// Once a cage is checked, its parcels have been counted, and a tap on the plan could mean three
+// Once a cage is checked, its parcels have been counted, and a tap on the plan could mean several
 // things. Guessing would count a parcel twice, or record a stray that never was.
 view LateStray(stray: Stray, on.close) {
   live here = desk.todays_floor.code(stray.found_in)
   live there = desk.todays_floor.code(stray.belongs_in)
+
+  // Strays that came here from the same cage are all alike, so one stands for the rest.
+  live dropped_here = Map.of(
+    round.tags(desk.count, desk.todays_floor).filter(it => not it.is_carried and it.stray.belongs_in == stray.found_in),
+    it => (it.stray.found_in, it.parcel),
+  )
 
   fn answer(entry: Entry) {
     desk.write(entry)
@@ -89,6 +96,11 @@ view LateStray(stray: Stray, on.close) {
       <button on.click={answer(:stray(stray))}>"A stray I hadn’t counted"</button>
       if desk.count.allows(:miscounted(stray)) {
         <button on.click={answer(:miscounted(stray))}>"A stray I’d counted as belonging"</button>
+      }
+      for origin, parcel in @dropped_here if desk.count.allows(:sent_on(parcel, stray.belongs_in)) {
+        <button on.click={answer(:sent_on(parcel, stray.belongs_in))}>
+          "A stray I’d brought here from {desk.todays_floor.code(origin)}"
+        </button>
       }
     </div>
   </Sheet>
