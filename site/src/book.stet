@@ -21,6 +21,11 @@ pub type Book {
 }
   // Only turning the page touches the filed pages.
   claim every method except [turn_page] { @past == old @past }
+  // No day is counted on a changed floor until the lead has said that its jobs are done.
+  claim every method { @next_floor == old @next_floor }
+  claim every method {
+    if @today is some(day) { day.floor == ((old @today)?.floor else old @next_floor) }
+  }
 
 pub Book is Json
 
