@@ -47,7 +47,8 @@ To look round first, press **Try a sample**. It leaves your own book alone.
 - **Closing.** Mix-ups are sorted by cause, each beside its count on earlier days. Where neighbors
   or look-alikes were confused more than once that day, one tap plans a swap or a new sign.
   **Turn the page** ends the day.
-- **Floor.** Move cages and rewrite signs yourself, and see the jobs to do before the next sort.
+- **Floor.** Move cages and rewrite signs yourself. Each planned change, yours or a suggestion, waits
+  here as a job. **Jobs done** and **Forget these jobs** each cover the whole list.
 
 ## The rules
 
@@ -78,8 +79,12 @@ These are proved, for every state and every entry.
   agreed to. That it always asks first is proved too, by Stet's experimental model of a page.
 - **Filed pages stay as they were.** No entry or Undo touches them, and a turn keeps the newest 29 in
   order, behind the new one.
-- **A day begins on the planned floor,** and keeps that and its date for as long as it has an entry.
-  After a turn, the cage in hand is the first of the walk, even if cages are then moved.
+- **A day begins on the floor last marked done,** and keeps that and its date for as long as it has an
+  entry. Only Jobs done changes that floor, and it takes the whole plan. After a turn, the cage in hand
+  is the first of the walk, even if Jobs done then puts another cage there.
+- **Jobs wait.** A planned swap or sign is added to the plan, and no entry, Undo or turn changes that.
+  There are jobs just when the plan differs from the floor last marked done, and forgetting them puts
+  it back to that floor.
 - **A day's saved entries always replay** to the same count.
 - **No two cages share a bay or a code.** A suggested swap parts the pair, and a suggested code is for
   one of the pair and looks like no other sign.
@@ -96,7 +101,7 @@ These are only tested:
   agreed for. Random rounds are played on the page and on a plain model, which have to agree.
 - Which characters have similar shapes; the order of the round and of the tags; the totals by cause
   and on earlier pages; that there's a suggestion at all, how good it is, and when it counts as
-  planned; the list of jobs.
+  planned or done; what each job says.
 - Writing the book as JSON and reading it back, including one that the first release saved; full
   storage; the local date; and that the sample saves nothing.
 - Two tabs that take turns. For two that save at the same moment, see question 5.
@@ -116,11 +121,13 @@ possible but wrong isn't noticed.
 - At a cage that's already checked, a tap on the plan asks whether you're moving on, have found a
   new stray, had counted that stray as belonging, or had brought it there, which sends it on. A wrong
   guess would count it twice.
-- A day begins with its first entry, and keeps the floor that it began on. Changes to the floor apply
-  from the next day, so they never alter why a past stray happened.
+- A day begins with its first entry, and keeps the floor that it began on. Jobs that are marked done
+  during a day apply from the next, so they never alter why a past stray happened. Undoing all of a
+  day's entries leaves no day, so those jobs then apply at once.
+- A book that was saved before jobs could wait has its planned floor taken as done.
 - You may turn the page with cages still open, since a route may not run, and you're told how many.
-  Undo reaches back to the start of the day. It doesn't cover turning the page, changing the floor
-  or changing cage.
+  Undo reaches back to the start of the day. It doesn't cover turning the page, changing cage,
+  planning a job, Jobs done or Forget these jobs.
 - If another tab changes the page while you're being asked about turning it, it isn't turned. You're
   told so, and can ask again.
 - A page that's still open after midnight says so, and takes entries until you turn it.

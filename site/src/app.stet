@@ -12,6 +12,7 @@ import ./ui/carry_pile { CarryPile }
 import ./ui/closing { Closing }
 import ./ui/counter { Counter }
 import ./ui/floor_page { FloorPage }
+import ./ui/jobs
 
 // A depot's signal can be poor, so the page keeps a copy of itself on the phone.
 const config = site.Config { offline: site.Offline {} }
@@ -19,6 +20,9 @@ const config = site.Config { offline: site.Offline {} }
 // Turning the page can't be undone, so it's always asked about first.
 claim before desk.turn_page(_) { dialog.confirm returned true }
 claim never uses book.Book.turn_page except [desk.turn_page, sample.week]
+
+// Only the list's own button marks jobs done.
+claim never uses book.Book.mark_jobs_done except [jobs.Jobs]
 
 table Leaf | title: Str {
   count    | "Count"

@@ -14,7 +14,8 @@ pub const pages_kept = 30
 pub data Day { date: Date, floor: Floor, journal: Journal } where not journal.entries.is_empty()
 
 pub type Book {
-  pub readonly next_floor: Floor,  // The floor that the next day will begin on.
+  pub readonly next_floor: Floor,  // The floor last marked done, which the next day will begin on.
+  planned: Floor?,  // That floor as the waiting jobs would leave it, if any have been planned.
   pub readonly today: Day?,  // A day begins with its first entry, and takes that entry's date.
   pub readonly past: List<Summary>,  // The newest is first.
   pub cage_in_hand: Route,
@@ -22,21 +23,30 @@ pub type Book {
   // Only turning the page touches the filed pages.
   claim every method except [turn_page] { @past == old @past }
   // No day is counted on a changed floor until the lead has said that its jobs are done.
-  claim every method { @next_floor == old @next_floor }
+  claim every method except [mark_jobs_done] { @next_floor == old @next_floor }
   claim every method {
     if @today is some(day) { day.floor == ((old @today)?.floor else old @next_floor) }
   }
+  // Jobs wait through any number of entries, Undos and days.
+  claim every method except [change_cage, mark_jobs_done, forget_jobs] { @planned == old @planned }
 
 pub Book is Json
 
 pub fn Day.summary(self) -> Summary { Summary.of(@date, @floor, @journal.tally) }
 
 pub fn Book.new() -> Book {
-  Book { next_floor: Floor(), today: none, past: [], cage_in_hand: :kiln_lane }
+  Book { next_floor: Floor(), planned: none, today: none, past: [], cage_in_hand: :kiln_lane }
 }
 
 pub fn Book.floor(self) -> Floor { @today?.floor else @next_floor }
 pub fn Book.journal(self) -> Journal { @today?.journal else Journal() }
+pub fn Book.plan(self) -> Floor { @planned else @next_floor }
+
+pub fn Book.jobs(self) -> List<Text> {
+  claim result.is_empty() == (@plan() == @next_floor)
+
+  @plan().jobs_since(@next_floor)
+}
 
 pub fn Book.write(edit self, entry: Entry, date: Date) -> Bool {
   claim never panics
@@ -59,38 +69,71 @@ pub fn Book.undo(edit self) -> Entry? {
   claim @journal().entries == before[..max(0, before.size - 1)]
   claim result == before.last()
   claim never panics
-  claim identical(self, Book { ..old self, today: @today })
+  claim identical(self, Book { ..old self, today: @today, cage_in_hand: @cage_in_hand })
+  claim @keeps_her_place(old self)
   claim if @today is some(day) {
     day.date == (old @today)?.date and day.floor == (old self).floor()
   }
 
+  was_at_first_bay = @is_at_first_bay()
   Day { date, floor, journal } = try @today.take()
   var shorter = journal
   entry = shorter.undo()
   if not shorter.entries.is_empty() { @today = Day { date, floor, journal: shorter } }
+
+  // With no entry left there's no day, so any jobs that were marked done during it now apply.
+  if was_at_first_bay { @cage_in_hand = @first_cage() }
   entry
 }
 
-// Fails with CodeTaken, and changes nothing, if another cage has the code.
+// Plans a change, which waits as a job. Fails with CodeTaken, and changes nothing, if another cage
+// has the code.
 pub fn Book.change_cage(edit self, route: Route, code: Code, trading_with: Route?) {
   claim if fails { self == old self }
-  claim identical(@today, old @today)
+  claim identical(self, Book { ..old self, planned: @planned })
 
-  // A round that's waiting to begin does so at the first bay, whichever cage now stands there.
-  claim if (old self).is_at_the_start() {
-    @is_at_the_start()
-  } else {
-    @cage_in_hand == old @cage_in_hand
+  // The change is added to those that were waiting.
+  spec before = (old self).plan()
+  spec other = trading_with else route
+  claim if succeeds {
+    every cage: Route {
+      @plan().code(cage) == (if cage == route { code } else { before.code(cage) })
+        and @plan().bay(cage)
+          == before.bay(if cage == route { other } else if cage == other { route } else { cage })
+    }
   }
 
-  was_at_the_start = @is_at_the_start()
-  @next_floor.rewrite_sign(route, code)
-  if trading_with is some(other) { @next_floor.swap(route, other) }
-  if was_at_the_start { @cage_in_hand = @next_floor.walking_order()[0] }
+  var plan = @plan()
+  plan.rewrite_sign(route, code)
+  if trading_with is some(partner) { plan.swap(route, partner) }
+  @planned = plan
 }
 
-fn Book.is_at_the_start(self) -> Bool {
-  @today is none and @cage_in_hand == @next_floor.walking_order()[0]
+pub fn Book.mark_jobs_done(edit self) {
+  claim @next_floor == (old self).plan() and @plan() == @next_floor
+  claim identical(@today, old @today)
+  claim @keeps_her_place(old self)
+
+  was_at_first_bay = @is_at_first_bay()
+  @next_floor = @plan()
+  @planned = none
+  if was_at_first_bay { @cage_in_hand = @first_cage() }
+}
+
+pub fn Book.forget_jobs(edit self) {
+  claim @plan() == old @next_floor
+  claim identical(self, Book { ..old self, planned: @planned })
+
+  @planned = none
+}
+
+fn Book.first_cage(self) -> Route { @floor().walking_order()[0] }
+fn Book.is_at_first_bay(self) -> Bool { @cage_in_hand == @first_cage() }
+
+// A round that's waiting to begin does so at the first bay, whichever cage now stands there. If the
+// lead has chosen another cage, she keeps it.
+spec fn Book.keeps_her_place(self, before: Book) -> Bool {
+  if before.is_at_first_bay() { @is_at_first_bay() } else { @cage_in_hand == before.cage_in_hand }
 }
 
 // Files the day's closing page and leaves a fresh one. Returns false, and changes nothing, if
@@ -111,15 +154,14 @@ pub fn Book.turn_page(edit self, agreed: Summary) -> Bool {
 
   // The earlier pages stay as they were, and one only goes when it would be the thirty-first.
   claim if result { @past[1..] == (old @past)[..min(old @past.size, 29)] }
-  claim @next_floor == old @next_floor
-  claim if result { @is_at_the_start() }
+  claim if result { @today is none and @is_at_first_bay() }
 
   page = @today?.summary() else return false
   if page != agreed or page.on_pile > 0 { return false }
   @past.truncate(pages_kept - 1)
   @past.insert(0, page)
   @today = none
-  @cage_in_hand = @next_floor.walking_order()[0]
+  @cage_in_hand = @first_cage()
   true
 }
 

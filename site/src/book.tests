@@ -39,6 +39,13 @@ test "a book that the first release saved still loads, with the same figures" {
   expect json.try_decode<Book>(json.encode(book)) == book
 }
 
+test "a book from before jobs could wait has its planned floor taken as done" {
+  var book = json.decode<Book>(first_book.utf8_lossy())
+  expect book.jobs().is_empty() and book.floor().code(:kiln_lane) == "K14"
+  expect book.write(:dropped(1), day("2027-01-08")) and book.turn_page(book.pages()[0])
+  expect book.floor().code(:kiln_lane) == "KILN"
+}
+
 test "a filed page loads only with a count for each of the ten cages, and one for the pile" {
   page = json.encode(json.decode<Book>(first_book.utf8_lossy()).past[0])
   expect json.try_decode<Summary>(page) is not none

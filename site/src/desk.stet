@@ -30,6 +30,8 @@ pub live daybook = @specimen else @saved.value
 pub live is_unreadable = @saved.is_unreadable
 pub live is_unsaved = @saved.has_failed
 pub live todays_floor = @daybook.floor()
+pub live planned_floor = @daybook.plan()
+pub live jobs = @daybook.jobs()
 pub live entries = @daybook.journal().entries
 pub live count = @daybook.journal().tally
 pub live pages = @daybook.pages()
@@ -58,6 +60,9 @@ pub fn walk_to(route: Route) { change(it => it.cage_in_hand = route) }
 pub fn change_cage(route: Route, code: Code, trading_with: Route?) {
   change(it => it.change_cage(route, code, trading_with))
 }
+
+pub fn mark_jobs_done() { change(it => it.mark_jobs_done()) }
+pub fn forget_jobs() { change(it => it.forget_jobs()) }
 
 pub fn turn_page(agreed: Summary) -> Bool {
   @undone = none

@@ -107,6 +107,8 @@ pub fn Floor.rewrite_sign(edit self, route: Route, code: Code) {
 
 // What someone has to do in the depot to make the floor `before` into this one.
 pub fn Floor.jobs_since(self, before: Floor) -> List<Text> {
+  claim result.is_empty() == (self == before)
+
   var jobs = List<Text>()
   for route in Route.all {
     if @code(route) != before.code(route) {

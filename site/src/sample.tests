@@ -26,6 +26,8 @@ test "nothing that's done in the sample is saved" with test_tabs {
   for tag in 1..=4 { tab.click(css(".tag:nth-child({tag}) button:not(.send-on)")) }
   turn_to(tab, "Closing")
   tab.click("Rewrite K14 as KILN")
+  turn_to(tab, "Floor")
+  tab.click("Jobs done")
   turn_the_page(tab)
   expect text_of(tab, ".sign") == "KILN"
   for label in ["Change cage", "Go to M6", "Belongs", "Undo", "Back to my book"] {

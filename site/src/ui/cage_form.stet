@@ -10,7 +10,7 @@ pub view CageForm(route: Route, on.close) {
   var trading_with: Route? = none
   var problem = ""
 
-  live layout = desk.daybook.next_floor
+  live layout = desk.planned_floor
 
   // Until she types, the field follows the sign, which another tab may rewrite.
   live typed: Text = @retyped else @layout.code(route)

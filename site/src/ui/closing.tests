@@ -72,7 +72,7 @@ test "the big button leads round the whole floor to the closing page" {
   expect tab.is_visible("A clean sheet.") and tab.is_visible("Clear for the vans")
 }
 
-test "a repeated mix-up comes with a remedy, which one tap plans for the next page" {
+test "a repeated mix-up comes with a remedy, which one tap plans as a job" {
   tab = open_phone()
   count_a_muddled_morning(tab)
   turn_to(tab, "Closing")
@@ -82,13 +82,16 @@ test "a repeated mix-up comes with a remedy, which one tap plans for the next pa
     == "Swap B80 with M6 | Rewrite K14 as KILN | Rewrite M6 as MILL"
   tab.click("Rewrite K14 as KILN")
   tab.click("Swap B80 with M6")
-  expect tab.count(css(".suggestion .stamp")) == 3
+  expect text_of(tab, ".suggestion .stamp") == "Planned | Planned | Planned"
   turn_to(tab, "Floor")
   expect tab.texts(css(".jobs li")) == [
     "Rewrite K14 as KILN.",
     "Wheel M6 to bay 5 on the back wall.",
     "Wheel B80 to bay 2 on the back wall.",
   ]
+  tab.click("Jobs done")
+  turn_to(tab, "Closing")
+  expect text_of(tab, ".suggestion .stamp") == "Done | Done | Done"
 }
 
 test "a cage that's only checked is ticked on the plan, and isn't counted as closed" {

@@ -3,19 +3,19 @@ import ../desk
 import ../floor { Route }
 import ../mix_ups { Pair }
 import ./cage_form { CageForm }
+import ./jobs { Jobs }
 import ./plan { Cage, Plan }
 
 pub view FloorPage() {
   var editing: Route? = none
 
-  live layout = desk.daybook.next_floor
-  live jobs = @layout.jobs_since(desk.pages.first()?.floor else @layout)
+  live layout = desk.planned_floor
 
   <section class="part floor-page">
     <h2>"The floor"</h2>
     <p class="aside">
-      "Tap a cage to move it or rewrite its sign."
-      if desk.daybook.today is not none { " Changes begin when you turn the page." }
+      "Tap a cage to move it or rewrite its sign. Changes begin when you mark their jobs done"
+      if desk.daybook.today is none { "." } else { " and turn the page." }
     </p>
     <p class="wall caps">"Back wall"</p>
     <Plan layout={@layout} strays={desk.recent_strays} shows_causes={true}>
@@ -35,12 +35,7 @@ pub view FloorPage() {
         <span class="both">"both"</span>"."
       </p>
     }
-    if not @jobs.is_empty() {
-      <h3 class="caps">"Before the next sort"</h3>
-      <ul class="jobs">
-        for job in @jobs { <li>{job}</li> }
-      </ul>
-    }
+    if not desk.jobs.is_empty() { <Jobs/> }
     <h3 class="caps">"Signs that look alike"</h3>
     <LookAlikes/>
     if desk.specimen is none {
@@ -54,7 +49,7 @@ pub view FloorPage() {
 }
 
 view LookAlikes() {
-  live layout = desk.daybook.next_floor
+  live layout = desk.planned_floor
   live pairs = Route.all.flat_map(first => {
     later = @layout.look_alikes(first, @layout.code(first)).filter(it => Int(first) < Int(it))
     later.map(second => Pair { first, second })

@@ -19,6 +19,7 @@ test "changes wait for the next page, and never change why a past stray happened
     == "Rewrite M6 as MILL. | Wheel MILL to bay 3 by the van doors. | Wheel H7 to bay 2 on the back wall."
   expect text_of(tab, ".look-alikes b") == "K14 and K41. | B80 and B30. | S52 and S25."
   expect text_of(tab, ".floor-page .aisle .neither text") == "2"
+  tab.click("Jobs done")
   turn_to(tab, "Count")
   expect text_of(tab, ".stray-plan .code") == first_floor
   turn_the_page(tab)
@@ -81,19 +82,6 @@ test "today's round goes by the signs and bays as they stand, whatever is planne
   expect text_of(tab, ".overview .code") == first_floor
 }
 
-test "the jobs stay listed until the next day begins" {
-  tab = open_phone()
-  tab.click("Belongs")
-  change_on_floor(tab, "M6", "Code on its sign", "MILL")
-  turn_the_page(tab)
-  turn_to(tab, "Floor")
-  expect text_of(tab, ".jobs li") == "Rewrite M6 as MILL."
-  turn_to(tab, "Count")
-  tab.click("Belongs")
-  turn_to(tab, "Floor")
-  expect text_of(tab, ".jobs li") == ""
-}
-
 test "moving a cage doesn't put back a sign that another tab has rewritten since" {
   tab = open_phone()
   turn_to(tab, "Floor")
@@ -131,6 +119,7 @@ test "the round begins at the first bay, even if its cage was moved after the tu
   tab.click("Belongs")
   turn_the_page(tab)
   change_on_floor(tab, "K14", "Trade places with", "H7 Harbor")
+  tab.click("Jobs done")
   turn_to(tab, "Count")
   expect text_of(tab, ".sign") == "H7"
 }

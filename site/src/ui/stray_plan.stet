@@ -72,7 +72,8 @@ view LateStray(stray: Stray, on.close) {
 
   // Strays that came here from the same cage are all alike, so one stands for the rest.
   live dropped_here = Map.of(
-    round.tags(desk.count, desk.todays_floor).filter(it => not it.is_carried and it.stray.belongs_in == stray.found_in),
+    round.tags(desk.count, desk.todays_floor)
+      .filter(it => not it.is_carried and it.stray.belongs_in == stray.found_in),
     it => (it.stray.found_in, it.parcel),
   )
 

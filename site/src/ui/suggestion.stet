@@ -4,14 +4,19 @@ import ../mix_ups { MixUp }
 import ../remedy
 import ../summary { Summary }
 
-// A button that plans the remedy for a mix-up, or a stamp once there's one planned.
+// A button that plans the remedy for a mix-up, or a stamp once there's one planned or done.
 pub view Suggestion(day: Summary, mix_up: MixUp) {
-  live layout = desk.daybook.next_floor
+  live layout = desk.planned_floor
 
   if mix_up.pair.is_eased(day.floor, @layout) {
     <p class="suggestion">
-      <span class="stamp">"Planned"</span>
-      <span class="aside">"The job is listed under Floor."</span>
+      if mix_up.pair.is_eased(day.floor, desk.daybook.next_floor) {
+        <span class="stamp">"Done"</span>
+        <span class="aside">"It applies from the next page."</span>
+      } else {
+        <span class="stamp">"Planned"</span>
+        <span class="aside">"The job is listed under Floor."</span>
+      }
     </p>
   } else if remedy.propose(mix_up.pair, @layout, desk.recent_strays) is some(proposed) {
     <p class="suggestion">
