@@ -40,7 +40,7 @@ To look round first, press **Try a sample**. It leaves your own book alone.
 - **Count.** Press **Belongs** for each parcel that belongs. For a stray, tap its proper cage on the
   plan. Each stray adds a thread to the arc between its two cages, which is dotted while you carry
   it. After **Cage checked**, the big button drops off that cage's strays, closes it, and takes you
-  to the next.
+  to the next. Before a day's first entry, Count says if jobs are waiting, and leads to them.
 - **Carry.** The pile is a tag for each stray, in walking order. Drop them off in any order.
   Those that you've dropped off are listed below. If any stray turns out to belong somewhere else,
   press its **Send on**, and tap the right cage.

@@ -46,6 +46,12 @@ view Page() {
     @times_finished += 1
   }
 
+  // On a phone the jobs may be below the fold, and the focus brings them into view.
+  fn show_jobs() {
+    @chosen = :floor
+    Window.focus("jobs")
+  }
+
   <div class="daybook" class.spread={@is_spread}>
     <header>
       <h1>"Stray Parcel Tally"</h1>
@@ -56,11 +62,11 @@ view Page() {
     <Banner on.finish={finish()}/>
     <main>
       if @is_spread {
-        <div class="leaf left-page"><Counter on.finish={finish()}/></div>
+        <div class="leaf left-page"><Counter on.finish={finish()} on.show_jobs={show_jobs()}/></div>
       }
       <tabs.Panel id="leaves" class="leaf" key={(@leaf, @times_finished)}>
         match @leaf {
-          :count => <Counter on.finish={finish()}/>
+          :count => <Counter on.finish={finish()} on.show_jobs={show_jobs()}/>
           :carry => <CarryPile has_undo={not @is_spread}/>
           :closing => <Closing on.turn={@chosen = :count}/>
           :floor => <FloorPage/>

@@ -21,8 +21,22 @@
 .stamp { position: absolute; top: 0.5rem; right: 0.5rem; background: #f5ecd6cc; font-size: 1.1rem }
 .stamp.checked { color: var(--ink) }
 
+.jobs-waiting {
+  position: absolute;
+  inset: 0;
+  display: flex;
+  align-items: center;
+  justify-content: center;
+  gap: 0.4rem;
+  border: 1px solid var(--red);
+  background: var(--manila);
+}
+
+.jobs-waiting b { color: var(--red) }
+
 @media (max-height: 680px) {
   .figure { font-size: 2.5rem }
   .rows { margin-top: 0 }
+  .jobs-waiting { inset-block: 0.25rem -0.9rem }
   .rows :global(.strokes) { width: 75% }
 }

@@ -6,7 +6,7 @@ import ./strokes { Strokes }
 
 const stroke_rows = 2
 
-pub view CageCard() {
+pub view CageCard(on.show_jobs) {
   var is_picking = false
 
   live stage = desk.count.stage(desk.cage)
@@ -41,6 +41,14 @@ pub view CageCard() {
       <Strokes count={@drawn.size} rows={stroke_rows} red={@red}/>
       if @stage != :open {
         <p class="stamp {@stage.name}" key={@stage}>{@stage.label}</p>
+      }
+
+      // The rows are empty until the first entry, so nothing moves under her thumb when this goes.
+      if desk.daybook.today is none and not desk.jobs.is_empty() {
+        <button class="plain jobs-waiting" on.click={on.show_jobs()}>
+          <b>"{desk.jobs.size.with_noun("job is", "jobs are")} waiting. "</b>
+          <u>"See the list"</u>
+        </button>
       }
     </div>
     <p class="notes aside">

@@ -4,9 +4,9 @@ import ./controls { Controls }
 import ./stray_plan { StrayPlan }
 import ./undo_line { UndoLine }
 
-pub view Counter(on.finish) {
+pub view Counter(on.finish, on.show_jobs) {
   <div class="counter">
-    <CageCard/>
+    <CageCard on.show_jobs={on.show_jobs()}/>
     <StrayPlan/>
     <UndoLine/>
     <Controls on.finish={on.finish()}/>

@@ -2,7 +2,7 @@ import ../desk
 
 // What has to be done in the depot before a day can be counted on the planned floor.
 pub view Jobs() {
-  <section class="jobs" aria-label="Jobs waiting">
+  <section class="jobs" id="jobs" tabindex="-1" aria-label="Jobs waiting">
     <h3 class="caps">"Jobs waiting"</h3>
     <ul>
       for job in desk.jobs { <li>{job}</li> }

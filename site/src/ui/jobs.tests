@@ -1,4 +1,4 @@
-import test_tabs { wait }
+import test_tabs { css, wait }
 import ../helpers { change_on_floor, confuse, go_to, open_phone, text_of, turn_the_page, turn_to }
 
 with test_tabs
@@ -22,6 +22,7 @@ test "jobs that are marked done during a day apply from the next" {
   confuse(tab, "T29", "B80", 2)
   change_on_floor(tab, "T29", "Trade places with", "H7 Harbor")
   turn_the_page(tab)
+  expect text_of(tab, ".jobs-waiting") == "2 jobs are waiting. See the list"
   expect text_of(tab, ".bay:not(.by-doors) .code") == "K14 | M6 | N6 | T29 | B80"
   confuse(tab, "T29", "B80", 2)
   turn_to(tab, "Floor")
@@ -41,7 +42,9 @@ test "a job in a new book waits through days and reloads" {
   change_on_floor(tab, "M6", "Code on its sign", "MILL")
   for _ in 0..3 {
     tab.reload()
+    expect text_of(tab, ".jobs-waiting b") == "1 job is waiting."
     tab.click("Belongs")
+    expect text_of(tab, ".figure") == "1" and text_of(tab, ".jobs-waiting") == ""
     expect tab.is_visible("Belongs in M6")
     turn_to(tab, "Floor")
     expect text_of(tab, ".jobs li") == "Rewrite M6 as MILL."
@@ -56,11 +59,13 @@ test "Undo neither forgets a job nor does it, and forgetting puts the plan back"
   change_on_floor(tab, "K14", "Code on its sign", "KILN")
   turn_to(tab, "Count")
   tab.click("Undo")
-  expect text_of(tab, ".sign") == "K14"
+  expect text_of(tab, ".sign") == "K14" and text_of(tab, ".jobs-waiting b") == "1 job is waiting."
   turn_to(tab, "Floor")
   expect text_of(tab, ".jobs li") == "Rewrite K14 as KILN."
   tab.click("Forget these jobs")
   expect tab.is_visible("Change K14") and text_of(tab, ".jobs li") == ""
+  turn_to(tab, "Count")
+  expect text_of(tab, ".jobs-waiting") == ""
 }
 
 test "forgetting goes back to the floor last marked done, and Undo reverses neither button" {
@@ -89,4 +94,44 @@ test "a day that's wholly undone begins again at the first bay, unless she chose
   expect text_of(tab, ".sign") == counted_in
   tab.click("Undo")
   expect text_of(tab, ".sign") == begins_at
+}
+
+test "the reminder brings the jobs into view, and goes when they're done" {
+  set_time_limit(120s)
+  (width, height) = each((320, 520), (1280, 800))
+  tab = open_phone()
+  confuse(tab, "T29", "B80", 1)
+  change_on_floor(tab, "T29", "Trade places with", "H7 Harbor")
+  turn_the_page(tab)
+  tab.resize(width, height)
+  tab.click(css(".jobs-waiting"))
+  list = tab.bounding_box(css(".jobs"))
+  expect list.y >= 0.0 and list.y + list.height <= tab.bounding_box(css(".index")).y
+  tab.click("Jobs done")
+  tab.reload()
+  expect text_of(tab, ".stray-plan .by-doors .code") == "S52 | B30 | T29 | K41 | S25"
+  expect text_of(tab, ".jobs-waiting") == ""
+}
+
+test "the reminder covers no button of the count, and none moves when it goes" {
+  tab = open_phone()
+  change_on_floor(tab, "M6", "Code on its sign", "MILL")
+  turn_to(tab, "Count")
+  tab.resize(320, 520)
+  buttons = css(".cage-card .cage, .stray-plan button, .controls button")
+  before = tab.bounding_boxes(buttons)
+  reminder = tab.bounding_box(css(".jobs-waiting"))
+  expect not before.any(it => it.overlaps(reminder))
+  tab.click("Belongs")
+  wait(1s)
+  expect tab.bounding_boxes(buttons) == before
+}
+
+test "two tabs add to one list of jobs" {
+  (tab, other) = (open_phone(), open_phone())
+  change_on_floor(tab, "K14", "Code on its sign", "KILN")
+  change_on_floor(other, "M6", "Code on its sign", "MILL")
+  tab.click("Jobs done")
+  turn_to(other, "Count")
+  expect text_of(other, ".bay:not(.by-doors) .code") == "KILN | MILL | N6 | T29 | B80"
 }
