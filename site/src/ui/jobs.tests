@@ -135,3 +135,16 @@ test "two tabs add to one list of jobs" {
   turn_to(other, "Count")
   expect text_of(other, ".bay:not(.by-doors) .code") == "KILN | MILL | N6 | T29 | B80"
 }
+
+test "when one cage takes another's old code, each job says whose sign it means" {
+  tab = open_phone()
+  for (code, new_code) in [("M6", "MILL"), ("K14", "M6"), ("N6", "WWWW")] {
+    change_on_floor(tab, code, "Code on its sign", new_code)
+  }
+
+  expect tab.texts(css(".jobs li")) == [
+    "Kiln Lane: rewrite K14 as M6.",
+    "Millbrook: rewrite M6 as MILL.",
+    "Northgate: rewrite N6 as WWWW.",
+  ]
+}
