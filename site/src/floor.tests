@@ -38,3 +38,38 @@ test "a saved floor with two cages in one bay isn't loaded" {
   expect json.try_decode<Floor>(saved) == Floor()
   expect json.try_decode<Floor>(saved.replace(`"bay":1`, `"bay":0`)) is none
 }
+
+// With so few codes, one cage often takes the one that another has given up.
+table Sign | code: Code {
+  k14      | "K14"
+  m6       | "M6"
+  n6       | "N6"
+  mill     | "MILL"
+}
+
+test "someone who finds each job's cage by its place ends up with the planned floor" (
+  changes: List<(Route, Sign, Route)>,
+) {
+  var plan = Floor()
+  for (route, sign, partner) in changes {
+    plan.rewrite_sign(route, sign.code) catch CodeTaken(_) {}
+    plan.swap(route, partner)
+  }
+
+  var depot = Floor().cages
+  for job in plan.jobs_since(Floor()) {
+    named = Route.all.filter(it => job.contains(it.place))
+    expect named.size == 1
+    edit cage = depot[Int(named[0])]
+    expect job.contains(" {cage.code} ")
+    if job.cut_text(" as ").1 is some(written) {
+      cage.code = codes.read(written.replace(".", "")) else panic("that isn't a code")
+    } else {
+      along =
+        [1, 2, 3, 4, 5].find_where(it => job.contains("bay {it}")) else panic("it names no bay")
+      cage.bay = along + if job.contains("van doors") { 5 } else { 0 }
+    }
+  }
+
+  expect depot == plan.cages
+}
