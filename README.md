@@ -48,7 +48,8 @@ To look round first, press **Try a sample**. It leaves your own book alone.
   or look-alikes were confused more than once that day, one tap plans a swap or a new sign.
   **Turn the page** ends the day.
 - **Floor.** Move cages and rewrite signs yourself. Each planned change, yours or a suggestion, waits
-  here as a job. **Jobs done** and **Forget these jobs** each cover the whole list.
+  here as a job, which names its cage's place and code. **Jobs done** and **Forget these jobs** each
+  cover the whole list.
 
 ## The rules
 

@@ -34,7 +34,7 @@ test "a book that the first release saved still loads, with the same figures" {
   figures = book.pages().map(it => (it.parcels(), Int(it.strays.size), it.on_pile, it.closed()))
   expect figures == [(3, 2, 1, 0), (2, 1, 0, 1)]
   expect book.pages().map(it => it.date) == [day("2027-01-08"), day("2027-01-07")]
-  expect book.next_floor.jobs_since(book.floor()) == ["Rewrite K14 as KILN."]
+  expect book.next_floor.jobs_since(book.floor()) == ["Kiln Lane: rewrite K14 as KILN."]
   expect book.journal().entries.size == 8 and book.cage_in_hand == :tannery
   expect json.try_decode<Book>(json.encode(book)) == book
 }

@@ -105,19 +105,20 @@ pub fn Floor.rewrite_sign(edit self, route: Route, code: Code) {
   @cages[Int(route)].code = code
 }
 
-// What someone has to do in the depot to make the floor `before` into this one.
+// What someone has to do in the depot to make the floor `before` into this one. Each job names its
+// cage's place, since one cage may be taking another's old code.
 pub fn Floor.jobs_since(self, before: Floor) -> List<Text> {
   claim result.is_empty() == (self == before)
 
   var jobs = List<Text>()
   for route in Route.all {
     if @code(route) != before.code(route) {
-      jobs.push("Rewrite {before.code(route)} as {@code(route)}.")
+      jobs.push("{route.place}: rewrite {before.code(route)} as {@code(route)}.")
     }
 
     if @bay(route) != before.bay(route) {
       row = if @bay(route) < bays_in_row { "on the back wall" } else { "by the van doors" }
-      jobs.push("Wheel {@code(route)} to bay {@bay(route) % bays_in_row + 1} {row}.")
+      jobs.push("{route.place}: wheel {@code(route)} to bay {@bay(route) % bays_in_row + 1} {row}.")
     }
   }
 

@@ -85,9 +85,9 @@ test "a repeated mix-up comes with a remedy, which one tap plans as a job" {
   expect text_of(tab, ".suggestion .stamp") == "Planned | Planned | Planned"
   turn_to(tab, "Floor")
   expect tab.texts(css(".jobs li")) == [
-    "Rewrite K14 as KILN.",
-    "Wheel M6 to bay 5 on the back wall.",
-    "Wheel B80 to bay 2 on the back wall.",
+    "Kiln Lane: rewrite K14 as KILN.",
+    "Millbrook: wheel M6 to bay 5 on the back wall.",
+    "Bell Hill: wheel B80 to bay 2 on the back wall.",
   ]
   tab.click("Jobs done")
   turn_to(tab, "Closing")

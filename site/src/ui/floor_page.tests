@@ -16,7 +16,7 @@ test "changes wait for the next page, and never change why a past stray happened
   tab.type("Trade places with", "H7 Harbor")
   tab.click("Save")
   expect text_of(tab, ".jobs li")
-    == "Rewrite M6 as MILL. | Wheel MILL to bay 3 by the van doors. | Wheel H7 to bay 2 on the back wall."
+    == "Millbrook: rewrite M6 as MILL. | Millbrook: wheel MILL to bay 3 by the van doors. | Harbor: wheel H7 to bay 2 on the back wall."
   expect text_of(tab, ".look-alikes b") == "K14 and K41. | B80 and B30. | S52 and S25."
   expect text_of(tab, ".floor-page .aisle .neither text") == "2"
   tab.click("Jobs done")
@@ -67,7 +67,7 @@ test "today's round goes by the signs and bays as they stand, whatever is planne
   tab.click("Belongs")
   change_on_floor(tab, "M6", "Code on its sign", "MILL")
   change_on_floor(tab, "MILL", "Trade places with", "H7 Harbor")
-  expect tab.is_visible("Wheel MILL to bay 3 by the van doors.")
+  expect tab.is_visible("Millbrook: wheel MILL to bay 3 by the van doors.")
   turn_to(tab, "Count")
   find_strays(tab, "K14", ["N6", "M6"])
   find_strays(tab, "M6", ["T29"])

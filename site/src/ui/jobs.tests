@@ -14,7 +14,7 @@ test "a swap that nobody made doesn't hide why the next day's strays happened" {
   expect text_of(tab, ".neighbors h4") == "T29 and B80 2"
   turn_to(tab, "Floor")
   expect text_of(tab, ".jobs li")
-    == "Wheel T29 to bay 3 by the van doors. | Wheel H7 to bay 4 on the back wall."
+    == "Tannery: wheel T29 to bay 3 by the van doors. | Harbor: wheel H7 to bay 4 on the back wall."
 }
 
 test "jobs that are marked done during a day apply from the next" {
@@ -47,7 +47,7 @@ test "a job in a new book waits through days and reloads" {
     expect text_of(tab, ".figure") == "1" and text_of(tab, ".jobs-waiting") == ""
     expect tab.is_visible("Belongs in M6")
     turn_to(tab, "Floor")
-    expect text_of(tab, ".jobs li") == "Rewrite M6 as MILL."
+    expect text_of(tab, ".jobs li") == "Millbrook: rewrite M6 as MILL."
     turn_the_page(tab)
     wait(24h)
   }
@@ -61,7 +61,7 @@ test "Undo neither forgets a job nor does it, and forgetting puts the plan back"
   tab.click("Undo")
   expect text_of(tab, ".sign") == "K14" and text_of(tab, ".jobs-waiting b") == "1 job is waiting."
   turn_to(tab, "Floor")
-  expect text_of(tab, ".jobs li") == "Rewrite K14 as KILN."
+  expect text_of(tab, ".jobs li") == "Kiln Lane: rewrite K14 as KILN."
   tab.click("Forget these jobs")
   expect tab.is_visible("Change K14") and text_of(tab, ".jobs li") == ""
   turn_to(tab, "Count")
@@ -74,7 +74,7 @@ test "forgetting goes back to the floor last marked done, and Undo reverses neit
   change_on_floor(tab, "K14", "Code on its sign", "KILN")
   tab.click("Jobs done")
   change_on_floor(tab, "KILN", "Code on its sign", "LANE")
-  expect text_of(tab, ".jobs li") == "Rewrite KILN as LANE."
+  expect text_of(tab, ".jobs li") == "Kiln Lane: rewrite KILN as LANE."
   tab.click("Forget these jobs")
   turn_to(tab, "Count")
   tab.click("Undo")
