@@ -19,6 +19,17 @@ fn is_code(text: Str) -> Bool {
 
 pub fn read(typed: Str) -> Code? { Code.of(typed.trim().upper_ascii()) }
 
+// The room that a code needs in bold type, in ems. It allows for a broad face, since the phone
+// chooses the font.
+pub fn width(code: Code) -> F64 { F64(code.bytes.sum(hundredths_of_an_em)) / 100.0 }
+
+table hundredths_of_an_em(character: u8) -> Int {
+  'M' or 'W' => 115
+  'I'        => 50
+  '0'..='9'  => 70
+  else       => 95
+}
+
 fn have_same_shape(a: u8, b: u8) -> Bool {
   similar_shapes.any(group => group.bytes.has(a) and group.bytes.has(b))
 }

@@ -5,9 +5,9 @@
   border: 2px solid var(--ink);
   border-radius: 3px;
   background: var(--label);
-  font-size: 1.75rem;
+  font-size: min(1.75rem, (50vw - 6rem) / var(--ems));  /* A wide code leaves room for the figure. */
   font-weight: 700;
-  line-height: 1.2;
+  line-height: 2.1rem;
 }
 
 .change { display: flex; align-items: center; font-size: 0.85rem; line-height: 1.15; white-space: nowrap }

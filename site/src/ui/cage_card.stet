@@ -1,5 +1,6 @@
 // The cage that's being checked: its sign, its figure and its strokes.
 import icons { Icon }
+import ../codes
 import ../desk
 import ./cage_picker { CagePicker }
 import ./strokes { Strokes }
@@ -9,6 +10,7 @@ const stroke_rows = 2
 pub view CageCard(on.show_jobs) {
   var is_picking = false
 
+  live code = desk.todays_floor.code(desk.cage)
   live stage = desk.count.stage(desk.cage)
   live parcels = desk.count.parcels.filter(it => it.cage() == desk.cage)
   live dropped_here = @parcels.count(it => it is :delivered(_))
@@ -27,7 +29,7 @@ pub view CageCard(on.show_jobs) {
         aria-describedby="cage-name"
         on.click={@is_picking = true}
       >
-        <b class="sign" id="cage-name">{desk.todays_floor.code(desk.cage)}</b>
+        <b class="sign" id="cage-name" style.--ems={codes.width(@code)}>{@code}</b>
         <span>
           <span class="place">{desk.cage.place}</span>
           <span class="change aside">"change cage"<Icon name={icons.chevron_down}/></span>

@@ -15,6 +15,7 @@ text { fill: currentColor; font-size: 19px; font-weight: 700; text-anchor: middl
   --sign: var(--label);
   position: relative;
   display: grid;
+  grid-template-columns: minmax(0, 1fr);
   align-content: center;
   height: clamp(2.9rem, 7.6dvh, 3.9rem);
   border: 1.5px solid;
@@ -28,7 +29,8 @@ text { fill: currentColor; font-size: 19px; font-weight: 700; text-anchor: middl
 }
 
 .code, .town { background: var(--sign) }
-.code { padding-top: 1px; font-size: 5.2cqw }
+/* A wide code shrinks to fit its cage, which is a fifth of the plan less the gaps and borders. */
+.code { padding-top: 1px; font-size: min(5.2cqw, (20cqw - 8px) / var(--ems)); line-height: 5.72cqw }
 .town { padding-bottom: 2px; font-size: 3.2cqw }
 .closed { --mesh: #2c5f4166; --sign: #dfe5c9; color: var(--green) }
 .in-hand { --mesh: #f5ecd655; --sign: var(--ink); border-color: var(--ink); background-color: var(--ink); color: var(--paper) }

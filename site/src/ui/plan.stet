@@ -1,5 +1,6 @@
 // The plan of the floor: two rows of cages, and the strays' arcs in the aisle between them.
 import ../arcs { aisle_length, aisle_width }
+import ../codes
 import ../floor { Floor, Route, bays_in_row }
 import ../mix_ups { Pair }
 import ../tally { Stray }
@@ -50,7 +51,7 @@ pub view Plan(
 // A wire cage with its sign. `children` are marks for its corners.
 pub view Cage(layout: Floor, route: Route, children: view(), ...span) {
   <span class="wire" ...>
-    <b class="code">{layout.code(route)}</b>
+    <b class="code" style.--ems={codes.width(layout.code(route))}>{layout.code(route)}</b>
     <span class="town">{route.place}</span>
     children()
   </span>

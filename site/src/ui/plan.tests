@@ -14,11 +14,11 @@ test "WWWW stays inside its cage, on Floor and on Count" {
     change_on_floor(tab, code, "Code on its sign", new_code)
   }
 
-  expect not tab.overflows_horizontally(css(".wire"))
+  expect not tab.overflows_horizontally(css(".wire, .code"))
   tab.click("Jobs done")
   turn_to(tab, "Count")
   expect text_of(tab, ".bay:not(.by-doors) .code") == "M6 | MILL | WWWW | T29 | B80"
-  expect not tab.overflows_horizontally(css(".wire"))
+  expect not tab.overflows_horizontally(css(".wire, .code"))
 }
 
 fn open_with_signs(signs: [Text]) -> BrowserTab {
@@ -42,7 +42,7 @@ test "every character fits its cage, in a code of any length" {
     tab = open_with_signs(characters.bytes.map(it => "{Char(it)}".repeat(length)))
     for width in [320, 390, 900] {
       tab.resize(width, 740)
-      expect not tab.overflows_horizontally(css(".wire"))
+      expect not tab.overflows_horizontally(css(".wire, .code"))
     }
 
     tab.close()
@@ -58,10 +58,14 @@ test "the widest codes overrun nothing on any screen" {
   turn_to(tab, "Carry")
   tab.click("Drop off parcel 11 at MMMM")
   tab.click("Send on parcel 12, for MMMM, found in WWWW")
-  expect not tab.overflows_horizontally(css("dialog, .wire"))
+  expect not tab.overflows_horizontally(css("dialog, .wire, .code"))
+  expect not tab.overflows_horizontally(css(".tag"))
   tab.click("Cancel")
+
+  // This takes away the pile's red badge, which is meant to overhang its cage.
+  tab.click("Drop off parcel 12 at MMMM")
   for title in ["Count", "Carry", "Closing", "Floor"] {
     turn_to(tab, title)
-    expect not tab.overflows_horizontally(css(".leaf, .cage-card, .tag, .wire"))
+    expect not tab.overflows_horizontally(css(".leaf, .cage-card, .tag, .wire, .code"))
   }
 }
