@@ -12,27 +12,6 @@ browser. It has only been tried in Chromium, and not on a real phone.
     slow/plant-mistakes.mjs  # plants mistakes in a copy, to see that those two catch them
     stet release             # writes the site to site/dist
 
-## Questions for the owner
-
-1. **Should the page ask more, so that one real parcel can't be entered twice?** It can't see parcels,
-   and each of these counts one as two. Asking would cost a tap on ordinary parcels too.
-   - You drop a stray in an unchecked cage, and then press Belongs for it. You're warned on the tag and
-     at the cage. Drop-offs could instead wait until the cage is checked.
-   - You press Belongs, see that it's a stray, and tap its cage without an Undo first. Only a checked
-     cage asks whether you'd counted it.
-2. **What about a stray whose van has gone?** The page won't turn until it's marked as dropped off. It
-   could instead stay on tomorrow's pile.
-3. **Should a planned job wait until it's ticked off?** The next day takes it as done, and its strays
-   are sorted by a floor that may not be the real one. Undoing all of a day's entries also brings in
-   the planned floor, since there's then no day.
-4. **What should the headline advise when the worst pairs tie?** It follows the pair that was found
-   first, and says that there's a tie. It could give both pieces of advice.
-5. **Will two people ever count in one browser at once?** It has no lock on its storage, so of two
-   entries made within a few milliseconds in two windows, one can be lost. Preventing that means
-   saving each entry by itself, and a rule for entries that conflict.
-6. **Is a damaged book worth rescuing?** One bad figure sets all of it aside, where only the browser's
-   developer tools can reach it. The page could instead keep the pages that it can read.
-
 ## Using it
 
 To look round first, press **Try a sample**. It leaves your own book alone.
@@ -100,12 +79,13 @@ These are only tested:
 
 - All that the screens draw, and what their buttons ask of the book, including which page a turn was
   agreed for. Random rounds are played on the page and on a plain model, which have to agree.
+- That every code fits its cage. That depends on the font, and no phone's own has been tried.
 - Which characters have similar shapes; the order of the round and of the tags; the totals by cause
   and on earlier pages; that there's a suggestion at all, how good it is, and when it counts as
   planned or done; what each job says.
 - Writing the book as JSON and reading it back, including one that the first release saved; full
   storage; the local date; and that the sample saves nothing.
-- Two tabs that take turns. For two that save at the same moment, see question 5.
+- Two tabs that take turns.
 - Opening with no network, after a first visit. test/opens-offline.mjs tries the built site in a
   restarted Chromium, with its server stopped.
 
@@ -119,6 +99,7 @@ possible but wrong isn't noticed.
 - **Look-alike codes** have the same length, and differ only by two swapped characters (K14, K41),
   by characters of similar shape (B80, B30), or by one character in three or four.
 - A pair can be **both**, or **neither**. Those get their own headings, and not a guess.
+- When the worst pairs tie, the headline follows the one that was found first, and says there's a tie.
 - At a cage that's already checked, a tap on the plan asks whether you're moving on, have found a
   new stray, had counted that stray as belonging, or had brought it there, which sends it on. A wrong
   guess would count it twice.
@@ -127,7 +108,8 @@ possible but wrong isn't noticed.
   day's entries leaves no day, so those jobs then apply at once.
 - A book that was saved before jobs could wait has its planned floor taken as done.
 - You may turn the page with cages still open, since a route may not run, and you're told how many.
-  Undo reaches back to the start of the day. It doesn't cover turning the page, changing cage,
+  You can't with a pile. A stray whose van has gone is dropped in its cage, for the next van.
+- Undo reaches back to the start of the day. It doesn't cover turning the page, changing cage,
   planning a job, Jobs done or Forget these jobs.
 - If another tab changes the page while you're being asked about turning it, it isn't turned. You're
   told so, and can ask again.
@@ -135,6 +117,22 @@ possible but wrong isn't noticed.
 - If the book can't be saved, the count goes on and the page says so. It tries again every two
   seconds, and meanwhile has the browser ask before you leave. A phone may still close it unasked.
 - The book keeps its last 30 closing pages, and only the eight worst arcs on a plan are numbered.
+
+## Limits
+
+- **A stray can't be sent on to the cage that it's already for, or the one that it was found in.** If
+  it did belong where you found it, only Undo takes it back.
+- **The page counts entries, and can't see parcels.** It asks nothing more about these, each of which
+  counts one parcel as two:
+  - You drop a stray in an unchecked cage, and then press Belongs for it. You're warned on the tag and
+    at the cage.
+  - You press Belongs, see that it's a stray, and tap its cage without an Undo first. Only a checked
+    cage asks whether you'd counted it.
+- **At an open cage, a tap on the plan is always a new stray.** For one that you dropped there, use
+  Send on.
+- **One person counts at a time.** Of two entries made within a few milliseconds in two windows, one
+  can be lost.
+- **A damaged book is set aside whole,** where only the browser's developer tools can reach it.
 
 ## The code
 
