@@ -48,12 +48,12 @@ book.stet: prove
 - @past.insert(0, page)
 + @past = [page] + @past.map(it => Summary.of(it.date, it.floor, Journal().tally))
 
-An entry moves the day to the planned floor
+An entry moves the day to tomorrow's floor
 book.stet: prove
 - floor: @floor(), journal }
 + floor: @next_floor, journal }
 
-A new day begins on yesterday's floor, whatever was planned
+A new day begins on yesterday's floor, whatever was marked done
 book.stet: prove
 - { @today?.floor else @next_floor }
 + { @today?.floor else @past.first()?.floor else @next_floor }
@@ -80,8 +80,8 @@ tally.stet: prove
 
 A stray unchecks a cage that's checked and not closed
 tally.stet: prove
-- { @stages[Int(stray.found_in)] = :checked }
-+ { @stages[Int(stray.found_in)] = :checked } else { @stages[Int(stray.found_in)] = :open }
+- { @stages[Int(route)] = :checked }
++ { @stages[Int(route)] = :checked } else { @stages[Int(route)] = :open }
 
 A long day won't load
 journal.stet: prove
@@ -107,3 +107,33 @@ The page keeps no copy for use offline
 app.stet: test site/src/app.tests
 - site.Config { offline: site.Offline {} }
 + site.Config {}
+
+Sending a stray on enters it again
+tally.stet: prove
+- @parcels[parcel] = :carried(Stray { ..stray, belongs_in: to })
++ @parcels.push(:carried(Stray { ..stray, belongs_in: to }))
+
+A stray that's sent on is blamed on the cage that it was dropped in
+tally.stet: prove
+- Stray { ..stray, belongs_in: to }
++ Stray { found_in: stray.belongs_in, belongs_in: to }
+
+Sending on leaves closed the cage that the parcel was taken out of
+tally.stet: prove
+- { @reopen(taken_from) }
++ { if taken_from == to { @reopen(taken_from) } }
+
+A new day begins on the planned floor, though its jobs are waiting
+book.stet: prove
+- { @today?.floor else @next_floor }
++ { @today?.floor else @plan() }
+
+Turning the page forgets the jobs
+book.stet: prove
+- @past.insert(0, page)
++ @past.insert(0, page); @planned = none
+
+Changing cage marks the jobs done
+desk.stet: check
+- change(it => it.cage_in_hand = route)
++ change(it => { it.mark_jobs_done(); it.cage_in_hand = route })
