@@ -89,6 +89,7 @@ pub fn Book.undo(edit self) -> Entry? {
 // Plans a change, which waits as a job. Fails with CodeTaken, and changes nothing, if another cage
 // has the code.
 pub fn Book.change_cage(edit self, route: Route, code: Code, trading_with: Route?) {
+  claim fails == any cage: Route { cage != route and (old self).plan().code(cage) == code }
   claim if fails { self == old self }
   claim identical(self, Book { ..old self, planned: @planned })
 
@@ -127,7 +128,14 @@ pub fn Book.forget_jobs(edit self) {
   @planned = none
 }
 
-fn Book.first_cage(self) -> Route { @floor().walking_order()[0] }
+fn Book.first_cage(self) -> Route {
+  claim every route: Route { @floor().bay(result) <= @floor().bay(route) }
+
+  order = @floor().walking_order()
+  prove every route: Route { order.has(route) }
+  order[0]
+}
+
 fn Book.is_at_first_bay(self) -> Bool { @cage_in_hand == @first_cage() }
 
 // A round that's waiting to begin does so at the first bay, whichever cage now stands there. If the

@@ -58,6 +58,7 @@ pub fn Floor.code(self, route: Route) -> Code { @cages[Int(route)].code }
 // The lead walks up one row, and back down the other.
 pub fn Floor.walking_order(self) -> List<Route> {
   claim is_permutation(result, Route.all)
+  claim every route in result { @bay(result[0]) <= @bay(route) }
 
   Route.all.sorted_by(route => {
     bay = @bay(route)
