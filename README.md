@@ -80,9 +80,9 @@ These are only tested:
 - All that the screens draw, and what their buttons ask of the book, including which page a turn was
   agreed for. Random rounds are played on the page and on a plain model, which have to agree.
 - That every code fits its cage. That depends on the font, and no phone's own has been tried.
-- Which characters have similar shapes; the order of the round and of the tags; the totals by cause
-  and on earlier pages; that there's a suggestion at all, how good it is, and when it counts as
-  planned or done; what each job says.
+- Which characters have similar shapes; the order of the round and of the tags; the list of
+  dropped strays; the totals by cause and on earlier pages; that there's a suggestion at all,
+  how good it is, and when it counts as planned or done; what each job says.
 - Writing the book as JSON and reading it back, including one that the first release saved; full
   storage; the local date; and that the sample saves nothing.
 - Two tabs that take turns.

@@ -67,3 +67,14 @@ pub fn tags(count: Tally, floor: Floor) -> List<Tag> {
   order = floor.walking_order()
   found.sorted_by(it => order.find(it.stray.belongs_in) else panic("every cage is on the walk"))
 }
+
+// The tags of the strays that have been dropped off. Those that went between the same two cages
+// can't be told apart, so they're gathered, and any one of them stands for the rest.
+pub fn dropped_off(all_tags: [Tag]) -> Map<Stray, List<Tag>> {
+  var alike = Map<Stray, List<Tag>>()
+  for tag in all_tags {
+    if not tag.is_carried { alike.get_or_insert(tag.stray, []).push(tag) }
+  }
+
+  alike
+}

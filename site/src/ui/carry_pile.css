@@ -34,4 +34,4 @@ section.pile { display: flex; flex-direction: column; min-height: 100%; padding-
 .send-on { align-self: stretch; height: auto; text-align: center }
 
 .dropped li { display: grid; grid-template-columns: 1fr 5.75rem; align-items: center; min-height: 2.75rem; padding-right: 0.7rem; border-top: 1px solid var(--rule); line-height: 1.2 }
-.dropped small { white-space: nowrap }
+.dropped small { display: block }

@@ -13,7 +13,7 @@ pub view CarryPile(has_undo: Bool) {
 
   live all_tags = round.tags(desk.count, desk.todays_floor)
   live tags = @all_tags.filter(it => it.is_carried or @just_dropped.has(it.parcel))
-  live dropped = @all_tags.filter(it => not it.is_carried)
+  live dropped = round.dropped_off(@all_tags).values()
   live ready = desk.todays_floor.walking_order().filter(it => desk.count.allows(:closed(it)))
 
   action drop_off(parcel: Size) {
@@ -55,7 +55,9 @@ pub view CarryPile(has_undo: Bool) {
     if not @dropped.is_empty() {
       <h3 class="caps">"Dropped off today"</h3>
       <ul class="dropped">
-        for tag in @dropped key tag.parcel { <DroppedStray tag={tag} on.send={@sending = tag}/> }
+        for alike in @dropped key alike[0].stray {
+          <DroppedStrays tag={alike[0]} count={alike.size} on.send={@sending = alike[0]}/>
+        }
       </ul>
     }
     if has_undo { <div class="foot"><UndoLine/></div> }
@@ -87,11 +89,11 @@ view Tag(tag: round.Tag, on.drop, on.send) {
   </li>
 }
 
-view DroppedStray(tag: round.Tag, on.send) {
+view DroppedStrays(tag: round.Tag, count: Int, on.send) {
   <li>
     <p>
       <b>{desk.todays_floor.code(tag.stray.belongs_in)}</b>" {tag.stray.belongs_in.place} "
-      <small class="aside">"Found in {desk.todays_floor.code(tag.stray.found_in)}."</small>
+      <small class="aside">"{count} found in {desk.todays_floor.code(tag.stray.found_in)}."</small>
     </p>
     <SendOnButton tag={tag} on.send={on.send()}/>
   </li>

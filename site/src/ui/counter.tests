@@ -126,11 +126,11 @@ fn Model.send_on(edit self, tab: BrowserTab, pick: Int, to: Cage) {
   row = if number <= pile {
     ".tag:nth-child({number})"
   } else {
-    ".dropped li:nth-child({number - pile})"
+    ".dropped li:nth-child({pick % tab.count(css(".dropped li")) + 1})"
   }
 
   from = cage_named(text_of(tab, "{row} b"))
-  is_refused = to == from or text_of(tab, row).contains("Found in {to.code}.")
+  is_refused = to == from or text_of(tab, row).contains(" in {to.code}.")
   tab.click(css("{row} .send-on"))
   expect tab.is_disabled("Send to {to.code}") == is_refused
   tab.click(if is_refused { "Cancel" } else { "Send to {to.code}" })

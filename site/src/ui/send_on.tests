@@ -72,7 +72,7 @@ test "of two strays in one cage, only the one that's picked is sent on" {
   for found_in in ["K14", "M6"] { find_strays(tab, found_in, ["S25"]) }
   turn_to(tab, "Carry")
   for parcel in 1..=2 { tab.click("Drop off parcel {parcel} at S25") }
-  expect text_of(tab, ".dropped p") == "S25 Spinney Found in K14. | S25 Spinney Found in M6."
+  expect text_of(tab, ".dropped p") == "S25 Spinney 1 found in K14. | S25 Spinney 1 found in M6."
   tab.click("Send on parcel 1, for S25, found in K14")
   expect text_of(tab, "dialog button:disabled .code") == "K14 | S25"
   tab.click("Send to K41")
@@ -145,4 +145,16 @@ test "a checked cage's question has an answer for a stray that was dropped off t
   expect text_of(tab, ".undo-line .last") == "No. 13 Stray in M6, sent on to S52"
   turn_to(tab, "Closing")
   expect text_of(tab, ".figures dd") == "6 | 6 | 2 | 0/10"
+}
+
+test "dropped strays that are alike share a line, and are sent on one at a time" {
+  tab = open_phone()
+  confuse(tab, "K14", "S25", 2)
+  for (parcel, left) in [(1, 2), (2, 1)] {
+    expect text_of(tab, ".dropped p") == "S25 Spinney {left} found in K14."
+    tab.click("Send on parcel {parcel}, for S25, found in K14")
+    tab.click("Send to S52")
+  }
+
+  expect text_of(tab, ".dropped p") == "" and text_of(tab, ".address b") == "S52 | S52"
 }

@@ -69,13 +69,9 @@ view CageButton(route: Route, on.tap) {
 view LateStray(stray: Stray, on.close) {
   live here = desk.todays_floor.code(stray.found_in)
   live there = desk.todays_floor.code(stray.belongs_in)
-
-  // Strays that came here from the same cage are all alike, so one stands for the rest.
-  live dropped_here = Map.of(
-    round.tags(desk.count, desk.todays_floor)
-      .filter(it => not it.is_carried and it.stray.belongs_in == stray.found_in),
-    it => (it.stray.found_in, it.parcel),
-  )
+  live dropped_here = round.dropped_off(round.tags(desk.count, desk.todays_floor))
+    .map((_, alike) => alike[0])
+    .filter(it => it.stray.belongs_in == stray.found_in)
 
   fn answer(entry: Entry) {
     desk.write(entry)
@@ -98,9 +94,11 @@ view LateStray(stray: Stray, on.close) {
       if desk.count.allows(:miscounted(stray)) {
         <button on.click={answer(:miscounted(stray))}>"A stray I’d counted as belonging"</button>
       }
-      for origin, parcel in @dropped_here if desk.count.allows(:sent_on(parcel, stray.belongs_in)) {
-        <button on.click={answer(:sent_on(parcel, stray.belongs_in))}>
-          "A stray I’d brought here from {desk.todays_floor.code(origin)}"
+      for tag in @dropped_here key tag.stray {
+        entry = Entry.sent_on(tag.parcel, stray.belongs_in)
+        if not desk.count.allows(entry) { continue }
+        <button on.click={answer(entry)}>
+          "A stray I’d brought here from {desk.todays_floor.code(tag.stray.found_in)}"
         </button>
       }
     </div>
