@@ -52,7 +52,7 @@ test "every character fits its cage, in a code of any length" {
 test "the widest codes overrun nothing on any screen" {
   set_time_limit(120s)
   tab = open_with_signs(["WWWW", "MMMM"])
-  tab.resize(each(320, 390), 740)
+  tab.resize(each(320, 390, 899), 740)
   count_parcels(tab, 10)
   for _ in 0..2 { tab.click("Belongs in MMMM") }
   turn_to(tab, "Carry")
@@ -60,6 +60,8 @@ test "the widest codes overrun nothing on any screen" {
   tab.click("Send on parcel 12, for MMMM, found in WWWW")
   expect not tab.overflows_horizontally(css("dialog, .wire, .code"))
   expect not tab.overflows_horizontally(css(".tag"))
+  lines = tab.bounding_boxes(css("dialog .bay:first-child :is(.code, .town)"))
+  expect lines[0].height + lines[1].height <= tab.bounding_box("Send to WWWW").height
   tab.click("Cancel")
 
   // This takes away the pile's red badge, which is meant to overhang its cage.
