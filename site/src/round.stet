@@ -60,6 +60,12 @@ pub fn tags(count: Tally, floor: Floor) -> List<Tag> {
 
   var found = List<Tag>()
   for parcel, state in count.parcels {
+    invariant every i, earlier in count.parcels[..parcel] {
+      if earlier.mistake() is some(seen) {
+        found.has(Tag { parcel: i, stray: seen, is_carried: earlier == :carried(seen) })
+      }
+    }
+
     stray = state.mistake() else continue
     found.push(Tag { parcel, stray, is_carried: state is :carried(_) })
   }
