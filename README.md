@@ -30,6 +30,30 @@ To look round first, press **Try a sample**. It leaves your own book alone.
   here as a job, which names its cage's place and code. **Jobs done** and **Forget these jobs** each
   cover the whole list.
 
+## Setting out the floor
+
+- **Bays.** Each of the two rows has seven, and a bay holds one cage or is empty. A new book and the
+  sample have ten cages, in bays 1 to 5. An empty bay parts neighbors. The walk goes up the back wall
+  and down the van doors, skips empty bays, and begins at the first cage that it meets.
+- **Changes.** You can add a cage in an empty bay, move one to an empty bay, rename its place, take it
+  away, or clear the floor. Each change waits as a job. Jobs done is refused while the plan has fewer
+  than two cages.
+- **Codes and places.** A code has 2 to 4 letters or digits. A place has 1 to 20 characters once its
+  ends are trimmed. No two cages on a floor share a bay, a code or a place, ignoring the case of A to
+  Z. A refusal says why, and changes nothing.
+- **A day that has begun keeps its cages,** and its closed figure, stamp and warning go by them. One
+  that's been taken away still takes that day's entries, and a new one takes none. If the cage in hand
+  isn't on the floor that comes into force, you're put at the first of the walk.
+- **History.** A cage that's moved, renamed or given another code is the same route. An added cage is
+  always a new one. A mix-up's count on an earlier page is a dash if either route wasn't there, and
+  Floor's arcs leave out the strays of routes that aren't on the plan.
+- **Suggestions.** A pair has no suggestion or stamp if either route is off the plan. A suggested code
+  is the first four, three or two of the place's letters A to Z and digits: the longest that looks
+  like no other sign. An empty bay is never suggested, since it may be a doorway. If no swap or code
+  will do, Closing says so and points to Floor.
+- **The plan** leaves out the empty columns at either end, except on Floor. It may shorten a long
+  place, which tags and jobs give whole.
+
 ## The rules
 
 These are proved, for every state and every entry.
