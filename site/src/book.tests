@@ -1,6 +1,9 @@
 // The first release saved this, with an entry of every kind. Don't write it afresh.
 const first_book: [u8] = embed "golden/first_book.json"
 
+// The last release with ten fixed cages saved this, with jobs both done and waiting.
+const book_with_jobs: [u8] = embed "golden/book_with_jobs.json"
+
 fn day(text: Str) -> Date { Date.parse(text) else panic("not a date") }
 
 test "a day is dated by its first entry, even if the check runs past midnight" {
@@ -44,6 +47,25 @@ test "a book from before jobs could wait has its planned floor taken as done" {
   expect book.jobs().is_empty() and book.floor().code(:kiln_lane) == "K14"
   expect book.write(:dropped(1), day("2027-01-08")) and book.turn_page(book.pages()[0])
   expect book.floor().code(:kiln_lane) == "KILN"
+}
+
+test "a book of ten fixed cages loads whole, with its waiting jobs" {
+  book = json.decode<Book>(book_with_jobs.utf8_lossy())
+  figures = book.pages().map(it => (it.parcels(), Int(it.strays.size), it.on_pile, it.closed()))
+  expect figures == [(3, 2, 2, 0), (3, 2, 0, 1)] and book.cage_in_hand == :harbor
+  floors = [book.past[0].floor, book.floor(), book.next_floor, book.plan()]
+  expect floors.map(floor => floor.walking_order().map(it => floor.code(it)).join(" ")) == [
+    "K14 M6 N6 T29 B80 S25 K41 H7 B30 S52",
+    "K14 M6 N6 S52 B80 S25 K41 H7 B30 T29",
+    "K14 MILL N6 S52 B80 S25 K41 H7 B30 T29",
+    "S25 MILL N6 S52 B80 KILN K41 H7 B30 T29",
+  ]
+  expect book.jobs() == [
+    "Kiln Lane: rewrite K14 as KILN.",
+    "Kiln Lane: wheel KILN to bay 5 by the van doors.",
+    "Spinney: wheel S25 to bay 1 on the back wall.",
+  ]
+  expect json.try_decode<Book>(json.encode(book)) == book
 }
 
 test "a filed page loads only with a count for each of the ten cages, and one for the pile" {
