@@ -2,8 +2,7 @@
 import ./floor { Bay, Floor, bays_in_row }
 import ./mix_ups { MixUp }
 
-const bay_width = 100.0
-pub const aisle_length = bay_width * F64(bays_in_row)
+pub const aisle_length = 500.0
 pub const aisle_width = 150.0
 pub const label_radius = 14.0
 
@@ -16,12 +15,31 @@ pub data Arc { mix_up: MixUp, threads: List<Curve>, label: Point? }
 // A cubic Bézier curve.
 pub data Curve { start: Point, leaving: Point, arriving: Point, end: Point }
 
-pub fn lay_out(found: [MixUp], floor: Floor) -> List<Arc> {
-  bays = found.map(it => (floor.bay(it.pair.first), floor.bay(it.pair.second)))
-  spines = bays[..min(bays.size, arcs_numbered)].map(((from, to)) => curve(from, to, 0.0))
+// The columns of bays that a plan shows, which share the aisle's length between them.
+pub data Columns { first: Int, count: Int }
+
+pub const every_column = Columns { first: 0, count: bays_in_row }
+
+// Leaves out the empty columns at either end.
+pub fn columns_in_use(floor: Floor) -> Columns {
+  used = floor.routes().map(it => floor.bay(it) % bays_in_row)
+  (some(first), some(last)) = (used.min(), used.max()) else return every_column
+  Columns { first, count: last - first + 1 }
+}
+
+pub fn Columns.bays(self) -> List<Bay> {
+  List.filled_by(2 * @count, i => Bay(i / @count * bays_in_row + @first + i % @count))
+}
+
+pub fn lay_out(found: [MixUp], floor: Floor, columns: Columns) -> List<Arc> {
+  ends = found.map(it => {
+    (columns.front_of(floor.bay(it.pair.first)), columns.front_of(floor.bay(it.pair.second)))
+  })
+
+  spines = ends[..min(ends.size, arcs_numbered)].map(((from, to)) => curve(from, to, 0.0))
   var laid = List<Arc>()
   for i, mix_up in found {
-    (from, to) = bays[i]
+    (from, to) = ends[i]
     threads = List.filled_by(mix_up.strays, it => curve(from, to, fan_out(it, mix_up.strays)))
     label = spines.get(i).map(spine => place_label(spine, spines, laid.filter_map(it => it.label)))
     laid.push(Arc { mix_up, threads, label })
@@ -35,16 +53,15 @@ fn fan_out(thread: Int, threads: Int) -> F64 {
   (F64(thread) - F64(threads - 1) / 2.0) * min(7.0, 44.0 / F64(threads))
 }
 
-fn front_of(bay: Bay) -> Point {
-  Point { x: (F64(bay % bays_in_row) + 0.5) * bay_width, y: F64(bay / bays_in_row) * aisle_width }
+fn Columns.front_of(self, bay: Bay) -> Point {
+  Point {
+    x: (F64(bay % bays_in_row - @first) + 0.5) * aisle_length / F64(@count),
+    y: F64(bay / bays_in_row) * aisle_width,
+  }
 }
 
-fn curve(from: Bay, to: Bay, offset: F64) -> Curve {
-  if from / bays_in_row == to / bays_in_row {
-    along_row(front_of(from), front_of(to), offset)
-  } else {
-    across_aisle(front_of(from), front_of(to), offset)
-  }
+fn curve(from: Point, to: Point, offset: F64) -> Curve {
+  if from.y == to.y { along_row(from, to, offset) } else { across_aisle(from, to, offset) }
 }
 
 // A longer arc bows further into the aisle, so that it clears the shorter ones.

@@ -1,12 +1,16 @@
 import ./floor { Route }
 import ./tally { Stray }
 
+fn arcs_of(strays: [Stray], floor: Floor) -> List<Arc> {
+  lay_out(mix_ups.gather(strays, floor), floor, columns_in_use(floor))
+}
+
 test "two arcs that cross in the middle keep their numbers apart, and off the crossing" {
   crossing = [
     Stray { found_in: :kiln_lane, belongs_in: :spinney },
     Stray { found_in: :bell_hill, belongs_in: :saltmarsh },
   ]
-  labels = lay_out(mix_ups.gather(crossing, Floor()), Floor()).filter_map(it => it.label)
+  labels = arcs_of(crossing, Floor()).filter_map(it => it.label)
   expect labels.all(it => it.distance_to(Point { x: 250.0, y: 75.0 }) >= 28.0)
   expect labels[0].distance_to(labels[1]) >= 28.0
 }
@@ -14,12 +18,12 @@ test "two arcs that cross in the middle keep their numbers apart, and off the cr
 test "of nine arcs, the worst eight are numbered" {
   var strays = Route.all[1..].map(it => Stray { found_in: :kiln_lane, belongs_in: it })
   strays.push(Stray { found_in: :spinney, belongs_in: :kiln_lane })
-  bare = lay_out(mix_ups.gather(strays, Floor()), Floor()).filter(it => it.label is none)
+  bare = arcs_of(strays, Floor()).filter(it => it.label is none)
   expect bare.map(it => it.mix_up.pair.name(Floor())) == ["K14 and K41"]
 }
 
 test "every stray has a thread, which stays in the aisle" (strays: List<Stray>) {
-  threads = lay_out(mix_ups.gather(strays, Floor()), Floor()).flat_map(it => it.threads)
+  threads = arcs_of(strays, Floor()).flat_map(it => it.threads)
   expect threads.size == strays.size
   for thread in threads {
     middle = thread.point_at(0.5)
@@ -33,9 +37,9 @@ test "a thread joins the fronts of its two cages, wherever they stand" (
 ) {
   var floor = Floor()
   floor.swap(stray.found_in, moved)
-  thread = lay_out(mix_ups.gather([stray], floor), floor)[0].threads[0]
+  thread = arcs_of([stray], floor)[0].threads[0]
   reached = [thread.start, thread.end].map(end => {
-    (end.x / 100.0).floor() + (if end.y == 150.0 { 5.0 } else { end.y })
+    (end.x / 100.0).floor() + (if end.y == 150.0 { 7.0 } else { end.y })
   })
 
   expect reached.has(F64(floor.bay(stray.found_in)))

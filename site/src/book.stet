@@ -2,7 +2,7 @@
 import json { Json }
 import time { Date }
 import ./codes { Code }
-import ./floor { Floor, Route }
+import ./floor { Floor, Route, is_passed_before }
 import ./journal { Journal }
 import ./summary { Summary }
 import ./tally { Entry }
@@ -30,7 +30,7 @@ pub type Book {
   // Jobs wait through any number of entries, Undos and days.
   claim every method except [change_cage, mark_jobs_done, forget_jobs] { @planned == old @planned }
 
-pub Book is Json
+pub Book is Json { is_saved = true }
 
 pub fn Day.summary(self) -> Summary { Summary.of(@date, @floor, @journal.tally) }
 
@@ -129,10 +129,12 @@ pub fn Book.forget_jobs(edit self) {
 }
 
 fn Book.first_cage(self) -> Route {
-  claim every route: Route { @floor().bay(result) <= @floor().bay(route) }
+  claim every route in @floor().routes() {
+    not is_passed_before(@floor().bay(route), @floor().bay(result))
+  }
 
   order = @floor().walking_order()
-  prove every route: Route { order.has(route) }
+  prove every route in @floor().routes() { order.has(route) }
   order[0]
 }
 

@@ -60,6 +60,7 @@ test "a book of ten fixed cages loads whole, with its waiting jobs" {
     "K14 MILL N6 S52 B80 S25 K41 H7 B30 T29",
     "S25 MILL N6 S52 B80 KILN K41 H7 B30 T29",
   ]
+  expect book.past[0].floor == Floor()
   expect book.jobs() == [
     "Kiln Lane: rewrite K14 as KILN.",
     "Kiln Lane: wheel KILN to bay 5 by the van doors.",

@@ -1,76 +1,87 @@
-// The depot's floor: two rows of bays that face each other across an aisle, with a cage in each.
+// The depot's floor: two rows of bays that face each other across an aisle. A bay holds one cage,
+// or is empty.
 import json { Json }
 import ./codes { Code }
+import ./first_floor { FloorV1 }
+import ./places { Place }
 
-pub const bays_in_row = 5
+pub const bays_in_row = 7
 pub const bay_count = 2 * bays_in_row
 
 // Bays are numbered along the back wall, and then along the van doors.
 pub type Bay = Int where 0 <= it < bay_count
 
 // Each route has one cage, and is the same route wherever that stands and whatever its sign says.
-pub table Route | place: Str {
-  kiln_lane     | "Kiln Lane"
-  millbrook     | "Millbrook"
-  northgate     | "Northgate"
-  tannery       | "Tannery"
-  bell_hill     | "Bell Hill"
-  saltmarsh     | "Saltmarsh"
-  bridge_end    | "Bridge End"
-  harbor        | "Harbor"
-  kingsway      | "Kingsway"
-  spinney       | "Spinney"
-}
+pub type Route =
+  | kiln_lane
+  | millbrook
+  | northgate
+  | tannery
+  | bell_hill
+  | saltmarsh
+  | bridge_end
+  | harbor
+  | kingsway
+  | spinney
 
-data Cage { bay: Bay, code: Code }
+pub data Cage { bay: Bay, code: Code, place: Place }
 
-pub type Floor { cages: [Cage; bay_count] }
-  // No two cages share a bay or a code.
-  // allow(slow-guard): There are only ten cages.
-  claim every i, a in @cages {
-    every j, b in @cages { i == j or (a.bay != b.bay and a.code != b.code) }
+pub type Floor { cages: Map<Route, Cage> }
+  // No two cages share a bay, a code or a place.
+  // allow(slow-guard): There are only fourteen bays.
+  claim every route, a in @cages {
+    every other, b in @cages {
+      route == other
+        or (a.bay != b.bay and a.code != b.code and places.key(a.place) != places.key(b.place))
+    }
   }
 
-pub Floor is Json
-
-pub data CodeTaken { by: Route }
-
-pub fn Floor.new() -> Floor {
-  Floor {
-    cages: [
-      Cage { bay: 0, code: "K14" },
-      Cage { bay: 1, code: "M6" },
-      Cage { bay: 2, code: "N6" },
-      Cage { bay: 3, code: "T29" },
-      Cage { bay: 4, code: "B80" },
-      Cage { bay: 5, code: "S52" },
-      Cage { bay: 6, code: "B30" },
-      Cage { bay: 7, code: "H7" },
-      Cage { bay: 8, code: "K41" },
-      Cage { bay: 9, code: "S25" },
-    ],
-  }
+pub Floor is Json {
+  version = 2
+  fn upgrade(take old: FloorV1) -> Floor { Floor { cages: old.by_route() } }
 }
 
-pub fn Floor.bay(self, route: Route) -> Bay { @cages[Int(route)].bay }
-pub fn Floor.code(self, route: Route) -> Code { @cages[Int(route)].code }
+pub data CodeTaken { by: Place }
+
+pub fn Floor.new() -> Floor { Floor { cages: FloorV1().by_route() } }
+
+// As in "bay 3 by the van doors".
+pub fn bay_name(bay: Bay) -> Text {
+  row = if bay < bays_in_row { "on the back wall" } else { "by the van doors" }
+  "bay {bay % bays_in_row + 1} {row}"
+}
+
+// The oldest route is first.
+pub fn Floor.routes(self) -> List<Route> { @cages.keys() }
+pub fn Floor.has(self, route: Route) -> Bool { @cages.has(route) }
+pub fn Floor.bay(self, route: Route) -> Bay { @cages[route].bay }
+pub fn Floor.code(self, route: Route) -> Code { @cages[route].code }
+pub fn Floor.place(self, route: Route) -> Place { @cages[route].place }
+
+pub fn Floor.route_in(self, bay: Bay) -> Route? { @routes().first_where(it => @bay(it) == bay) }
 
 // The lead walks up one row, and back down the other.
 pub fn Floor.walking_order(self) -> List<Route> {
-  claim is_permutation(result, Route.all)
-  claim every route in result { @bay(result[0]) <= @bay(route) }
+  claim is_permutation(result, @routes())
+  claim every route in result { not is_passed_before(@bay(route), @bay(result[0])) }
 
-  Route.all.sorted_by(route => {
+  @routes().sorted_by(route => {
     bay = @bay(route)
     if bay < bays_in_row { bay } else { 2 * bay_count - bay }
   })
 }
 
-// Neighbors stand side by side. The aisle is too wide for a parcel to go over it by accident.
+// The walk is bays 0 to 6, and then 13 down to 7.
+pub spec fn is_passed_before(a: Bay, b: Bay) -> Bool {
+  if a < 7 { a < b } else { 7 <= b < a }
+}
+
+// Neighbors stand side by side. The aisle is too wide for a parcel to go over it by accident, and
+// so is an empty bay.
 pub fn Floor.are_neighbors(self, a: Route, b: Route) -> Bool {
-  // Bays 4 and 5 are in different rows.
+  // Bays 6 and 7 are in different rows.
   spec lower = min(@bay(a), @bay(b))
-  claim result == (max(@bay(a), @bay(b)) == lower + 1 and lower != 4)
+  claim result == (max(@bay(a), @bay(b)) == lower + 1 and lower != 6)
 
   @bay(a) / bays_in_row == @bay(b) / bays_in_row and (@bay(a) - @bay(b)).abs() == 1
 }
@@ -82,28 +93,28 @@ pub fn Floor.likeness(self, a: Route, b: Route) -> codes.Likeness? {
 // Two cages trade bays, and take their signs with them.
 pub fn Floor.swap(edit self, a: Route, b: Route) {
   claim @bay(a) == old @bay(b) and @bay(b) == old @bay(a)
-  claim every route: Route {
+  claim every route in @routes() {
     route == a or route == b or @bay(route) == (old self).bay(route)
   }
 
-  claim every route: Route { @code(route) == (old self).code(route) }
+  claim every route in @routes() { @code(route) == (old self).code(route) }
 
   (bay_of_a, bay_of_b) = (@bay(a), @bay(b))
-  @cages[Int(a)].bay = bay_of_b
-  @cages[Int(b)].bay = bay_of_a
+  @cages[a].bay = bay_of_b
+  @cages[b].bay = bay_of_a
 }
 
 pub fn Floor.rewrite_sign(edit self, route: Route, code: Code) {
-  claim fails == any other: Route { other != route and (old self).code(other) == code }
+  claim fails == any other in @routes() { other != route and (old self).code(other) == code }
   claim if fails { self == old self } else { @code(route) == code }
-  claim every other: Route { other == route or @code(other) == (old self).code(other) }
-  claim every other: Route { @bay(other) == (old self).bay(other) }
+  claim every other in @routes() { other == route or @code(other) == (old self).code(other) }
+  claim every other in @routes() { @bay(other) == (old self).bay(other) }
 
-  for other in Route.all {
-    if other != route and @code(other) == code { fail CodeTaken { by: other } }
+  for other in @routes() {
+    if other != route and @code(other) == code { fail CodeTaken { by: @place(other) } }
   }
 
-  @cages[Int(route)].code = code
+  @cages[route].code = code
 }
 
 // What someone has to do in the depot to make the floor `before` into this one. Each job names its
@@ -112,14 +123,13 @@ pub fn Floor.jobs_since(self, before: Floor) -> List<Text> {
   claim result.is_empty() == (self == before)
 
   var jobs = List<Text>()
-  for route in Route.all {
+  for route in @routes() {
     if @code(route) != before.code(route) {
-      jobs.push("{route.place}: rewrite {before.code(route)} as {@code(route)}.")
+      jobs.push("{@place(route)}: rewrite {before.code(route)} as {@code(route)}.")
     }
 
     if @bay(route) != before.bay(route) {
-      row = if @bay(route) < bays_in_row { "on the back wall" } else { "by the van doors" }
-      jobs.push("{route.place}: wheel {@code(route)} to bay {@bay(route) % bays_in_row + 1} {row}.")
+      jobs.push("{@place(route)}: wheel {@code(route)} to {bay_name(@bay(route))}.")
     }
   }
 
@@ -128,5 +138,5 @@ pub fn Floor.jobs_since(self, before: Floor) -> List<Text> {
 
 // The other cages whose signs look like `code`.
 pub fn Floor.look_alikes(self, route: Route, code: Str) -> List<Route> {
-  Route.all.filter(other => other != route and codes.likeness(code, @code(other)) is not none)
+  @routes().filter(other => other != route and codes.likeness(code, @code(other)) is not none)
 }

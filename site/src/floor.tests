@@ -28,7 +28,7 @@ test "the walk goes up one row and down the other, wherever the cages stand" {
 
 test "a sign can't take another cage's code" {
   var floor = Floor()
-  expect floor.rewrite_sign(:harbor, "K14") fails CodeTaken { by: :kiln_lane }
+  expect floor.rewrite_sign(:harbor, "K14") fails CodeTaken { by: "Kiln Lane" }
   floor.rewrite_sign(:kiln_lane, "KILN")
   expect floor.likeness(:kiln_lane, :kingsway) is none
 }
@@ -58,16 +58,16 @@ test "someone who finds each job's cage by its place ends up with the planned fl
 
   var depot = Floor().cages
   for job in plan.jobs_since(Floor()) {
-    named = Route.all.filter(it => job.contains(it.place))
+    named = Route.all.filter(it => job.contains(plan.place(it)))
     expect named.size == 1
-    edit cage = depot[Int(named[0])]
+    edit cage = depot[named[0]]
     expect job.contains(" {cage.code} ")
     if job.cut_text(" as ").1 is some(written) {
       cage.code = codes.read(written.replace(".", "")) else panic("that isn't a code")
     } else {
       along =
         [1, 2, 3, 4, 5].find_where(it => job.contains("bay {it}")) else panic("it names no bay")
-      cage.bay = along + if job.contains("van doors") { 5 } else { 0 }
+      cage.bay = along + if job.contains("van doors") { 7 } else { 0 }
     }
   }
 

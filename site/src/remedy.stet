@@ -45,7 +45,7 @@ fn distinct_code(route: Route, floor: Floor) -> Code? {
   }
 
   for length in reverse 2..=4 {
-    code = codes.read(route.place.first_bytes(length)) else continue
+    code = codes.read(floor.place(route).first_bytes(length)) else continue
     if floor.look_alikes(route, code).is_empty() { return code }
   }
 
@@ -58,7 +58,7 @@ fn best_trade(pair: Pair, floor: Floor, strays: [Stray]) -> (Route, Route)? {
     not traded(floor, a, b).are_neighbors(pair.first, pair.second)
   }
 
-  trades = Route.all.flat_map(other => [(pair.first, other), (pair.second, other)])
+  trades = floor.routes().flat_map(other => [(pair.first, other), (pair.second, other)])
   parting =
     trades.filter(((a, b)) => not traded(floor, a, b).are_neighbors(pair.first, pair.second))
   parting.min_by(((a, b)) => risk(traded(floor, a, b), strays))
@@ -75,8 +75,8 @@ fn traded(take floor: Floor, a: Route, b: Route) -> Floor {
 }
 
 fn risk(floor: Floor, strays: [Stray]) -> Int {
-  look_alikes = Route.all.sum(a => {
-    Route.all.count(
+  look_alikes = floor.routes().sum(a => {
+    floor.routes().count(
       b => Int(a) < Int(b) and floor.are_neighbors(a, b) and floor.likeness(a, b) is not none
     )
   })

@@ -1,6 +1,6 @@
 // The count itself: where every parcel is, and how far each cage's check has got.
 import json { Json }
-import ./floor { Route, bay_count }
+import ./floor { Route }
 
 pub data Stray { found_in: Route, belongs_in: Route } where found_in != belongs_in
 
@@ -26,7 +26,7 @@ pub type Entry =
 
 pub Entry is Json
 
-pub type Tally { pub readonly parcels: List<Parcel>, stages: [Stage; bay_count] }
+pub type Tally { pub readonly parcels: List<Parcel>, stages: [Stage; 10] }
   // No van leaves while one of its parcels is still on the pile.
   claim every parcel in @parcels {
     if parcel is :carried(stray) { @stages[Int(stray.belongs_in)] != :closed }
@@ -52,7 +52,7 @@ pub fn Parcel.is_bound_for(self, route: Route) -> Bool {
   self is :carried(stray) and stray.belongs_in == route
 }
 
-pub fn Tally.new() -> Tally { Tally { parcels: [], stages: [:open; bay_count] } }
+pub fn Tally.new() -> Tally { Tally { parcels: [], stages: [:open; 10] } }
 
 pub fn Tally.stage(self, route: Route) -> Stage { @stages[Int(route)] }
 pub fn Tally.in_cage(self, route: Route) -> Int { @parcels.count(it => it.cage() == route) }

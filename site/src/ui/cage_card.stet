@@ -31,7 +31,7 @@ pub view CageCard(on.show_jobs) {
       >
         <b class="sign" id="cage-name" style.--ems={codes.width(@code)}>{@code}</b>
         <span>
-          <span class="place">{desk.cage.place}</span>
+          <span class="place">{desk.todays_floor.place(desk.cage)}</span>
           <span class="change aside">"change cage"<Icon name={icons.chevron_down}/></span>
         </span>
       </button>

@@ -23,14 +23,14 @@ pub view CageForm(route: Route, on.close) {
     }
 
     desk.change_cage(route, code, @trading_with) catch taken {
-      @problem = "{taken.by.place} already has that code."
+      @problem = "{taken.by} already has that code."
       return
     }
 
     on.close()
   }
 
-  <Sheet title="The {route.place} cage" on.close={on.close()}>
+  <Sheet title="The {@layout.place(route)} cage" on.close={on.close()}>
     <form on.submit={save()}>
       <label>
         "Code on its sign"
@@ -61,7 +61,7 @@ pub view CageForm(route: Route, on.close) {
         <select value={edit @trading_with}>
           <option value="">"Leave it where it is"</option>
           for other in @layout.walking_order() if other != route {
-            <option value={other.name}>"{@layout.code(other)} {other.place}"</option>
+            <option value={other.name}>"{@layout.code(other)} {@layout.place(other)}"</option>
           }
         </select>
       </label>

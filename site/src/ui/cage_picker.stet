@@ -17,7 +17,7 @@ pub view CagePicker(on.close) {
             on.close()
           }
         >
-          <span><b>{code}</b>" {route.place} "</span>
+          <span><b>{code}</b>" {desk.todays_floor.place(route)} "</span>
           <small id="state-{route.name}">
             "{stage.label}, {desk.count.in_cage(route)} in cage"
           </small>

@@ -70,7 +70,7 @@ view Tag(tag: round.Tag, on.drop, on.send) {
 
   <li class="tag">
     <div>
-      <p class="address"><b>{@code}</b>" {tag.stray.belongs_in.place}"</p>
+      <p class="address"><b>{@code}</b>" {desk.todays_floor.place(tag.stray.belongs_in)}"</p>
       <p class="origin">
         "Found in {desk.todays_floor.code(tag.stray.found_in)}."
         if desk.count.stage(tag.stray.belongs_in) == :open {
@@ -92,7 +92,8 @@ view Tag(tag: round.Tag, on.drop, on.send) {
 view DroppedStrays(tag: round.Tag, count: Int, on.send) {
   <li>
     <p>
-      <b>{desk.todays_floor.code(tag.stray.belongs_in)}</b>" {tag.stray.belongs_in.place} "
+      <b>{desk.todays_floor.code(tag.stray.belongs_in)}</b>
+      " {desk.todays_floor.place(tag.stray.belongs_in)} "
       <small class="aside">"{count} found in {desk.todays_floor.code(tag.stray.found_in)}."</small>
     </p>
     <SendOnButton tag={tag} on.send={on.send()}/>

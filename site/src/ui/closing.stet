@@ -2,7 +2,6 @@
 import icons { Icon }
 import locale
 import ../desk
-import ../floor { bay_count }
 import ../mix_ups { Cause, MixUp }
 import ../summary { Summary }
 import ./cage_ledger { CageLedger }
@@ -103,9 +102,11 @@ view Figures(day: Summary) {
     <div><dt class="caps">"Parcels"</dt><dd>{day.parcels()}</dd></div>
     <div><dt class="caps">"Strays"</dt><dd>{day.strays.size}</dd></div>
     <div><dt class="caps">"On pile"</dt><dd>{day.on_pile}</dd></div>
-    <div><dt class="caps">"Closed"</dt><dd>{day.closed()}<small>"/{bay_count}"</small></dd></div>
+    <div>
+      <dt class="caps">"Closed"</dt><dd>{day.closed()}<small>"/{day.cages.size}"</small></dd>
+    </div>
   </dl>
-  if day.closed() == bay_count { <p class="stamp">"Clear for the vans"</p> }
+  if day.closed() == day.cages.size { <p class="stamp">"Clear for the vans"</p> }
 }
 
 // A bar that shares the strays out among their causes, and is the key to the arcs' colors.

@@ -58,7 +58,8 @@ fn wording(step: Step, code: Str) -> (Text, Text) {
     :drop(_) =>
       ("Drop one off", "{desk.count.waiting_for(desk.cage)} on the pile before {code} can close")
     :close => ("Close {code}", "checked, and none on the pile")
-    :walk_to(route) => ("On to {desk.todays_floor.code(route)}", "{route.place} is next")
+    :walk_to(route) =>
+      ("On to {desk.todays_floor.code(route)}", "{desk.todays_floor.place(route)} is next")
     :finish => ("Closing page", "every cage is closed")
   }
 }

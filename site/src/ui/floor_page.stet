@@ -18,7 +18,7 @@ pub view FloorPage() {
       if desk.daybook.today is none { "." } else { " and turn the page." }
     </p>
     <p class="wall caps">"Back wall"</p>
-    <Plan layout={@layout} strays={desk.recent_strays} shows_causes={true}>
+    <Plan layout={@layout} strays={desk.recent_strays} shows_causes={true} shows_every_bay={true}>
       view cage(route) {
         <button class="plain" aria-label="Change {@layout.code(route)}" on.click={@editing = route}>
           <Cage layout={@layout} route={route}/>
@@ -50,7 +50,7 @@ pub view FloorPage() {
 
 view LookAlikes() {
   live layout = desk.planned_floor
-  live pairs = Route.all.flat_map(first => {
+  live pairs = @layout.routes().flat_map(first => {
     later = @layout.look_alikes(first, @layout.code(first)).filter(it => Int(first) < Int(it))
     later.map(second => Pair { first, second })
   })

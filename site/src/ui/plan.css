@@ -1,4 +1,4 @@
-.plan { display: grid; grid-template-columns: repeat(5, minmax(0, 1fr)); container-type: inline-size }
+.plan { display: grid; grid-template-columns: repeat(var(--columns), minmax(0, 1fr)); container-type: inline-size }
 .bay { display: grid; grid-row: 1; grid-template-columns: minmax(0, 1fr); padding: 0 2px }
 .by-doors { grid-row: 3 }
 
@@ -29,9 +29,9 @@ text { fill: currentColor; font-size: 19px; font-weight: 700; text-anchor: middl
 }
 
 .code, .town { background: var(--sign) }
-/* A wide code shrinks to fit its cage, which is a fifth of the plan less the gaps and borders. */
-.code { padding-top: 1px; font-size: min(5.2cqw, (20cqw - 8px) / var(--ems)); line-height: 5.72cqw }
-.town { padding-bottom: 2px; font-size: 3.2cqw }
+/* A wide code shrinks to fit its cage, which is one column of the plan less the gaps and borders. */
+.code { padding-top: 1px; font-size: min(5.2cqw, (100cqw / var(--columns) - 8px) / var(--ems)); line-height: 5.72cqw }
+.town { padding-bottom: 2px; overflow: hidden; font-size: 3.2cqw; text-overflow: ellipsis }
 .closed { --mesh: #2c5f4166; --sign: #dfe5c9; color: var(--green) }
 .in-hand { --mesh: #f5ecd655; --sign: var(--ink); border-color: var(--ink); background-color: var(--ink); color: var(--paper) }
 

@@ -11,14 +11,18 @@ pub view Plan(
   strays: [Stray],
   carried: [Stray] = [],
   shows_causes: Bool = false,
+  shows_every_bay: Bool = false,
   cage: view(Route),
 ) {
-  live laid = arcs.lay_out(mix_ups.gather(strays, layout), layout)
+  live columns = if shows_every_bay { arcs.every_column } else { arcs.columns_in_use(layout) }
+  live laid = arcs.lay_out(mix_ups.gather(strays, layout), layout, @columns)
   live spoken = @laid.map(it => "{it.mix_up.pair.name(layout)}: {it.mix_up.strays}").join(", ")
 
-  <div class="plan">
-    for route in Route.all.sorted_by(it => layout.bay(it)) {
-      <div class="bay" class.by-doors={layout.bay(route) >= bays_in_row}>cage(route)</div>
+  <div class="plan" style.--columns={@columns.count}>
+    for bay in @columns.bays() {
+      <div class="bay" class.by-doors={bay >= bays_in_row}>
+        if layout.route_in(bay) is some(route) { cage(route) }
+      </div>
     }
     <svg
       viewBox="0 0 {aisle_length} {aisle_width}"
@@ -52,7 +56,7 @@ pub view Plan(
 pub view Cage(layout: Floor, route: Route, children: view(), ...span) {
   <span class="wire" ...>
     <b class="code" style.--ems={codes.width(layout.code(route))}>{layout.code(route)}</b>
-    <span class="town">{route.place}</span>
+    <span class="town">{layout.place(route)}</span>
     children()
   </span>
 }

@@ -71,3 +71,12 @@ test "the widest codes overrun nothing on any screen" {
     expect not tab.overflows_horizontally(css(".leaf, .cage-card, .tag, .wire, .code"))
   }
 }
+
+test "only Floor shows the empty columns" {
+  tab = open_phone()
+  tab.click("Belongs")
+  for (title, bays) in [("Count", 10), ("Closing", 10), ("Floor", 14)] {
+    turn_to(tab, title)
+    expect tab.count(css(".bay")) == bays
+  }
+}

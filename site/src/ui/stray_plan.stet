@@ -45,7 +45,7 @@ view CageButton(route: Route, on.tap) {
   <button
     class="plain"
     aria-label="Belongs in {desk.todays_floor.code(route)}"
-    title="{route.place}: {@stage.name}, with {@waiting} on the pile"
+    title="{desk.todays_floor.place(route)}: {@stage.name}, with {@waiting} on the pile"
     on.click={on.tap()}
   >
     <Cage

@@ -2,12 +2,11 @@ import widgets/dialog
 import widgets/toasts
 import ../book { pages_kept }
 import ../desk
-import ../floor { bay_count }
 import ../summary { Summary }
 
 // Ends the day, at the foot of its closing page.
 pub view TurnPage(day: Summary, on.turn) {
-  live unclosed = bay_count - day.closed()
+  live unclosed = day.cages.size - day.closed()
 
   action ask() {
     skip if running
