@@ -11,28 +11,44 @@ import ./tally { Entry }
 pub const pages_kept = 30
 
 // A day keeps the floor that it began on, since that's the floor that its strays went astray on.
-pub data Day { date: Date, floor: Floor, journal: Journal } where not journal.entries.is_empty()
+pub type Day { pub readonly date: Date, pub readonly floor: Floor, pub readonly journal: Journal }
+  claim not @journal.entries.is_empty()
+  claim every entry in @journal.entries { entry.is_on(@floor) }
+
+pub Day is Json
 
 pub type Book {
   pub readonly next_floor: Floor,  // The floor last marked done, which the next day will begin on.
   planned: Floor?,  // That floor as the waiting jobs would leave it, if any have been planned.
   pub readonly today: Day?,  // A day begins with its first entry, and takes that entry's date.
   pub readonly past: List<Summary>,  // The newest is first.
-  pub cage_in_hand: Route,
+  pub readonly cage_in_hand: Route,
 }
+  claim (@today?.floor else @next_floor).has(@cage_in_hand)
   // Only turning the page touches the filed pages.
-  claim every method except [turn_page] { @past == old @past }
+  claim every method except [turn_page] { identical(@past, old @past) }
   // No day is counted on a changed floor until the lead has said that its jobs are done.
-  claim every method except [mark_jobs_done] { @next_floor == old @next_floor }
+  claim every method except [mark_jobs_done] { identical(@next_floor, old @next_floor) }
   claim every method {
-    if @today is some(day) { day.floor == ((old @today)?.floor else old @next_floor) }
+    if @today is some(day) {
+      identical(day.floor, (old @today)?.floor else old @next_floor)
+    }
   }
   // Jobs wait through any number of entries, Undos and days.
   claim every method except [change_cage, mark_jobs_done, forget_jobs] { @planned == old @planned }
 
 pub Book is Json { is_saved = true }
 
-pub fn Day.summary(self) -> Summary { Summary.of(@date, @floor, @journal.tally) }
+pub proof fn every_parcel_is_on_its_own_days_floor(day: Day) {
+  claim day.journal.tally.is_on(day.floor)
+
+  journal.entries_on_a_floor_keep_every_parcel_on_it(day.journal, day.floor)
+}
+
+pub fn Day.summary(self) -> Summary {
+  proof every_parcel_is_on_its_own_days_floor(self)
+  Summary.of(@date, @floor, @journal.tally)
+}
 
 pub fn Book.new() -> Book {
   Book { next_floor: Floor(), planned: none, today: none, past: [], cage_in_hand: :kiln_lane }
@@ -50,14 +66,15 @@ pub fn Book.jobs(self) -> List<Text> {
 
 pub fn Book.write(edit self, entry: Entry, date: Date) -> Bool {
   claim never panics
-  claim result == (old self).journal().tally.allows(entry)
-  claim @journal().tally == (old self).journal().tally.after(entry)
+  claim result == (entry.is_on((old self).floor()) and (old self).journal().tally.allows(entry))
+  claim if result { @journal().tally == (old self).journal().tally.after(entry) }
   claim if not result { identical(self, old self) }
   claim identical(self, Book { ..old self, today: @today })
   claim @floor() == (old self).floor()
   claim if result { @today?.date == ((old @today)?.date else date) }
   claim if result { @today?.floor == ((old @today)?.floor else @next_floor) }
 
+  if not entry.is_on(@floor()) { return false }
   var journal = @journal()
   if not journal.write(entry) { return false }
   @today = Day { date: @today?.date else date, floor: @floor(), journal }
@@ -84,6 +101,14 @@ pub fn Book.undo(edit self) -> Entry? {
   // With no entry left there's no day, so any jobs that were marked done during it now apply.
   if was_at_first_bay { @cage_in_hand = @first_cage() }
   entry
+}
+
+// A cage that isn't on today's floor can only be asked for by a tab that has fallen behind.
+pub fn Book.walk_to(edit self, route: Route) {
+  claim @cage_in_hand == if @floor().has(route) { route } else { old @cage_in_hand }
+  claim identical(self, Book { ..old self, cage_in_hand: @cage_in_hand })
+
+  if @floor().has(route) { @cage_in_hand = route }
 }
 
 // Plans a change, which waits as a job. Fails with CodeTaken, and changes nothing, if another cage
@@ -188,7 +213,7 @@ pub fn Book.pages(self) -> List<Summary> {
 }
 
 pub proof fn undo_restores_the_whole_book(before: Book, entry: Entry, date: Date) {
-  require before.journal().tally.allows(entry)
+  require entry.is_on(before.floor()) and before.journal().tally.allows(entry)
   claim written_and_undone(before, entry, date) == before
 }
 

@@ -1,3 +1,5 @@
+import ./tally { Stray }
+
 // The first release saved this, with an entry of every kind. Don't write it afresh.
 const first_book: [u8] = embed "golden/first_book.json"
 
@@ -82,4 +84,22 @@ test "a filed page loads only with a count for each of the ten cages, and one fo
   for bad in ["", line.repeat(2), line.replace("kiln_lane", "harbor")] {
     expect json.try_decode<Summary>(page.replace(line, bad)) is none
   }
+}
+
+test "a book isn't loaded if it names a cage that its floor doesn't have" {
+  named_by = each("nothing", "an entry", "the cage in hand", "a filed stray")
+  var book = Book()
+  if named_by is "an entry" | "a filed stray" {
+    for entry in [Entry.stray(Stray { found_in: :tannery, belongs_in: :harbor }), :dropped(0)] {
+      expect book.write(entry, day("2027-01-07"))
+    }
+  }
+
+  if named_by == "a filed stray" { expect book.turn_page(book.pages()[0]) }
+  if named_by == "the cage in hand" { book.walk_to(:tannery) }
+  without_tannery = json.encode(book)
+    .replace(`["tannery",{"bay":3,"code":"T29","place":"Tannery"}],`, "")
+    .replace(`{"route":"tannery","in_cage":0,"stage":"open"},`, "")
+  cages = json.try_decode<Book>(without_tannery).map(it => Int(it.floor().routes().size))
+  expect cages == if named_by == "nothing" { some(9) } else { none }
 }

@@ -55,7 +55,7 @@ pub fn write(entry: Entry) {
 
 pub fn undo() { @undone = change(it => it.undo()) }
 
-pub fn walk_to(route: Route) { change(it => it.cage_in_hand = route) }
+pub fn walk_to(route: Route) { change(it => it.walk_to(route)) }
 
 pub fn change_cage(route: Route, code: Code, trading_with: Route?) {
   change(it => it.change_cage(route, code, trading_with))

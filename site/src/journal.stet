@@ -1,5 +1,6 @@
 // A day's entries in the order that they were made, which is all that's saved and all that Undo
 // needs.
+import ./floor { Floor }
 import ./tally { Entry, Tally }
 
 pub type Journal { pub readonly entries: List<Entry>, pub readonly tally: Tally }
@@ -50,6 +51,11 @@ fn replay(entries: [Entry]) -> Tally {
   }
 
   count
+}
+
+pub proof fn entries_on_a_floor_keep_every_parcel_on_it(journal: Journal, floor: Floor) {
+  require every entry in journal.entries { entry.is_on(floor) }
+  claim journal.tally.is_on(floor)
 }
 
 pub proof fn undo_reverses_one_whole_entry(before: Journal, entry: Entry) {

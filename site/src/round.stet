@@ -7,13 +7,13 @@ pub type Step = count | drop(parcel: Size) | close | walk_to(Route) | finish
 // Strays are dropped off after the count, so that they can't be counted a second time.
 pub fn next_step(count: Tally, floor: Floor, route: Route) -> Step {
   claim (result == :count) == (count.stage(route) == :open)
-  claim (result == :finish) == every other: Route { count.stage(other) == :closed }
+  claim (result == :finish) == every other in floor.routes() { count.stage(other) == :closed }
 
   // The big button never offers an entry that would be refused, or another cage's parcel.
   claim (result == :close) == count.allows(:closed(route))
   claim if result is :drop(parcel) { count.parcels[parcel].is_bound_for(route) }
   claim if result is :walk_to(next) {
-    count.stage(route) == :closed and count.stage(next) != :closed
+    floor.has(next) and count.stage(route) == :closed and count.stage(next) != :closed
   }
 
   match count.stage(route) {
@@ -32,18 +32,18 @@ pub fn next_step(count: Tally, floor: Floor, route: Route) -> Step {
 // Every cage gets its check before any gets a second visit.
 fn next_cage(count: Tally, floor: Floor, route: Route) -> Route? {
   claim if result is none {
-    every other: Route { other == route or count.stage(other) == :closed }
+    every other in floor.routes() { other == route or count.stage(other) == :closed }
   }
 
   claim if result is some(next) and count.stage(next) != :open {
-    every other: Route { other == route or count.stage(other) != :open }
+    every other in floor.routes() { other == route or count.stage(other) != :open }
   }
 
   order = floor.walking_order()
   here = order.find(route) else panic("every cage is on the walk")
   ahead = order[here + 1..] + order[..here]
-  prove every other: Route { order.has(other) }
-  prove every other: Route { other == route or ahead.has(other) }
+  prove every other in floor.routes() { order.has(other) }
+  prove every other in floor.routes() { other == route or ahead.has(other) }
   ahead.filter(it => count.stage(it) != :closed).min_by(it => Int(count.stage(it)))
 }
 

@@ -1,14 +1,15 @@
 // The brief's rules about counting and closing, each proved for every tally and every entry.
-import ./floor { Route }
+import ./floor { Floor, Route }
 import ./tally { Entry, Parcel, Stray, Tally }
 
 pub proof fn a_day_starts_with_every_cage_open_and_empty(route: Route) {
   claim Tally().parcels.is_empty() and Tally().stage(route) == :open
 }
 
-// The ten cages' figures and the pile's add up to the number of parcels.
-pub proof fn each_parcel_counts_once(count: Tally) {
-  claim Route.all.sum(route => count.in_cage(route)) + count.on_pile() == count.parcels.size
+// The cages' figures and the pile's add up to the number of parcels.
+pub proof fn each_parcel_counts_once(count: Tally, floor: Floor) {
+  require count.is_on(floor)
+  claim floor.routes().sum(route => count.in_cage(route)) + count.on_pile() == count.parcels.size
 }
 
 // Other claims speak of the entries that are allowed, so this one says which those are.

@@ -36,7 +36,7 @@ pub fn week(today: Date) -> Book {
     if not is_today { _ = sample.turn_page(sample.pages()[0]) }
   }
 
-  sample.cage_in_hand = cage_reached
+  sample.walk_to(cage_reached)
   sample
 }
 
@@ -53,7 +53,7 @@ fn count_cage(edit sample: Book, route: Route, day: Int, date: Date) {
 
 fn close_checked_cages(edit sample: Book, date: Date) {
   count = sample.journal().tally
-  for route in Route.all.filter(it => count.stage(it) == :checked) {
+  for route in sample.floor().routes().filter(it => count.stage(it) == :checked) {
     for parcel, state in count.parcels {
       if state.is_bound_for(route) { _ = sample.write(:dropped(parcel), date) }
     }

@@ -16,21 +16,24 @@ pub type Summary {
   pub readonly strays: List<Stray>,
 }
   // There's a count for each cage and one for the pile. A filed page is tested as it loads.
-  claim @cages.size == Route.all.size
-  claim every i, line in @cages { Int(line.route) == i and Size.of(line.in_cage) is not none }
+  claim @cages.size == @floor.routes().size
+  claim every i, line in @cages {
+    line.route == @floor.routes()[i] and Size.of(line.in_cage) is not none
+  }
   claim Size.of(@on_pile) is not none
+  claim every stray in @strays { stray.is_on(@floor) }
 
 pub Summary is Json
 
 // Whether this is a whole and true record of a day.
 pub spec fn Summary.records(self, date: Date, floor: Floor, count: Tally) -> Bool {
   @date == date
-    and @floor == floor
+    and identical(@floor, floor)
     and @strays == count.strays()
     and @on_pile == count.on_pile()
-    and @cages.size == Route.all.size
-    and every route: Route {
-      line = @cages[Int(route)]
+    and @cages.size == floor.routes().size
+    and every i, route in floor.routes() {
+      line = @cages[i]
       line.route == route
         and line.in_cage == count.in_cage(route)
         and line.stage == count.stage(route)
@@ -38,15 +41,13 @@ pub spec fn Summary.records(self, date: Date, floor: Floor, count: Tally) -> Boo
 }
 
 pub fn Summary.of(date: Date, floor: Floor, count: Tally) -> Summary {
+  proved require count.is_on(floor)
   claim result.cages.sum(it => it.in_cage) + result.on_pile == count.parcels.size
   claim result.records(date, floor, count)
 
-  proof rules.each_parcel_counts_once(count)
-  cages = Route.all.map(route => CageTotal {
-    route,
-    in_cage: count.in_cage(route),
-    stage: count.stage(route),
-  })
+  proof rules.each_parcel_counts_once(count, floor)
+  cages = floor.routes()
+    .map(route => CageTotal { route, in_cage: count.in_cage(route), stage: count.stage(route) })
 
   Summary { date, floor, cages, on_pile: count.on_pile(), strays: count.strays() }
 }
@@ -66,9 +67,11 @@ pub fn Summary.strays_from(self, cause: Cause) -> Int {
 pub fn Summary.strays_between(self, pair: Pair) -> Int { @strays.count(it => Pair.of(it) == pair) }
 
 pub proof fn a_page_totals_its_parcels_and_closed_cages(date: Date, floor: Floor, count: Tally) {
+  require count.is_on(floor)
+
   spec page = Summary.of(date, floor, count)
   claim page.parcels() == count.parcels.size
-  claim page.closed() == Route.all.count(route => count.stage(route) == :closed)
+  claim page.closed() == floor.routes().count(route => count.stage(route) == :closed)
 }
 
 // About a working week of the pages, which have the newest first.

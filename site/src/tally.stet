@@ -1,6 +1,6 @@
 // The count itself: where every parcel is, and how far each cage's check has got.
 import json { Json }
-import ./floor { Route }
+import ./floor { Floor, Route }
 
 pub data Stray { found_in: Route, belongs_in: Route } where found_in != belongs_in
 
@@ -26,10 +26,10 @@ pub type Entry =
 
 pub Entry is Json
 
-pub type Tally { pub readonly parcels: List<Parcel>, stages: [Stage; 10] }
+pub type Tally { pub readonly parcels: List<Parcel>, stages: Map<Route, Stage> }
   // No van leaves while one of its parcels is still on the pile.
   claim every parcel in @parcels {
-    if parcel is :carried(stray) { @stages[Int(stray.belongs_in)] != :closed }
+    if parcel is :carried(stray) { @stages.get(stray.belongs_in) != Stage.closed }
   }
 
 // The cage that the parcel is in now, which is none while it's on the pile.
@@ -52,9 +52,34 @@ pub fn Parcel.is_bound_for(self, route: Route) -> Bool {
   self is :carried(stray) and stray.belongs_in == route
 }
 
-pub fn Tally.new() -> Tally { Tally { parcels: [], stages: [:open; 10] } }
+pub fn Stray.is_on(self, floor: Floor) -> Bool { floor.has(@found_in) and floor.has(@belongs_in) }
 
-pub fn Tally.stage(self, route: Route) -> Stage { @stages[Int(route)] }
+// Whether the floor has every cage that the entry names.
+pub fn Entry.is_on(self, floor: Floor) -> Bool {
+  match self {
+    :belongs(route) | :checked(route) | :closed(route) | :reopened(route) | :sent_on(_, route) =>
+      floor.has(route)
+    :stray(stray) | :miscounted(stray) => stray.is_on(floor)
+    :dropped(_) => true
+  }
+}
+
+// Whether every parcel is in, or bound for, a cage on the floor, and was found in one too.
+pub spec fn Tally.is_on(self, floor: Floor) -> Bool {
+  every parcel in @parcels {
+    match parcel {
+      :sorted(route) => floor.has(route)
+      :carried(stray) | :delivered(stray) =>
+        floor.has(stray.belongs_in) and floor.has(stray.found_in)
+    }
+  }
+}
+
+pub fn Tally.new() -> Tally { Tally { parcels: [], stages: Map() } }
+
+// A cage is open until an entry says otherwise.
+pub fn Tally.stage(self, route: Route) -> Stage { @stages.get(route) else :open }
+
 pub fn Tally.in_cage(self, route: Route) -> Int { @parcels.count(it => it.cage() == route) }
 pub fn Tally.on_pile(self) -> Int { @parcels.count(it => it is :carried(_)) }
 pub fn Tally.waiting_for(self, route: Route) -> Int { @parcels.count(it => it.is_bound_for(route)) }
@@ -104,9 +129,9 @@ pub fn Tally.apply(edit self, entry: Entry) -> Bool {
       :carried(stray) = @parcels[parcel] else panic("only a carried parcel can be dropped")
       @parcels[parcel] = :delivered(stray)
     }
-    :checked(route) => @stages[Int(route)] = :checked
-    :closed(route) => @stages[Int(route)] = :closed
-    :reopened(route) => @stages[Int(route)] = :open
+    :checked(route) => @stages[route] = :checked
+    :closed(route) => @stages[route] = :closed
+    :reopened(route) => @stages[route] = :open
     :sent_on(parcel, to) => {
       stray = @parcels[parcel].mistake() else panic("only a stray can be sent on")
       if @parcels[parcel].cage() is some(taken_from) { @reopen(taken_from) }
@@ -132,5 +157,5 @@ fn Tally.reopen_for(edit self, stray: Stray) {
 }
 
 fn Tally.reopen(edit self, route: Route) {
-  if @stage(route) == :closed { @stages[Int(route)] = :checked }
+  if @stage(route) == :closed { @stages[route] = :checked }
 }
