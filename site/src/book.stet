@@ -2,7 +2,7 @@
 import json { Json }
 import time { Date }
 import ./codes { Code }
-import ./floor { Floor, Route, is_passed_before }
+import ./floor { Floor, Route }
 import ./journal { Journal }
 import ./summary { Summary }
 import ./tally { Entry }
@@ -10,9 +10,12 @@ import ./tally { Entry }
 // The whole book is saved at every tap, so it mustn't grow without end.
 pub const pages_kept = 30
 
+// A stray needs a cage to be found in, and another to belong in.
+pub const fewest_cages = 2
+
 // A day keeps the floor that it began on, since that's the floor that its strays went astray on.
 pub type Day { pub readonly date: Date, pub readonly floor: Floor, pub readonly journal: Journal }
-  claim not @journal.entries.is_empty()
+  claim not @journal.entries.is_empty() and @floor.size() >= 2
   claim every entry in @journal.entries { entry.is_on(@floor) }
 
 pub Day is Json
@@ -24,6 +27,7 @@ pub type Book {
   pub readonly past: List<Summary>,  // The newest is first.
   pub readonly cage_in_hand: Route,
 }
+  claim @next_floor.size() >= 2
   claim (@today?.floor else @next_floor).has(@cage_in_hand)
   // Only turning the page touches the filed pages.
   claim every method except [turn_page] { identical(@past, old @past) }
@@ -35,7 +39,9 @@ pub type Book {
     }
   }
   // Jobs wait through any number of entries, Undos and days.
-  claim every method except [change_cage, mark_jobs_done, forget_jobs] { @planned == old @planned }
+  claim every method except [change_cage, take_away, clear_floor, mark_jobs_done, forget_jobs] {
+    @planned == old @planned
+  }
 
 pub Book is Json { is_saved = true }
 
@@ -92,14 +98,17 @@ pub fn Book.undo(edit self) -> Entry? {
     day.date == (old @today)?.date and day.floor == (old self).floor()
   }
 
-  was_at_first_bay = @is_at_first_bay()
-  Day { date, floor, journal } = try @today.take()
+  Day { date, floor, journal } = try @today
   var shorter = journal
   entry = shorter.undo()
-  if not shorter.entries.is_empty() { @today = Day { date, floor, journal: shorter } }
+  if shorter.entries.is_empty() {
+    // With no entry left there's no day, so any jobs that were marked done during it now apply.
+    @cage_in_hand = @cage_in_hand_on(@next_floor)
+    @today = none
+  } else {
+    @today = Day { date, floor, journal: shorter }
+  }
 
-  // With no entry left there's no day, so any jobs that were marked done during it now apply.
-  if was_at_first_bay { @cage_in_hand = @first_cage() }
   entry
 }
 
@@ -135,15 +144,38 @@ pub fn Book.change_cage(edit self, route: Route, code: Code, trading_with: Route
   @planned = plan
 }
 
-pub fn Book.mark_jobs_done(edit self) {
-  claim @next_floor == (old self).plan() and @plan() == @next_floor
+pub fn Book.take_away(edit self, route: Route) {
+  claim identical(self, Book { ..old self, planned: @planned })
+  claim every other: Route {
+    @plan().cage(other) == if other == route { none } else { (old self).plan().cage(other) }
+  }
+
+  var plan = @plan()
+  plan.take_away(route)
+  @planned = plan
+}
+
+pub fn Book.clear_floor(edit self) {
+  claim identical(self, Book { ..old self, planned: @planned })
+  claim every route: Route { not @plan().has(route) }
+
+  @planned = Floor.empty()
+}
+
+// Returns false, and changes nothing, if the plan has too few cages to count on.
+pub fn Book.mark_jobs_done(edit self) -> Bool {
+  claim result == ((old self).plan().size() >= 2)
+  claim if not result { identical(self, old self) }
+  claim if result { @next_floor == (old self).plan() and @plan() == @next_floor }
   claim identical(@today, old @today)
   claim @keeps_her_place(old self)
 
-  was_at_first_bay = @is_at_first_bay()
-  @next_floor = @plan()
+  plan = @plan()
+  if plan.size() < fewest_cages { return false }
+  if @today is none { @cage_in_hand = @cage_in_hand_on(plan) }
+  @next_floor = plan
   @planned = none
-  if was_at_first_bay { @cage_in_hand = @first_cage() }
+  true
 }
 
 pub fn Book.forget_jobs(edit self) {
@@ -153,22 +185,25 @@ pub fn Book.forget_jobs(edit self) {
   @planned = none
 }
 
-fn Book.first_cage(self) -> Route {
-  claim every route in @floor().routes() {
-    not is_passed_before(@floor().bay(route), @floor().bay(result))
-  }
+fn Book.is_at_first_bay(self) -> Bool { @cage_in_hand == @floor().first_cage() }
 
-  order = @floor().walking_order()
-  prove every route in @floor().routes() { order.has(route) }
-  order[0]
+// Where the lead stands once `floor` has come into force.
+fn Book.cage_in_hand_on(self, floor: Floor) -> Route {
+  if floor.has(@cage_in_hand) and not @is_at_first_bay() {
+    @cage_in_hand
+  } else {
+    floor.first_cage()
+  }
 }
 
-fn Book.is_at_first_bay(self) -> Bool { @cage_in_hand == @first_cage() }
-
 // A round that's waiting to begin does so at the first bay, whichever cage now stands there. If the
-// lead has chosen another cage, she keeps it.
+// lead has chosen another cage, she keeps it for as long as it's on the floor.
 spec fn Book.keeps_her_place(self, before: Book) -> Bool {
-  if before.is_at_first_bay() { @is_at_first_bay() } else { @cage_in_hand == before.cage_in_hand }
+  if before.is_at_first_bay() or not @floor().has(before.cage_in_hand) {
+    @is_at_first_bay()
+  } else {
+    @cage_in_hand == before.cage_in_hand
+  }
 }
 
 // Files the day's closing page and leaves a fresh one. Returns false, and changes nothing, if
@@ -196,7 +231,7 @@ pub fn Book.turn_page(edit self, agreed: Summary) -> Bool {
   @past.truncate(pages_kept - 1)
   @past.insert(0, page)
   @today = none
-  @cage_in_hand = @first_cage()
+  @cage_in_hand = @next_floor.first_cage()
   true
 }
 

@@ -5,7 +5,7 @@ import storage
 import time { Date }
 import ./book { Book }
 import ./codes { Code }
-import ./floor { Route }
+import ./floor { Floor, Route }
 import ./sample
 import ./summary { Summary }
 import ./tally { Entry }
@@ -21,8 +21,9 @@ live saved = storage.slot(
 // While the sample is open, it stands in for the saved book.
 pub var specimen: Book? = none
 
-// The entry that Undo has just taken back, until the next one is made.
-pub var undone: Entry? = none
+// The entry that Undo has just taken back, until the next one is made. It comes with its own floor,
+// since undoing a day's only entry can bring in one that doesn't have its cage.
+pub var undone: (Entry, Floor)? = none
 
 pub var date_now = local_date()
 
@@ -35,7 +36,10 @@ pub live jobs = @daybook.jobs()
 pub live entries = @daybook.journal().entries
 pub live count = @daybook.journal().tally
 pub live pages = @daybook.pages()
-pub live recent_strays = summary.recent(@pages).flat_map(it => it.strays)
+
+pub live recent_strays =
+  summary.recent(@pages).flat_map(it => it.strays).filter(it => it.is_on(@planned_floor))
+
 pub live cage = @daybook.cage_in_hand
 
 fn local_date() -> Date { locale.local_date(Clock.now()) else time.date(Clock.now()) }
@@ -53,7 +57,12 @@ pub fn write(entry: Entry) {
   @undone = none
 }
 
-pub fn undo() { @undone = change(it => it.undo()) }
+pub fn undo() {
+  @undone = change(it => {
+    made_on = it.floor()
+    it.undo().map(entry => (entry, made_on))
+  })
+}
 
 pub fn walk_to(route: Route) { change(it => it.walk_to(route)) }
 
@@ -61,7 +70,9 @@ pub fn change_cage(route: Route, code: Code, trading_with: Route?) {
   change(it => it.change_cage(route, code, trading_with))
 }
 
-pub fn mark_jobs_done() { change(it => it.mark_jobs_done()) }
+pub fn take_away(route: Route) { change(it => it.take_away(route)) }
+pub fn clear_floor() { change(it => it.clear_floor()) }
+pub fn mark_jobs_done() { _ = change(it => it.mark_jobs_done()) }
 pub fn forget_jobs() { change(it => it.forget_jobs()) }
 
 pub fn turn_page(agreed: Summary) -> Bool {

@@ -44,6 +44,7 @@ pub Floor is Json {
 pub data CodeTaken { by: Place }
 
 pub fn Floor.new() -> Floor { Floor { cages: FloorV1().by_route() } }
+pub fn Floor.empty() -> Floor { Floor { cages: Map() } }
 
 // As in "bay 3 by the van doors".
 pub fn bay_name(bay: Bay) -> Text {
@@ -53,6 +54,8 @@ pub fn bay_name(bay: Bay) -> Text {
 
 // The oldest route is first.
 pub fn Floor.routes(self) -> List<Route> { @cages.keys() }
+pub fn Floor.size(self) -> Int { @cages.size }
+pub fn Floor.cage(self, route: Route) -> Cage? { @cages.get(route) }
 pub fn Floor.has(self, route: Route) -> Bool { @cages.has(route) }
 pub fn Floor.bay(self, route: Route) -> Bay { @cages[route].bay }
 pub fn Floor.code(self, route: Route) -> Code { @cages[route].code }
@@ -71,8 +74,17 @@ pub fn Floor.walking_order(self) -> List<Route> {
   })
 }
 
+pub fn Floor.first_cage(self) -> Route {
+  claim @has(result)
+  claim every route in @routes() { not is_passed_before(@bay(route), @bay(result)) }
+
+  order = @walking_order()
+  prove every route in @routes() { order.has(route) }
+  order[0]
+}
+
 // The walk is bays 0 to 6, and then 13 down to 7.
-pub spec fn is_passed_before(a: Bay, b: Bay) -> Bool {
+spec fn is_passed_before(a: Bay, b: Bay) -> Bool {
   if a < 7 { a < b } else { 7 <= b < a }
 }
 
@@ -117,12 +129,20 @@ pub fn Floor.rewrite_sign(edit self, route: Route, code: Code) {
   @cages[route].code = code
 }
 
+pub fn Floor.take_away(edit self, route: Route) { @cages.retain((other, _) => other != route) }
+
 // What someone has to do in the depot to make the floor `before` into this one. Each job names its
 // cage's place, since one cage may be taking another's old code.
 pub fn Floor.jobs_since(self, before: Floor) -> List<Text> {
   claim result.is_empty() == (self == before)
 
   var jobs = List<Text>()
+  for route in before.routes() {
+    if not @has(route) {
+      jobs.push("{before.place(route)}: take {before.code(route)} away.")
+    }
+  }
+
   for route in @routes() {
     if @code(route) != before.code(route) {
       jobs.push("{@place(route)}: rewrite {before.code(route)} as {@code(route)}.")

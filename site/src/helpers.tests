@@ -35,6 +35,12 @@ pub fn change_on_floor(tab: BrowserTab, code: Str, field: Str, answer: Str) {
   tab.click("Save")
 }
 
+pub fn take_away(tab: BrowserTab, code: Str) {
+  turn_to(tab, "Floor")
+  tab.click("Change {code}")
+  tab.click("Take it away")
+}
+
 pub fn find_strays(tab: BrowserTab, found_in: Str, belong_in: [Str]) {
   go_to(tab, found_in)
   for code in belong_in { tab.click("Belongs in {code}") }

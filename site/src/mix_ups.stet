@@ -26,6 +26,7 @@ pub fn Pair.of(stray: Stray) -> Pair {
 }
 
 pub fn Pair.has(self, route: Route) -> Bool { @first == route or @second == route }
+pub fn Pair.is_on(self, floor: Floor) -> Bool { floor.has(@first) and floor.has(@second) }
 
 pub fn Pair.name(self, floor: Floor) -> Text { "{floor.code(@first)} and {floor.code(@second)}" }
 

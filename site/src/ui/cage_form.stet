@@ -65,7 +65,18 @@ pub view CageForm(route: Route, on.close) {
           }
         </select>
       </label>
-      <footer><button class="primary">"Save"</button></footer>
+      <footer>
+        <button
+          type="button"
+          on.click={
+            desk.take_away(route)
+            on.close()
+          }
+        >
+          "Take it away"
+        </button>
+        <button class="primary">"Save"</button>
+      </footer>
     </form>
   </Sheet>
 }

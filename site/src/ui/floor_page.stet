@@ -11,6 +11,13 @@ pub view FloorPage() {
 
   live layout = desk.planned_floor
 
+  // Another tab can take away the cage that's being changed.
+  task close_if_gone {
+    run while @editing is some(route) and not @layout.has(route)
+
+    @editing = none
+  }
+
   <section class="part floor-page">
     <h2>"The floor"</h2>
     <p class="aside">
@@ -38,6 +45,12 @@ pub view FloorPage() {
     if not desk.jobs.is_empty() { <Jobs/> }
     <h3 class="caps">"Signs that look alike"</h3>
     <LookAlikes/>
+    if @layout.size() > 0 {
+      <p class="aside">
+        "Setting out your own depot? "
+        <button class="link" on.click={desk.clear_floor()}>"Clear the floor"</button>
+      </p>
+    }
     if desk.specimen is none {
       <p class="aside">
         "Showing someone round? "
@@ -45,7 +58,9 @@ pub view FloorPage() {
       </p>
     }
   </section>
-  if @editing is some(route) { <CageForm route={route} on.close={@editing = none}/> }
+  if @editing is some(route) and @layout.has(route) {
+    <CageForm route={route} on.close={@editing = none}/>
+  }
 }
 
 view LookAlikes() {

@@ -27,7 +27,7 @@ fn open_with_signs(signs: [Text]) -> BrowserTab {
     signed.change_cage(Route.all[i], codes.read(sign) else panic("that isn't a code"), none)
   }
 
-  signed.mark_jobs_done()
+  expect signed.mark_jobs_done()
   tab = open_phone()
   tab.store(:unsent, "daybook", json.encode(signed))
   expect tab.texts(css(".code"))[..signs.size] == signs

@@ -14,6 +14,7 @@ pub view SendOn(tag: Tag, on.close) {
     on.close()
   }
 
+  if not tag.stray.is_on(@layout) { return }
   <Sheet title="Where does it belong?" on.close={on.close()}>
     <div class="question">
       <p class="aside">

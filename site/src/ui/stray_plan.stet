@@ -16,6 +16,13 @@ pub view StrayPlan() {
     await sleep(3s)
   }
 
+  // Another tab can bring in a floor without one of the cages that she's being asked about.
+  task close_if_gone {
+    run while @in_doubt is some(stray) and not stray.is_on(desk.todays_floor)
+
+    @in_doubt = none
+  }
+
   fn tap(route: Route) {
     if route == desk.cage { return point_to_big_button() }
     point_to_big_button.stop()
@@ -34,7 +41,9 @@ pub view StrayPlan() {
     <Plan layout={desk.todays_floor} strays={desk.count.strays()} carried={desk.count.pile()}>
       view cage(route) { <CageButton route={route} on.tap={tap(route)}/> }
     </Plan>
-    if @in_doubt is some(stray) { <LateStray stray={stray} on.close={@in_doubt = none}/> }
+    if @in_doubt is some(stray) and stray.is_on(desk.todays_floor) {
+      <LateStray stray={stray} on.close={@in_doubt = none}/>
+    }
   </section>
 }
 

@@ -8,6 +8,7 @@ import ../summary { Summary }
 pub view Suggestion(day: Summary, mix_up: MixUp) {
   live layout = desk.planned_floor
 
+  if not mix_up.pair.is_on(@layout) { return }
   if mix_up.pair.is_eased(day.floor, @layout) {
     <p class="suggestion">
       if mix_up.pair.is_eased(day.floor, desk.daybook.next_floor) {

@@ -6,10 +6,10 @@ import ../wording { describe }
 pub view UndoLine() {
   <div class="undo-line">
     <p role="status">
-      if desk.undone is some(entry) {
+      if desk.undone is some((entry, made_on)) {
         <span class="undone">
           <span class="sr-only">"Undone: "</span>
-          <del>{describe(entry, desk.count, desk.todays_floor)}</del>
+          <del>{describe(entry, desk.count, made_on)}</del>
         </span>
       }
       if desk.entries.last() is some(entry) {
