@@ -1,4 +1,4 @@
-import ./floor { Route }
+import ./helpers { First, first_route, strays_between }
 import ./tally { Stray }
 
 fn arcs_of(strays: [Stray], floor: Floor) -> List<Arc> {
@@ -16,13 +16,14 @@ test "two arcs that cross in the middle keep their numbers apart, and off the cr
 }
 
 test "of nine arcs, the worst eight are numbered" {
-  var strays = Route.all[1..].map(it => Stray { found_in: :kiln_lane, belongs_in: it })
+  var strays = Floor().routes()[1..].map(it => Stray { found_in: :kiln_lane, belongs_in: it })
   strays.push(Stray { found_in: :spinney, belongs_in: :kiln_lane })
   bare = arcs_of(strays, Floor()).filter(it => it.label is none)
   expect bare.map(it => it.mix_up.pair.name(Floor())) == ["K14 and K41"]
 }
 
-test "every stray has a thread, which stays in the aisle" (strays: List<Stray>) {
+test "every stray has a thread, which stays in the aisle" (ends: List<(First, First)>) {
+  strays = strays_between(ends)
   threads = arcs_of(strays, Floor()).flat_map(it => it.threads)
   expect threads.size == strays.size
   for thread in threads {
@@ -32,11 +33,12 @@ test "every stray has a thread, which stays in the aisle" (strays: List<Stray>) 
 }
 
 test "a thread joins the fronts of its two cages, wherever they stand" (
-  stray: Stray,
-  moved: Route,
+  ends: (First, First),
+  moved: First,
 ) {
+  [stray] = strays_between([ends]) else return
   var floor = Floor()
-  floor.swap(stray.found_in, moved)
+  floor.swap(stray.found_in, first_route(moved))
   thread = arcs_of([stray], floor)[0].threads[0]
   reached = [thread.start, thread.end].map(end => {
     (end.x / 100.0).floor() + (if end.y == 150.0 { 7.0 } else { end.y })

@@ -2,7 +2,7 @@
 import json { Json }
 import time { Date }
 import ./codes { Code }
-import ./floor { Floor, Route }
+import ./floor { Cage, Floor, Refusal, Route }
 import ./journal { Journal }
 import ./summary { Summary }
 import ./tally { Entry }
@@ -26,7 +26,12 @@ pub type Book {
   pub readonly today: Day?,  // A day begins with its first entry, and takes that entry's date.
   pub readonly past: List<Summary>,  // The newest is first.
   pub readonly cage_in_hand: Route,
+  routes_added: Size = 0,  // This numbers the next one, and never goes back.
 }
+  claim has_no_route_from(@routes_added, @next_floor)
+  claim if @planned is some(plan) { has_no_route_from(@routes_added, plan) }
+  claim if @today is some(day) { has_no_route_from(@routes_added, day.floor) }
+  claim every page in @past { has_no_route_from(@routes_added, page.floor) }
   claim @next_floor.size() >= 2
   claim (@today?.floor else @next_floor).has(@cage_in_hand)
   // Only turning the page touches the filed pages.
@@ -39,11 +44,20 @@ pub type Book {
     }
   }
   // Jobs wait through any number of entries, Undos and days.
-  claim every method except [change_cage, take_away, clear_floor, mark_jobs_done, forget_jobs] {
-    @planned == old @planned
-  }
+  claim every method except [
+    add_cage,
+    change_cage,
+    take_away,
+    clear_floor,
+    mark_jobs_done,
+    forget_jobs,
+  ] { @planned == old @planned }
 
 pub Book is Json { is_saved = true }
+
+fn has_no_route_from(next: Size, floor: Floor) -> Bool {
+  floor.routes().all(route => route.number() < Route.added(next).number())
+}
 
 pub proof fn every_parcel_is_on_its_own_days_floor(day: Day) {
   claim day.journal.tally.is_on(day.floor)
@@ -120,7 +134,36 @@ pub fn Book.walk_to(edit self, route: Route) {
   if @floor().has(route) { @cage_in_hand = route }
 }
 
-// Plans a change, which waits as a job. Fails with CodeTaken, and changes nothing, if another cage
+// Plans a cage for a new route, and returns that route.
+pub fn Book.add_cage(edit self, cage: Cage) -> Route {
+  spec before = (old self).plan()
+  claim fails == before.clashes(:added(old @routes_added), cage)
+  claim if fails { identical(self, old self) }
+  claim identical(self, Book { ..old self, planned: @planned, routes_added: @routes_added })
+  claim if succeeds {
+    every route: Route {
+      @plan().cage(route) == if route == result { some(cage) } else { before.cage(route) }
+    }
+  }
+
+  // It takes no other route's place, and inherits none of the book's strays.
+  claim if succeeds { not before.has(result) and not @next_floor.has(result) }
+  claim if succeeds {
+    every page in @pages() {
+      not page.floor.has(result)
+        and every stray in page.strays { stray.found_in != result and stray.belongs_in != result }
+    }
+  }
+
+  route = Route.added(@routes_added)
+  var plan = @plan()
+  plan.put(route, cage)
+  @planned = plan
+  @routes_added += 1
+  route
+}
+
+// Plans a change, which waits as a job. Fails, and changes nothing, if another cage
 // has the code.
 pub fn Book.change_cage(edit self, route: Route, code: Code, trading_with: Route?) {
   claim fails == any cage: Route { cage != route and (old self).plan().code(cage) == code }
@@ -139,7 +182,8 @@ pub fn Book.change_cage(edit self, route: Route, code: Code, trading_with: Route
   }
 
   var plan = @plan()
-  plan.rewrite_sign(route, code)
+  cage = plan.cage(route) else fail Refusal.cage_gone
+  plan.put(route, Cage { ..cage, code })
   if trading_with is some(partner) { plan.swap(route, partner) }
   @planned = plan
 }

@@ -5,7 +5,7 @@ import storage
 import time { Date }
 import ./book { Book }
 import ./codes { Code }
-import ./floor { Floor, Route }
+import ./floor { Cage, Floor, Route }
 import ./sample
 import ./summary { Summary }
 import ./tally { Entry }
@@ -65,6 +65,8 @@ pub fn undo() {
 }
 
 pub fn walk_to(route: Route) { change(it => it.walk_to(route)) }
+
+pub fn add_cage(added: Cage) { _ = change(it => it.add_cage(added)) }
 
 pub fn change_cage(route: Route, code: Code, trading_with: Route?) {
   change(it => it.change_cage(route, code, trading_with))

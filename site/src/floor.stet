@@ -12,6 +12,7 @@ pub const bay_count = 2 * bays_in_row
 pub type Bay = Int where 0 <= it < bay_count
 
 // Each route has one cage, and is the same route wherever that stands and whatever its sign says.
+// The ten that a book begins with are named for their first places, and the rest are numbered.
 pub type Route =
   | kiln_lane
   | millbrook
@@ -23,6 +24,24 @@ pub type Route =
   | harbor
   | kingsway
   | spinney
+  | added(Size)
+
+// How many routes the book had had before this one.
+pub fn Route.number(self) -> Int {
+  match self {
+    :kiln_lane => 0
+    :millbrook => 1
+    :northgate => 2
+    :tannery => 3
+    :bell_hill => 4
+    :saltmarsh => 5
+    :bridge_end => 6
+    :harbor => 7
+    :kingsway => 8
+    :spinney => 9
+    :added(earlier) => 10 + Int(earlier)
+  }
+}
 
 pub data Cage { bay: Bay, code: Code, place: Place }
 
@@ -41,7 +60,7 @@ pub Floor is Json {
   fn upgrade(take old: FloorV1) -> Floor { Floor { cages: old.by_route() } }
 }
 
-pub data CodeTaken { by: Place }
+pub type Refusal = bay_taken(by: Place) | code_taken(by: Place) | place_taken(by: Code) | cage_gone
 
 pub fn Floor.new() -> Floor { Floor { cages: FloorV1().by_route() } }
 pub fn Floor.empty() -> Floor { Floor { cages: Map() } }
@@ -116,17 +135,32 @@ pub fn Floor.swap(edit self, a: Route, b: Route) {
   @cages[b].bay = bay_of_a
 }
 
-pub fn Floor.rewrite_sign(edit self, route: Route, code: Code) {
-  claim fails == any other in @routes() { other != route and (old self).code(other) == code }
-  claim if fails { self == old self } else { @code(route) == code }
-  claim every other in @routes() { other == route or @code(other) == (old self).code(other) }
-  claim every other in @routes() { @bay(other) == (old self).bay(other) }
+// Gives a route this cage, in place of any that it had.
+pub fn Floor.put(edit self, route: Route, cage: Cage) {
+  claim fails == (old self).clashes(route, cage)
+  claim if fails { identical(self, old self) } else { @cage(route) == cage }
+  claim every other: Route { other == route or @cage(other) == (old self).cage(other) }
 
-  for other in @routes() {
-    if other != route and @code(other) == code { fail CodeTaken { by: @place(other) } }
+  for other, standing in @cages {
+    if other == route { continue }
+    if standing.bay == cage.bay { fail Refusal.bay_taken(standing.place) }
+    if standing.code == cage.code { fail Refusal.code_taken(standing.place) }
+    if places.key(standing.place) == places.key(cage.place) {
+      fail Refusal.place_taken(standing.code)
+    }
   }
 
-  @cages[route].code = code
+  @cages[route] = cage
+}
+
+// Whether some other route has this cage's bay, code or place.
+pub spec fn Floor.clashes(self, route: Route, cage: Cage) -> Bool {
+  any other, standing in @cages {
+    other != route
+      and (standing.bay == cage.bay
+        or standing.code == cage.code
+        or standing.place.lower_ascii() == cage.place.lower_ascii())
+  }
 }
 
 pub fn Floor.take_away(edit self, route: Route) { @cages.retain((other, _) => other != route) }
@@ -144,6 +178,7 @@ pub fn Floor.jobs_since(self, before: Floor) -> List<Text> {
   }
 
   for route in @routes() {
+    if not before.has(route) { continue }
     if @code(route) != before.code(route) {
       jobs.push("{@place(route)}: rewrite {before.code(route)} as {@code(route)}.")
     }
@@ -153,10 +188,16 @@ pub fn Floor.jobs_since(self, before: Floor) -> List<Text> {
     }
   }
 
+  for route, cage in @cages {
+    if not before.has(route) {
+      jobs.push("{cage.place}: set up {cage.code} in {bay_name(cage.bay)}.")
+    }
+  }
+
   jobs
 }
 
 // The other cages whose signs look like `code`.
-pub fn Floor.look_alikes(self, route: Route, code: Str) -> List<Route> {
+pub fn Floor.look_alikes(self, route: Route?, code: Str) -> List<Route> {
   @routes().filter(other => other != route and codes.likeness(code, @code(other)) is not none)
 }

@@ -1,7 +1,9 @@
+import ./helpers { First, first_route, rewrite_sign }
+
 fn pairs_where(is_pair: fn(Route, Route) -> Bool) -> List<Text> {
   var found = List<Text>()
-  for i, a in Route.all {
-    for b in Route.all[i + 1..] {
+  for i, a in Floor().routes() {
+    for b in Floor().routes()[i + 1..] {
       if is_pair(a, b) { found.push("{Floor().code(a)} {Floor().code(b)}") }
     }
   }
@@ -28,8 +30,8 @@ test "the walk goes up one row and down the other, wherever the cages stand" {
 
 test "a sign can't take another cage's code" {
   var floor = Floor()
-  expect floor.rewrite_sign(:harbor, "K14") fails CodeTaken { by: "Kiln Lane" }
-  floor.rewrite_sign(:kiln_lane, "KILN")
+  expect rewrite_sign(edit floor, :harbor, "K14") fails Refusal.code_taken("Kiln Lane")
+  rewrite_sign(edit floor, :kiln_lane, "KILN")
   expect floor.likeness(:kiln_lane, :kingsway) is none
 }
 
@@ -48,17 +50,17 @@ table Sign | code: Code {
 }
 
 test "someone who finds each job's cage by its place ends up with the planned floor" (
-  changes: List<(Route, Sign, Route)>,
+  changes: List<(First, Sign, First)>,
 ) {
   var plan = Floor()
   for (route, sign, partner) in changes {
-    plan.rewrite_sign(route, sign.code) catch CodeTaken(_) {}
-    plan.swap(route, partner)
+    rewrite_sign(edit plan, first_route(route), sign.code) catch :code_taken(_) {}
+    plan.swap(first_route(route), first_route(partner))
   }
 
   var depot = Floor().cages
   for job in plan.jobs_since(Floor()) {
-    named = Route.all.filter(it => job.contains(plan.place(it)))
+    named = Floor().routes().filter(it => job.contains(plan.place(it)))
     expect named.size == 1
     edit cage = depot[named[0]]
     expect job.contains(" {cage.code} ")

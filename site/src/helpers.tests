@@ -1,4 +1,22 @@
 import test_tabs { BrowserTab, css, open_tab, wait }
+import ./codes { Code }
+import ./floor { Cage, Floor, Route }
+import ./tally { Stray }
+
+// Picks one of the ten routes that a book begins with.
+pub type First = Int where 0 <= it < 10
+
+pub fn first_route(which: First) -> Route { Floor().routes()[which] }
+
+pub fn strays_between(ends: [(First, First)]) -> List<Stray> {
+  ends
+    .filter(((from, to)) => from != to)
+    .map(((from, to)) => Stray { found_in: first_route(from), belongs_in: first_route(to) })
+}
+
+pub fn rewrite_sign(edit floor: Floor, route: Route, code: Code) {
+  floor.put(route, Cage { bay: floor.bay(route), code, place: floor.place(route) })
+}
 
 pub fn open_phone(browser: Str = "tab") -> BrowserTab {
   tab = open_tab("/", browser)
@@ -32,6 +50,15 @@ pub fn change_on_floor(tab: BrowserTab, code: Str, field: Str, answer: Str) {
   turn_to(tab, "Floor")
   tab.click("Change {code}")
   tab.type(field, answer)
+  tab.click("Save")
+}
+
+// `bay` is as in "3 by the van doors".
+pub fn add_cage(tab: BrowserTab, code: Str, place: Str, bay: Str) {
+  turn_to(tab, "Floor")
+  tab.click("Add a cage in bay {bay}")
+  tab.type("Code on its sign", code)
+  tab.type("Place", place)
   tab.click("Save")
 }
 

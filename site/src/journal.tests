@@ -4,6 +4,7 @@ import ./tally { Stray }
 
 // With only three cages, random steps often meet at the same one.
 type Few = Int where 0 <= it < 3
+const routes: List<Route> = [:kiln_lane, :added(0), :added(1)]
 
 type Step =
   | count(Few)
@@ -18,19 +19,19 @@ type Step =
 
 fn stray_between(from: Few, to: Few) -> Stray? {
   if from == to { return none }
-  Stray { found_in: Route.all[from], belongs_in: Route.all[to] }
+  Stray { found_in: routes[from], belongs_in: routes[to] }
 }
 
 fn entry_for(step: Step, count: Tally) -> Entry? {
   match step {
-    :count(i) => :belongs(Route.all[i])
+    :count(i) => :belongs(routes[i])
     :stray(from, to) => :stray(try stray_between(from, to))
     :miscount(from, to) => :miscounted(try stray_between(from, to))
     :drop => :dropped(try count.parcels.find_where(it => it is :carried(_)))
-    :send_on(parcel, to) => :sent_on(parcel, Route.all[to])
-    :check(i) => :checked(Route.all[i])
-    :close(i) => :closed(Route.all[i])
-    :reopen(i) => :reopened(Route.all[i])
+    :send_on(parcel, to) => :sent_on(parcel, routes[to])
+    :check(i) => :checked(routes[i])
+    :close(i) => :closed(routes[i])
+    :reopen(i) => :reopened(routes[i])
     :undo => none
   }
 }

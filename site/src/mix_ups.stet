@@ -11,14 +11,14 @@ pub table Cause | title: Str          | advice: Str {
 }
 
 // Two cages, in one fixed order, so that strays in either direction make the same pair.
-pub data Pair { first: Route, second: Route } where Int(first) < Int(second)
+pub data Pair { first: Route, second: Route } where first.number() < second.number()
 
 pub data MixUp { pair: Pair, strays: Int, cause: Cause }
 
 pub fn Pair.of(stray: Stray) -> Pair {
   claim result.has(stray.found_in) and result.has(stray.belongs_in)
 
-  if Int(stray.found_in) < Int(stray.belongs_in) {
+  if stray.found_in.number() < stray.belongs_in.number() {
     Pair { first: stray.found_in, second: stray.belongs_in }
   } else {
     Pair { first: stray.belongs_in, second: stray.found_in }

@@ -77,7 +77,9 @@ fn traded(take floor: Floor, a: Route, b: Route) -> Floor {
 fn risk(floor: Floor, strays: [Stray]) -> Int {
   look_alikes = floor.routes().sum(a => {
     floor.routes().count(
-      b => Int(a) < Int(b) and floor.are_neighbors(a, b) and floor.likeness(a, b) is not none
+      b => a.number() < b.number()
+        and floor.are_neighbors(a, b)
+        and floor.likeness(a, b) is not none
     )
   })
 

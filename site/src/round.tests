@@ -13,11 +13,14 @@ test "a cage is counted, given its strays, closed and then left" {
 
 test "the round goes to unchecked cages first, and ends when all are closed" {
   var count = Tally()
-  for route in Route.all.filter(it => it != :harbor) { expect count.apply(:checked(route)) }
+  for route in Floor().routes().filter(it => it != :harbor) { expect count.apply(:checked(route)) }
   expect count.apply(:closed(:saltmarsh))
   expect next_step(count, Floor(), :saltmarsh) == :walk_to(:harbor)
   expect count.apply(:checked(:harbor))
   expect next_step(count, Floor(), :saltmarsh) == :walk_to(:kiln_lane)
-  for route in Route.all.filter(it => it != :saltmarsh) { expect count.apply(:closed(route)) }
+  for route in Floor().routes().filter(it => it != :saltmarsh) {
+    expect count.apply(:closed(route))
+  }
+
   expect next_step(count, Floor(), :saltmarsh) == :finish
 }

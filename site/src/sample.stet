@@ -41,7 +41,7 @@ pub fn week(today: Date) -> Book {
 }
 
 fn count_cage(edit sample: Book, route: Route, day: Int, date: Date) {
-  parcels = 24 + (Int(route) * 11 + day * 7) % 29
+  parcels = 24 + (route.number() * 11 + day * 7) % 29
   for _ in 0..parcels { _ = sample.write(:belongs(route), date) }
   for (found_in, belongs_in, strays) in habits {
     if found_in != route { continue }

@@ -1,36 +1,70 @@
 import ../codes
 import ../desk
-import ../floor { Route }
+import ../floor { Bay, Cage, Refusal, Route, bay_name }
+import ../places
 import ./sheet { Sheet }
 
 const code_rule = "Use 2 to 4 letters or digits."
 
-pub view CageForm(route: Route, on.close) {
+pub type Subject = cage(Route) | empty_bay(Bay)
+
+// Why the form was refused, by the field that it's shown under.
+type Problem = code(Text) | place(Text) | bay(Text)
+
+fn explain(refusal: Refusal) -> Problem {
+  match refusal {
+    :code_taken(by) => :code("{by} already has that code.")
+    :place_taken(by) => :place("{by} already has that place.")
+    :bay_taken(by) => :bay("{by} already has that bay.")
+    :cage_gone => :bay("That cage has been taken away.")
+  }
+}
+
+pub view CageForm(subject: Subject, on.close) {
   var retyped: Text? = none
+  var renamed: Text? = none
   var trading_with: Route? = none
-  var problem = ""
+  var problem: Problem? = none
 
   live layout = desk.planned_floor
+  live own_route: Route? = if subject is :cage(route) { route } else { none }
 
-  // Until she types, the field follows the sign, which another tab may rewrite.
-  live typed: Text = @retyped else @layout.code(route)
-  live similar = @layout.look_alikes(route, codes.read(@typed) else "").map(it => @layout.code(it))
+  // Until she types, a field follows the cage, which another tab may change.
+  live typed: Text = @retyped else if subject is :cage(route) { @layout.code(route) } else { "" }
+  live named: Text = @renamed else if subject is :cage(route) { @layout.place(route) } else { "" }
+  live similar =
+    @layout.look_alikes(@own_route, codes.read(@typed) else "").map(it => @layout.code(it))
 
   fn save() {
     code = codes.read(@typed) else {
-      @problem = code_rule
+      @problem = :code(code_rule)
       return
     }
 
-    desk.change_cage(route, code, @trading_with) catch taken {
-      @problem = "{taken.by} already has that code."
+    place = places.read(@named) else {
+      @problem = :place("Use 1 to {places.most_characters} characters.")
+      return
+    }
+
+    {
+      match subject {
+        :cage(route) => desk.change_cage(route, code, @trading_with)
+        :empty_bay(bay) => desk.add_cage(Cage { bay, code, place })
+      }
+    } catch refusal {
+      @problem = explain(refusal)
       return
     }
 
     on.close()
   }
 
-  <Sheet title="The {@layout.place(route)} cage" on.close={on.close()}>
+  title = match subject {
+    :cage(route) => "The {@layout.place(route)} cage"
+    :empty_bay(bay) => "A new cage in {bay_name(bay)}"
+  }
+
+  <Sheet title={title} on.close={on.close()}>
     <form on.submit={save()}>
       <label>
         "Code on its sign"
@@ -41,13 +75,13 @@ pub view CageForm(route: Route, on.close) {
           value={@typed}
           on.input={
             @retyped = value
-            @problem = ""
+            @problem = none
           }
         />
       </label>
       <p class="code-hint aside" aria-live="polite">
-        if not @problem.is_empty() {
-          <span class="danger">{@problem}</span>
+        if @problem is some(:code(reason)) {
+          <span class="danger">{reason}</span>
         } else if codes.read(@typed) is none {
           {code_rule}
         } else if not @similar.is_empty() {
@@ -56,25 +90,48 @@ pub view CageForm(route: Route, on.close) {
           "That looks like no other sign."
         }
       </p>
-      <label>
-        "Trade places with"
-        <select value={edit @trading_with}>
-          <option value="">"Leave it where it is"</option>
-          for other in @layout.walking_order() if other != route {
-            <option value={other.name}>"{@layout.code(other)} {@layout.place(other)}"</option>
-          }
-        </select>
-      </label>
+      if subject is :empty_bay(_) {
+        <label>
+          "Place"
+          <input
+            autocapitalize="words"
+            autocomplete="off"
+            value={@named}
+            on.input={
+              @renamed = value
+              @problem = none
+            }
+          />
+        </label>
+      }
+      if @problem is some(:place(reason)) { <p class="problem danger" role="alert">{reason}</p> }
+      if subject is :cage(route) {
+        <label>
+          "Trade places with"
+          <select
+            value={@trading_with?.number()}
+            on.change={@trading_with = @layout.routes().first_where(it => it.number() == value)}
+          >
+            <option value="">"Leave it where it is"</option>
+            for other in @layout.walking_order() if other != route key other {
+              <option value={other.number()}>"{@layout.code(other)} {@layout.place(other)}"</option>
+            }
+          </select>
+        </label>
+      }
+      if @problem is some(:bay(reason)) { <p class="problem danger" role="alert">{reason}</p> }
       <footer>
-        <button
-          type="button"
-          on.click={
-            desk.take_away(route)
-            on.close()
-          }
-        >
-          "Take it away"
-        </button>
+        if subject is :cage(route) {
+          <button
+            type="button"
+            on.click={
+              desk.take_away(route)
+              on.close()
+            }
+          >
+            "Take it away"
+          </button>
+        }
         <button class="primary">"Save"</button>
       </footer>
     </form>

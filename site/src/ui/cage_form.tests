@@ -1,5 +1,8 @@
-import test_tabs { css }
-import ../helpers { confuse, go_to, open_phone, take_away, text_of, turn_the_page, turn_to }
+import test_tabs { BrowserTab, css }
+import ../helpers {
+  add_cage, confuse, find_strays, go_to, open_phone, take_away, take_step, text_of, turn_the_page,
+  turn_to,
+}
 
 with test_tabs
 
@@ -63,4 +66,96 @@ test "a question about a cage goes when another tab takes that cage off the floo
   expect tab.count(css("dialog")) == 0
   turn_to(tab, "Count")
   expect tab.count(css(".wire")) == 9
+}
+
+fn plan_oakfield_alone(tab: BrowserTab) {
+  turn_to(tab, "Floor")
+  tab.click("Clear the floor")
+  add_cage(tab, "R12", "Oakfield", "1 on the back wall")
+}
+
+fn set_up_four_more(tab: BrowserTab) {
+  add_cage(tab, "P7", "Quarry", "2 on the back wall")
+  add_cage(tab, "L30", "St Ives", "4 on the back wall")
+  add_cage(tab, "R21", "Wharf", "1 by the van doors")
+  add_cage(tab, "L03", "St Anne", "3 by the van doors")
+  tab.click("Jobs done")
+  turn_to(tab, "Count")
+}
+
+test "a floor of five cages is walked, closed and cleared for the vans" {
+  tab = open_phone()
+  plan_oakfield_alone(tab)
+  expect tab.is_disabled("Jobs done")
+  expect tab.is_visible("A floor needs at least two cages before its jobs can be done.")
+  turn_to(tab, "Count")
+  expect tab.count(css(".wire")) == 10 and text_of(tab, ".sign") == "K14"
+  set_up_four_more(tab)
+  for i, code in ["R12", "P7", "L30", "L03", "R21"] {
+    if i > 0 { take_step(tab, "On to {code}") }
+    tab.click("Cage checked")
+    take_step(tab, "Close {code}")
+  }
+
+  take_step(tab, "Closing page")
+  expect text_of(tab, ".figures dd") == "0 | 0 | 0 | 5/5" and tab.is_visible("Clear for the vans")
+  tab.click("Turn the page")
+  expect text_of(tab, "dialog").contains("Turn the page? You’ll be able to read")
+}
+
+test "a day that has begun keeps a cage that's taken away, and doesn't get a new one" {
+  tab = open_phone()
+  tab.click("Belongs in S25")
+  take_away(tab, "S25")
+  add_cage(tab, "X9", "Foundry", "6 on the back wall")
+  tab.click("Jobs done")
+  tab.reload()
+  expect tab.is_visible("Belongs in S25") and not tab.is_visible("Belongs in X9")
+  turn_to(tab, "Carry")
+  tab.click("Send on parcel 1, for S25, found in K14")
+  expect tab.is_visible("Send to B80") and not tab.is_visible("Send to X9")
+  tab.click("Cancel")
+  tab.click("Drop off parcel 1 at S25")
+  turn_the_page(tab)
+  expect tab.is_visible("Belongs in X9") and not tab.is_visible("Belongs in S25")
+  find_strays(tab, "B80", ["X9"])
+  turn_to(tab, "Closing")
+  expect text_of(tab, ".neighbors h4") == "B80 and X9 1"
+  tab.click("Earlier page")
+  expect tab.texts(css(".ledger tbody td"))[45..] == ["S25", "1", "0", "1", "Open"]
+  expect tab.is_visible("Spinney") and not tab.is_visible("X9")
+}
+
+test "a new cage is refused with its reason, and one that's added and taken away leaves no job" {
+  tab = open_phone()
+  add_cage(tab, "A1", "Alder", "6 by the van doors")
+  add_cage(tab, "Z99", "Yew", "7 by the van doors")
+  tab.click("Jobs done")
+  saved = tab.stored(:unsent, "daybook")
+  for (code, place, reason) in [
+    ("a1", "Elm", "Alder already has that code."),
+    ("E", "Elm", "Use 2 to 4 letters or digits."),
+    ("E8", " yew ", "Z99 already has that place."),
+    ("E8", " ", "Use 1 to 20 characters."),
+    ("E8", "Abcdefghijklmnopqrstu", "Use 1 to 20 characters."),
+  ] {
+    add_cage(tab, code, place, "6 on the back wall")
+    expect text_of(tab, "dialog .danger") == reason and tab.stored(:unsent, "daybook") == saved
+    tab.click("Cancel")
+  }
+
+  add_cage(tab, "E8", "Église", "6 on the back wall")
+  expect text_of(tab, ".jobs li") == "Église: set up E8 in bay 6 on the back wall."
+  take_away(tab, "E8")
+  expect tab.count(css(".jobs")) == 0
+}
+
+test "of two tabs that add a cage in one bay, the second is told why it can't" {
+  (tab, other) = (open_phone(), open_phone())
+  add_cage(tab, "X9", "", "6 on the back wall")
+  add_cage(other, "P7", "Quarry", "6 on the back wall")
+  tab.type("Place", "Foundry")
+  tab.click("Save")
+  expect text_of(tab, "dialog .danger") == "Quarry already has that bay."
+  expect text_of(other, ".jobs li") == "Quarry: set up P7 in bay 6 on the back wall."
 }

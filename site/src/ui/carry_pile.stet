@@ -47,7 +47,7 @@ pub view CarryPile(has_undo: Bool) {
     if not @ready.is_empty() {
       <h3 class="caps">"Ready to close"</h3>
       <div class="row">
-        for route in @ready {
+        for route in @ready key route {
           <button on.click={close(route)}>"Close cage {desk.todays_floor.code(route)}"</button>
         }
       </div>

@@ -1,19 +1,20 @@
-// Where the lead moves cages and rewrites signs.
+// Where the lead sets out her cages.
 import ../desk
-import ../floor { Route }
 import ../mix_ups { Pair }
-import ./cage_form { CageForm }
+import ./cage_form { CageForm, Subject }
 import ./jobs { Jobs }
 import ./plan { Cage, Plan }
 
 pub view FloorPage() {
-  var editing: Route? = none
+  var editing: Subject? = none
 
   live layout = desk.planned_floor
 
   // Another tab can take away the cage that's being changed.
+  live is_gone = @editing is some(:cage(route)) and not @layout.has(route)
+
   task close_if_gone {
-    run while @editing is some(route) and not @layout.has(route)
+    run while @is_gone
 
     @editing = none
   }
@@ -21,13 +22,23 @@ pub view FloorPage() {
   <section class="part floor-page">
     <h2>"The floor"</h2>
     <p class="aside">
-      "Tap a cage to move it or rewrite its sign. Changes begin when you mark their jobs done"
+      "Tap a cage to change it, or an empty bay to add one. Changes begin when you mark their jobs done"
       if desk.daybook.today is none { "." } else { " and turn the page." }
     </p>
     <p class="wall caps">"Back wall"</p>
-    <Plan layout={@layout} strays={desk.recent_strays} shows_causes={true} shows_every_bay={true}>
+    <Plan
+      layout={@layout}
+      strays={desk.recent_strays}
+      shows_causes={true}
+      shows_every_bay={true}
+      on.add={@editing = :empty_bay(value)}
+    >
       view cage(route) {
-        <button class="plain" aria-label="Change {@layout.code(route)}" on.click={@editing = route}>
+        <button
+          class="plain"
+          aria-label="Change {@layout.code(route)}"
+          on.click={@editing = :cage(route)}
+        >
           <Cage layout={@layout} route={route}/>
         </button>
       }
@@ -58,15 +69,16 @@ pub view FloorPage() {
       </p>
     }
   </section>
-  if @editing is some(route) and @layout.has(route) {
-    <CageForm route={route} on.close={@editing = none}/>
+  if @editing is some(subject) and not @is_gone {
+    <CageForm subject={subject} on.close={@editing = none}/>
   }
 }
 
 view LookAlikes() {
   live layout = desk.planned_floor
   live pairs = @layout.routes().flat_map(first => {
-    later = @layout.look_alikes(first, @layout.code(first)).filter(it => Int(first) < Int(it))
+    later =
+      @layout.look_alikes(first, @layout.code(first)).filter(it => first.number() < it.number())
     later.map(second => Pair { first, second })
   })
 

@@ -10,6 +10,8 @@ circle { fill: var(--label); stroke: currentColor; stroke-width: 1.5 }
 text { fill: currentColor; font-size: 19px; font-weight: 700; text-anchor: middle; dominant-baseline: central }
 .aisle-name { fill: #9d8d6b; font-style: italic; font-weight: 400; letter-spacing: 0.35em }
 
+.wire, .vacant span { height: clamp(2.9rem, 7.6dvh, 3.9rem) }
+
 .wire {
   --mesh: #1f2c4d2e;
   --sign: var(--label);
@@ -17,7 +19,6 @@ text { fill: currentColor; font-size: 19px; font-weight: 700; text-anchor: middl
   display: grid;
   grid-template-columns: minmax(0, 1fr);
   align-content: center;
-  height: clamp(2.9rem, 7.6dvh, 3.9rem);
   border: 1.5px solid;
   border-radius: 3px;
   background:
@@ -27,6 +28,10 @@ text { fill: currentColor; font-size: 19px; font-weight: 700; text-anchor: middl
   text-align: center;
   white-space: nowrap;
 }
+
+.vacant { display: grid; grid-template-columns: minmax(0, 1fr); align-items: stretch; color: var(--faded) }
+.vacant span { display: grid; place-content: center; justify-items: center; border: 1.5px dashed; border-radius: 3px }
+.vacant small { font-size: 3.2cqw; line-height: 1.1; white-space: nowrap }
 
 .code, .town { background: var(--sign) }
 /* A wide code shrinks to fit its cage, which is one column of the plan less the gaps and borders. */
@@ -38,5 +43,5 @@ text { fill: currentColor; font-size: 19px; font-weight: 700; text-anchor: middl
 @keyframes appear { from { opacity: 0; stroke-width: 9 } }
 
 @media (max-height: 680px) {
-  .wire { height: max(2.75rem, 11.5cqw) }
+  .wire, .vacant span { height: max(2.75rem, 11.5cqw) }
 }

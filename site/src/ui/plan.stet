@@ -1,11 +1,13 @@
 // The plan of the floor: two rows of cages, and the strays' arcs in the aisle between them.
+import icons { Icon }
 import ../arcs { aisle_length, aisle_width }
 import ../codes
-import ../floor { Floor, Route, bays_in_row }
+import ../floor { Bay, Floor, bay_name, Route, bays_in_row }
 import ../mix_ups { Pair }
 import ../tally { Stray }
 
-// `carried` are those of the strays that are still on the pile, whose threads are dotted.
+// `carried` are those of the strays that are still on the pile, whose threads are dotted. With
+// `shows_every_bay`, each empty one is a button that sends `on.add`.
 pub view Plan(
   layout: Floor,
   strays: [Stray],
@@ -13,6 +15,7 @@ pub view Plan(
   shows_causes: Bool = false,
   shows_every_bay: Bool = false,
   cage: view(Route),
+  on.add: Bay,
 ) {
   live columns = if shows_every_bay { arcs.every_column } else { arcs.columns_in_use(layout) }
   live laid = arcs.lay_out(mix_ups.gather(strays, layout), layout, @columns)
@@ -21,7 +24,17 @@ pub view Plan(
   <div class="plan" style.--columns={@columns.count}>
     for bay in @columns.bays() {
       <div class="bay" class.by-doors={bay >= bays_in_row}>
-        if layout.route_in(bay) is some(route) { cage(route) }
+        if layout.route_in(bay) is some(route) {
+          cage(route)
+        } else if shows_every_bay {
+          <button
+            class="plain vacant"
+            aria-label="Add a cage in {bay_name(bay)}"
+            on.click={on.add(bay)}
+          >
+            <span><Icon name={icons.plus}/><small>"Bay {bay % bays_in_row + 1}"</small></span>
+          </button>
+        }
       </div>
     }
     <svg

@@ -24,7 +24,11 @@ test "WWWW stays inside its cage, on Floor and on Count" {
 fn open_with_signs(signs: [Text]) -> BrowserTab {
   var signed = Book()
   for i, sign in signs {
-    signed.change_cage(Route.all[i], codes.read(sign) else panic("that isn't a code"), none)
+    signed.change_cage(
+      signed.plan().routes()[i],
+      codes.read(sign) else panic("that isn't a code"),
+      none,
+    )
   }
 
   expect signed.mark_jobs_done()
