@@ -2,8 +2,9 @@
 import json { Json }
 import time { Date }
 import ./codes { Code }
-import ./floor { Cage, Floor, Refusal, Route }
+import ./floor { Bay, Cage, Floor, Refusal, Route }
 import ./journal { Journal }
+import ./places { Place }
 import ./summary { Summary }
 import ./tally { Entry }
 
@@ -163,28 +164,45 @@ pub fn Book.add_cage(edit self, cage: Cage) -> Route {
   route
 }
 
-// Plans a change, which waits as a job. Fails, and changes nothing, if another cage
-// has the code.
-pub fn Book.change_cage(edit self, route: Route, code: Code, trading_with: Route?) {
-  claim fails == any cage: Route { cage != route and (old self).plan().code(cage) == code }
-  claim if fails { self == old self }
+pub type Move = stay | to(Bay) | trade(Route)
+
+// Plans a change, which waits as a job. Fails, and changes nothing, if it names a cage that isn't
+// on the plan, or takes another's bay, code or place.
+pub fn Book.change_cage(edit self, route: Route, code: Code, place: Place, move: Move) {
+  spec before = (old self).plan()
+  spec other = if move is :trade(partner) { partner } else { route }
+  claim succeeds
+    == (before.has(route) and before.has(other) and not before.clashes(route, Cage {
+      bay: if move is :to(bay) { bay } else { before.bay(route) },
+      code,
+      place,
+    }))
+
+  claim if fails { identical(self, old self) }
   claim identical(self, Book { ..old self, planned: @planned })
 
   // The change is added to those that were waiting.
-  spec before = (old self).plan()
-  spec other = trading_with else route
   claim if succeeds {
-    every cage: Route {
-      @plan().code(cage) == (if cage == route { code } else { before.code(cage) })
-        and @plan().bay(cage)
-          == before.bay(if cage == route { other } else if cage == other { route } else { cage })
-    }
+    @plan().cage(route)
+      == Cage { bay: if move is :to(bay) { bay } else { before.bay(other) }, code, place }
+  }
+
+  claim if succeeds and other != route {
+    @plan().cage(other) == before.cage(other).map(it => Cage { ..it, bay: before.bay(route) })
+  }
+
+  claim every rest: Route {
+    rest == route or rest == other or @plan().cage(rest) == before.cage(rest)
   }
 
   var plan = @plan()
-  cage = plan.cage(route) else fail Refusal.cage_gone
-  plan.put(route, Cage { ..cage, code })
-  if trading_with is some(partner) { plan.swap(route, partner) }
+  was = plan.cage(route) else fail Refusal.cage_gone
+  plan.put(route, Cage { bay: if move is :to(bay) { bay } else { was.bay }, code, place })
+  if move is :trade(partner) {
+    if not plan.has(partner) { fail Refusal.cage_gone }
+    plan.swap(route, partner)
+  }
+
   @planned = plan
 }
 

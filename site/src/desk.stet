@@ -3,9 +3,10 @@ import locale
 import router
 import storage
 import time { Date }
-import ./book { Book }
+import ./book { Book, Move }
 import ./codes { Code }
 import ./floor { Cage, Floor, Route }
+import ./places { Place }
 import ./sample
 import ./summary { Summary }
 import ./tally { Entry }
@@ -68,8 +69,8 @@ pub fn walk_to(route: Route) { change(it => it.walk_to(route)) }
 
 pub fn add_cage(added: Cage) { _ = change(it => it.add_cage(added)) }
 
-pub fn change_cage(route: Route, code: Code, trading_with: Route?) {
-  change(it => it.change_cage(route, code, trading_with))
+pub fn change_cage(route: Route, code: Code, place: Place, move: Move) {
+  change(it => it.change_cage(route, code, place, move))
 }
 
 pub fn take_away(route: Route) { change(it => it.take_away(route)) }

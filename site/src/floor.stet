@@ -82,6 +82,10 @@ pub fn Floor.place(self, route: Route) -> Place { @cages[route].place }
 
 pub fn Floor.route_in(self, bay: Bay) -> Route? { @routes().first_where(it => @bay(it) == bay) }
 
+pub fn Floor.empty_bays(self) -> List<Bay> {
+  List.filled_by(bay_count, it => Bay(it)).filter(it => @route_in(it) is none)
+}
+
 // The lead walks up one row, and back down the other.
 pub fn Floor.walking_order(self) -> List<Route> {
   claim is_permutation(result, @routes())
@@ -166,35 +170,39 @@ pub spec fn Floor.clashes(self, route: Route, cage: Cage) -> Bool {
 pub fn Floor.take_away(edit self, route: Route) { @cages.retain((other, _) => other != route) }
 
 // What someone has to do in the depot to make the floor `before` into this one. Each job names its
-// cage's place, since one cage may be taking another's old code.
+// cage's place, since one cage may be taking another's old code. For the same reason, places are
+// renamed only once the signs are right, and new cages come last.
 pub fn Floor.jobs_since(self, before: Floor) -> List<Text> {
   claim result.is_empty() == (self == before)
 
-  var jobs = List<Text>()
-  for route in before.routes() {
-    if not @has(route) {
-      jobs.push("{before.place(route)}: take {before.code(route)} away.")
+  var removals = List<Text>(), changes = List<Text>(), renamings = List<Text>()
+  for route, was in before.cages {
+    now = @cage(route) else {
+      removals.push("{was.place}: take {was.code} away.")
+      continue
+    }
+
+    if now.code != was.code {
+      changes.push("{was.place}: rewrite {was.code} as {now.code}.")
+    }
+
+    if now.bay != was.bay {
+      changes.push("{was.place}: wheel {now.code} to {bay_name(now.bay)}.")
+    }
+
+    if now.place != was.place {
+      renamings.push("{was.place}: rename {now.code}’s place as {now.place}.")
     }
   }
 
-  for route in @routes() {
-    if not before.has(route) { continue }
-    if @code(route) != before.code(route) {
-      jobs.push("{@place(route)}: rewrite {before.code(route)} as {@code(route)}.")
-    }
-
-    if @bay(route) != before.bay(route) {
-      jobs.push("{@place(route)}: wheel {@code(route)} to {bay_name(@bay(route))}.")
-    }
-  }
-
-  for route, cage in @cages {
+  var additions = List<Text>()
+  for route, now in @cages {
     if not before.has(route) {
-      jobs.push("{cage.place}: set up {cage.code} in {bay_name(cage.bay)}.")
+      additions.push("{now.place}: set up {now.code} in {bay_name(now.bay)}.")
     }
   }
 
-  jobs
+  removals + changes + renamings + additions
 }
 
 // The other cages whose signs look like `code`.

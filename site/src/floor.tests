@@ -41,37 +41,89 @@ test "a saved floor with two cages in one bay isn't loaded" {
   expect json.try_decode<Floor>(saved.replace(`"bay":1`, `"bay":0`)) is none
 }
 
-// With so few codes, one cage often takes the one that another has given up.
-table Sign | code: Code {
-  k14      | "K14"
-  m6       | "M6"
-  n6       | "N6"
-  mill     | "MILL"
+// With so few of each, one cage often takes a code or a place that another has given up.
+table Sign | code: Code | place: Place {
+  k14      | "K14"      | "Kiln Lane"
+  m6       | "M6"       | "Millbrook"
+  n6       | "N6"       | "Northgate"
+  mill     | "MILL"     | "Quarry"
 }
 
-test "someone who finds each job's cage by its place ends up with the planned floor" (
-  changes: List<(First, Sign, First)>,
-) {
-  var plan = Floor()
-  for (route, sign, partner) in changes {
-    rewrite_sign(edit plan, first_route(route), sign.code) catch :code_taken(_) {}
-    plan.swap(first_route(route), first_route(partner))
+type Change =
+  | rewrite(First, Sign)
+  | rename(First, Sign)
+  | trade(First, First)
+  | move(First, Bay)
+  | take_away(First)
+  | add(Bay, code: Sign, place: Sign)
+
+fn make(edit plan: Floor, change: Change, number: Size) -> ()? {
+  match change {
+    :rewrite(which, sign) =>
+      plan.put(first_route(which), Cage { ..try plan.cage(first_route(which)), code: sign.code })
+    :rename(which, sign) =>
+      plan.put(first_route(which), Cage { ..try plan.cage(first_route(which)), place: sign.place })
+    :move(which, bay) =>
+      plan.put(first_route(which), Cage { ..try plan.cage(first_route(which)), bay })
+    :trade(a, b) => if plan.has(first_route(a)) and plan.has(first_route(b)) {
+      plan.swap(first_route(a), first_route(b))
+    }
+    :take_away(which) => plan.take_away(first_route(which))
+    :add(bay, code, place) =>
+      plan.put(:added(number), Cage { bay, code: code.code, place: place.place })
   }
 
-  var depot = Floor().cages
-  for job in plan.jobs_since(Floor()) {
-    named = Floor().routes().filter(it => job.contains(plan.place(it)))
-    expect named.size == 1
-    edit cage = depot[named[0]]
-    expect job.contains(" {cage.code} ")
-    if job.cut_text(" as ").1 is some(written) {
-      cage.code = codes.read(written.replace(".", "")) else panic("that isn't a code")
-    } else {
-      along =
-        [1, 2, 3, 4, 5].find_where(it => job.contains("bay {it}")) else panic("it names no bay")
-      cage.bay = along + if job.contains("van doors") { 7 } else { 0 }
+  some(())
+}
+
+fn bay_in(job: Str) -> Bay {
+  along =
+    [1, 2, 3, 4, 5, 6, 7].find_where(it => job.contains("bay {it}")) else panic("it names no bay")
+  along + if job.contains("van doors") { 7 } else { 0 }
+}
+
+// Does the jobs in order, going only by their words.
+fn follow(jobs: [Text]) -> List<Cage> {
+  var depot = Floor().cages.values()
+  for job in jobs {
+    (place, some(task)) = job[..job.size - 1].cut_text(": ") else panic("it names no place")
+    if task.strip_prefix("set up ") is some(rest) {
+      depot.push(Cage { bay: bay_in(task), code: rest.cut(' ').0, place })
+      continue
+    }
+
+    code = task.replace("’s", "").split(' ').list()[1].upper_ascii()
+
+    // The place is enough to go by, until places are being renamed.
+    is_renaming = task.starts_with("rename")
+    expect depot.count(it => it.place == place and (it.code == code or not is_renaming)) == 1
+    named = depot.find_where(it => it.place == place and it.code == code) else panic("it's gone")
+    match task.cut(' ').0 {
+      "take" => _ = depot.remove(named)
+      "wheel" => depot[named].bay = bay_in(task)
+      "rewrite" => depot[named].code = task.cut_text(" as ").1 else panic("it names no code")
+      else => depot[named].place = task.cut_text(" as ").1 else panic("it names no new place")
     }
   }
 
-  expect depot == plan.cages
+  depot.sorted_by(it => it.bay)
+}
+
+test "someone who finds each job's cage by its place ends up with the planned floor" (
+  changes: List<Change>,
+) {
+  var plan = Floor()
+  for number, change in changes {
+    _ = make(edit plan, change, number) catch Refusal(_) {}
+  }
+
+  expect follow(plan.jobs_since(Floor())) == plan.cages.values().sorted_by(it => it.bay)
+}
+
+test "jobs can be followed when two cages trade both their codes and their places" {
+  var plan = Floor()
+  plan.put(:kiln_lane, Cage { bay: 5, code: "X9", place: "Foundry" })
+  plan.put(:millbrook, Cage { bay: 6, code: "K14", place: "Kiln Lane" })
+  plan.put(:kiln_lane, Cage { bay: 5, code: "M6", place: "Millbrook" })
+  expect follow(plan.jobs_since(Floor())) == plan.cages.values().sorted_by(it => it.bay)
 }

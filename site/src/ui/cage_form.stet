@@ -1,3 +1,4 @@
+import ../book { Move }
 import ../codes
 import ../desk
 import ../floor { Bay, Cage, Refusal, Route, bay_name }
@@ -23,7 +24,7 @@ fn explain(refusal: Refusal) -> Problem {
 pub view CageForm(subject: Subject, on.close) {
   var retyped: Text? = none
   var renamed: Text? = none
-  var trading_with: Route? = none
+  var move = Move.stay
   var problem: Problem? = none
 
   live layout = desk.planned_floor
@@ -48,11 +49,14 @@ pub view CageForm(subject: Subject, on.close) {
 
     {
       match subject {
-        :cage(route) => desk.change_cage(route, code, @trading_with)
+        :cage(route) => desk.change_cage(route, code, place, @move)
         :empty_bay(bay) => desk.add_cage(Cage { bay, code, place })
       }
     } catch refusal {
       @problem = explain(refusal)
+
+      // Another tab has taken her choice out of its list.
+      if @problem is some(:bay(_)) { @move = :stay }
       return
     }
 
@@ -90,35 +94,20 @@ pub view CageForm(subject: Subject, on.close) {
           "That looks like no other sign."
         }
       </p>
-      if subject is :empty_bay(_) {
-        <label>
-          "Place"
-          <input
-            autocapitalize="words"
-            autocomplete="off"
-            value={@named}
-            on.input={
-              @renamed = value
-              @problem = none
-            }
-          />
-        </label>
-      }
+      <label>
+        "Place"
+        <input
+          autocapitalize="words"
+          autocomplete="off"
+          value={@named}
+          on.input={
+            @renamed = value
+            @problem = none
+          }
+        />
+      </label>
       if @problem is some(:place(reason)) { <p class="problem danger" role="alert">{reason}</p> }
-      if subject is :cage(route) {
-        <label>
-          "Trade places with"
-          <select
-            value={@trading_with?.number()}
-            on.change={@trading_with = @layout.routes().first_where(it => it.number() == value)}
-          >
-            <option value="">"Leave it where it is"</option>
-            for other in @layout.walking_order() if other != route key other {
-              <option value={other.number()}>"{@layout.code(other)} {@layout.place(other)}"</option>
-            }
-          </select>
-        </label>
-      }
+      if subject is :cage(route) { <MoveFields route={route} move={edit @move}/> }
       if @problem is some(:bay(reason)) { <p class="problem danger" role="alert">{reason}</p> }
       <footer>
         if subject is :cage(route) {
@@ -136,4 +125,37 @@ pub view CageForm(subject: Subject, on.close) {
       </footer>
     </form>
   </Sheet>
+}
+
+// A choice in either list replaces one in the other.
+view MoveFields(route: Route, edit move: Move) {
+  live layout = desk.planned_floor
+  live partner: Int? = if @move is :trade(other) { other.number() } else { none }
+  live new_bay: Bay? = if @move is :to(bay) { bay } else { none }
+
+  fn trade_with(number: Int?) {
+    chosen = @layout.routes().first_where(it => it.number() == number)
+    @move = if chosen is some(other) { :trade(other) } else { :stay }
+  }
+
+  <label>
+    "Move to an empty bay"
+    <select value={@new_bay} on.change={@move = if value is some(bay) { :to(bay) } else { :stay }}>
+      <option value="">
+        if @partner is none { "Leave it where it is" } else { "No, trade places" }
+      </option>
+      for bay in @layout.empty_bays() { <option value={bay}>"To {bay_name(bay)}"</option> }
+    </select>
+  </label>
+  <label>
+    "Trade places with"
+    <select value={@partner} on.change={trade_with(value)}>
+      <option value="">
+        if @new_bay is none { "Leave it where it is" } else { "No other cage" }
+      </option>
+      for other in @layout.walking_order() if other != route key other {
+        <option value={other.number()}>"{@layout.code(other)} {@layout.place(other)}"</option>
+      }
+    </select>
+  </label>
 }

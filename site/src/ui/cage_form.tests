@@ -1,7 +1,7 @@
 import test_tabs { BrowserTab, css }
 import ../helpers {
-  add_cage, confuse, find_strays, go_to, open_phone, take_away, take_step, text_of, turn_the_page,
-  turn_to,
+  add_cage, change_on_floor, confuse, find_strays, go_to, open_phone, take_away, take_step, text_of,
+  turn_the_page, turn_to,
 }
 
 with test_tabs
@@ -158,4 +158,58 @@ test "of two tabs that add a cage in one bay, the second is told why it can't" {
   tab.click("Save")
   expect text_of(tab, "dialog .danger") == "Quarry already has that bay."
   expect text_of(other, ".jobs li") == "Quarry: set up P7 in bay 6 on the back wall."
+}
+
+test "a cage that's renamed and moved keeps its history, and a filed page keeps its old name" {
+  tab = open_phone()
+  confuse(tab, "K14", "K41", 2)
+  turn_the_page(tab)
+  turn_to(tab, "Floor")
+  for label in ["Clear the floor", "Forget these jobs"] { take_step(tab, label) }
+  change_on_floor(tab, "K41", "Place", "King Street")
+  change_on_floor(tab, "K41", "Move to an empty bay", "To bay 7 by the van doors")
+  expect tab.texts(css(".jobs li")) == [
+    "Kingsway: wheel K41 to bay 7 by the van doors.",
+    "Kingsway: rename K41’s place as King Street.",
+  ]
+  tab.click("Jobs done")
+  turn_to(tab, "Count")
+  tab.click("Belongs in K41")
+  turn_to(tab, "Carry")
+  expect text_of(tab, ".address") == "K41 King Street"
+  turn_to(tab, "Floor")
+  expect text_of(tab, ".aisle text") == "3"
+  turn_to(tab, "Closing")
+  expect text_of(tab, ".history b") == "2"
+  tab.click("Earlier page")
+  expect tab.count(css(".by-doors")) == 5
+  expect text_of(tab, ".by-doors .town") == "Saltmarsh | Bridge End | Harbor | Kingsway | Spinney"
+}
+
+test "a place may change its own case, but can't take another's name" {
+  tab = open_phone()
+  change_on_floor(tab, "K41", "Place", "KINGSWAY")
+  change_on_floor(tab, "K41", "Place", "harbor")
+  expect text_of(tab, "dialog .danger") == "H7 already has that place."
+  tab.click("Cancel")
+  expect text_of(tab, ".jobs li") == "Kingsway: rename K41’s place as KINGSWAY."
+}
+
+test "a move is refused whole if another tab has filled its bay, or taken its partner away" {
+  (field, choice, reason) = each(
+    ("Move to an empty bay", "To bay 6 on the back wall", "Quarry already has that bay."),
+    ("Trade places with", "H7 Harbor", "That cage has been taken away."),
+  )
+  (tab, other) = (open_phone(), open_phone())
+  turn_to(tab, "Floor")
+  tab.click("Change K14")
+  tab.type("Code on its sign", "KILN")
+  tab.type(field, choice)
+  take_away(other, "H7")
+  add_cage(other, "P7", "Quarry", "6 on the back wall")
+  other.click("Jobs done")
+  tab.click("Save")
+  expect text_of(tab, "dialog .danger") == reason and text_of(other, ".jobs li") == ""
+  tab.click("Save")
+  expect text_of(other, ".jobs li") == "Kiln Lane: rewrite K14 as KILN."
 }

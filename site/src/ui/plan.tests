@@ -2,7 +2,7 @@ import json
 import test_tabs { BrowserTab, css }
 import ../book { Book }
 import ../codes
-import ../helpers { change_on_floor, count_parcels, open_phone, text_of, turn_to }
+import ../helpers { change_on_floor, count_parcels, first_route, open_phone, text_of, turn_to }
 
 with test_tabs
 
@@ -24,11 +24,8 @@ test "WWWW stays inside its cage, on Floor and on Count" {
 fn open_with_signs(signs: [Text]) -> BrowserTab {
   var signed = Book()
   for i, sign in signs {
-    signed.change_cage(
-      signed.plan().routes()[i],
-      codes.read(sign) else panic("that isn't a code"),
-      none,
-    )
+    (route, code) = (first_route(i), codes.read(sign) else panic("that isn't a code"))
+    signed.change_cage(route, code, signed.plan().place(route), :stay)
   }
 
   expect signed.mark_jobs_done()

@@ -23,12 +23,19 @@ pub view Suggestion(day: Summary, mix_up: MixUp) {
     <p class="suggestion">
       match proposed {
         :trade(route, other) => <button
-          on.click={desk.change_cage(route, @layout.code(route), other)}
+          on.click={desk.change_cage(
+            route,
+            @layout.code(route),
+            @layout.place(route),
+            :trade(other),
+          )}
         >
           <Icon name={icons.arrow_left_right}/>
           "Swap {@layout.code(route)} with {@layout.code(other)}"
         </button>
-        :rewrite(route, code) => <button on.click={desk.change_cage(route, code, none)}>
+        :rewrite(route, code) => <button
+          on.click={desk.change_cage(route, code, @layout.place(route), :stay)}
+        >
           <Icon name={icons.pen_line}/>"Rewrite {@layout.code(route)} as {code}"
         </button>
       }
