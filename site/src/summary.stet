@@ -64,7 +64,13 @@ pub fn Summary.strays_from(self, cause: Cause) -> Int {
   @strays.count(stray => Pair.of(stray).cause(@floor) == cause)
 }
 
-pub fn Summary.strays_between(self, pair: Pair) -> Int { @strays.count(it => Pair.of(it) == pair) }
+// This is none if either route wasn't on that day's floor.
+pub fn Summary.strays_between(self, pair: Pair) -> Int? {
+  claim (result is none) == not (@floor.has(pair.first) and @floor.has(pair.second))
+
+  if not pair.is_on(@floor) { return none }
+  @strays.count(it => Pair.of(it) == pair)
+}
 
 pub proof fn a_page_totals_its_parcels_and_closed_cages(date: Date, floor: Floor, count: Tally) {
   require count.is_on(floor)

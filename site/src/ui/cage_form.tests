@@ -213,3 +213,29 @@ test "a move is refused whole if another tab has filled its bay, or taken its pa
   tab.click("Save")
   expect text_of(other, ".jobs li") == "Kiln Lane: rewrite K14 as KILN."
 }
+
+test "a cage that's taken away and added again is a new route, with no history" {
+  tab = open_phone()
+  confuse(tab, "K14", "K41", 2)
+  turn_the_page(tab)
+  take_away(tab, "K41")
+  for is_added in [false, true] {
+    if is_added { add_cage(tab, "K41", "Kingsway", "4 by the van doors") }
+    expect tab.name_of(css(".aisle")) == "No strays"
+    turn_to(tab, "Closing")
+    expect text_of(tab, ".finding h4") == "K14 and K41 2" and text_of(tab, ".suggestion") == ""
+  }
+
+  turn_to(tab, "Floor")
+  expect text_of(tab, ".jobs li")
+    == "Kingsway: take K41 away. | Kingsway: set up K41 in bay 4 by the van doors."
+  tab.click("Jobs done")
+  turn_to(tab, "Count")
+  tab.click("Belongs in K41")
+  turn_to(tab, "Floor")
+  expect text_of(tab, ".aisle text") == "1"
+  turn_to(tab, "Closing")
+  expect text_of(tab, ".finding h4") == "K14 and K41 1" and text_of(tab, ".history b") == "–"
+  tab.click("Earlier page")
+  expect text_of(tab, ".finding h4") == "K14 and K41 2"
+}

@@ -34,7 +34,11 @@ view Finding(day: Summary, earlier: [Summary], mix_up: MixUp) {
       <ol class="history" aria-label="On earlier pages">
         for i, page in @recent key i {
           <li>
-            "{locale.date(page.date, :month_and_day)} " <b>{page.strays_between(mix_up.pair)}</b>
+            "{locale.date(page.date, :month_and_day)} "
+            match page.strays_between(mix_up.pair) {
+              some(strays) => <b>{strays}</b>
+              none => <b title="One of these routes wasn’t there">"–"</b>
+            }
           </li>
         }
       </ol>
