@@ -68,7 +68,7 @@ view Page() {
         match @leaf {
           :count => <Counter on.finish={finish()} on.show_jobs={show_jobs()}/>
           :carry => <CarryPile has_undo={not @is_spread}/>
-          :closing => <Closing on.turn={@chosen = :count}/>
+          :closing => <Closing on.turn={@chosen = :count} on.show_floor={@chosen = :floor}/>
           :floor => <FloorPage/>
         }
       </tabs.Panel>

@@ -11,12 +11,13 @@ pub type Remedy = trade(Route, Route) | rewrite(Route, Code)
 
 // With both causes, the sign goes first, since a pen is lighter than a cage.
 pub fn propose(pair: Pair, floor: Floor, strays: [Stray]) -> Remedy? {
+  require pair.is_on(floor)
   claim if result is some(:trade(a, b)) {
-    not traded(floor, a, b).are_neighbors(pair.first, pair.second)
+    floor.has(a) and floor.has(b) and not traded(floor, a, b).are_neighbors(pair.first, pair.second)
   }
 
   claim if result is some(:rewrite(route, code)) {
-    pair.has(route) and every other: Route {
+    pair.has(route) and every other in floor.routes() {
       other == route
         or (code != floor.code(other) and codes.likeness(code, floor.code(other)) is none)
     }
@@ -24,28 +25,36 @@ pub fn propose(pair: Pair, floor: Floor, strays: [Stray]) -> Remedy? {
 
   // The remedy fits the cause.
   claim match result {
-    some(:trade(_, _)) => pair.cause(floor) == :neighbors
+    some(:trade(_, _)) => pair.cause(floor) is :neighbors | :both
     some(:rewrite(_, _)) => pair.cause(floor) is :look_alike | :both
     none => true
   }
 
-  match pair.cause(floor) {
-    :neighbors => best_trade(pair, floor, strays).map(((a, b)) => Remedy.trade(a, b))
-    :look_alike | :both => :rewrite(pair.first, try distinct_code(pair.first, floor))
-    :neither => none
+  cause = pair.cause(floor)
+  if cause is :look_alike | :both {
+    if distinct_code(pair.first, floor) is some(code) { return :rewrite(pair.first, code) }
+    if distinct_code(pair.second, floor) is some(code) { return :rewrite(pair.second, code) }
   }
+
+  if cause is :look_alike | :neither { return none }
+  best_trade(pair, floor, strays).map(((a, b)) => Remedy.trade(a, b))
 }
 
 // A word from the route's name is harder to misread than another letter and number.
 fn distinct_code(route: Route, floor: Floor) -> Code? {
   claim if result is some(code) {
-    every other: Route {
+    every other in floor.routes() {
       other == route or codes.likeness(code, floor.code(other)) is none
     }
   }
 
+  var letters = ""
+  for character in floor.place(route).chars {
+    if character is 'A'..='Z' | 'a'..='z' | '0'..='9' { letters.push_char(character) }
+  }
+
   for length in reverse 2..=4 {
-    code = codes.read(floor.place(route).first_bytes(length)) else continue
+    code = codes.read(letters.first_bytes(length)) else continue
     if floor.look_alikes(route, code).is_empty() { return code }
   }
 
@@ -53,19 +62,21 @@ fn distinct_code(route: Route, floor: Floor) -> Code? {
 }
 
 // Of the trades that part the pair, this is the one that leaves the least trouble side by side.
+// An empty bay is never suggested, since it may be a doorway.
 fn best_trade(pair: Pair, floor: Floor, strays: [Stray]) -> (Route, Route)? {
+  require pair.is_on(floor)
   claim if result is some((a, b)) {
-    not traded(floor, a, b).are_neighbors(pair.first, pair.second)
+    floor.has(a) and floor.has(b) and not traded(floor, a, b).are_neighbors(pair.first, pair.second)
   }
 
   trades = floor.routes().flat_map(other => [(pair.first, other), (pair.second, other)])
   parting =
-    trades.filter(((a, b)) => not traded(floor, a, b).are_neighbors(pair.first, pair.second))
-  parting.min_by(((a, b)) => risk(traded(floor, a, b), strays))
+    trades.filter(((a, b)) => not traded(copy floor, a, b).are_neighbors(pair.first, pair.second))
+  parting.min_by(((a, b)) => risk(traded(copy floor, a, b), strays))
 }
 
 fn traded(take floor: Floor, a: Route, b: Route) -> Floor {
-  claim every route: Route {
+  claim every route in (old floor).routes() {
     result.bay(route)
       == (old floor).bay(if route == a { b } else if route == b { a } else { route })
   }

@@ -9,7 +9,7 @@ import ./findings { Findings }
 import ./plan { Cage, Plan }
 import ./turn_page { TurnPage }
 
-pub view Closing(on.turn) {
+pub view Closing(on.turn, on.show_floor) {
   var pages_back = 0
 
   // Undo, or another tab, can take away the page that was being read.
@@ -35,7 +35,12 @@ pub view Closing(on.turn) {
         <Icon name={icons.chevron_right}/>
       </button>
     </nav>
-    <Report day={day} earlier={desk.pages[@shown + 1..]} is_latest={@shown == 0}/>
+    <Report
+      day={day}
+      earlier={desk.pages[@shown + 1..]}
+      is_latest={@shown == 0}
+      on.show_floor={on.show_floor()}
+    />
     if @shown == 0 and desk.daybook.today is not none { <TurnPage day={day} on.turn={on.turn()}/> }
   } else {
     <section class="part">
@@ -48,7 +53,7 @@ pub view Closing(on.turn) {
   }
 }
 
-view Report(day: Summary, earlier: [Summary], is_latest: Bool) {
+view Report(day: Summary, earlier: [Summary], is_latest: Bool, on.show_floor) {
   live found = mix_ups.gather(day.strays, day.floor)
 
   <section class="part overview">
@@ -64,7 +69,14 @@ view Report(day: Summary, earlier: [Summary], is_latest: Bool) {
 
     // That one of the two main causes is absent is a finding in itself.
     if cause is :neighbors | :look_alike or not of_cause.is_empty() {
-      <Findings day={day} earlier={earlier} cause={cause} found={of_cause} is_latest={is_latest}/>
+      <Findings
+        day={day}
+        earlier={earlier}
+        cause={cause}
+        found={of_cause}
+        is_latest={is_latest}
+        on.show_floor={on.show_floor()}
+      />
     }
   }
   <CageLedger day={day}/>

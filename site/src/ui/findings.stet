@@ -6,7 +6,14 @@ import ../tally { Stray }
 import ./strokes { Strokes }
 import ./suggestion { Suggestion }
 
-pub view Findings(day: Summary, earlier: [Summary], cause: Cause, found: [MixUp], is_latest: Bool) {
+pub view Findings(
+  day: Summary,
+  earlier: [Summary],
+  cause: Cause,
+  found: [MixUp],
+  is_latest: Bool,
+  on.show_floor,
+) {
   <section class="part findings {cause.name}" aria-label={cause.title}>
     <div class="heading">
       <h3>{cause.title}</h3>
@@ -18,7 +25,9 @@ pub view Findings(day: Summary, earlier: [Summary], cause: Cause, found: [MixUp]
       <Finding day={day} earlier={earlier} mix_up={mix_up}/>
 
       // One stray may be bad luck, and is no reason to rearrange the depot.
-      if is_latest and mix_up.strays > 1 { <Suggestion day={day} mix_up={mix_up}/> }
+      if is_latest and mix_up.strays > 1 {
+        <Suggestion day={day} mix_up={mix_up} on.show_floor={on.show_floor()}/>
+      }
     }
   </section>
 }

@@ -1,11 +1,11 @@
 import icons { Icon }
 import ../desk
-import ../mix_ups { MixUp }
+import ../mix_ups { Cause, MixUp }
 import ../remedy
 import ../summary { Summary }
 
 // A button that plans the remedy for a mix-up, or a stamp once there's one planned or done.
-pub view Suggestion(day: Summary, mix_up: MixUp) {
+pub view Suggestion(day: Summary, mix_up: MixUp, on.show_floor) {
   live layout = desk.planned_floor
 
   if not mix_up.pair.is_on(@layout) { return }
@@ -40,5 +40,19 @@ pub view Suggestion(day: Summary, mix_up: MixUp) {
         </button>
       }
     </p>
+  } else if why_none(mix_up.pair.cause(@layout)) is some(reason) {
+    <p class="suggestion">
+      <span class="aside">
+        "{reason} "
+        <button class="link" on.click={on.show_floor()}>"Change a cage on Floor"</button>
+      </span>
+    </p>
   }
+}
+
+table why_none(cause: Cause) -> Str? {
+  :neighbors  => "No swap would part them."
+  :look_alike => "No code from their places would do."
+  :both       => "No swap would part them, and no code from their places would do."
+  :neither    => none
 }
