@@ -38,6 +38,9 @@ html, body { background: var(--cloth) }
 h1, h2, h3, h4, p, ul, ol, dl, dd { margin: 0 }
 ul, ol { padding: 0; list-style: none }
 
+/* A place can be one word that's wider than a phone. */
+p, li { overflow-wrap: break-word }
+
 /* Quick taps are counting, and mustn't zoom the page or select a button's words. */
 button {
   touch-action: manipulation;

@@ -66,9 +66,10 @@ fn curve(from: Point, to: Point, offset: F64) -> Curve {
 
 // A longer arc bows further into the aisle, so that it clears the shorter ones.
 fn along_row(start: Point, end: Point, offset: F64) -> Curve {
-  depth = 32.0 + (end.x - start.x).abs() * 0.16 + offset
+  span = (end.x - start.x).abs()
+  depth = 32.0 + span * 0.16 + offset
   y = if start.y == 0.0 { depth } else { aisle_width - depth }
-  inset = (18.0 - offset * 0.6) * (if start.x < end.x { 1.0 } else { -1.0 })
+  inset = (min(18.0, span * 0.18) - offset * 0.6) * (if start.x < end.x { 1.0 } else { -1.0 })
   Curve {
     start: Point { ..start, x: start.x + inset },
     leaving: Point { x: start.x + inset, y },

@@ -1,6 +1,9 @@
 .heading, .cage { display: flex; align-items: center; gap: 0.6rem }
+.cage, .name { min-width: 0 }
+.cage { flex: 0 1 auto }
 
 .sign {
+  flex: none;
   padding: 0.15rem 0.55rem;
   border: 2px solid var(--ink);
   border-radius: 3px;
@@ -11,7 +14,7 @@
 }
 
 .change { display: flex; align-items: center; font-size: 0.85rem; line-height: 1.15; white-space: nowrap }
-.place { font-size: 1.15rem; line-height: 1.15 }
+.place { display: block; overflow: hidden; white-space: nowrap; text-overflow: ellipsis; font-size: 1.15rem; line-height: 1.15 }
 .total { display: flex; align-items: last baseline; gap: 0.4rem; margin-left: auto; line-height: 1.1; text-align: right }
 .figure { font-size: clamp(3rem, 8dvh, 4.25rem); font-weight: 400; line-height: 1; font-variant-numeric: lining-nums tabular-nums }
 .rows { position: relative; margin-top: 0.25rem }

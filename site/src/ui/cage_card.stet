@@ -30,7 +30,7 @@ pub view CageCard(on.show_jobs) {
         on.click={@is_picking = true}
       >
         <b class="sign" id="cage-name" style.--ems={codes.width(@code)}>{@code}</b>
-        <span>
+        <span class="name">
           <span class="place">{desk.todays_floor.place(desk.cage)}</span>
           <span class="change aside">"change cage"<Icon name={icons.chevron_down}/></span>
         </span>

@@ -1,8 +1,8 @@
-.choices { display: grid; grid: repeat(5, auto) / auto-flow 1fr; gap: 0.5rem }
+.choices { display: grid; grid: repeat(var(--rows), auto) / auto-flow minmax(0, 1fr); gap: 0.5rem }
 
 button {
   display: grid;
-  justify-content: start;
+  grid-template-columns: minmax(0, 1fr);
   gap: 0;
   padding: 0.45rem 0.6rem;
   border: 1px solid var(--ink);
@@ -11,6 +11,7 @@ button {
   line-height: 1.25;
 }
 
+span { overflow: hidden; white-space: nowrap; text-overflow: ellipsis }
 small { font-style: italic }
 .closed { border-color: var(--green); background: none; color: var(--green) }
 [aria-current], [aria-current] small { background: var(--ink); color: var(--paper) }

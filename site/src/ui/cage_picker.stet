@@ -3,7 +3,7 @@ import ./sheet { Sheet }
 
 pub view CagePicker(on.close) {
   <Sheet title="Which cage are you at?" on.close={on.close()}>
-    <div class="choices">
+    <div class="choices" style.--rows={desk.todays_floor.size().ceil_div(2)}>
       for route in desk.todays_floor.walking_order() key route {
         code = desk.todays_floor.code(route)
         stage = desk.count.stage(route)

@@ -14,7 +14,7 @@ section.pile { display: flex; flex-direction: column; min-height: 100%; padding-
 /* A manila luggage tag, with clipped corners and an eyelet. */
 .tag {
   display: grid;
-  grid-template: 1fr 2.25rem / 1fr 5.75rem;
+  grid-template: 1fr 2.25rem / minmax(0, 1fr) 5.75rem;
   align-items: center;
   gap: 0 0.5rem;
   min-height: 5.9rem;
@@ -33,5 +33,5 @@ section.pile { display: flex; flex-direction: column; min-height: 100%; padding-
 .stamp { justify-self: center }
 .send-on { align-self: stretch; height: auto; text-align: center }
 
-.dropped li { display: grid; grid-template-columns: 1fr 5.75rem; align-items: center; min-height: 2.75rem; padding-right: 0.7rem; border-top: 1px solid var(--rule); line-height: 1.2 }
+.dropped li { display: grid; grid-template-columns: minmax(0, 1fr) 5.75rem; align-items: center; min-height: 2.75rem; padding-right: 0.7rem; border-top: 1px solid var(--rule); line-height: 1.2 }
 .dropped small { display: block }

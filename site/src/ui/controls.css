@@ -28,7 +28,7 @@ button { padding: 0.25rem; line-height: 1.15 }
 
 .big b { font-size: 1.6rem }
 .big:active { translate: 0 2px }
-.detail { font-size: 0.875rem; font-style: italic }
+.detail { overflow-wrap: anywhere; font-size: 0.875rem; font-style: italic }
 
 .counting {
   border: 4px solid var(--ink);

@@ -1,5 +1,5 @@
 .plan { display: grid; grid-template-columns: repeat(var(--columns), minmax(0, 1fr)); container-type: inline-size }
-.bay { display: grid; grid-row: 1; grid-template-columns: minmax(0, 1fr); padding: 0 2px }
+.bay { display: grid; grid-row: 1; grid-template-columns: minmax(0, 1fr) }
 .by-doors { grid-row: 3 }
 
 .aisle { grid-area: 2 / 1 / 3 / -1; width: 100%; color: var(--red) }
@@ -10,7 +10,8 @@ circle { fill: var(--label); stroke: currentColor; stroke-width: 1.5 }
 text { fill: currentColor; font-size: 19px; font-weight: 700; text-anchor: middle; dominant-baseline: central }
 .aisle-name { fill: #9d8d6b; font-style: italic; font-weight: 400; letter-spacing: 0.35em }
 
-.wire, .vacant span { height: clamp(2.9rem, 7.6dvh, 3.9rem) }
+/* The gap between cages is inside their buttons, so that a whole column can be tapped. */
+.wire, .vacant span { margin-inline: 2px; height: clamp(2.9rem, 7.6dvh, 3.9rem) }
 
 .wire {
   --mesh: #1f2c4d2e;
@@ -36,7 +37,7 @@ text { fill: currentColor; font-size: 19px; font-weight: 700; text-anchor: middl
 .code, .town { background: var(--sign) }
 /* A wide code shrinks to fit its cage, which is one column of the plan less the gaps and borders. */
 .code { padding-top: 1px; font-size: min(5.2cqw, (100cqw / var(--columns) - 8px) / var(--ems)); line-height: 5.72cqw }
-.town { padding-bottom: 2px; overflow: hidden; font-size: 3.2cqw; text-overflow: ellipsis }
+.town { padding-bottom: 2px; overflow: hidden; font-size: min(3.2cqw, 20cqw / var(--columns)); text-overflow: ellipsis }
 .closed { --mesh: #2c5f4166; --sign: #dfe5c9; color: var(--green) }
 .in-hand { --mesh: #f5ecd655; --sign: var(--ink); border-color: var(--ink); background-color: var(--ink); color: var(--paper) }
 

@@ -2,7 +2,10 @@ import json
 import test_tabs { BrowserTab, css }
 import ../book { Book }
 import ../codes
-import ../helpers { change_on_floor, count_parcels, first_route, open_phone, text_of, turn_to }
+import ../helpers {
+  add_cage, change_on_floor, count_parcels, find_strays, first_route, go_to, take_step, open_phone,
+  text_of, turn_to,
+}
 
 with test_tabs
 
@@ -80,4 +83,91 @@ test "only Floor shows the empty columns" {
     turn_to(tab, title)
     expect tab.count(css(".bay")) == bays
   }
+}
+
+const longest_place = "WWWWWWWWWWWWWWWWWWWW"
+
+fn plan_fourteen_cages() -> BrowserTab {
+  tab = open_phone()
+  add_cage(tab, "WWWW", longest_place, "6 on the back wall")
+  add_cage(tab, "X9", "Foundry", "7 on the back wall")
+  add_cage(tab, "MMMM", "Upper Marsh Meadows", "6 by the van doors")
+  add_cage(tab, "P7", "Quarry", "7 by the van doors")
+  tab
+}
+
+fn expect_plan_to_fit(tab: BrowserTab, has_buttons: Bool = true) {
+  expect not tab.overflows_horizontally(css("html, dialog, .leaf, .cage-card, .code"))
+  (cages, towns) = (tab.bounding_boxes(css(".wire")), tab.bounding_boxes(css(".town")))
+  for i, cage in cages {
+    expect cage.x <= towns[i].x and towns[i].x + towns[i].width <= cage.x + cage.width
+  }
+
+  // The pile's red badge is meant to overhang its cage.
+  expect not tab.overflows_horizontally(css("html, .wire:not(:has(.waiting))"))
+  if has_buttons {
+    expect tab.bounding_boxes(css(".bay button")).count(it => it.width >= 40.0) == 14
+  }
+}
+
+test "fourteen cages fit a screen 320 wide, and each is 40 wide to tap" {
+  set_time_limit(120s)
+  tab = plan_fourteen_cages()
+  tab.resize(320, 640)
+  expect tab.count(css(".wire")) == 14 and tab.count(css(".vacant")) == 0
+  expect_plan_to_fit(tab)
+  tab.click("Jobs done")
+  change_on_floor(tab, "X9", "Code on its sign", "WWWW")
+  expect text_of(tab, ".code-hint") == "{longest_place} already has that code."
+  for label in ["Cancel", "Change WWWW", "Cancel"] {
+    expect_plan_to_fit(tab)
+    take_step(tab, label)
+  }
+
+  turn_to(tab, "Count")
+  find_strays(tab, "B80", ["WWWW", "WWWW", "X9"])
+  for label in ["Cage checked", "Close B80", "On to WWWW", "Change cage", "Cancel"] {
+    take_step(tab, label)
+    expect_plan_to_fit(tab)
+  }
+
+  for title in ["Closing", "Floor"] {
+    turn_to(tab, title)
+    expect_plan_to_fit(tab, has_buttons: title == "Floor")
+  }
+
+  turn_to(tab, "Carry")
+  expect tab.texts(css(".address"))[0] == "WWWW {longest_place}"
+  take_step(tab, "Drop off parcel 1 at WWWW")
+  expect not tab.overflows_horizontally(css("html, .leaf, .tag p, .dropped p"))
+  take_step(tab, "Send on parcel 2, for WWWW, found in B80")
+  expect_plan_to_fit(tab)
+}
+
+test "with the widest cage in hand, a small phone shows the whole count without scrolling" {
+  set_time_limit(120s)
+  tab = plan_fourteen_cages()
+  tab.click("Jobs done")
+  turn_to(tab, "Count")
+  tab.resize(375, 553)
+  go_to(tab, "WWWW")
+  for label in ["Belongs", "Belongs in MMMM", "Belongs in MMMM", "Undo"] {
+    tab.click(label)
+    big = tab.bounding_box("Belongs")
+    expect big.y + big.height <= tab.bounding_box(css(".index")).y
+    parts = tab.bounding_boxes(css(".figure, .wire, .undo-line > button"))
+    expect parts.size == 16
+    for part in parts {
+      expect part.y >= tab.bounding_box(css(".leaf")).y and part.y + part.height <= big.y
+      expect part.x >= 0.0 and part.x + part.width <= 375.0
+    }
+  }
+}
+
+test "on a wide window, a sheet is about as wide as a phone, and in the middle" {
+  tab = open_phone()
+  tab.resize(1280, 800)
+  take_step(tab, "Change cage")
+  sheet = tab.bounding_box(css("dialog"))
+  expect (sheet.x, sheet.width) == (416.0, 448.0)
 }

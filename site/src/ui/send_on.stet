@@ -16,25 +16,23 @@ pub view SendOn(tag: Tag, on.close) {
 
   if not tag.stray.is_on(@layout) { return }
   <Sheet title="Where does it belong?" on.close={on.close()}>
-    <div class="question">
-      <p class="aside">
-        "This stray was found in {@layout.code(tag.stray.found_in)}, and is down for {@layout.code(tag.stray.belongs_in)}. Tap its right cage."
-      </p>
-      <Plan layout={@layout} strays={[tag.stray]}>
-        view cage(route) {
-          <button
-            class="plain"
-            aria-label="Send to {@layout.code(route)}"
-            disabled={not desk.count.allows(:sent_on(tag.parcel, route))}
-            on.click={
-              desk.write(:sent_on(tag.parcel, route))
-              on.close()
-            }
-          >
-            <Cage layout={@layout} route={route}/>
-          </button>
-        }
-      </Plan>
-    </div>
+    <p class="aside">
+      "This stray was found in {@layout.code(tag.stray.found_in)}, and is down for {@layout.code(tag.stray.belongs_in)}. Tap its right cage."
+    </p>
+    <Plan layout={@layout} strays={[tag.stray]}>
+      view cage(route) {
+        <button
+          class="plain"
+          aria-label="Send to {@layout.code(route)}"
+          disabled={not desk.count.allows(:sent_on(tag.parcel, route))}
+          on.click={
+            desk.write(:sent_on(tag.parcel, route))
+            on.close()
+          }
+        >
+          <Cage layout={@layout} route={route}/>
+        </button>
+      }
+    </Plan>
   </Sheet>
 }
