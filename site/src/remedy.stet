@@ -1,7 +1,7 @@
 // Proposes one change to the floor that takes away a mix-up's cause.
 import ./codes { Code }
 import ./floor { Floor, Route }
-import ./mix_ups { Pair }
+import ./mix_ups { MixUp, Pair }
 import ./tally { Stray }
 
 // Standing two look-alikes side by side is reckoned to be as bad as this many strays.
@@ -72,7 +72,8 @@ fn best_trade(pair: Pair, floor: Floor, strays: [Stray]) -> (Route, Route)? {
   trades = floor.routes().flat_map(other => [(pair.first, other), (pair.second, other)])
   parting =
     trades.filter(((a, b)) => not traded(copy floor, a, b).are_neighbors(pair.first, pair.second))
-  parting.min_by(((a, b)) => risk(traded(copy floor, a, b), strays))
+  found = mix_ups.gather(strays, floor)
+  parting.min_by(((a, b)) => risk(traded(copy floor, a, b), found))
 }
 
 fn traded(take floor: Floor, a: Route, b: Route) -> Floor {
@@ -85,7 +86,7 @@ fn traded(take floor: Floor, a: Route, b: Route) -> Floor {
   floor
 }
 
-fn risk(floor: Floor, strays: [Stray]) -> Int {
+fn risk(floor: Floor, found: [MixUp]) -> Int {
   look_alikes = floor.routes().sum(a => {
     floor.routes().count(
       b => a.number() < b.number()
@@ -94,6 +95,6 @@ fn risk(floor: Floor, strays: [Stray]) -> Int {
     )
   })
 
-  strays.count(it => floor.are_neighbors(it.found_in, it.belongs_in))
+  found.filter(it => floor.are_neighbors(it.pair.first, it.pair.second)).sum(it => it.strays)
     + look_alike_risk * look_alikes
 }
