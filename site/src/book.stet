@@ -62,8 +62,6 @@ fn has_no_route_from(next: Size, floor: Floor) -> Bool {
 
 pub proof fn every_parcel_is_on_its_own_days_floor(day: Day) {
   claim day.journal.tally.is_on(day.floor)
-
-  journal.entries_on_a_floor_keep_every_parcel_on_it(day.journal, day.floor)
 }
 
 pub fn Day.summary(self) -> Summary {

@@ -86,6 +86,12 @@ pub fn Floor.empty_bays(self) -> List<Bay> {
   List.filled_by(bay_count, it => Bay(it)).filter(it => @route_in(it) is none)
 }
 
+pub proof fn a_floor_has_no_more_cages_than_bays(floor: Floor) {
+  claim floor.routes().size <= 14
+
+  pigeonhole_in_range(floor.cages.values(), it => Int(it.bay), 0, 14)
+}
+
 // The lead walks up one row, and back down the other.
 pub fn Floor.walking_order(self) -> List<Route> {
   claim is_permutation(result, @routes())
@@ -177,6 +183,9 @@ pub fn Floor.jobs_since(self, before: Floor) -> List<Text> {
 
   var removals = List<Text>(), changes = List<Text>(), renamings = List<Text>()
   for route, was in before.cages {
+    invariant (removals.is_empty() and changes.is_empty() and renamings.is_empty())
+      == every done, cage in before.cages { _rest.has(done) or @cage(done) == cage }
+
     now = @cage(route) else {
       removals.push("{was.place}: take {was.code} away.")
       continue
@@ -197,6 +206,9 @@ pub fn Floor.jobs_since(self, before: Floor) -> List<Text> {
 
   var additions = List<Text>()
   for route, now in @cages {
+    invariant additions.is_empty()
+      == every done, _ in @cages { _rest.has(done) or before.has(done) }
+
     if not before.has(route) {
       additions.push("{now.place}: set up {now.code} in {bay_name(now.bay)}.")
     }
@@ -207,5 +219,8 @@ pub fn Floor.jobs_since(self, before: Floor) -> List<Text> {
 
 // The other cages whose signs look like `code`.
 pub fn Floor.look_alikes(self, route: Route?, code: Str) -> List<Route> {
+  claim result.is_empty()
+    == every other in @routes() { other == route or codes.likeness(code, @code(other)) is none }
+
   @routes().filter(other => other != route and codes.likeness(code, @code(other)) is not none)
 }

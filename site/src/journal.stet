@@ -6,6 +6,7 @@ import ./tally { Entry, Tally }
 pub type Journal { pub readonly entries: List<Entry>, pub readonly tally: Tally }
   claim identical(@tally, replayed(@entries))
   claim were_all_allowed(@entries)
+  claim stays_with(@entries, @tally)
 
 spec fn replayed(entries: [Entry]) -> Tally {
   last = entries.last() else return Tally()
@@ -14,6 +15,13 @@ spec fn replayed(entries: [Entry]) -> Tally {
 
 spec fn were_all_allowed(entries: [Entry]) -> Bool {
   every i, entry in entries { replayed(entries[..i]).allows(entry) }
+}
+
+// A floor that has every cage that the entries name has a cage for every parcel.
+spec fn stays_with(entries: [Entry], count: Tally) -> Bool {
+  every floor: Floor {
+    if every entry in entries { entry.is_on(floor) } { count.is_on(floor) }
+  }
 }
 
 pub fn Journal.new() -> Journal { Journal { entries: [], tally: Tally() } }
@@ -42,20 +50,17 @@ pub fn Journal.undo(edit self) -> Entry? {
 
 fn replay(entries: [Entry]) -> Tally {
   claim identical(result, replayed(entries))
+  claim stays_with(entries, result)
 
   var count = Tally()
   for done, entry in entries {
     invariant identical(count, replayed(entries[..done]))
+    invariant stays_with(entries[..done], count)
 
     _ = count.apply(entry)
   }
 
   count
-}
-
-pub proof fn entries_on_a_floor_keep_every_parcel_on_it(journal: Journal, floor: Floor) {
-  require every entry in journal.entries { entry.is_on(floor) }
-  claim journal.tally.is_on(floor)
 }
 
 pub proof fn undo_reverses_one_whole_entry(before: Journal, entry: Entry) {

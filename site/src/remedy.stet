@@ -2,6 +2,7 @@
 import ./codes { Code }
 import ./floor { Floor, Route }
 import ./mix_ups { MixUp, Pair }
+import ./places
 import ./tally { Stray }
 
 // Standing two look-alikes side by side is reckoned to be as bad as this many strays.
@@ -48,11 +49,7 @@ fn distinct_code(route: Route, floor: Floor) -> Code? {
     }
   }
 
-  var letters = ""
-  for character in floor.place(route).chars {
-    if character is 'A'..='Z' | 'a'..='z' | '0'..='9' { letters.push_char(character) }
-  }
-
+  letters = places.letters_and_digits(floor.place(route))
   for length in reverse 2..=4 {
     code = codes.read(letters.first_bytes(length)) else continue
     if floor.look_alikes(route, code).is_empty() { return code }

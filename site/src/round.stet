@@ -6,6 +6,7 @@ pub type Step = count | drop(parcel: Size) | close | walk_to(Route) | finish
 
 // Strays are dropped off after the count, so that they can't be counted a second time.
 pub fn next_step(count: Tally, floor: Floor, route: Route) -> Step {
+  require floor.has(route)
   claim (result == :count) == (count.stage(route) == :open)
   claim (result == :finish) == every other in floor.routes() { count.stage(other) == :closed }
 
@@ -31,6 +32,7 @@ pub fn next_step(count: Tally, floor: Floor, route: Route) -> Step {
 
 // Every cage gets its check before any gets a second visit.
 fn next_cage(count: Tally, floor: Floor, route: Route) -> Route? {
+  claim if result is some(next) { floor.has(next) }
   claim if result is none {
     every other in floor.routes() { other == route or count.stage(other) == :closed }
   }

@@ -10,6 +10,16 @@ pub proof fn a_day_starts_with_every_cage_open_and_empty(route: Route) {
 pub proof fn each_parcel_counts_once(count: Tally, floor: Floor) {
   require count.is_on(floor)
   claim floor.routes().sum(route => count.in_cage(route)) + count.on_pile() == count.parcels.size
+
+  cages_share_out(count.parcels, floor.routes())
+}
+
+proof fn cages_share_out(parcels: [Parcel], routes: [Route]) {
+  require every i, route in routes { not routes[..i].has(route) }
+  claim routes.sum(route => parcels.count(it => it.cage() == route))
+    == parcels.count(it => it.cage() is some(route) and routes.has(route))
+
+  if not routes.is_empty() { cages_share_out(parcels, routes[..routes.size - 1]) }
 }
 
 // Other claims speak of the entries that are allowed, so this one says which those are.
@@ -121,12 +131,8 @@ pub proof fn one_entry_can_put_any_stray_right(before: Tally, parcel: Size, righ
     and wrong.found_in == right.found_in
     and wrong != right
 
-  claim any entry: Entry {
-    now = before.after(entry)
-    now.parcels.size == before.parcels.size and now.parcels[parcel] == :carried(right)
-  }
-
-  prove before.after(:sent_on(parcel, right.belongs_in)).parcels[parcel] == :carried(right)
+  spec now = before.after(:sent_on(parcel, right.belongs_in))
+  claim now.parcels.size == before.parcels.size and now.parcels[parcel] == :carried(right)
 }
 
 pub proof fn checking_closing_and_count_more_move_no_parcel(before: Tally, entry: Entry) {

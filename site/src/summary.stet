@@ -55,6 +55,7 @@ pub fn Summary.of(date: Date, floor: Floor, count: Tally) -> Summary {
 pub fn Summary.parcels(self) -> Int {
   claim never panics
 
+  proof floor.a_floor_has_no_more_cages_than_bays(@floor)
   @cages.sum(it => it.in_cage) + @on_pile
 }
 
