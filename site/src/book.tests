@@ -1,3 +1,4 @@
+import random
 import ./tally { Stray }
 
 // The first release saved this, with an entry of every kind. Don't write it afresh.
@@ -102,4 +103,186 @@ test "a book isn't loaded if it names a cage that its floor doesn't have" {
     .replace(`{"route":"tannery","in_cage":0,"stage":"open"},`, "")
   cages = json.try_decode<Book>(without_tannery).map(it => Int(it.floor().routes().size))
   expect cages == if named_by == "nothing" { some(9) } else { none }
+}
+
+// A plain model of a changing floor, which shares none of the book's code. A cage's `made` is the
+// step that added it, and is what a stray remembers it by.
+data ModelCage { made: Int, bay: Int, code: Text, place: Text }
+data ModelPage { cages: List<ModelCage>, strays: List<(Int, Int)> = [] }
+
+type Model {
+  plan: List<ModelCage>,
+  done: List<ModelCage>,
+  today: ModelPage? = none,
+  past: List<ModelPage> = [],
+  in_hand: Int,
+}
+
+fn walk(cages: [ModelCage]) -> List<ModelCage> {
+  [0, 1, 2, 3, 4, 5, 6, 13, 12, 11, 10, 9, 8, 7].flat_map(bay => cages.filter(it => it.bay == bay))
+}
+
+fn Model.standing(self) -> List<ModelCage> { walk(@today?.cages else @done) }
+
+// Adds a cage if `from` is empty, and otherwise changes the one that's there.
+fn Model.put(edit self, edit book: Book, step: Int, from: Bay, cage: Cage) {
+  was_refused = {
+    match book.plan().route_in(from) {
+      some(route) => book.change_cage(route, cage.code, cage.place, :to(cage.bay))
+      none => _ = book.add_cage(cage)
+    }
+
+    false
+  } catch _ {
+    true
+  }
+
+  others = @plan.filter(it => it.bay != from)
+  expect was_refused == others.any(it => {
+    it.bay == cage.bay or it.code == cage.code or it.place.equals_no_case_ascii(cage.place)
+  })
+
+  if was_refused { return }
+  made = @plan.first_where(it => it.bay == from)?.made else step
+  @plan = others + [ModelCage { made, bay: cage.bay, code: cage.code, place: cage.place }]
+}
+
+// Finds a stray in the cage in hand, and drops it off.
+fn Model.confuse(edit self, edit book: Book, with_cage: Int) {
+  belongs_in = @standing()[with_cage].made
+  if belongs_in == @in_hand { return }
+  var page = @today else ModelPage { cages: @done }
+  stray = Stray { found_in: book.cage_in_hand, belongs_in: book.floor().walking_order()[with_cage] }
+  for entry in [Entry.stray(stray), :dropped(page.strays.size)] {
+    expect book.write(entry, day("2027-01-08"))
+  }
+
+  page.strays.push((@in_hand, belongs_in))
+  @today = page
+}
+
+fn Model.take_step(edit self, edit book: Book, step: Int, edit rng: random.Rng) {
+  (bay, pick) = (Bay(rng.below(14)), rng.below(@standing().size))
+  was_first = @in_hand == @standing()[0].made
+  match rng.below(30) {
+    0..=10 => {
+      cage = Cage {
+        bay: rng.below(14),
+        code: "A{rng.below(20)}",
+        place: "{["Yew", "YEW"][rng.below(2)]} {rng.below(20)}",
+      }
+
+      @put(edit book, step, bay, cage)
+    }
+    11..=13 => {
+      if book.plan().route_in(bay) is some(route) { book.take_away(route) }
+      @plan.retain(it => it.bay != bay)
+    }
+    14 => {
+      book.clear_floor()
+      @plan = []
+    }
+    15 => {
+      book.forget_jobs()
+      @plan = @done
+    }
+    16..=18 => {
+      expect book.mark_jobs_done() == (@plan.size > 1)
+      if @plan.size > 1 { @done = @plan }
+    }
+    19..=23 => @confuse(edit book, pick)
+    24 | 25 => {
+      for _ in 0..2 { _ = book.undo() }
+      if edit @today is some(page) { _ = page.strays.pop() }
+      if @today?.strays.size == 0 { @today = none }
+    }
+    26 | 27 => if @today.take() is some(page) {
+      expect book.turn_page(book.pages()[0])
+      @past.insert(0, page)
+      @past.truncate(30)
+      @in_hand = @standing()[0].made
+    }
+    else => {
+      book.walk_to(book.floor().walking_order()[pick])
+      @in_hand = @standing()[pick].made
+      return
+    }
+  }
+
+  if was_first or not @standing().any(it => it.made == @in_hand) { @in_hand = @standing()[0].made }
+}
+
+fn expect_same_floor(floor: Floor, cages: [ModelCage]) {
+  expect floor.walking_order().map(it => "{floor.bay(it)} {floor.code(it)} {floor.place(it)}")
+    == walk(cages).map(it => "{it.bay} {it.code} {it.place}")
+}
+
+fn Model.expect_to_match(self, book: Book) {
+  expect_same_floor(book.plan(), @plan)
+  expect_same_floor(book.floor(), @standing())
+  expect book.jobs().is_empty() == (walk(@plan) == walk(@done))
+  expect book.floor().walking_order().find(book.cage_in_hand)
+    == @standing().find_where(it => it.made == @in_hand)
+
+  var pages = @past
+  if @today is some(page) { pages.insert(0, page) }
+  expect book.pages().size == pages.size
+  for i, page in book.pages() {
+    expect_same_floor(page.floor, pages[i].cages)
+
+    // Each planned cage has its own strays on this page, and no others.
+    expect book.plan().walking_order().map(route => {
+      page.strays.count(it => it.found_in == route or it.belongs_in == route)
+    })
+      == walk(@plan)
+        .map(cage => pages[i].strays.count(it => it.0 == cage.made or it.1 == cage.made))
+  }
+}
+
+test "as routes come and go, the book agrees with a plain model, and reads back" (seed: u64) {
+  var book = Book(), rng = random.new(seed)
+  first = Floor()
+  ten = first.routes().map(it => ModelCage {
+    made: -1 - first.bay(it),
+    bay: first.bay(it),
+    code: first.code(it),
+    place: first.place(it),
+  })
+
+  var model = Model { plan: ten, done: ten, in_hand: -1 }
+  for step in 0..120 {
+    model.take_step(edit book, step, edit rng)
+    book = json.decode<Book>(json.encode(book))
+    model.expect_to_match(book)
+  }
+}
+
+test "a tab that has fallen behind can't count or stand in a cage that today doesn't have" {
+  var book = Book()
+  expect book.write(:stray(Stray { found_in: :kiln_lane, belongs_in: :spinney }), day("2027-01-08"))
+  added = book.add_cage(Cage { bay: 5, code: "X9", place: "Foundry" })
+  expect book.mark_jobs_done()
+  before = copy book
+  for entry in [
+    Entry.belongs(added),
+    :sent_on(0, added),
+    :stray(Stray { found_in: :harbor, belongs_in: added }),
+  ] {
+    expect not book.write(entry, day("2027-01-08"))
+  }
+
+  book.walk_to(added)
+  expect book == before
+}
+
+test "a thousand routes can come and go, and the book doesn't grow with them" {
+  var book = Book(), seen = Set<Route>()
+  for _ in 0..1000 {
+    route = book.add_cage(Cage { bay: 5, code: "X9", place: "Foundry" })
+    seen.add(route)
+    book.take_away(route)
+    expect book.mark_jobs_done()
+  }
+
+  expect seen.size == 1000 and json.encode(book).size == json.encode(Book()).size + 3
 }
