@@ -29,12 +29,14 @@ pub type Book {
   pub readonly cage_in_hand: Route,
   routes_added: Size = 0,  // This numbers the next one, and never goes back.
 }
+  // The next route to be added is on none of the book's floors, so it has no strays to inherit.
   claim has_no_route_from(@routes_added, @next_floor)
   claim if @planned is some(plan) { has_no_route_from(@routes_added, plan) }
   claim if @today is some(day) { has_no_route_from(@routes_added, day.floor) }
   claim every page in @past { has_no_route_from(@routes_added, page.floor) }
   claim @next_floor.size() >= 2
   claim (@today?.floor else @next_floor).has(@cage_in_hand)
+  claim every method { @routes_added >= old @routes_added }
   // Only turning the page touches the filed pages.
   claim every method except [turn_page] { identical(@past, old @past) }
   // No day is counted on a changed floor until the lead has said that its jobs are done.
@@ -44,6 +46,8 @@ pub type Book {
       identical(day.floor, (old @today)?.floor else old @next_floor)
     }
   }
+  // No change to the floor alters a day that has begun.
+  claim every method except [write, undo, turn_page] { identical(@today, old @today) }
   // Jobs wait through any number of entries, Undos and days.
   claim every method except [
     add_cage,

@@ -24,6 +24,11 @@ pub fn propose(pair: Pair, floor: Floor, strays: [Stray]) -> Remedy? {
     }
   }
 
+  // Neighbors go without a remedy only if there's no third cage to swap with.
+  claim if result is none and floor.are_neighbors(pair.first, pair.second) {
+    every route in floor.routes() { pair.has(route) }
+  }
+
   // The remedy fits the cause.
   claim match result {
     some(:trade(_, _)) => pair.cause(floor) is :neighbors | :both
@@ -61,14 +66,25 @@ fn distinct_code(route: Route, floor: Floor) -> Code? {
 // Of the trades that part the pair, this is the one that leaves the least trouble side by side.
 // An empty bay is never suggested, since it may be a doorway.
 fn best_trade(pair: Pair, floor: Floor, strays: [Stray]) -> (Route, Route)? {
-  require pair.is_on(floor)
+  proved require pair.is_on(floor) and floor.are_neighbors(pair.first, pair.second)
   claim if result is some((a, b)) {
     floor.has(a) and floor.has(b) and not traded(floor, a, b).are_neighbors(pair.first, pair.second)
   }
 
+  claim if result is none {
+    every route in floor.routes() { pair.has(route) }
+  }
+
   trades = floor.routes().flat_map(other => [(pair.first, other), (pair.second, other)])
-  parting =
-    trades.filter(((a, b)) => not traded(copy floor, a, b).are_neighbors(pair.first, pair.second))
+  parting = trades.filter(((moved, other)) => {
+    stays = if moved == pair.first { pair.second } else { pair.first }
+    not pair.has(other) and not floor.are_neighbors(other, stays)
+  })
+
+  prove every other in floor.routes() {
+    trades.has((pair.first, other)) and trades.has((pair.second, other))
+  }
+
   found = mix_ups.gather(strays, floor)
   parting.min_by(((a, b)) => risk(traded(copy floor, a, b), found))
 }
