@@ -56,6 +56,7 @@ pub fn Summary.parcels(self) -> Int {
   claim never panics
 
   proof floor.a_floor_has_no_more_cages_than_bays(@floor)
+  prove @cages.size <= 14 and every line in @cages { 0 <= line.in_cage <= 1 << 56 }
   @cages.sum(it => it.in_cage) + @on_pile
 }
 
