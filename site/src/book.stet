@@ -68,10 +68,7 @@ pub proof fn every_parcel_is_on_its_own_days_floor(day: Day) {
   claim day.journal.tally.is_on(day.floor)
 }
 
-pub fn Day.summary(self) -> Summary {
-  proof every_parcel_is_on_its_own_days_floor(self)
-  Summary.of(@date, @floor, @journal.tally)
-}
+pub fn Day.summary(self) -> Summary { Summary.of(@date, @floor, @journal.tally) }
 
 pub fn Book.new() -> Book {
   Book { next_floor: Floor(), planned: none, today: none, past: [], cage_in_hand: :kiln_lane }

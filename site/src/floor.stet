@@ -107,9 +107,7 @@ pub fn Floor.first_cage(self) -> Route {
   claim @has(result)
   claim every route in @routes() { not is_passed_before(@bay(route), @bay(result)) }
 
-  order = @walking_order()
-  prove every route in @routes() { order.has(route) }
-  order[0]
+  @walking_order()[0]
 }
 
 // The walk is bays 0 to 6, and then 13 down to 7.

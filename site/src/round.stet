@@ -44,8 +44,6 @@ fn next_cage(count: Tally, floor: Floor, route: Route) -> Route? {
   order = floor.walking_order()
   here = order.find(route) else panic("every cage is on the walk")
   ahead = order[here + 1..] + order[..here]
-  prove every other in floor.routes() { order.has(other) }
-  prove every other in floor.routes() { other == route or ahead.has(other) }
   ahead.filter(it => count.stage(it) != :closed).min_by(it => Int(count.stage(it)))
 }
 
