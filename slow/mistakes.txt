@@ -1,12 +1,12 @@
 The first cage by the doors is drawn on the back wall
 ui/plan.stet: test site/src/app.tests
-- layout.bay(route) >= bays_in_row
-+ layout.bay(route) > bays_in_row
+- bay >= bays_in_row
++ bay > bays_in_row
 
 An arc starts where its cage first stood
 arcs.stet: test site/src/arcs.tests
-- (floor.bay(it.pair.first),
-+ (Floor().bay(it.pair.first),
+- floor.bay(it.pair.first)
++ Floor().bay(it.pair.first)
 
 A checked cage has no tick on the plan
 ui/stray_plan.stet: test site/src/ui/closing.tests
@@ -65,23 +65,23 @@ desk.stet: check
 
 Count more opens every cage
 tally.stet: prove
-- :reopened(route) => @stages[Int(route)] = :open
-+ :reopened(_) => @stages = [:open; bay_count]
+- :reopened(route) => @stages[route] = :open
++ :reopened(_) => @stages = Map()
 
 Count more leaves its cage checked
 tally.stet: prove
-- :reopened(route) => @stages[Int(route)] = :open
-+ :reopened(route) => @stages[Int(route)] = :checked
+- :reopened(route) => @stages[route] = :open
++ :reopened(route) => @stages[route] = :checked
 
 A drop-off unchecks the cage that the stray was found in
 tally.stet: prove
 - @parcels[parcel] = :delivered(stray)
-+ @parcels[parcel] = :delivered(stray); @stages[Int(stray.found_in)] = :open
++ @parcels[parcel] = :delivered(stray); @stages[stray.found_in] = :open
 
 A stray unchecks a cage that's checked and not closed
 tally.stet: prove
-- { @stages[Int(route)] = :checked }
-+ { @stages[Int(route)] = :checked } else { @stages[Int(route)] = :open }
+- { @stages[route] = :checked }
++ { @stages[route] = :checked } else { @stages[route] = :open }
 
 A long day won't load
 journal.stet: prove
@@ -100,8 +100,8 @@ codes.stet: prove
 
 A new code is suggested for the wrong cage of the pair
 remedy.stet: prove
-- :rewrite(pair.first, try
-+ :rewrite(pair.second, try
+- :rewrite(pair.first, code)
++ :rewrite(pair.second, code)
 
 The page keeps no copy for use offline
 app.stet: test site/src/app.tests
@@ -135,5 +135,35 @@ book.stet: prove
 
 Changing cage marks the jobs done
 desk.stet: check
-- change(it => it.cage_in_hand = route)
-+ change(it => { it.mark_jobs_done(); it.cage_in_hand = route })
+- change(it => it.walk_to(route))
++ change(it => { _ = it.mark_jobs_done(); it.walk_to(route) })
+
+A route that's taken away gives its number to the next
+book.stet: prove
+- plan.take_away(route)
++ plan.take_away(route); if route is :added(number) { @routes_added = number }
+
+A new cage takes entries on a day that began without it
+book.stet: prove
+- if not entry.is_on(@floor())
++ if not entry.is_on(@floor()) and not entry.is_on(@next_floor)
+
+She's left at a cage that has gone
+book.stet: prove
+- floor.has(@cage_in_hand) and not
++ not
+
+Two places may differ only by case
+floor.stet: prove
+- places.key(standing.place) == places.key(cage.place)
++ standing.place == cage.place
+
+A page that one route wasn't on counts 0
+summary.stet: prove
+- if not pair.is_on(@floor)
++ if not @floor.has(pair.first)
+
+An undone entry is named by a floor that may not have its cage
+desk.stet: test site/src/ui/cage_form.tests
+- made_on = it.floor()
++ made_on = it.plan()
