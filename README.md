@@ -26,9 +26,10 @@ To look round first, press **Try a sample**. It leaves your own book alone.
 - **Closing.** Mix-ups are sorted by cause, each beside its count on earlier days. Where neighbors
   or look-alikes were confused more than once that day, one tap plans a swap or a new sign.
   **Turn the page** ends the day.
-- **Floor.** Move cages and rewrite signs yourself. Each planned change, yours or a suggestion, waits
-  here as a job, which names its cage's place and code. **Jobs done** and **Forget these jobs** each
-  cover the whole list.
+- **Floor.** Tap a cage to rewrite its sign, rename its place, move it or take it away. Tap an empty
+  bay to add one, or begin afresh with **Clear the floor**. Each planned change, yours or a suggestion,
+  waits here as a job, which names its cage's place and code. **Jobs done** and **Forget these jobs**
+  each cover the whole list.
 
 ## Setting out the floor
 
@@ -60,12 +61,14 @@ These are proved, for every state and every entry.
 
 - **Each parcel counts once.** The cages' figures and the pile's add up to the number of parcels.
   Only Belongs and a new stray add one. A drop-off, a corrected miscount or sending on just moves one.
+- **Every parcel is in, or bound for, a cage on its own day's floor.** An entry that names any other
+  cage is refused.
 - **Delivering a stray never erases the mistake.** No entry changes where a stray was found, and
   only sending it on changes where it belongs.
 - **Sending a stray on** puts it on the pile for its new cage, and touches no other parcel. There are
   as many parcels and strays as before. It reopens the new cage and any that the parcel is taken out
-  of, and no others. They stay checked. Any of today's strays can go to any cage, except the one that
-  it's already for and the one that it was found in.
+  of, and no others. They stay checked. Any of today's strays can go to any of today's cages, except
+  the one that it's already for and the one that it was found in.
 - **A cage closes only when it's checked and nothing on the pile belongs in it,** and then it always
   can. No closed cage ever has a parcel on the pile.
 - **A later stray reopens** the cage that it belongs in and the one that it was found in, and no
@@ -75,23 +78,31 @@ These are proved, for every state and every entry.
 - **Undo reverses one whole entry.** An entry and then Undo leave the book exactly as it was. An entry
   that's refused changes nothing.
 - **The big button's next step is one that can be taken.** It drops off only this cage's strays, and
-  leads to the closing page just when every cage is closed. Every stray has one tag.
+  leads to the closing page just when all of that day's cages are closed. Every stray has one tag.
 - **Every stray is in exactly one mix-up,** each mix-up has the right count, and the worst is first.
-  Its cause follows the definitions of neighbors and look-alikes below.
+  Its cause follows the definitions of neighbors and look-alikes below. A page has no count for a
+  pair just when one of them wasn't on its floor.
 - **Turning the page files the whole day:** its date, its floor, its strays, and each cage's figure
   and state. It's refused just when a parcel is on the pile, or the open page isn't the one that was
   agreed to. That it always asks first is proved too, by Stet's experimental model of a page.
-- **Filed pages stay as they were.** No entry or Undo touches them, and a turn keeps the newest 29 in
-  order, behind the new one.
+- **Filed pages stay as they were.** No entry, Undo or change to the floor touches them, and a turn
+  keeps the newest 29 in order, behind the new one.
 - **A day begins on the floor last marked done,** and keeps that and its date for as long as it has an
-  entry. Only Jobs done changes that floor, and it takes the whole plan. After a turn, the cage in hand
-  is the first of the walk, even if Jobs done then puts another cage there.
-- **Jobs wait.** A planned swap or sign is added to the plan, and no entry, Undo or turn changes that.
-  There are jobs just when the plan differs from the floor last marked done, and forgetting them puts
-  it back to that floor.
+  entry. No change to the floor alters a day that has begun. Only Jobs done changes the floor last
+  marked done. It takes the whole plan, and is refused just when that has fewer than two cages.
+- **The cage in hand is always on the floor in force.** It's the first of the walk if the one that you
+  were at has gone, and after a turn, even if Jobs done then puts another cage there.
+- **Jobs wait.** A planned change is added to the plan and touches no other cage, and no entry, Undo or
+  turn changes that. There are jobs just when the plan differs from the floor last marked done, and
+  forgetting them puts it back to that floor.
+- **A new route never inherits another's strays.** It's on none of the book's earlier floors, and none
+  of its pages' strays names it. A cage that's moved, renamed or given another code stays the same route.
 - **A day's saved entries always replay** to the same count.
-- **No two cages share a bay or a code.** A suggested swap parts the pair, and a suggested code is for
-  one of the pair and looks like no other sign.
+- **No two cages on a floor share a bay, a code or a place.** A change with a well-formed code and place
+  is refused just when it would break that, or names a cage that isn't on the plan. It then changes
+  nothing.
+- **A suggested swap** is between two cages and parts the pair. Neighbors go without a remedy only if
+  there's no third cage. A suggested code is for one of the pair and looks like no other sign.
 
 ### Where the proofs stop
 
@@ -103,11 +114,13 @@ These are only tested:
 
 - All that the screens draw, and what their buttons ask of the book, including which page a turn was
   agreed for. Random rounds are played on the page and on a plain model, which have to agree.
-- That every code fits its cage. That depends on the font, and no phone's own has been tried.
+- That every code and place fits its cage, and fourteen cages a small screen. That depends on the
+  font, and no phone's own has been tried.
 - Which characters have similar shapes; the order of the round and of the tags; the list of
-  dropped strays; the totals by cause and on earlier pages; that there's a suggestion at all,
-  how good it is, and when it counts as planned or done; what each job says.
-- Writing the book as JSON and reading it back, including one that the first release saved; full
+  dropped strays; the totals by cause and on earlier pages; which strays Floor's arcs show; how a
+  typed place is trimmed; which code is suggested, and that one is found if any will do; how good a
+  swap is; when a suggestion shows, or counts as planned or done; what each job says.
+- Writing the book as JSON and reading it back, including two that earlier releases saved; full
   storage; the local date; and that the sample saves nothing.
 - Two tabs that take turns.
 - Opening with no network, after a first visit. test/opens-offline.mjs tries the built site in a
@@ -119,7 +132,7 @@ possible but wrong isn't noticed.
 
 ## Where the brief was silent
 
-- **Neighbors** stand side by side in one row. Cages that face each other across the aisle aren't.
+- **Neighbors** stand in bays side by side. Cages that face each other across the aisle aren't.
 - **Look-alike codes** have the same length, and differ only by two swapped characters (K14, K41),
   by characters of similar shape (B80, B30), or by one character in three or four.
 - A pair can be **both**, or **neither**. Those get their own headings, and not a guess.
@@ -130,6 +143,12 @@ possible but wrong isn't noticed.
 - A day begins with its first entry, and keeps the floor that it began on. Jobs that are marked done
   during a day apply from the next, so they never alter why a past stray happened. Undoing all of a
   day's entries leaves no day, so those jobs then apply at once.
+- Jobs are listed in an order that can be followed: cages to take away, signs and moves, new names,
+  and then new cages. A renamed cage's jobs go by its old place.
+- If the older route of a pair gives no code, the other's is suggested. If neither does and they're
+  neighbors too, a swap is.
+- The cage-by-cage table and a pair's name put the older route first.
+- A place's characters are counted as Unicode code points, so some emoji count as several.
 - A book that was saved before jobs could wait has its planned floor taken as done.
 - You may turn the page with cages still open, since a route may not run, and you're told how many.
   You can't with a pile. A stray whose van has gone is dropped in its cage, for the next van.
@@ -156,6 +175,8 @@ possible but wrong isn't noticed.
   Send on.
 - **One person counts at a time.** Of two entries made within a few milliseconds in two windows, one
   can be lost.
+- **A release from before you could set out the floor can't read this book,** and sets it aside. Close
+  or reload any tab that still has the older page.
 - **A damaged book is set aside whole,** where only the browser's developer tools can reach it.
 
 ## The code
@@ -166,7 +187,8 @@ The page is all in site/src, with tests and styles beside what they're for.
 |-|-|
 | rules.stet | The brief's rules for counting and closing, as claims. Start here |
 | tally, journal, book | The count, its entries and Undo, and what's saved |
-| floor, codes, round | The cages, their signs, and the walk round them |
+| floor, codes, places, round | The cages, their signs and places, and the walk round them |
+| first_floor | The ten cages that a book begins with, and how older books saved them |
 | mix_ups, summary, remedy, arcs | What the closing page and the plan show |
 | desk | The page's state |
 | app, ui/ | The views |
