@@ -60,8 +60,8 @@ book.stet: prove
 
 Undo turns the page without asking
 desk.stet: check
-- change(it => it.undo())
-+ change(it => if it.turn_page(it.pages()[0]) { none } else { it.undo() })
+- made_on = it.floor()
++ made_on = it.floor(); _ = it.turn_page(it.pages()[0])
 
 Count more opens every cage
 tally.stet: prove
