@@ -53,7 +53,7 @@ To look round first, press **Try a sample**. It leaves your own book alone.
   like no other sign. An empty bay is never suggested, since it may be a doorway. If no swap or code
   will do, Closing says so and points to Floor.
 - **The plan** leaves out the empty columns at either end, except on Floor. It may shorten a long
-  place, which tags and jobs give whole.
+  place, as may Count's heading and its list of cages. Tags and jobs give it whole.
 
 ## The rules
 
