@@ -31,6 +31,17 @@ To look round first, press **Try a sample**. It leaves your own book alone.
   waits here as a job, which names its cage's place and code. **Jobs done** and **Forget these jobs**
   each cover the whole list.
 
+## Starting a cage again
+
+- **Start again** is on Count, beside the strokes, and asks first. Backing out changes nothing.
+- **It wipes what Belongs counted in the cage in hand.** Those strokes go, and the cage's figure and
+  the day's parcels fall by as many. The cage is then open, whatever it was, and you're still at it.
+- **A stray that you dropped off there stays counted,** as a red stroke, so the figure goes back to the
+  number of those, which is usually 0. You're told to skip them. Wiping one would erase a mistake, or
+  leave a stray that Send on would count twice.
+- **It's one entry,** "K14 started again", which one Undo takes back. It leaves the pile, the other
+  cages and the filed pages alone. A cage that holds nothing can't be started again.
+
 ## Setting out the floor
 
 - **Bays.** Each of the two rows has seven, and a bay holds one cage or is empty. A new book and the
@@ -53,7 +64,8 @@ To look round first, press **Try a sample**. It leaves your own book alone.
   like no other sign. An empty bay is never suggested, since it may be a doorway. If no swap or code
   will do, Closing says so and points to Floor.
 - **The plan** leaves out the empty columns at either end, except on Floor. It may shorten a long
-  place, as may Count's heading and its list of cages. Tags and jobs give it whole.
+  place, as may Count's heading and its list of cages. Tags and jobs give it whole. No badge, tick or
+  lock covers any part of a code.
 
 ## The rules
 
