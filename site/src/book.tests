@@ -7,6 +7,9 @@ const first_book: [u8] = embed "golden/first_book.json"
 // The last release with ten fixed cages saved this, with jobs both done and waiting.
 const book_with_jobs: [u8] = embed "golden/book_with_jobs.json"
 
+// The last release without Start again saved this, with one added cage in use and another planned.
+const book_with_added_cages: [u8] = embed "golden/book_with_added_cages.json"
+
 fn day(text: Str) -> Date { Date.parse(text) else panic("not a date") }
 
 test "a day is dated by its first entry, even if the check runs past midnight" {
@@ -70,6 +73,14 @@ test "a book of ten fixed cages loads whole, with its waiting jobs" {
     "Spinney: wheel S25 to bay 1 on the back wall.",
   ]
   expect json.try_decode<Book>(json.encode(book)) == book
+}
+
+test "a book from before a cage could be started again loads whole" {
+  book = json.decode<Book>(book_with_added_cages.utf8_lossy())
+  figures = book.pages().map(it => (it.parcels(), Int(it.strays.size), it.on_pile, it.closed()))
+  expect figures == [(5, 2, 1, 1), (3, 1, 0, 0)] and book.journal().tally.in_cage(:kiln_lane) == 4
+  expect book.jobs() == ["Wharf: set up R21 in bay 7 by the van doors."]
+  expect json.encode(book) == book_with_added_cages.utf8_lossy().replace("\n", "")
 }
 
 test "a filed page loads only with a count for each of the ten cages, and one for the pile" {
