@@ -280,7 +280,7 @@ pub fn Book.turn_page(edit self, agreed: Summary) -> Bool {
 
   // No parcel goes missing in the filing.
   claim if result {
-    @past[0].cages.sum(it => it.in_cage) == (old self).journal().tally.parcels.size
+    @past[0].cages.sum(it => it.in_cage) == (old self).journal().tally.total()
   }
 
   // The earlier pages stay as they were, and one only goes when it would be the thirty-first.

@@ -277,6 +277,7 @@ test "a tab that has fallen behind can't count or stand in a cage that today doe
   for entry in [
     Entry.belongs(added),
     :sent_on(0, added),
+    :started_again(added),
     :stray(Stray { found_in: :harbor, belongs_in: added }),
   ] {
     expect not book.write(entry, day("2027-01-08"))

@@ -15,6 +15,7 @@ type Step =
   | check(Few)
   | close(Few)
   | reopen(Few)
+  | start_again(Few)
   | undo
 
 fn stray_between(from: Few, to: Few) -> Stray? {
@@ -32,6 +33,7 @@ fn entry_for(step: Step, count: Tally) -> Entry? {
     :check(i) => :checked(routes[i])
     :close(i) => :closed(routes[i])
     :reopen(i) => :reopened(routes[i])
+    :start_again(i) => :started_again(routes[i])
     :undo => none
   }
 }

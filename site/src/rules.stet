@@ -9,7 +9,7 @@ pub proof fn a_day_starts_with_every_cage_open_and_empty(route: Route) {
 // The cages' figures and the pile's add up to the number of parcels.
 pub proof fn each_parcel_counts_once(count: Tally, floor: Floor) {
   require count.is_on(floor)
-  claim floor.routes().sum(route => count.in_cage(route)) + count.on_pile() == count.parcels.size
+  claim floor.routes().sum(route => count.in_cage(route)) + count.on_pile() == count.total()
 
   cages_share_out(count.parcels, floor.routes())
 }
@@ -35,6 +35,7 @@ pub proof fn an_entry_is_refused_only_for_a_reason(count: Tally, entry: Entry) {
       and count.parcels[parcel] is :carried(stray) | :delivered(stray)
       and to != stray.found_in
       and to != stray.belongs_in
+    :started_again(route) => any parcel in count.parcels { parcel.cage() == route }
   }
 
   claim count.allows(entry) or count.after(entry) == count
@@ -44,10 +45,17 @@ spec fn is_owed_a_parcel(count: Tally, route: Route) -> Bool {
   any parcel in count.parcels { parcel is :carried(stray) and stray.belongs_in == route }
 }
 
-// Only the big button and a new stray add a parcel, and nothing takes one away.
+// Only the big button and a new stray add a parcel, and only starting again takes any away.
 pub proof fn only_a_new_parcel_adds_to_the_total(before: Tally, entry: Entry) {
   spec is_new = before.allows(entry) and entry is :belongs(_) | :stray(_)
+  spec wiped = if entry is :started_again(route) { counted_in(before, route) } else { 0 }
+  claim before.after(entry).total() == before.total() + Int(is_new) - wiped
   claim before.after(entry).parcels.size == before.parcels.size + Int(is_new)
+}
+
+// The parcels that Belongs has counted in a cage, which leaves out the strays dropped off there.
+spec fn counted_in(count: Tally, route: Route) -> Int {
+  count.parcels.count(it => it == :sorted(route))
 }
 
 pub proof fn a_parcel_that_belongs_stays_in_its_cage(before: Tally, route: Route) {
@@ -103,7 +111,7 @@ pub proof fn sending_on_keeps_the_totals_and_where_each_stray_was_found(
   to: Route,
 ) {
   spec now = before.after(:sent_on(parcel, to))
-  claim now.parcels.size == before.parcels.size
+  claim now.total() == before.total()
   claim now.strays().size == before.strays().size
   claim every i, was in before.parcels {
     now.parcels[i].mistake()?.found_in == was.mistake()?.found_in
@@ -132,7 +140,7 @@ pub proof fn one_entry_can_put_any_stray_right(before: Tally, parcel: Size, righ
     and wrong != right
 
   spec now = before.after(:sent_on(parcel, right.belongs_in))
-  claim now.parcels.size == before.parcels.size and now.parcels[parcel] == :carried(right)
+  claim now.total() == before.total() and now.parcels[parcel] == :carried(right)
 }
 
 pub proof fn checking_closing_and_count_more_move_no_parcel(before: Tally, entry: Entry) {
@@ -184,9 +192,10 @@ pub proof fn count_more_opens_its_own_cage(before: Tally, route: Route) {
 }
 
 // A check that's lost would have the lead count the same parcels again.
-pub proof fn only_count_more_unchecks_a_cage(before: Tally, entry: Entry, route: Route) {
+pub proof fn only_count_more_and_starting_again_uncheck_a_cage(before: Tally, entry: Entry, route: Route) {
   require before.stage(route) != :open
-  claim (before.after(entry).stage(route) == :open) == (entry == :reopened(route))
+  claim (before.after(entry).stage(route) == :open)
+    == (entry == :reopened(route) or (entry == :started_again(route) and before.in_cage(route) > 0))
 }
 
 pub proof fn an_entry_leaves_other_cages_stages_alone(before: Tally, entry: Entry, route: Route) {
@@ -194,7 +203,7 @@ pub proof fn an_entry_leaves_other_cages_stages_alone(before: Tally, entry: Entr
     :belongs(_) | :dropped(_) => false
     :stray(stray) | :miscounted(stray) =>
       before.stage(route) == :closed and (route == stray.found_in or route == stray.belongs_in)
-    :checked(named) | :closed(named) | :reopened(named) => route == named
+    :checked(named) | :closed(named) | :reopened(named) | :started_again(named) => route == named
     :sent_on(parcel, to) => before.stage(route) == :closed
       and (route == to or before.parcels.get(parcel)?.cage() == route)
   }

@@ -42,7 +42,7 @@ pub spec fn Summary.records(self, date: Date, floor: Floor, count: Tally) -> Boo
 
 pub fn Summary.of(date: Date, floor: Floor, count: Tally) -> Summary {
   proved require count.is_on(floor)
-  claim result.cages.sum(it => it.in_cage) + result.on_pile == count.parcels.size
+  claim result.cages.sum(it => it.in_cage) + result.on_pile == count.total()
   claim result.records(date, floor, count)
 
   proof rules.each_parcel_counts_once(count, floor)
@@ -78,7 +78,7 @@ pub proof fn a_page_totals_its_parcels_and_closed_cages(date: Date, floor: Floor
   require count.is_on(floor)
 
   spec page = Summary.of(date, floor, count)
-  claim page.parcels() == count.parcels.size
+  claim page.parcels() == count.total()
   claim page.closed() == floor.routes().count(route => count.stage(route) == :closed)
 }
 

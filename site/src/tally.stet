@@ -5,7 +5,11 @@ import ./floor { Floor, Route }
 pub data Stray { found_in: Route, belongs_in: Route } where found_in != belongs_in
 
 // A parcel is one of these, so it can't be both in a cage and on the carry pile.
-pub type Parcel = sorted(Route) | carried(Stray) | delivered(Stray)
+pub type Parcel =
+  | sorted(Route)
+  | carried(Stray)
+  | delivered(Stray)
+  | wiped  // It no longer counts, but keeps its place so that no stray's number changes.
 
 pub table Stage | label: Str {
   open          | "Open"
@@ -23,6 +27,7 @@ pub type Entry =
   | closed(Route)
   | reopened(Route)
   | sent_on(parcel: Size, to: Route)  // A stray turns out to belong in another cage.
+  | started_again(Route)
 
 pub Entry is Json
 
@@ -32,18 +37,18 @@ pub type Tally { pub readonly parcels: List<Parcel>, stages: Map<Route, Stage> }
     if parcel is :carried(stray) { @stages.get(stray.belongs_in) != Stage.closed }
   }
 
-// The cage that the parcel is in now, which is none while it's on the pile.
+// The cage that the parcel is in now, which is none while it's on the pile or once it's wiped.
 pub fn Parcel.cage(self) -> Route? {
   match self {
     :sorted(route) => route
-    :carried(_) => none
+    :carried(_) | :wiped => none
     :delivered(stray) => stray.belongs_in
   }
 }
 
 pub fn Parcel.mistake(self) -> Stray? {
   match self {
-    :sorted(_) => none
+    :sorted(_) | :wiped => none
     :carried(stray) | :delivered(stray) => stray
   }
 }
@@ -59,6 +64,7 @@ pub fn Entry.is_on(self, floor: Floor) -> Bool {
   match self {
     :belongs(route) | :checked(route) | :closed(route) | :reopened(route) | :sent_on(_, route) =>
       floor.has(route)
+    :started_again(route) => floor.has(route)
     :stray(stray) | :miscounted(stray) => stray.is_on(floor)
     :dropped(_) => true
   }
@@ -71,9 +77,13 @@ pub spec fn Tally.is_on(self, floor: Floor) -> Bool {
       :sorted(route) => floor.has(route)
       :carried(stray) | :delivered(stray) =>
         floor.has(stray.belongs_in) and floor.has(stray.found_in)
+      :wiped => true
     }
   }
 }
+
+// The day's parcels, which the cages' figures and the pile's have to add up to.
+pub spec fn Tally.total(self) -> Int { @parcels.count(it => it != :wiped) }
 
 pub fn Tally.new() -> Tally { Tally { parcels: [], stages: Map() } }
 
@@ -107,6 +117,7 @@ pub fn Tally.allows(self, entry: Entry) -> Bool {
     :sent_on(parcel, to) => @parcels.get(parcel)?.mistake() is some(stray)
       and to != stray.found_in
       and to != stray.belongs_in
+    :started_again(route) => @in_cage(route) > 0
   }
 }
 
@@ -137,6 +148,11 @@ pub fn Tally.apply(edit self, entry: Entry) -> Bool {
       if @parcels[parcel].cage() is some(taken_from) { @reopen(taken_from) }
       @reopen(to)
       @parcels[parcel] = :carried(Stray { ..stray, belongs_in: to })
+    }
+    :started_again(route) => {
+      // A stray that was dropped off here stays, since it's the only record of its mistake.
+      @parcels = @parcels.map(it => if it == :sorted(route) { Parcel.wiped } else { it })
+      @stages[route] = :open
     }
   }
 

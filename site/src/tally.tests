@@ -55,3 +55,27 @@ test "only a stray can be sent on, and not to the cage that it's for or was foun
     expect not count.apply(entry)
   }
 }
+
+test "starting again wipes one cage's count and opens it, and an empty cage can't be" {
+  var count = tally_of([
+    :belongs(:tannery), :belongs(:spinney), :belongs(:tannery), :checked(:tannery),
+    :closed(:tannery), :checked(:spinney),
+  ])
+  expect count.apply(:started_again(:tannery))
+  expect (count.in_cage(:tannery), count.stage(:tannery)) == (0, :open)
+  expect (count.in_cage(:spinney), count.stage(:spinney)) == (1, :checked)
+  expect not count.apply(:started_again(:tannery)) and not count.apply(:miscounted(to_harbor))
+}
+
+test "starting again keeps every stray, dropped off or carried, under its own number" {
+  var count = tally_of([
+    :belongs(:harbor),
+    :stray(to_harbor),
+    :stray(to_harbor),
+    :dropped(1),
+    :started_again(:harbor),
+  ])
+  expect (count.in_cage(:harbor), count.on_pile(), count.strays()) == (1, 1, [to_harbor, to_harbor])
+  expect count.apply(:dropped(2)) and count.apply(:sent_on(1, :spinney))
+  expect (count.in_cage(:harbor), count.waiting_for(:spinney)) == (1, 1)
+}

@@ -19,5 +19,6 @@ pub fn describe(entry: Entry, count: Tally, floor: Floor) -> Text {
       some(stray) => "Stray in {floor.code(stray.found_in)}, sent on to {floor.code(to)}"
       none => panic("only a stray is sent on")
     }
+    :started_again(route) => "{floor.code(route)} started again"
   }
 }
