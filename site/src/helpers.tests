@@ -36,6 +36,11 @@ pub fn take_step(tab: BrowserTab, label: Str) {
   wait(500ms)
 }
 
+pub fn start_again(tab: BrowserTab) {
+  tab.click("Start again")
+  tab.click("Yes, start again")
+}
+
 pub fn go_to(tab: BrowserTab, code: Str) {
   tab.click("Change cage")
   tab.click("Go to {code}")

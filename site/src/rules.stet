@@ -192,7 +192,11 @@ pub proof fn count_more_opens_its_own_cage(before: Tally, route: Route) {
 }
 
 // A check that's lost would have the lead count the same parcels again.
-pub proof fn only_count_more_and_starting_again_uncheck_a_cage(before: Tally, entry: Entry, route: Route) {
+pub proof fn only_count_more_and_starting_again_uncheck_a_cage(
+  before: Tally,
+  entry: Entry,
+  route: Route,
+) {
   require before.stage(route) != :open
   claim (before.after(entry).stage(route) == :open)
     == (entry == :reopened(route) or (entry == :started_again(route) and before.in_cage(route) > 0))

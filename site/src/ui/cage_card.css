@@ -18,15 +18,16 @@
 .total { display: flex; align-items: last baseline; gap: 0.4rem; margin-left: auto; line-height: 1.1; text-align: right }
 .figure { font-size: clamp(3rem, 8dvh, 4.25rem); font-weight: 400; line-height: 1; font-variant-numeric: lining-nums tabular-nums }
 .rows { position: relative; margin-top: 0.25rem }
+.rows :global(.strokes) { width: calc(100% - 4.5rem) }
 .notes { display: flex; justify-content: space-between; gap: 0.5rem; min-height: 1.3em; font-size: 0.85rem; line-height: 1.3 }
 .reminder { color: var(--red) }
 .forward { flex: none }
-.stamp { position: absolute; top: 0.5rem; right: 0.5rem; background: #f5ecd6cc; font-size: 1.1rem }
+.stamp { position: absolute; top: 0.1rem; right: 4.75rem; background: #f5ecd6cc; font-size: 1.1rem }
 .stamp.checked { color: var(--ink) }
 
 .jobs-waiting {
   position: absolute;
-  inset: 0;
+  inset: 0 0 -0.7rem;
   display: flex;
   align-items: center;
   justify-content: center;

@@ -3,6 +3,7 @@ import icons { Icon }
 import ../codes
 import ../desk
 import ./cage_picker { CagePicker }
+import ./start_again { StartAgain }
 import ./strokes { Strokes }
 
 const stroke_rows = 2
@@ -51,6 +52,8 @@ pub view CageCard(on.show_jobs) {
           <b>"{desk.jobs.size.with_noun("job is", "jobs are")} waiting. "</b>
           <u>"See the list"</u>
         </button>
+      } else {
+        <StartAgain dropped_here={@dropped_here}/>
       }
     </div>
     <p class="notes aside">

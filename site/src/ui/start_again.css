@@ -1,0 +1,20 @@
+/* It stands beside the strokes and takes no height, but reaches past them to be tall enough to tap. */
+.start-again {
+  position: absolute;
+  top: 50%;
+  right: 0;
+  display: grid;
+  align-content: center;
+  width: 4rem;
+  height: 2.75rem;
+  translate: 0 -50%;
+}
+
+span { padding: 0.1rem 0.6rem; border: 1px solid; border-radius: 4px; font-size: 0.85rem; line-height: 1; text-align: center }
+.start-again:disabled { opacity: 0.4 }
+.aside { margin-bottom: 0.7rem; line-height: 1.3 }
+
+/* After a slip, a thumb that goes on pressing where Belongs was keeps the count. */
+.answers { display: grid; grid-template: minmax(3.5rem, auto) / 5.5rem 1fr; gap: 0.5rem }
+.answers button { padding: 0.25rem; line-height: 1.15 }
+.answers .danger { background: var(--red) }
