@@ -1,7 +1,7 @@
 // Plays random taps on the page, and on a plain model of README.md that shares none of its code.
 import random
 import test_tabs { BrowserTab, css }
-import ../helpers { go_to, open_phone, take_step, text_of, turn_to }
+import ../helpers { go_to, open_phone, start_again, take_step, text_of, turn_to }
 
 // With only three cages, taps often meet at the same one.
 table Cage | code: Str {
@@ -16,20 +16,22 @@ type Tap =
   | check_and_close(Cage)
   | stray(Cage, belongs_in: Cage, was_counted: Bool)
   | send_on(pick: Int, to: Cage)
+  | start_again(Cage)
   | undo
   | reload
 
 fn random_taps(seed: u64) -> List<Tap> {
   var rng = random.new(seed)
-  List.filled_by(70, _ => {
+  List.filled_by(80, _ => {
     cage = Cage.all[rng.below(3)]
-    match rng.below(14) {
+    match rng.below(16) {
       0..=2 => Tap.big_button(cage)
       3 | 4 => :small_button(cage)
       5 => :check_and_close(cage)
       6..=8 => :stray(cage, Cage.all[rng.below(3)], rng.below(2) == 0)
       9 | 10 => :undo
       11 | 12 => :send_on(rng.below(60), cage)
+      13 | 14 => :start_again(cage)
       else => :reload
     }
   })
@@ -57,6 +59,7 @@ fn Model.play(edit self, tab: BrowserTab, tap: Tap) {
     }
     :stray(cage, belongs_in, was_counted) => @find_stray(tab, cage, belongs_in, was_counted)
     :send_on(pick, to) => @send_on(tab, pick, to)
+    :start_again(cage) => @wipe(tab, cage)
     :undo => if @history.pop() is some(earlier) {
       tab.click("Undo")
       @lines = earlier
@@ -149,6 +152,15 @@ fn Model.send_on(edit self, tab: BrowserTab, pick: Int, to: Cage) {
   @reopen(to)
 }
 
+fn Model.wipe(edit self, tab: BrowserTab, cage: Cage) {
+  stand_at(tab, cage)
+  if @lines[Int(cage)].counted + @lines[Int(cage)].dropped == 0 { return }
+  @begin_entry()
+  start_again(tab)
+  @lines[Int(cage)].counted = 0
+  @lines[Int(cage)].stage = "Open"
+}
+
 fn Model.reopen(edit self, cage: Cage) {
   if @lines[Int(cage)].stage == "Closed" { @lines[Int(cage)].stage = "Checked" }
 }
@@ -162,6 +174,7 @@ fn Model.expect_count_screen(self, tab: BrowserTab) {
   expect text_of(tab, ".figure") == "{here.counted + here.dropped}"
   expect text_of(tab, ".cage-card .stamp") == here.stage.replace("Open", "")
   expect text_of(tab, ".reminder").is_empty() == (here.stage != "Open" or here.dropped == 0)
+  expect tab.is_disabled("Start again") == (here.counted + here.dropped == 0)
   pile = @lines.sum(it => it.owed)
   expect text_of(tab, ".pile-size") == if pile > 0 { "{pile}" } else { "" }
   expect tab.is_disabled("Undo") == @history.is_empty()
