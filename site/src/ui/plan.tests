@@ -1,10 +1,10 @@
 import json
-import test_tabs { BrowserTab, css }
+import test_tabs { BoundingBox, BrowserTab, css }
 import ../book { Book }
 import ../codes
 import ../helpers {
   add_cage, change_on_floor, count_parcels, find_strays, first_route, go_to, take_step, open_phone,
-  text_of, turn_to,
+  start_again, text_of, turn_to,
 }
 
 with test_tabs
@@ -170,4 +170,71 @@ test "on a wide window, a sheet is about as wide as a phone, and in the middle" 
   take_step(tab, "Change cage")
   sheet = tab.bounding_box(css("dialog"))
   expect (sheet.x, sheet.width) == (416.0, 448.0)
+}
+
+// A mark has a rim of paper round it, which its box leaves out.
+fn expect_every_code_clear(tab: BrowserTab, marks: Int) {
+  rimmed = tab.bounding_boxes(css(".stray-plan .mark")).map(it => BoundingBox {
+    x: it.x - 1.0,
+    y: it.y - 1.0,
+    width: it.width + 2.0,
+    height: it.height + 2.0,
+  })
+
+  expect rimmed.size == marks
+  for code in tab.bounding_boxes(css(".stray-plan .code")) {
+    expect not rimmed.any(it => it.overlaps(code))
+  }
+}
+
+test "with seven columns on a small phone, no mark covers a code, and a cage can start again" {
+  set_time_limit(120s)
+  tab = open_phone()
+  add_cage(tab, "L30", "St Ives", "6 on the back wall")
+  add_cage(tab, "X9", "Foundry", "7 on the back wall")
+  add_cage(tab, "R21", "Wharf", "6 by the van doors")
+  add_cage(tab, "P7", "Quarry", "7 by the van doors")
+  tab.click("Jobs done")
+  turn_to(tab, "Count")
+  go_to(tab, "L30")
+  for label in [
+    "Belongs", "Cage checked", "Change cage", "Go to B80", "Cage checked", "Close B80",
+  ] {
+    take_step(tab, label)
+  }
+
+  find_strays(tab, "K14", List.filled(12, "L30") + ["R21"])
+  count_parcels(tab, 1)
+  (width, height) = each((320, 568), (375, 553))
+  tab.resize(width, height)
+  expect_every_code_clear(tab, 4)
+  leaf = tab.bounding_box(css(".leaf"))
+  parts = tab.bounding_boxes(css(".figure, .start-again, .wire, .undo-line > button, .big"))
+  expect parts.size == 18 and tab.bounding_box(css(".counter")).height <= leaf.height
+  for part in parts {
+    expect part.y >= leaf.y and part.y + part.height <= leaf.y + leaf.height
+  }
+
+  start_again(tab)
+  expect text_of(tab, ".figure, .undo-line .last") == "0 | No. 19 K14 started again"
+}
+
+test "no mark covers a code on any screen, with five columns or seven" {
+  set_time_limit(120s)
+  has_fourteen = each(false, true)
+  tab = if has_fourteen { plan_fourteen_cages() } else { open_phone() }
+  if has_fourteen { tab.click("Jobs done") }
+  turn_to(tab, "Count")
+  find_strays(tab, "K14", ["B80", "S25"] + List.filled(10, "M6"))
+  for code in ["B80", "S25", "M6"] {
+    go_to(tab, code)
+    take_step(tab, "Cage checked")
+  }
+
+  for (width, height) in [
+    (320, 520), (320, 740), (390, 740), (430, 660), (512, 681), (667, 330), (900, 700), (1280, 900),
+  ] {
+    tab.resize(width, height)
+    expect_every_code_clear(tab, 6)
+  }
 }
