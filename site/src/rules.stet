@@ -143,6 +143,41 @@ pub proof fn one_entry_can_put_any_stray_right(before: Tally, parcel: Size, righ
   claim now.total() == before.total() and now.parcels[parcel] == :carried(right)
 }
 
+// All that's left in the cage is the strays that were dropped off there.
+pub proof fn starting_again_wipes_the_count_and_opens_the_cage(before: Tally, route: Route) {
+  require before.in_cage(route) > 0
+
+  spec now = before.after(:started_again(route))
+  claim now.in_cage(route)
+    == before.parcels.count(it => it is :delivered(stray) and stray.belongs_in == route)
+  claim before.total() - now.total() == before.in_cage(route) - now.in_cage(route)
+  claim now.stage(route) == :open
+}
+
+// Recounting one cage mustn't cost her another's count, a tag on the pile or the record of a stray.
+pub proof fn starting_again_loses_nothing_else(before: Tally, route: Route, other: Route) {
+  require other != route
+
+  spec now = before.after(:started_again(route))
+  claim now.in_cage(other) == before.in_cage(other) and now.stage(other) == before.stage(other)
+  claim now.on_pile() == before.on_pile() and now.strays() == before.strays()
+  claim every i, was in before.parcels { was == :sorted(route) or now.parcels[i] == was }
+
+  alike_in_strays(before.parcels, now.parcels)
+}
+
+proof fn alike_in_strays(was: [Parcel], now: [Parcel]) {
+  require was.size == now.size
+  require every i, parcel in was {
+    now[i] == parcel or (parcel is :sorted(_) and now[i] == :wiped)
+  }
+
+  claim now.count(it => it is :carried(_)) == was.count(it => it is :carried(_))
+  claim now.filter_map(it => it.mistake()) == was.filter_map(it => it.mistake())
+
+  if not was.is_empty() { alike_in_strays(was[..was.size - 1], now[..now.size - 1]) }
+}
+
 pub proof fn checking_closing_and_count_more_move_no_parcel(before: Tally, entry: Entry) {
   require entry is :checked(_) | :closed(_) | :reopened(_)
   claim before.after(entry).parcels == before.parcels
