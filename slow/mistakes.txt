@@ -167,3 +167,33 @@ An undone entry is named by a floor that may not have its cage
 desk.stet: test site/src/ui/cage_form.tests
 - made_on = it.floor()
 + made_on = it.plan()
+
+Starting again wipes the strays that were dropped off
+tally.stet: prove
+- if it == :sorted(route) { Parcel.wiped }
++ if it.cage() == route { Parcel.wiped }
+
+Starting again wipes every cage
+tally.stet: prove
+- if it == :sorted(route) { Parcel.wiped }
++ if it is :sorted(_) { Parcel.wiped }
+
+A cage that holds nothing can be started again
+tally.stet: prove
+- @in_cage(route) > 0
++ @in_cage(route) >= 0
+
+Start again wipes the first cage, and not the one in hand
+ui/start_again.stet: test site/src/ui/counter.tests
+- :started_again(route)
++ :started_again(if route == desk.cage { :kiln_lane } else { route })
+
+The question stays open for whichever cage another tab walks to
+ui/start_again.stet: test site/src/ui/start_again.tests
+- @asked_about == desk.cage
++ @asked_about is not none
+
+A badge sinks onto its cage's code
+ui/stray_plan.css: test site/src/ui/plan.tests
+- bottom: 1.25px
++ bottom: -4px
