@@ -72,7 +72,8 @@ To look round first, press **Try a sample**. It leaves your own book alone.
 These are proved, for every state and every entry.
 
 - **Each parcel counts once.** The cages' figures and the pile's add up to the number of parcels.
-  Only Belongs and a new stray add one. A drop-off, a corrected miscount or sending on just moves one.
+  Only Belongs and a new stray add one, and only Start again takes any away. A drop-off, a corrected
+  miscount or sending on just moves one.
 - **Every parcel is in, or bound for, a cage on its own day's floor.** An entry that names any other
   cage is refused.
 - **Delivering a stray never erases the mistake.** No entry changes where a stray was found, and
@@ -81,12 +82,16 @@ These are proved, for every state and every entry.
   as many parcels and strays as before. It reopens the new cage and any that the parcel is taken out
   of, and no others. They stay checked. Any of today's strays can go to any of today's cages, except
   the one that it's already for and the one that it was found in.
+- **Starting a cage again** leaves it open, holding just the strays that were dropped off there, and
+  the day's parcels fall by as many as its figure does. It changes no other cage's figure or state,
+  no stray and nothing on the pile. Any of today's cages can be started again unless it holds nothing.
 - **A cage closes only when it's checked and nothing on the pile belongs in it,** and then it always
   can. No closed cage ever has a parcel on the pile.
 - **A later stray reopens** the cage that it belongs in and the one that it was found in, and no
   others. They stay checked.
-- **Only Count more unchecks a cage,** and only its own. Checking, closing and Count more move no
-  parcel and touch no other cage. Belongs and a drop-off never check, uncheck, close or reopen one.
+- **Only Count more and Start again uncheck a cage,** and only their own. Checking, closing and Count
+  more move no parcel and touch no other cage. Belongs and a drop-off never check, uncheck, close or
+  reopen one.
 - **Undo reverses one whole entry.** An entry and then Undo leave the book exactly as it was. An entry
   that's refused changes nothing.
 - **The big button's next step is one that can be taken.** It drops off only this cage's strays, and
@@ -125,15 +130,16 @@ are about calls that return. None stops the page's own code from replacing the w
 These are only tested:
 
 - All that the screens draw, and what their buttons ask of the book, including which page a turn was
-  agreed for. Random rounds are played on the page and on a plain model, which have to agree.
-- That every code and place fits its cage, and fourteen cages a small screen. That depends on the
-  font, and no phone's own has been tried.
+  agreed for, and that Start again asks first and names the cage in hand. Random rounds are played on
+  the page and on a plain model, which have to agree.
+- That every code and place fits its cage, and fourteen cages a small screen, and that no badge, tick
+  or lock covers a code. That depends on the font, and no phone's own has been tried.
 - Which characters have similar shapes; the order of the round and of the tags; the list of
   dropped strays; the totals by cause and on earlier pages; which strays Floor's arcs show; how a
   typed place is trimmed; which code is suggested, and that one is found if any will do; how good a
   swap is; when a suggestion shows, or counts as planned or done; what each job says.
-- Writing the book as JSON and reading it back, including two that earlier releases saved; full
-  storage; the local date; and that the sample saves nothing.
+- Writing the book as JSON and reading it back, which Undo after a reload relies on, including three
+  that earlier releases saved; full storage; the local date; and that the sample saves nothing.
 - Two tabs that take turns.
 - Opening with no network, after a first visit. test/opens-offline.mjs tries the built site in a
   restarted Chromium, with its server stopped.
@@ -168,6 +174,8 @@ possible but wrong isn't noticed.
   planning a job, Jobs done or Forget these jobs.
 - If another tab changes the page while you're being asked about turning it, it isn't turned. You're
   told so, and can ask again.
+- A cage that holds only dropped-off strays can be started again. That opens it, and wipes nothing.
+- The question about starting again goes if another tab empties the cage or walks to a different one.
 - A page that's still open after midnight says so, and takes entries until you turn it.
 - If the book can't be saved, the count goes on and the page says so. It tries again every two
   seconds, and meanwhile has the browser ask before you leave. A phone may still close it unasked.
@@ -183,12 +191,14 @@ possible but wrong isn't noticed.
     at the cage.
   - You press Belongs, see that it's a stray, and tap its cage without an Undo first. Only a checked
     cage asks whether you'd counted it.
+  - You start a cage again, and tap the plan for a stray that's already on the pile.
 - **At an open cage, a tap on the plan is always a new stray.** For one that you dropped there, use
   Send on.
 - **One person counts at a time.** Of two entries made within a few milliseconds in two windows, one
   can be lost.
-- **A release from before you could set out the floor can't read this book,** and sets it aside. Close
-  or reload any tab that still has the older page.
+- **A release from before you could set out the floor can't read this book,** and sets it aside. So
+  does one from before Start again, if today's page has that entry. Close or reload any tab that still
+  has the older page.
 - **A damaged book is set aside whole,** where only the browser's developer tools can reach it.
 
 ## The code
@@ -209,5 +219,7 @@ It uses Stet's look, tabs, dialogs, toasts, icons and data table. It leaves out 
 
 - extra/undo keeps copies in memory, and this Undo has to outlast a reload and name its entry.
 - A toast for each entry would be in the way of the count, so the last entry has a line of its own.
+- Start again asks in a sheet, and not by dialog.confirm, so that its question follows the book and
+  "Keep the count" lies where Belongs was.
 - extra/sortable shifts every item between two places, where a swap moves only two heavy cages.
 - Shortcuts need a keyboard, and this is for one thumb.
