@@ -69,7 +69,8 @@ To look round first, press **Try a sample**. It leaves your own book alone.
 
 ## The rules
 
-These are proved, for every state and every entry.
+These are proved of the book, whatever is in it. The book knows only what you enter, so a parcel
+that's entered twice counts as two (see Limits). A closed cage that *reopens* goes back to checked.
 
 - **Each parcel counts once.** The cages' figures and the pile's add up to the number of parcels.
   Only Belongs and a new stray add one, and only Start again takes any away. A drop-off, a corrected
@@ -80,15 +81,15 @@ These are proved, for every state and every entry.
   only sending it on changes where it belongs.
 - **Sending a stray on** puts it on the pile for its new cage, and touches no other parcel. There are
   as many parcels and strays as before. It reopens the new cage and any that the parcel is taken out
-  of, and no others. They stay checked. Any of today's strays can go to any of today's cages, except
-  the one that it's already for and the one that it was found in.
+  of, and no others. Any of today's strays can go to any of today's cages, except the one that it's
+  already for and the one that it was found in.
 - **Starting a cage again** leaves it open, holding just the strays that were dropped off there, and
   the day's parcels fall by as many as its figure does. It changes no other cage's figure or state,
   no stray and nothing on the pile. Any of today's cages can be started again unless it holds nothing.
 - **A cage closes only when it's checked and nothing on the pile belongs in it,** and then it always
-  can. No closed cage ever has a parcel on the pile.
+  can. Nothing on the pile is ever for a closed cage.
 - **A later stray reopens** the cage that it belongs in and the one that it was found in, and no
-  others. They stay checked.
+  others.
 - **Only Count more and Start again uncheck a cage,** and only their own. Checking, closing and Count
   more move no parcel and touch no other cage. Belongs and a drop-off never check, uncheck, close or
   reopen one.
@@ -97,35 +98,40 @@ These are proved, for every state and every entry.
 - **The big button's next step is one that can be taken.** It drops off only this cage's strays, and
   leads to the closing page just when all of that day's cages are closed. Every stray has one tag.
 - **Every stray is in exactly one mix-up,** each mix-up has the right count, and the worst is first.
-  Its cause follows the definitions of neighbors and look-alikes below. A page has no count for a
-  pair just when one of them wasn't on its floor.
+  Its cause follows the definitions of neighbors and look-alikes below. An earlier page has a count
+  for the pair unless one of the two cages wasn't on that day's floor.
 - **Turning the page files the whole day:** its date, its floor, its strays, and each cage's figure
-  and state. It's refused just when a parcel is on the pile, or the open page isn't the one that was
-  agreed to. That it always asks first is proved too, by Stet's experimental model of a page.
-- **Filed pages stay as they were.** No entry, Undo or change to the floor touches them, and a turn
-  keeps the newest 29 in order, behind the new one.
+  and state. It's refused only if the day has no entry, a parcel is on the pile, or the closing page
+  has changed since you were asked. That it always asks first is proved too, though Stet's proofs
+  about a page's buttons are experimental.
+- **The last 30 filed pages stay as they were,** in order. No entry, Undo or change to the floor
+  touches them. Once there are 30, each turn drops the oldest.
 - **A day begins on the floor last marked done,** and keeps that and its date for as long as it has an
   entry. No change to the floor alters a day that has begun. Only Jobs done changes the floor last
   marked done. It takes the whole plan, and is refused just when that has fewer than two cages.
-- **The cage in hand is always on the floor in force.** It's the first of the walk if the one that you
-  were at has gone, and after a turn, even if Jobs done then puts another cage there.
-- **Jobs wait.** A planned change is added to the plan and touches no other cage, and no entry, Undo or
-  turn changes that. There are jobs just when the plan differs from the floor last marked done, and
-  forgetting them puts it back to that floor.
+- **The cage in hand is always on today's floor.** After a turn, or if your cage has gone, you're put
+  at the first cage of the walk. If you're waiting there to begin a day, and Jobs done makes another
+  cage first, you're put at that one.
+- **Jobs wait.** A planned change alters only the cages that it names, and no entry, Undo or turn
+  alters the plan. Forgetting the jobs puts it back to the floor last marked done. The list of jobs is
+  empty just when those two are the same. That it lists every change is only tested.
 - **A new route never inherits another's strays.** It's on none of the book's earlier floors, and none
   of its pages' strays names it. A cage that's moved, renamed or given another code stays the same route.
-- **A day's saved entries always replay** to the same count.
+- **A day's entries always give the same count when they're gone through again,** as they are on a
+  reload. That the browser saves them and gives them back is only tested.
 - **No two cages on a floor share a bay, a code or a place.** A change with a well-formed code and place
   is refused just when it would break that, or names a cage that isn't on the plan. It then changes
   nothing.
-- **A suggested swap** is between two cages and parts the pair. Neighbors go without a remedy only if
-  there's no third cage. A suggested code is for one of the pair and looks like no other sign.
+- **A suggestion takes away a cause.** A swap leaves the pair no longer side by side, though it may
+  put another confused pair together. A new code is for one of the pair, and looks like no other sign
+  on the plan. One or the other can always be found for neighbors, if the plan has a third cage.
 
 ### Where the proofs stop
 
-They cover the book and what's worked out from it, and not the browser or the screens. Making an
-entry, undoing one, turning the page and adding up a page are proved never to panic. Other claims
-are about calls that return. None stops the page's own code from replacing the whole book.
+They cover the book and what's worked out from it, and not the browser or the screens. The book is
+proved never to stop with an error while it makes an entry, undoes one, turns the page or adds one
+up. The other rules hold provided that no such error happens. No proof stops a fault in the screens
+from replacing the whole book.
 
 These are only tested:
 
@@ -145,8 +151,8 @@ These are only tested:
   restarted Chromium, with its server stopped.
 
 A saved book is checked at run time, as it loads. If its floors or today's entries break a rule, or a
-filed page has a missing or impossible figure, it's set aside and the page says so. A figure that's
-possible but wrong isn't noticed.
+filed page has a figure that's missing, negative or too large to add up, it's set aside and the page
+says so. Any other wrong figure on a filed page isn't noticed.
 
 ## Where the brief was silent
 
