@@ -10,6 +10,11 @@ const book_with_jobs: [u8] = embed "golden/book_with_jobs.json"
 // The last release without Start again saved this, with one added cage in use and another planned.
 const book_with_added_cages: [u8] = embed "golden/book_with_added_cages.json"
 
+// The last release that listed a miscount where it was first counted saved this. Today and the
+// filed page each have a cage that was started again, two strays for B80, and then two miscounts
+// for K41.
+const book_with_a_tie: [u8] = embed "golden/book_with_a_tie.json"
+
 fn day(text: Str) -> Date { Date.parse(text) else panic("not a date") }
 
 test "a day is dated by its first entry, even if the check runs past midnight" {
@@ -81,6 +86,22 @@ test "a book from before a cage could be started again loads whole" {
   expect figures == [(5, 2, 1, 1), (3, 1, 0, 0)] and book.journal().tally.in_cage(:kiln_lane) == 4
   expect book.jobs() == ["Wharf: set up R21 in bay 7 by the van doors."]
   expect json.encode(book) == book_with_added_cages.utf8_lossy().replace("\n", "")
+}
+
+test "a book with miscounts loads whole, its filed page keeps its order, and Undo works on it" {
+  var book = json.decode<Book>(book_with_a_tie.utf8_lossy())
+  figures = book.pages().map(it => (it.parcels(), Int(it.strays.size), it.on_pile, it.closed()))
+  expect figures == [(7, 4, 2, 0), (7, 4, 0, 0)] and book.jobs().size == 1
+  expect book.past[0].strays.map(it => it.belongs_in)
+    == [:kingsway, :kingsway, :bell_hill, :bell_hill]
+  expect json.encode(book) == book_with_a_tie.utf8_lossy().replace("\n", "")
+
+  // Each time, this is what K14, K41 and B80 hold, and what's on the pile.
+  for expected in [[3, 1, 1, 2], [3, 0, 1, 3], [3, 0, 0, 4], [4, 0, 0, 3], [5, 0, 0, 2]] {
+    count = copy book.journal().tally
+    held = [Route.kiln_lane, :kingsway, :bell_hill].map(it => count.in_cage(it))
+    expect held + [count.on_pile()] == expected and book.undo() is not none
+  }
 }
 
 test "a filed page loads only with a count for each of the ten cages, and one for the pile" {
