@@ -1,4 +1,4 @@
-import test_tabs { BrowserTab, css, open_tab, wait }
+import test_tabs { BoundingBox, BrowserTab, css, open_tab, wait }
 import ./codes { Code }
 import ./floor { Cage, Floor, Route }
 import ./tally { Stray }
@@ -28,6 +28,23 @@ pub fn text_of(tab: BrowserTab, selector: Str) -> Text { tab.texts(css(selector)
 
 pub fn count_parcels(tab: BrowserTab, parcels: Int) {
   for _ in 0..parcels { tab.click("Belongs") }
+}
+
+// The points just inside a button's corners, beginning with the top right.
+pub fn corners(box: BoundingBox) -> List<(F64, F64)> {
+  (left, right) = (box.x + 4.0, box.x + box.width - 4.0)
+  (top, bottom) = (box.y + 4.0, box.y + box.height - 4.0)
+  [(right, top), (left, top), (left, bottom), (right, bottom)]
+}
+
+// Presses whatever is at a point of the screen, as a thumb does when her eyes are on the parcels.
+pub fn tap_at(tab: BrowserTab, point: (F64, F64), times: Int = 1) {
+  for _ in 0..times {
+    tab.point_at(css("html"), point.0, point.1)
+    tab.pointer_down()
+    tab.pointer_up()
+    wait(700ms)
+  }
 }
 
 // Presses the big button, and pauses as a person would before the next press.

@@ -1,5 +1,5 @@
 import test_tabs { BrowserTab, css, open_blank_tab, wait }
-import ../helpers { turn_to }
+import ../helpers { corners, tap_at, text_of, turn_to }
 
 with test_tabs
 
@@ -48,4 +48,41 @@ test "the banners are just those that apply, in every combination" {
     (is_next_day and not is_in_sample, "An earlier day’s page is still open. Finish it"),
   ]
   expect tab.texts(css(".banner")).join(" ") == banners.filter(it => it.0).map(it => it.1).join(" ")
+}
+
+test "a thumb that goes on counting past midnight loses nothing" {
+  set_time_limit(120s)
+  (width, height) = each((375, 553), (320, 568), (1024, 768))
+  tab = open_an_hour_before_midnight()
+  tab.resize(width, height)
+  spots = corners(tab.bounding_box("Belongs"))
+  for spot in spots { tap_at(tab, spot, times: 5) }
+  wait(61m)
+  tap_at(tab, spots[0], times: 10)
+  expect text_of(tab, ".figure, .undo-line p") == "30 | No. 30 1 counted in K14"
+  for spot in spots[1..] { tap_at(tab, spot, times: 2) }
+  expect text_of(tab, ".figure, .undo-line p") == "36 | No. 36 1 counted in K14"
+  tab.click("Finish it")
+  expect text_of(tab, ".figures dd") == "36 | 0 | 0 | 0/10"
+}
+
+test "a thumb that goes on counting while two warnings come and one goes loses nothing" {
+  set_time_limit(120s)
+  tab = open_an_hour_before_midnight()
+  tab.resize(320, 568)
+  wait(58m)
+  spot = corners(tab.bounding_box("Belongs"))[0]
+  tap_at(tab, spot, times: 20)
+  tab.set_storage_full(true)
+  tap_at(tab, spot, times: 5)
+  wait(3m)
+  tap_at(tab, spot, times: 5)
+  expect tab.count(css(".banner")) == 2
+  tab.set_storage_full(false)
+  wait(3s)
+  expect text_of(tab, ".banner") == "An earlier day’s page is still open. Finish it"
+  tap_at(tab, spot, times: 5)
+  expect text_of(tab, ".figure") == "35" and text_of(tab, ".pile-size") == ""
+  tab.reload()
+  expect text_of(tab, ".figure") == "35"
 }
