@@ -1,5 +1,7 @@
 import test_tabs { css, open_blank_tab }
-import ./helpers { confuse, count_parcels, go_to, open_phone, take_step, text_of, turn_to }
+import ./helpers {
+  confuse, count_parcels, go_to, on_every_screen, open_phone, take_step, text_of, turn_to,
+}
 
 with test_tabs
 
@@ -188,6 +190,41 @@ test "the big button is always in view, and on an upright phone so is every butt
       }
     }
   }
+}
+
+type Note = reminder | undone | prompt
+
+test "nothing that Count says as she goes along moves the plan or the big button" {
+  set_time_limit(120s)
+  note = each(Note.all)
+  tab = open_phone()
+  buttons = css(".stray-plan button, .controls button, .undo-line > button")
+  at_first = on_every_screen(tab, () => tab.bounding_boxes(buttons))
+  tab.resize(390, 740)
+  match note {
+    :reminder => {
+      confuse(tab, "M6", "K14", 1)
+      turn_to(tab, "Count")
+      go_to(tab, "K14")
+      count_parcels(tab, 100)
+      expect text_of(tab, ".notes span")
+        == "Skip the 1 dropped off: already counted. | 100 brought forward"
+    }
+    :undone => {
+      tab.click("Belongs in S25")
+      turn_to(tab, "Carry")
+      for (from, to) in [("S25", "S52"), ("S52", "B80")] {
+        take_step(tab, "Send on parcel 1, for {from}, found in K14")
+        take_step(tab, "Send to {to}")
+      }
+
+      turn_to(tab, "Count")
+      tab.click("Undo")
+    }
+    :prompt => tab.click("Belongs in K14")
+  }
+
+  expect on_every_screen(tab, () => tab.bounding_boxes(buttons)) == at_first
 }
 
 test "random use never breaks the page" {

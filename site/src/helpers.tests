@@ -24,6 +24,20 @@ pub fn open_phone(browser: Str = "tab") -> BrowserTab {
   tab
 }
 
+// Upright phones, sideways ones, and screens on which the book lies open.
+pub const screens: List<(Int, Int)> = [
+  (320, 520), (320, 568), (375, 553), (390, 664), (430, 800), (500, 900), (568, 300), (667, 330),
+  (844, 390), (899, 700), (900, 400), (1024, 768), (1280, 800), (2560, 1440),
+]
+
+// Measures something at each of those sizes.
+pub fn on_every_screen<T: Owned>(tab: BrowserTab, measure: fn() -> T) -> List<T> {
+  screens.map(((width, height)) => {
+    tab.resize(width, height)
+    measure()
+  })
+}
+
 pub fn text_of(tab: BrowserTab, selector: Str) -> Text { tab.texts(css(selector)).join(" | ") }
 
 pub fn count_parcels(tab: BrowserTab, parcels: Int) {

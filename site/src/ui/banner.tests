@@ -1,5 +1,5 @@
-import test_tabs { BrowserTab, css, open_blank_tab, wait }
-import ../helpers { corners, tap_at, text_of, turn_to }
+import test_tabs { BoundingBox, BrowserTab, css, open_blank_tab, wait }
+import ../helpers { corners, on_every_screen, tap_at, text_of, turn_to }
 
 with test_tabs
 
@@ -85,4 +85,49 @@ test "a thumb that goes on counting while two warnings come and one goes loses n
   expect text_of(tab, ".figure") == "35" and text_of(tab, ".pile-size") == ""
   tab.reload()
   expect text_of(tab, ".figure") == "35"
+}
+
+// Each warning is whole and uppermost, and the buttons that count are clear of them all.
+fn expect_legible_warnings(tab: BrowserTab) {
+  if tab.count(css(".banner")) == 0 { return }
+  expect not tab.overflows_horizontally(css("html, .banner"))
+  buttons = tab.bounding_boxes(css(".start-again, .bay button, .controls button"))
+  for i, warning in tab.bounding_boxes(css(".banner")) {
+    expect warning.y >= 0.0 and not buttons.any(it => it.overlaps(warning))
+    for y in [1.0, warning.height - 1.0] {
+      tab.point_at(css(".banner:nth-of-type({i + 1})"), warning.width / 2.0, y)
+    }
+  }
+}
+
+fn places_of_buttons(tab: BrowserTab) -> List<List<BoundingBox>> {
+  on_every_screen(tab, () => {
+    expect_legible_warnings(tab)
+    tab.bounding_boxes(css(".counter button:not(.link), .index"))
+  })
+}
+
+test "no warning moves a button of the count, alone or with others, on any screen" {
+  set_time_limit(120s)
+  (is_full, is_damaged) = (each(false, true), each(false, true))
+  tab = open_an_hour_before_midnight()
+  unwarned = places_of_buttons(tab)
+  if is_damaged {
+    tab.store(:unsent, "daybook", "smudged")
+    tab.reload()
+    expect tab.count(css(".banner")) == 1 and places_of_buttons(tab) == unwarned
+  }
+
+  wait(55m)
+  tab.set_storage_full(is_full)
+  tab.click("Belongs")
+  expect places_of_buttons(tab) == unwarned
+  wait(6m)
+  expect tab.count(css(".banner")) == 1 + Int(is_full) + Int(is_full and is_damaged)
+  expect places_of_buttons(tab) == unwarned
+  tab.click(css("[role=tab]", text: "Floor"))
+  tab.click("Open the sample book")
+  tab.resize(390, 740)
+  turn_to(tab, "Count")
+  expect tab.is_visible("Back to my book") and places_of_buttons(tab) == unwarned
 }
