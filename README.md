@@ -31,6 +31,12 @@ To look round first, press **Try a sample**. It leaves your own book alone.
   waits here as a job, which names its cage's place and code. **Jobs done** and **Forget these jobs**
   each cover the whole list.
 
+## Tapping without looking
+
+- **Warnings lie over the page's title,** so none moves or covers the big button, the plan or Undo.
+  On a phone, two at once cover the date as well, and three reach the top of the cage's sign.
+- **Count's own notes keep their height.** One that's too long for its line is shortened.
+
 ## Starting a cage again
 
 - **Start again** is on Count, beside the strokes, and asks first. Backing out changes nothing.

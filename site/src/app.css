@@ -9,9 +9,10 @@
 }
 
 header {
-  display: flex;
+  position: relative;
+  display: grid;
+  grid-template-columns: 1fr auto;
   align-items: baseline;
-  justify-content: space-between;
   margin: 0 0.875rem;
   padding: 0.45rem 0 0.15rem;
   border-bottom: 3px double var(--red);
@@ -24,6 +25,10 @@ h1 {
   letter-spacing: 0.16em;
   text-transform: uppercase;
 }
+
+/* A warning lies over the title, and on a phone several cover the date too, so that none moves anything. */
+.warnings { position: absolute; z-index: 1; grid-column: 1 / 2; inset: 0 0.4rem auto -0.875rem; display: grid; min-height: 100% }
+.daybook:not(.spread) .warnings:has(> :global(:nth-child(2))) { grid-column: 1 / 3; right: -0.875rem }
 
 main { display: grid; flex: 1; grid-template: minmax(0, 1fr) auto / minmax(0, 1fr); min-height: 0 }
 .leaf { position: relative; margin: 0; padding: 0; overflow-y: auto; scroll-padding-bottom: 5rem; scrollbar-width: thin; scrollbar-color: var(--rule) transparent }
@@ -66,6 +71,7 @@ main { display: grid; flex: 1; grid-template: minmax(0, 1fr) auto / minmax(0, 1f
 
 .spread { max-width: 62rem; height: min(100dvh - 2rem, 56rem); margin-top: max(1.5rem, 50dvh - 28rem); border-radius: 10px 10px 0 0 }
 .spread header { margin-inline: 1.875rem; padding-top: 0.9rem }
+.spread .warnings { left: 0 }
 .spread main { grid-template-columns: repeat(2, minmax(0, 1fr)) }
 .spread .leaf { padding: 0.5rem 1rem; box-shadow: inset 1.25rem 0 1.25rem -1.25rem #6b4e1c66 }
 .spread .left-page { padding-bottom: 0; box-shadow: inset -1.25rem 0 1.25rem -1.25rem #6b4e1c66 }

@@ -58,8 +58,8 @@ view Page() {
       <p class="aside">
         if desk.daybook.today is some(day) { {locale.date(day.date)} } else { "A fresh page" }
       </p>
+      <div class="warnings"><Banner on.finish={finish()}/></div>
     </header>
-    <Banner on.finish={finish()}/>
     <main>
       if @is_spread {
         <div class="leaf left-page"><Counter on.finish={finish()} on.show_jobs={show_jobs()}/></div>

@@ -1,5 +1,5 @@
 import test_tabs { BoundingBox, BrowserTab, css, open_blank_tab, wait }
-import ../helpers { corners, on_every_screen, tap_at, text_of, turn_to }
+import ../helpers { corners, go_to, on_every_screen, tap_at, text_of, turn_to }
 
 with test_tabs
 
@@ -108,7 +108,7 @@ fn places_of_buttons(tab: BrowserTab) -> List<List<BoundingBox>> {
 }
 
 test "no warning moves a button of the count, alone or with others, on any screen" {
-  set_time_limit(120s)
+  set_time_limit(5m)
   (is_full, is_damaged) = (each(false, true), each(false, true))
   tab = open_an_hour_before_midnight()
   unwarned = places_of_buttons(tab)
@@ -129,5 +129,6 @@ test "no warning moves a button of the count, alone or with others, on any scree
   tab.click("Open the sample book")
   tab.resize(390, 740)
   turn_to(tab, "Count")
+  go_to(tab, "K14")
   expect tab.is_visible("Back to my book") and places_of_buttons(tab) == unwarned
 }

@@ -19,8 +19,9 @@
 .figure { font-size: clamp(3rem, 8dvh, 4.25rem); font-weight: 400; line-height: 1; font-variant-numeric: lining-nums tabular-nums }
 .rows { position: relative; margin-top: 0.25rem }
 .rows :global(.strokes) { width: calc(100% - 4.5rem) }
-.notes { display: flex; justify-content: space-between; gap: 0.5rem; min-height: 1.3em; font-size: 0.85rem; line-height: 1.3 }
-.reminder { color: var(--red) }
+.notes { display: flex; justify-content: space-between; gap: 0.5rem; height: 1.105rem; font-size: 0.85rem; line-height: 1.105rem }
+.notes:has(.forward) { font-size: min(0.85rem, 3.4vw) }
+.reminder { overflow: hidden; color: var(--red); white-space: nowrap; text-overflow: ellipsis }
 .forward { flex: none }
 .stamp { position: absolute; top: 0.1rem; right: 4.75rem; background: #f5ecd6cc; font-size: 1.1rem }
 .stamp.checked { color: var(--ink) }

@@ -1,3 +1,4 @@
+/* The big button gets the height that's left, so nothing above it may grow with what it says. */
 .counter {
   display: flex;
   flex-direction: column;

@@ -1,4 +1,4 @@
-.prompt { margin-block: -0.25rem 0.65rem; font-size: 0.9rem; line-height: 1.2; text-align: center }
+.prompt { height: 1.2em; margin-block: -0.25rem 0.65rem; font-size: 0.9rem; line-height: 1.2; text-align: center }
 .prompt b { color: var(--red); font-weight: 400 }
 button.plain { display: block }
 button.plain:active { scale: 0.94 }
