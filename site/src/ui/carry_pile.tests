@@ -1,5 +1,7 @@
 import test_tabs { css, wait }
-import ../helpers { count_parcels, find_strays, go_to, open_phone, text_of, turn_to }
+import ../helpers {
+  corners, count_parcels, find_strays, go_to, open_phone, tap_at, text_of, turn_to,
+}
 
 with test_tabs
 
@@ -50,4 +52,24 @@ test "a double tap drops one parcel, and Undo puts it back on the pile" {
   tab.click("Undo")
   expect text_of(tab, ".pile-size") == "2" and text_of(tab, ".undo-line del") == "Dropped off at M6"
   expect text_of(tab, ".undo-line .last") == "No. 2 Stray in K14, for M6"
+}
+
+test "after a drop-off, a tap where the next Drop off was drops that parcel" {
+  set_time_limit(120s)
+  (width, height) = each((390, 664), (1280, 800))
+  pause = each(2100ms, 500ms, 1m)
+  tab = open_phone()
+  tab.resize(width, height)
+  find_strays(tab, "K14", ["M6", "N6", "T29"])
+  carry = css("[role=tab]:has(.pile-size)")
+  tab.click(carry)
+  spot = corners(tab.bounding_box("Drop off parcel 2 at N6"))[0]
+  tab.click("Drop off parcel 1 at M6")
+  wait(pause)
+  tap_at(tab, spot)
+  expect text_of(tab, ".undo-line .last") == "No. 5 Dropped off at N6"
+  expect text_of(tab, ".pile-size") == "1" and text_of(tab, ".tag:has(button) b") == "T29"
+  tab.click("Floor")
+  tab.click(carry)
+  expect text_of(tab, ".tag b") == "T29" and text_of(tab, ".dropped b") == "M6 | N6"
 }
