@@ -1,6 +1,7 @@
+import random
 import test_tabs { css, wait }
 import ../helpers {
-  corners, count_parcels, find_strays, go_to, open_phone, tap_at, text_of, turn_to,
+  corners, count_parcels, find_strays, go_to, open_phone, take_step, tap_at, text_of, turn_to,
 }
 
 with test_tabs
@@ -72,4 +73,54 @@ test "after a drop-off, a tap where the next Drop off was drops that parcel" {
   tab.click("Floor")
   tab.click(carry)
   expect text_of(tab, ".tag b") == "T29" and text_of(tab, ".dropped b") == "M6 | N6"
+}
+
+type Way = its_tag | big_button | other_tab | full_storage
+
+test "no tag moves when a stray is dropped off, however that's done, then or later" {
+  set_time_limit(5m)
+  (way, width, height) = each(
+    (Way.its_tag, 320, 568),
+    (Way.its_tag, 667, 330),
+    (Way.big_button, 1280, 800),
+    (Way.other_tab, 390, 664),
+    (Way.full_storage, 375, 553),
+  )
+  var codes: List<Text> = ["M6", "N6", "T29", "B80", "K41", "S52"], rng = random.new(u64(width))
+  tab = open_phone()
+  find_strays(tab, "K14", codes)
+  other = open_phone()
+  turn_to(other, "Carry")
+
+  // One was dropped off before she came to Carry, and is put back on the pile while she's there.
+  other.click("Drop off parcel 1 at M6")
+  turn_to(tab, "Carry")
+  take_step(tab, "Undo")
+  tab.resize(width, height)
+  tab.set_storage_full(way == :full_storage)
+
+  labels =
+    Map.of(codes, code => (code, "Drop off parcel {(codes.find(code) else 0) + 1} at {code}"))
+  rng.shuffle(edit codes)
+  for code in codes {
+    if way == :big_button {
+      go_to(tab, code)
+      take_step(tab, "Cage checked")
+    }
+
+    // This scrolls to the tag, as she would.
+    label = labels[code]
+    tab.hover(label)
+    before = tab.bounding_boxes(css(".tag"))
+    match way {
+      :its_tag | :full_storage => tab.click(label)
+      :big_button => tab.click("Drop one off")
+      :other_tab => other.click(label)
+    }
+
+    for pause in [100ms, 1m] {
+      wait(pause)
+      expect not tab.is_visible(label) and tab.bounding_boxes(css(".tag")) == before
+    }
+  }
 }
