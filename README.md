@@ -36,6 +36,8 @@ To look round first, press **Try a sample**. It leaves your own book alone.
 - **Warnings lie over the page's title,** so none moves or covers the big button, the plan or Undo.
   On a phone, two at once cover the date as well, and three reach the top of the cage's sign.
 - **Count's own notes keep their height.** One that's too long for its line is shortened.
+- **A drop-off moves no tag.** A dropped tag keeps its place, stamped, until you leave Carry, even if
+  the big button or another tab dropped it off.
 
 ## Starting a cage again
 

@@ -7,22 +7,22 @@ import ./send_on { SendOn }
 import ./undo_line { UndoLine }
 
 pub view CarryPile(has_undo: Bool) {
-  // A tag stays a moment after its drop, so the next one doesn't slide under a second tap.
-  var just_dropped = List<Size>()
+  // A tag keeps its place until she leaves, so that no other slides under her thumb.
+  var seen_on_pile = Set<Size>()
   var sending: round.Tag? = none
 
   live all_tags = round.tags(desk.count, desk.todays_floor)
-  live tags = @all_tags.filter(it => it.is_carried or @just_dropped.has(it.parcel))
+  live tags = @all_tags.filter(it => it.is_carried or @seen_on_pile.has(it.parcel))
   live dropped = round.dropped_off(@all_tags).values()
   live ready = desk.todays_floor.walking_order().filter(it => desk.count.allows(:closed(it)))
 
-  action drop_off(parcel: Size) {
-    restart if running
+  // The big button or another tab can drop one off too, so every tag is noted as it appears.
+  task note_tags {
+    restart on @all_tags
 
-    desk.write(:dropped(parcel))
-    @just_dropped.push(parcel)
-    await sleep(2s)
-    @just_dropped.clear()
+    for tag in @all_tags {
+      if tag.is_carried { @seen_on_pile.add(tag.parcel) }
+    }
   }
 
   // The next cage's button takes this one's place, so a double tap is given time to pass.
@@ -35,14 +35,15 @@ pub view CarryPile(has_undo: Bool) {
 
   <section class="part pile" tabindex="-1">
     <h2>"The carry pile"</h2>
-    if @tags.is_empty() {
-      <p class="aside">"Nothing to carry. A stray waits here until you drop it off."</p>
-    } else {
+    if not @tags.is_empty() {
       <ul class="tags">
         for tag in @tags key tag.parcel {
-          <Tag tag={tag} on.drop={drop_off(tag.parcel)} on.send={@sending = tag}/>
+          <Tag tag={tag} on.drop={desk.write(:dropped(tag.parcel))} on.send={@sending = tag}/>
         }
       </ul>
+    }
+    if desk.count.on_pile() == 0 {
+      <p class="aside">"Nothing to carry. A stray waits here until you drop it off."</p>
     }
     if not @ready.is_empty() {
       <h3 class="caps">"Ready to close"</h3>

@@ -13,7 +13,7 @@ test "the pile is in walking order, and a drop takes just that parcel off it" {
   expect text_of(tab, ".address") == "M6 Millbrook | S25 Spinney | S52 Saltmarsh"
   tab.click("Drop off parcel 2 at S25")
   expect text_of(tab, ".pile-size") == "2" and text_of(tab, ".tag:nth-child(2) .stamp") == "Dropped"
-  wait(3s)
+  for title in ["Count", "Carry"] { turn_to(tab, title) }
   expect text_of(tab, ".address") == "M6 Millbrook | S52 Saltmarsh"
 }
 
