@@ -54,7 +54,9 @@ pub fn corners(box: BoundingBox) -> List<(F64, F64)> {
 // Presses whatever is at a point of the screen, as a thumb does when her eyes are on the parcels.
 pub fn tap_at(tab: BrowserTab, point: (F64, F64), times: Int = 1) {
   for _ in 0..times {
-    tab.point_at(css("html"), point.0, point.1)
+    uppermost = css(if tab.count(css("dialog")) > 0 { "dialog" } else { "html" })
+    origin = tab.bounding_box(uppermost)
+    tab.point_at(uppermost, point.0 - origin.x, point.1 - origin.y)
     tab.pointer_down()
     tab.pointer_up()
     wait(700ms)

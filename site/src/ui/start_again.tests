@@ -1,7 +1,7 @@
 import test_tabs { BrowserTab, css, wait }
 import ../helpers {
-  confuse, count_parcels, go_to, open_phone, start_again, take_step, text_of, turn_the_page,
-  turn_to,
+  confuse, corners, count_parcels, go_to, open_phone, start_again, take_step, tap_at, text_of,
+  turn_the_page, turn_to,
 }
 
 with test_tabs
@@ -156,6 +156,29 @@ test "a slip of the thumb can't do it, and a double tap on Yes presses nothing e
   tab.double_click("Yes, start again")
   wait(1s)
   expect text_of(tab, ".undo-line .last") == "No. 3 K14 started again"
+}
+
+test "a thumb that goes on counting after a slip on Start again keeps the count" {
+  set_time_limit(5m)
+  (width, height) = each((667, 330), (844, 390), (1024, 768), (1280, 800), (320, 568))
+  tab = open_phone()
+  tab.resize(width, height)
+  var spots = corners(tab.bounding_box("Belongs"))
+  if width == 667 { spots.insert(0, (202.0, 263.0)) }
+  tap_at(tab, spots[0], times: 7)
+  for spot in spots {
+    take_step(tab, "Start again")
+    tap_at(tab, spot, times: 4)
+
+    // The first tap may only close the question, or land on its paper, but none is a wipe.
+    if tab.is_visible("Keep the count") { take_step(tab, "Keep the count") }
+    figure = text_of(tab, ".figure")
+    expect text_of(tab, ".undo-line .last") == "No. {figure} 1 counted in K14"
+    expect (figure.to_int() else 0) >= 7
+  }
+
+  start_again(tab)
+  expect text_of(tab, ".figure") == "0"
 }
 
 test "the button is 44 square or more, covers nothing, and takes no room from the big button" {
