@@ -1,0 +1,43 @@
+import test_tabs { BrowserTab, css, wait }
+import ../helpers { confuse, count_parcels, go_to, open_phone, screens, take_step, turn_to }
+
+with test_tabs
+
+// The presses that raise each question. On a phone, those that begin at a tab leave the count.
+table Question | tab: Str? | button: Str {
+  start_again  | none      | "Start again"
+  late_stray   | none      | "Belongs in H7"
+  send_on      | "Carry"   | "Send on parcel 1, for K14, found in M6"
+  turn_page    | "Closing" | "Turn the page"
+  change_cage  | "Floor"   | "Change K14"
+}
+
+// The open question's buttons that lie on the big button, by name.
+fn answers_under_her_thumb(tab: BrowserTab) -> List<Text> {
+  big = tab.bounding_box(css(".big"))
+  if not tab.bounding_box(css("dialog")).overlaps(big) { return [] }
+  answers = css("dialog button:not([aria-label=Cancel])")
+  (names, boxes) = (tab.texts(answers), tab.bounding_boxes(answers))
+  List.filled_by(boxes.size, i => Int(i)).filter(i => boxes[i].overlaps(big)).map(i => names[i])
+}
+
+test "where the big button was, no question has an answer that changes the book, on any screen" {
+  set_time_limit(5m)
+  question = each(Question.all)
+  tab = open_phone()
+  confuse(tab, "M6", "K14", 1)
+  turn_to(tab, "Count")
+  go_to(tab, "K14")
+  count_parcels(tab, 1)
+  take_step(tab, "Cage checked")
+  for (width, height) in screens {
+    if question.tab is not none and width < 900 { continue }
+    tab.resize(width, height)
+    if question.tab is some(title) { take_step(tab, css("[role=tab]", text: title)) }
+    take_step(tab, question.button)
+    in_the_way = answers_under_her_thumb(tab).filter(it => it is not "Keep the count" | "Not yet")
+    expect (width, height, in_the_way) == (width, height, [])
+    tab.press("escape")
+    wait(500ms)
+  }
+}
