@@ -38,6 +38,9 @@ To look round first, press **Try a sample**. It leaves your own book alone.
 - **Count's own notes keep their height.** One that's too long for its line is shortened.
 - **A drop-off moves no tag.** A dropped tag keeps its place, stamped, until you leave Carry, even if
   the big button or another tab dropped it off.
+- **No question can wipe a count or add a stray from where the big button was.** "Yes, start again"
+  lies over Cage checked. A checked cage's question stands above the big button, and a tap there
+  closes it. On a wide screen, Send on and Floor's form keep to the right page.
 
 ## Starting a cage again
 

@@ -14,7 +14,7 @@ span { padding: 0.1rem 0.6rem; border: 1px solid; border-radius: 4px; font-size:
 .start-again:disabled { opacity: 0.4 }
 .aside { margin-bottom: 0.7rem; line-height: 1.3 }
 
-/* After a slip, a thumb that goes on pressing where Belongs was keeps the count. */
+/* These line up with Cage checked and Belongs, so a thumb that goes on pressing keeps the count. */
 .answers { display: grid; grid-template: minmax(3.5rem, auto) / 5.5rem 1fr; gap: 0.5rem }
 .answers button { padding: 0.25rem; line-height: 1.15 }
 .answers .danger { background: var(--red) }

@@ -28,3 +28,7 @@ button.plain:active { scale: 0.94 }
 .stage :global(svg) { width: 0.7rem; height: 0.7rem; stroke-width: 3 }
 .waiting { right: -0.1rem; padding-inline: 0.15rem; background: var(--red) }
 .answers { display: grid; gap: 0.6rem }
+
+@media (max-height: 480px) {
+  .answers { grid-template-columns: 1fr 1fr; align-items: center }
+}
