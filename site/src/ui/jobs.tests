@@ -1,5 +1,7 @@
 import test_tabs { css, wait }
-import ../helpers { change_on_floor, confuse, go_to, open_phone, text_of, turn_the_page, turn_to }
+import ../helpers {
+  add_cage, change_on_floor, confuse, go_to, open_phone, take_step, text_of, turn_the_page, turn_to,
+}
 
 with test_tabs
 
@@ -147,4 +149,27 @@ test "when one cage takes another's old code, each job says whose sign it means"
     "Millbrook: rewrite M6 as MILL.",
     "Northgate: rewrite N6 as WWWW.",
   ]
+}
+
+test "forgetting the jobs and clearing the floor ask first, and backing out changes nothing" {
+  tab = open_phone()
+  add_cage(tab, "L30", "St Ives", "6 by the van doors")
+  saved = tab.stored(:unsent, "daybook")
+  for (button, keep) in [
+    ("Forget these jobs", "Keep the jobs"), ("Clear the floor", "Keep the floor"),
+  ] {
+    take_step(tab, button)
+    expect text_of(tab, ".jobs li") == "St Ives: set up L30 in bay 6 by the van doors."
+    take_step(tab, keep)
+    take_step(tab, button)
+    tab.press("escape")
+    expect tab.count(css("dialog")) == 0 and tab.count(css(".wire")) == 11
+    expect tab.stored(:unsent, "daybook") == saved
+  }
+
+  for label in ["Clear the floor", "Yes, clear it"] { take_step(tab, label) }
+  expect tab.count(css(".wire")) == 0 and tab.count(css(".jobs li")) == 10
+  for label in ["Forget these jobs", "Yes, forget them"] { take_step(tab, label) }
+  expect text_of(tab, ".code") == "K14 | M6 | N6 | T29 | B80 | S52 | B30 | H7 | K41 | S25"
+  expect tab.count(css(".jobs li")) == 0
 }
