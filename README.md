@@ -29,7 +29,7 @@ To look round first, press **Try a sample**. It leaves your own book alone.
 - **Floor.** Tap a cage to rewrite its sign, rename its place, move it or take it away. Tap an empty
   bay to add one, or begin afresh with **Clear the floor**. Each planned change, yours or a suggestion,
   waits here as a job, which names its cage's place and code. **Jobs done** and **Forget these jobs**
-  each cover the whole list.
+  each cover the whole list. Clearing and forgetting ask first, and say what would be lost.
 
 ## Tapping without looking
 
@@ -41,6 +41,8 @@ To look round first, press **Try a sample**. It leaves your own book alone.
 - **No question can wipe a count or add a stray from where the big button was.** "Yes, start again"
   lies over Cage checked. A checked cage's question stands above the big button, and a tap there
   closes it. On a wide screen, Send on and Floor's form keep to the right page.
+- **A double tap doesn't say yes** to forgetting the jobs, clearing the floor or turning the page.
+  Those answers come up over the tabs, away from the buttons that ask.
 
 ## Starting a cage again
 
@@ -190,7 +192,8 @@ says so. Any other wrong figure on a filed page isn't noticed.
 - Undo reaches back to the start of the day. It doesn't cover turning the page, changing cage,
   planning a job, Jobs done or Forget these jobs.
 - If another tab changes the page while you're being asked about turning it, it isn't turned. You're
-  told so, and can ask again.
+  told so, and can ask again. The same goes for the jobs, while you're asked about forgetting them or
+  clearing the floor.
 - A cage that holds only dropped-off strays can be started again. That opens it, and wipes nothing.
 - The question about starting again goes if another tab empties the cage or walks to a different one.
 - A page that's still open after midnight says so, and takes entries until you turn it.

@@ -22,8 +22,8 @@ claim before desk.turn_page(_) { dialog.confirm returned true }
 claim never uses book.Book.turn_page except [desk.turn_page, sample.week]
 
 // Nor can throwing away the waiting jobs, and book.stet proves that no other method does that.
-claim before desk.forget_jobs() { dialog.confirm returned true }
-claim before desk.clear_floor() { dialog.confirm returned true }
+claim before desk.forget_jobs(_) { dialog.confirm returned true }
+claim before desk.clear_floor(_) { dialog.confirm returned true }
 claim never uses book.Book.forget_jobs except [desk.forget_jobs]
 claim never uses book.Book.clear_floor except [desk.clear_floor]
 
@@ -94,7 +94,7 @@ view Page() {
         }
       </tabs.Tabs>
     </main>
-    <dialog.ConfirmDialog/>
+    <div class="confirm"><dialog.ConfirmDialog/></div>
     <toasts.ToastList/>
   </div>
 }

@@ -74,9 +74,24 @@ pub fn change_cage(route: Route, code: Code, place: Place, move: Move) {
 }
 
 pub fn take_away(route: Route) { change(it => it.take_away(route)) }
-pub fn clear_floor() { change(it => it.clear_floor()) }
 pub fn mark_jobs_done() { _ = change(it => it.mark_jobs_done()) }
-pub fn forget_jobs() { change(it => it.forget_jobs()) }
+
+// These two return false, and change nothing, if the jobs aren't those that she agreed to lose.
+pub fn forget_jobs(agreed: [Text]) -> Bool {
+  change(it => {
+    if it.jobs() != agreed { return false }
+    it.forget_jobs()
+    true
+  })
+}
+
+pub fn clear_floor(agreed: [Text]) -> Bool {
+  change(it => {
+    if it.jobs() != agreed { return false }
+    it.clear_floor()
+    true
+  })
+}
 
 pub fn turn_page(agreed: Summary) -> Bool {
   @undone = none

@@ -106,6 +106,14 @@ pub fn take_away(tab: BrowserTab, code: Str) {
   tab.click("Take it away")
 }
 
+pub fn clear_floor(tab: BrowserTab) {
+  for label in ["Clear the floor", "Yes, clear it"] { take_step(tab, label) }
+}
+
+pub fn forget_jobs(tab: BrowserTab) {
+  for label in ["Forget these jobs", "Yes, forget them"] { take_step(tab, label) }
+}
+
 pub fn find_strays(tab: BrowserTab, found_in: Str, belong_in: [Str]) {
   go_to(tab, found_in)
   for code in belong_in { tab.click("Belongs in {code}") }

@@ -1,7 +1,7 @@
 import test_tabs { BrowserTab, css }
 import ../helpers {
-  add_cage, change_on_floor, confuse, find_strays, go_to, open_phone, take_away, take_step, text_of,
-  turn_the_page, turn_to,
+  add_cage, change_on_floor, clear_floor, confuse, forget_jobs, find_strays, go_to, open_phone,
+  take_away, take_step, text_of, turn_the_page, turn_to,
 }
 
 with test_tabs
@@ -32,13 +32,13 @@ test "a cleared floor can't be marked done, and forgetting brings back its cages
   confuse(tab, "K14", "K41", 2)
   turn_the_page(tab)
   turn_to(tab, "Floor")
-  tab.click("Clear the floor")
+  clear_floor(tab)
   expect tab.count(css(".wire, .aisle path")) == 0 and tab.count(css(".jobs li")) == 10
   expect tab.is_disabled("Jobs done")
   turn_to(tab, "Closing")
   expect text_of(tab, ".finding h4") == "K14 and K41 2" and text_of(tab, ".suggestion") == ""
   turn_to(tab, "Floor")
-  tab.click("Forget these jobs")
+  forget_jobs(tab)
   expect tab.count(css(".wire")) == 10 and text_of(tab, ".aisle text") == "2"
   turn_to(tab, "Closing")
   expect text_of(tab, ".suggestion") == "Rewrite K14 as KILN"
@@ -70,7 +70,7 @@ test "a question about a cage goes when another tab takes that cage off the floo
 
 fn plan_oakfield_alone(tab: BrowserTab) {
   turn_to(tab, "Floor")
-  tab.click("Clear the floor")
+  clear_floor(tab)
   add_cage(tab, "R12", "Oakfield", "1 on the back wall")
 }
 
@@ -165,7 +165,8 @@ test "a cage that's renamed and moved keeps its history, and a filed page keeps 
   confuse(tab, "K14", "K41", 2)
   turn_the_page(tab)
   turn_to(tab, "Floor")
-  for label in ["Clear the floor", "Forget these jobs"] { take_step(tab, label) }
+  clear_floor(tab)
+  forget_jobs(tab)
   change_on_floor(tab, "K41", "Place", "King Street")
   change_on_floor(tab, "K41", "Move to an empty bay", "To bay 7 by the van doors")
   expect tab.texts(css(".jobs li")) == [
@@ -268,7 +269,7 @@ test "when no swap or code will do, Closing says so and leads to Floor" {
   )
   tab = open_phone()
   turn_to(tab, "Floor")
-  tab.click("Clear the floor")
+  clear_floor(tab)
   add_cage(tab, first.0, first.1, "{bay} by the van doors")
   add_cage(tab, second.0, second.1, "7 by the van doors")
   tab.click("Jobs done")

@@ -2,6 +2,7 @@
 import ../desk
 import ../mix_ups { Pair }
 import ./cage_form { CageForm, Subject }
+import ./discard_jobs { ClearFloor }
 import ./jobs { Jobs }
 import ./plan { Cage, Plan }
 
@@ -59,7 +60,7 @@ pub view FloorPage() {
     if @layout.size() > 0 {
       <p class="aside">
         "Setting out your own depot? "
-        <button class="link" on.click={desk.clear_floor()}>"Clear the floor"</button>
+        <ClearFloor/>
       </p>
     }
     if desk.specimen is none {

@@ -1,5 +1,6 @@
 import ../book { fewest_cages }
 import ../desk
+import ./discard_jobs { ForgetJobs }
 
 // What has to be done in the depot before a day can be counted on the planned floor.
 pub view Jobs() {
@@ -17,7 +18,7 @@ pub view Jobs() {
       <button class="primary" disabled={@has_too_few} on.click={desk.mark_jobs_done()}>
         "Jobs done"
       </button>
-      <button on.click={desk.forget_jobs()}>"Forget these jobs"</button>
+      <ForgetJobs/>
     </div>
   </section>
 }

@@ -1,6 +1,7 @@
 import test_tabs { css, wait }
 import ../helpers {
-  add_cage, change_on_floor, confuse, go_to, open_phone, take_step, text_of, turn_the_page, turn_to,
+  add_cage, change_on_floor, clear_floor, confuse, forget_jobs, go_to, open_phone, take_step,
+  text_of, turn_the_page, turn_to,
 }
 
 with test_tabs
@@ -64,7 +65,7 @@ test "Undo neither forgets a job nor does it, and forgetting puts the plan back"
   expect text_of(tab, ".sign") == "K14" and text_of(tab, ".jobs-waiting b") == "1 job is waiting."
   turn_to(tab, "Floor")
   expect text_of(tab, ".jobs li") == "Kiln Lane: rewrite K14 as KILN."
-  tab.click("Forget these jobs")
+  forget_jobs(tab)
   expect tab.is_visible("Change K14") and text_of(tab, ".jobs li") == ""
   turn_to(tab, "Count")
   expect text_of(tab, ".jobs-waiting") == ""
@@ -77,7 +78,7 @@ test "forgetting goes back to the floor last marked done, and Undo reverses neit
   tab.click("Jobs done")
   change_on_floor(tab, "KILN", "Code on its sign", "LANE")
   expect text_of(tab, ".jobs li") == "Kiln Lane: rewrite KILN as LANE."
-  tab.click("Forget these jobs")
+  forget_jobs(tab)
   turn_to(tab, "Count")
   tab.click("Undo")
   expect text_of(tab, ".sign") == "K14" and text_of(tab, ".figure") == "1"
@@ -167,9 +168,9 @@ test "forgetting the jobs and clearing the floor ask first, and backing out chan
     expect tab.stored(:unsent, "daybook") == saved
   }
 
-  for label in ["Clear the floor", "Yes, clear it"] { take_step(tab, label) }
+  clear_floor(tab)
   expect tab.count(css(".wire")) == 0 and tab.count(css(".jobs li")) == 10
-  for label in ["Forget these jobs", "Yes, forget them"] { take_step(tab, label) }
+  forget_jobs(tab)
   expect text_of(tab, ".code") == "K14 | M6 | N6 | T29 | B80 | S52 | B30 | H7 | K41 | S25"
   expect tab.count(css(".jobs li")) == 0
 }

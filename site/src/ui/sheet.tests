@@ -1,5 +1,7 @@
 import test_tabs { BrowserTab, css, wait }
-import ../helpers { confuse, count_parcels, go_to, open_phone, screens, take_step, turn_to }
+import ../helpers {
+  confuse, count_parcels, go_to, open_phone, screens, take_away, take_step, turn_to,
+}
 
 with test_tabs
 
@@ -10,7 +12,11 @@ table Question | tab: Str? | button: Str {
   send_on      | "Carry"   | "Send on parcel 1, for K14, found in M6"
   turn_page    | "Closing" | "Turn the page"
   change_cage  | "Floor"   | "Change K14"
+  forget_jobs  | "Floor"   | "Forget these jobs"
+  clear_floor  | "Floor"   | "Clear the floor"
 }
+
+const ways_out: List<Text> = ["Keep the count", "Not yet", "Keep the jobs", "Keep the floor"]
 
 // The open question's buttons that lie on the big button, by name.
 fn answers_under_her_thumb(tab: BrowserTab) -> List<Text> {
@@ -26,6 +32,7 @@ test "where the big button was, no question has an answer that changes the book,
   question = each(Question.all)
   tab = open_phone()
   confuse(tab, "M6", "K14", 1)
+  take_away(tab, "S25")
   turn_to(tab, "Count")
   go_to(tab, "K14")
   count_parcels(tab, 1)
@@ -35,7 +42,7 @@ test "where the big button was, no question has an answer that changes the book,
     tab.resize(width, height)
     if question.tab is some(title) { take_step(tab, css("[role=tab]", text: title)) }
     take_step(tab, question.button)
-    in_the_way = answers_under_her_thumb(tab).filter(it => it is not "Keep the count" | "Not yet")
+    in_the_way = answers_under_her_thumb(tab).filter(it => not ways_out.has(it))
     expect (width, height, in_the_way) == (width, height, [])
     tab.press("escape")
     wait(500ms)

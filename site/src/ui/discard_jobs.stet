@@ -1,0 +1,64 @@
+// The two buttons that throw away all the waiting jobs, and the questions that they ask first.
+import widgets/dialog
+import widgets/toasts
+import ../desk
+
+pub view ForgetJobs() {
+  action ask() {
+    skip if running
+
+    asked_about = copy desk.jobs
+    jobs = asked_about.size.with_noun("waiting job", "waiting jobs")
+    detail = "This throws away {jobs}, and goes back to the floor last marked done.{cages_lost()}"
+    is_agreed = await dialog.confirm(
+      "Forget these jobs?",
+      detail,
+      accept: "Yes, forget them",
+      decline: "Keep the jobs",
+      is_destructive: true,
+    )
+
+    if is_agreed and not desk.forget_jobs(asked_about) {
+      toasts.show("The jobs weren’t forgotten, because another tab changed them.", kind: :warning)
+    }
+  }
+
+  <button on.click={ask()}>"Forget these jobs"</button>
+}
+
+pub view ClearFloor() {
+  action ask() {
+    skip if running
+
+    asked_about = copy desk.jobs
+    cages = desk.planned_floor.size().with_noun("cage", "cages")
+    changes = if asked_about.is_empty() {
+      ""
+    } else {
+      ", with any new sign, name or bay that’s waiting"
+    }
+
+    is_agreed = await dialog.confirm(
+      "Clear the floor?",
+      "This takes {cages} off the plan{changes}.{cages_lost()}",
+      accept: "Yes, clear it",
+      decline: "Keep the floor",
+      is_destructive: true,
+    )
+
+    if is_agreed and not desk.clear_floor(asked_about) {
+      toasts.show("The floor wasn’t cleared, because another tab changed its jobs.", kind: :warning)
+    }
+  }
+
+  <button class="link" on.click={ask()}>"Clear the floor"</button>
+}
+
+// A cage that's only on the plan would have to be typed in again.
+fn cages_lost() -> Text {
+  plan = desk.planned_floor
+  added = plan.walking_order().filter(it => not desk.daybook.next_floor.has(it))
+  if added.is_empty() { return "" }
+  codes = added.map(it => plan.code(it)).join(", ")
+  " You’d lose {added.size.with_noun("new cage", "new cages")}: {codes}."
+}
