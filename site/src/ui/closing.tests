@@ -1,6 +1,7 @@
 import test_tabs { css }
 import ../helpers {
-  count_a_muddled_morning, find_strays, go_to, open_phone, take_step, text_of, turn_to,
+  count_a_muddled_morning, count_parcels, find_strays, go_to, open_phone, take_step, text_of,
+  turn_the_page, turn_to,
 }
 
 with test_tabs
@@ -56,6 +57,52 @@ test "the verdict owns up to single strays and to ties" {
     turn_to(tab, "Closing")
     expect text_of(tab, ".verdict p") == verdict and not tab.is_visible("Clear for the vans")
   }
+}
+
+test "a tie goes to the pair that was found first, even if the other's strays were counted first" {
+  (is_miscount_first, verdict) = each(
+    (false, "Move a cage. | T29 and B80 were confused most, 2 times, level with 1 other pair."),
+    (true, "Rewrite a sign. | K14 and K41 were confused most, 2 times, level with 1 other pair."),
+  )
+  tab = open_phone()
+  count_parcels(tab, 5)
+  tab.click("Cage checked")
+  if not is_miscount_first { find_strays(tab, "T29", ["B80", "B80"]) }
+  go_to(tab, "K14")
+  for _ in 0..2 {
+    for label in ["Belongs in K41", "A stray I’d counted as belonging"] { tab.click(label) }
+  }
+
+  if is_miscount_first { find_strays(tab, "T29", ["B80", "B80"]) }
+  for _ in 0..2 {
+    turn_to(tab, "Closing")
+    expect text_of(tab, ".figures dd") == "7 | 4 | 4 | 0/10"
+    expect text_of(tab, ".verdict > *") == verdict
+    tab.reload()
+  }
+
+  turn_to(tab, "Carry")
+  for tag in 1..=4 { tab.click(css(".tag:nth-child({tag}) button:not(.send-on)")) }
+  turn_the_page(tab)
+  tab.reload()
+  turn_to(tab, "Closing")
+  expect text_of(tab, ".verdict > *") == verdict and not tab.is_visible("Turn the page")
+}
+
+test "in a tie, a stray that was sent on goes by when it was first entered" {
+  tab = open_phone()
+  find_strays(tab, "T29", ["H7", "H7"])
+  find_strays(tab, "K14", ["K41", "K41"])
+  turn_to(tab, "Carry")
+  for parcel in 1..=2 {
+    tab.click("Send on parcel {parcel}, for H7, found in T29")
+    tab.click("Send to B80")
+  }
+
+  turn_to(tab, "Closing")
+  expect text_of(tab, ".figures dd") == "4 | 4 | 4 | 0/10"
+  expect text_of(tab, ".verdict > *")
+    == "Move a cage. | T29 and B80 were confused most, 2 times, level with 1 other pair."
 }
 
 test "the big button leads round the whole floor to the closing page" {
