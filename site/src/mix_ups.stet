@@ -52,7 +52,16 @@ pub fn Pair.is_eased(self, before: Floor, after: Floor) -> Bool {
   is_parted or (was_alike and after.likeness(@first, @second) is none)
 }
 
-// The worst mix-up comes first.
+// Whether the first of the strays that are between either pair is between `pair`.
+spec fn comes_before(pair: Pair, other: Pair, strays: [Stray]) -> Bool {
+  every i, stray in strays {
+    if Pair.of(stray) == other {
+      any earlier in strays[..i] { Pair.of(earlier) == pair }
+    }
+  }
+}
+
+// The worst mix-up comes first, and of those that tie, the one with the earliest stray.
 pub fn gather(strays: [Stray], floor: Floor) -> List<MixUp> {
   claim every mix_up in result {
     mix_up.strays == strays.count(stray => Pair.of(stray) == mix_up.pair)
@@ -61,6 +70,10 @@ pub fn gather(strays: [Stray], floor: Floor) -> List<MixUp> {
   }
 
   claim every i in 1..result.size { result[i - 1].strays >= result[i].strays }
+  claim every i in 1..result.size {
+    result[i - 1].strays > result[i].strays
+      or comes_before(result[i - 1].pair, result[i].pair, strays)
+  }
 
   // No stray is left out, or blamed on two causes.
   claim every stray in strays {

@@ -199,6 +199,30 @@ pub proof fn a_delivery_leaves_the_list_of_strays_alone(before: Tally, parcel: S
   claim before.after(:dropped(parcel)).strays() == before.strays()
 }
 
+// A tie goes by the order of the strays, so that has to be the order in which they were found.
+pub proof fn a_stray_is_listed_after_those_found_before_it(
+  before: Tally,
+  entry: Entry,
+  stray: Stray,
+) {
+  require entry == :stray(stray) or (entry == :miscounted(stray) and before.allows(entry))
+  claim before.after(entry).strays() == before.strays() + [stray]
+}
+
+pub proof fn a_stray_keeps_its_place_in_the_list(before: Tally, entry: Entry) {
+  require entry is not :stray(_) | :miscounted(_)
+
+  spec now = before.after(entry).strays()
+  claim now.size == before.strays().size
+  claim every i, was in before.strays() {
+    now[i] == was
+      or (entry is :sent_on(parcel, to)
+        and before.parcels[parcel].mistake() == was
+        and now[i].found_in == was.found_in
+        and now[i].belongs_in == to)
+  }
+}
+
 // A cage closes when it's asked to, if it's checked and nothing on the pile is for it, and in no
 // other way.
 pub proof fn a_cage_closes_only_when_ready(before: Tally, entry: Entry, route: Route) {
