@@ -113,6 +113,8 @@ that's entered twice counts as two (see Limits). A closed cage that *reopens* go
 - **Every stray is in exactly one mix-up,** each mix-up has the right count, and the worst is first.
   Its cause follows the definitions of neighbors and look-alikes below. An earlier page has a count
   for the pair unless one of the two cages wasn't on that day's floor.
+- **In a tie, the pair with the earliest stray is first.** A new stray or a corrected miscount is
+  listed after all those found before it, and no other entry changes the order, not even sending on.
 - **Turning the page files the whole day:** its date, its floor, its strays, and each cage's figure
   and state. It's refused only if the day has no entry, a parcel is on the pile, or the closing page
   has changed since you were asked. That it always asks first is proved too, though Stet's proofs
@@ -173,7 +175,9 @@ says so. Any other wrong figure on a filed page isn't noticed.
 - **Look-alike codes** have the same length, and differ only by two swapped characters (K14, K41),
   by characters of similar shape (B80, B30), or by one character in three or four.
 - A pair can be **both**, or **neither**. Those get their own headings, and not a guess.
-- When the worst pairs tie, the headline follows the one that was found first, and says there's a tie.
+- When the worst pairs tie, the headline follows the one with the earliest stray, and says there's a
+  tie. A stray is found when it's first entered as one, even if it was counted earlier or is sent on
+  later. A page that an earlier release filed keeps its order.
 - At a cage that's already checked, a tap on the plan asks whether you're moving on, have found a
   new stray, had counted that stray as belonging, or had brought it there, which sends it on. A wrong
   guess would count it twice.

@@ -94,6 +94,8 @@ test "a book with miscounts loads whole, its filed page keeps its order, and Und
   expect figures == [(7, 4, 2, 0), (7, 4, 0, 0)] and book.jobs().size == 1
   expect book.past[0].strays.map(it => it.belongs_in)
     == [:kingsway, :kingsway, :bell_hill, :bell_hill]
+  expect book.pages()[0].strays.map(it => it.belongs_in)
+    == [:bell_hill, :bell_hill, :kingsway, :kingsway]
   expect json.encode(book) == book_with_a_tie.utf8_lossy().replace("\n", "")
 
   // Each time, this is what K14, K41 and B80 hold, and what's on the pile.

@@ -91,10 +91,26 @@ pub fn gather(strays: [Stray], floor: Floor) -> List<MixUp> {
     invariant every earlier in strays[..done] { counts.has(Pair.of(earlier)) }
     invariant every _, count in counts { count > 0 }
     invariant counts.values().sum() == done
+    invariant every later, other in counts.keys() {
+      every pair in counts.keys()[..later] { comes_before(pair, other, strays) }
+    }
 
     counts.get_or_insert(Pair.of(stray), 0) += 1
   }
 
   found = counts.map((pair, count) => MixUp { pair, strays: count, cause: pair.cause(floor) })
-  found.sorted_by(mix_up => -mix_up.strays)
+  prove every j in 0..found.size {
+    every i in 0..j { comes_before(found[i].pair, found[j].pair, strays) }
+  }
+
+  // The sort is stable, so those that tie stay in that order.
+  spec as_met = found
+  ranked = found.sorted_by(mix_up => -mix_up.strays)
+  prove every i in 1..ranked.size {
+    ranked[i - 1].strays > ranked[i].strays or appears_before(as_met, ranked[i - 1], ranked[i])
+  } by {
+    tied_items_kept_order(ranked, as_met, i - 1, i, (a, b) => -a.strays < -b.strays)
+  }
+
+  ranked
 }

@@ -60,6 +60,7 @@ pub fn tags(count: Tally, floor: Floor) -> List<Tag> {
 
   var found = List<Tag>()
   for parcel, state in count.parcels {
+    invariant found.size == count.parcels[..parcel].count(it => it.mistake() is not none)
     invariant every i, earlier in count.parcels[..parcel] {
       if earlier.mistake() is some(seen) {
         found.has(Tag { parcel: i, stray: seen, is_carried: earlier == :carried(seen) })

@@ -31,7 +31,17 @@ pub type Entry =
 
 pub Entry is Json
 
-pub type Tally { pub readonly parcels: List<Parcel>, stages: Map<Route, Stage> }
+pub type Tally {
+  pub readonly parcels: List<Parcel>,
+  stages: Map<Route, Stage>,
+  found: List<Size>,  // The strays' numbers, as they were found. A miscount's can be an early one.
+}
+  // Every stray is listed once, and nothing else is.
+  claim every number in @found { @parcels.get(number)?.mistake() is not none }
+  claim every number, parcel in @parcels {
+    @found.count(it => it == number) == Int(parcel.mistake() is not none)
+  }
+  claim @found.size == @parcels.count(it => it.mistake() is not none)
   // No van leaves while one of its parcels is still on the pile.
   claim every parcel in @parcels {
     if parcel is :carried(stray) { @stages.get(stray.belongs_in) != Stage.closed }
@@ -85,7 +95,7 @@ pub spec fn Tally.is_on(self, floor: Floor) -> Bool {
 // The day's parcels, which the cages' figures and the pile's have to add up to.
 pub spec fn Tally.total(self) -> Int { @parcels.count(it => it != :wiped) }
 
-pub fn Tally.new() -> Tally { Tally { parcels: [], stages: Map() } }
+pub fn Tally.new() -> Tally { Tally { parcels: [], stages: Map(), found: [] } }
 
 // A cage is open until an entry says otherwise.
 pub fn Tally.stage(self, route: Route) -> Stage { @stages.get(route) else :open }
@@ -94,8 +104,10 @@ pub fn Tally.in_cage(self, route: Route) -> Int { @parcels.count(it => it.cage()
 pub fn Tally.on_pile(self) -> Int { @parcels.count(it => it is :carried(_)) }
 pub fn Tally.waiting_for(self, route: Route) -> Int { @parcels.count(it => it.is_bound_for(route)) }
 
-// Every mistake that has been found, whether or not it has been put right.
-pub fn Tally.strays(self) -> List<Stray> { @parcels.filter_map(it => it.mistake()) }
+// Every mistake, whether or not it has been put right, in the order that they were found.
+pub fn Tally.strays(self) -> List<Stray> {
+  @found.map(number => @parcels[number].mistake() else panic("only a stray is found"))
+}
 
 pub fn Tally.pile(self) -> List<Stray> {
   claim result.size == @on_pile()
@@ -129,12 +141,15 @@ pub fn Tally.apply(edit self, entry: Entry) -> Bool {
     :belongs(route) => @parcels.push(:sorted(route))
     :stray(stray) => {
       @reopen_for(stray)
+      @found.push(@parcels.size)
       @parcels.push(:carried(stray))
     }
     :miscounted(stray) => {
       @reopen_for(stray)
       parcel = @parcels.find_last_where(it => it == :sorted(stray.found_in))
-      @parcels[parcel else panic("a miscount needs a counted parcel")] = :carried(stray)
+        else panic("a miscount needs a counted parcel")
+      @found.push(parcel)
+      @parcels[parcel] = :carried(stray)
     }
     :dropped(parcel) => {
       :carried(stray) = @parcels[parcel] else panic("only a carried parcel can be dropped")
