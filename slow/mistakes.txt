@@ -197,3 +197,38 @@ A badge sinks onto its cage's code
 ui/stray_plan.css: test site/src/ui/plan.tests
 - bottom: 1.25px
 + bottom: -4px
+
+A warning takes its room from the count
+app.css: test site/src/ui/banner.tests
+- .warnings { position: absolute;
++ .warnings { position: relative;
+
+A tag goes as soon as it's dropped off
+ui/carry_pile.stet: test site/src/ui/carry_pile.tests
+- if tag.is_carried { @seen_on_pile
++ if tag.is_carried and tag.parcel == 0 { @seen_on_pile
+
+A sheet is narrower than its page
+ui/sheet.css: test site/src/ui/sheet.tests
+- max-width: 32rem
++ max-width: 28rem
+
+A checked cage's question lies over the big button
+ui/stray_plan.stet: test site/src/ui/sheet.tests
+- is_raised={true}
++ is_raised={false}
+
+Keep the jobs forgets them
+ui/discard_jobs.stet: prove
+- is_agreed and not desk.forget_jobs(asked_about)
++ not desk.forget_jobs(asked_about) and is_agreed
+
+A miscount is listed before the strays that were found first
+tally.stet: prove
+- @found.push(parcel)
++ @found.insert(0, parcel)
+
+A tie goes to the older route
+mix_ups.stet: prove
+- found.sorted_by(mix_up => -mix_up.strays)
++ found.sorted_by(mix_up => (-mix_up.strays, mix_up.pair.first.number()))
