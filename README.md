@@ -39,8 +39,8 @@ To look round first, press **Try a sample**. It leaves your own book alone.
 - **A drop-off moves no tag.** A dropped tag keeps its place, stamped, until you leave Carry, even if
   the big button or another tab dropped it off.
 - **No question can wipe a count or add a stray from where the big button was.** "Yes, start again"
-  lies over Cage checked. A checked cage's question stands above the big button, and a tap there
-  closes it. On a wide screen, Send on and Floor's form keep to the right page.
+  lies to its left. A checked cage's question stands above it, and a tap on the big button's place
+  closes that question. On a wide screen, Send on and Floor's form keep to the right-hand page.
 - **A double tap doesn't say yes** to forgetting the jobs, clearing the floor or turning the page.
   Those answers come up over the tabs, away from the buttons that ask.
 
@@ -130,6 +130,8 @@ that's entered twice counts as two (see Limits). A closed cage that *reopens* go
 - **Jobs wait.** A planned change alters only the cages that it names, and no entry, Undo or turn
   alters the plan. Forgetting the jobs puts it back to the floor last marked done. The list of jobs is
   empty just when those two are the same. That it lists every change is only tested.
+- **Forgetting the jobs and clearing the floor always wait for a yes.** As with turning the page, that
+  rests on Stet's experimental proofs about buttons. What the questions say is only tested.
 - **A new route never inherits another's strays.** It's on none of the book's earlier floors, and none
   of its pages' strays names it. A cage that's moved, renamed or given another code stays the same route.
 - **A day's entries always give the same count when they're gone through again,** as they are on a
@@ -150,16 +152,18 @@ from replacing the whole book.
 
 These are only tested:
 
-- All that the screens draw, and what their buttons ask of the book, including which page a turn was
-  agreed for, and that Start again asks first and names the cage in hand. Random rounds are played on
+- All that the screens draw, and what their buttons ask of the book, including which page or jobs a
+  yes was for, and that Start again asks first and names the cage in hand. Random rounds are played on
   the page and on a plain model, which have to agree.
+- All of "Tapping without looking". Warnings and questions are measured on fourteen screens, from 320
+  by 520 and 568 by 300 up to 2560 by 1440, and Carry's tags on five.
 - That every code and place fits its cage, and fourteen cages a small screen, and that no badge, tick
   or lock covers a code. That depends on the font, and no phone's own has been tried.
 - Which characters have similar shapes; the order of the round and of the tags; the list of
   dropped strays; the totals by cause and on earlier pages; which strays Floor's arcs show; how a
   typed place is trimmed; which code is suggested, and that one is found if any will do; how good a
   swap is; when a suggestion shows, or counts as planned or done; what each job says.
-- Writing the book as JSON and reading it back, which Undo after a reload relies on, including three
+- Writing the book as JSON and reading it back, which Undo after a reload relies on, including four
   that earlier releases saved; full storage; the local date; and that the sample saves nothing.
 - Two tabs that take turns.
 - Opening with no network, after a first visit. test/opens-offline.mjs tries the built site in a
@@ -184,8 +188,8 @@ says so. Any other wrong figure on a filed page isn't noticed.
 - A day begins with its first entry, and keeps the floor that it began on. Jobs that are marked done
   during a day apply from the next, so they never alter why a past stray happened. Undoing all of a
   day's entries leaves no day, so those jobs then apply at once.
-- Jobs are listed in an order that can be followed: cages to take away, signs and moves, new names,
-  and then new cages. A renamed cage's jobs go by its old place.
+- Jobs are listed in this order: cages to take away, signs and moves, new names, and then new cages.
+  A job can name a bay that a later job empties. A renamed cage's jobs go by its old place.
 - If the older route of a pair gives no code, the other's is suggested. If neither does and they're
   neighbors too, a swap is.
 - The cage-by-cage table and a pair's name put the older route first.
@@ -218,6 +222,9 @@ says so. Any other wrong figure on a filed page isn't noticed.
   - You start a cage again, and tap the plan for a stray that's already on the pile.
 - **At an open cage, a tap on the plan is always a new stray.** For one that you dropped there, use
   Send on.
+- **A slip on Change cage or Cage checked can send the next taps to another cage.** They're counted
+  there, until you undo them.
+- **The sample's jobs go with the sample,** unasked, like everything else that's done in it.
 - **One person counts at a time.** Of two entries made within a few milliseconds in two windows, one
   can be lost.
 - **A release from before you could set out the floor can't read this book,** and sets it aside. So
@@ -243,6 +250,7 @@ It uses Stet's look, tabs, dialogs, toasts, icons and data table. It leaves out 
 
 - extra/undo keeps copies in memory, and this Undo has to outlast a reload and name its entry.
 - A toast for each entry would be in the way of the count, so the last entry has a line of its own.
+- A warning isn't a toast, since it has to stay for as long as it's true, and cover no count.
 - Start again asks in a sheet, and not by dialog.confirm, so that its question follows the book and
   "Keep the count" lies where Belongs was.
 - extra/sortable shifts every item between two places, where a swap moves only two heavy cages.
