@@ -40,7 +40,7 @@ To look round first, press **Try a sample**. It leaves your own book alone.
   the big button or another tab dropped it off.
 - **No question can wipe a count or add a stray from where the big button was.** "Yes, start again"
   lies to its left. A checked cage's question stands above it, and a tap on the big button's place
-  closes that question. On a wide screen, Send on and Floor's form keep to the right-hand page.
+  closes that question. On a wide screen, Send on keeps to the right-hand page.
 - **A double tap doesn't say yes** to forgetting the jobs, clearing the floor or turning the page.
   Those answers come up over the tabs, away from the buttons that ask.
 

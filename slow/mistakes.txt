@@ -215,8 +215,8 @@ ui/sheet.css: test site/src/ui/sheet.tests
 
 A checked cage's question lies over the big button
 ui/stray_plan.stet: test site/src/ui/sheet.tests
-- is_raised={true}
-+ is_raised={false}
+- position={:raised}
++ position={:centered}
 
 Keep the jobs forgets them
 ui/discard_jobs.stet: prove

@@ -15,7 +15,7 @@ pub view SendOn(tag: Tag, on.close) {
   }
 
   if not tag.stray.is_on(@layout) { return }
-  <Sheet title="Where does it belong?" on.close={on.close()}>
+  <Sheet title="Where does it belong?" position={:on_its_page} on.close={on.close()}>
     <p class="aside">
       "This stray was found in {@layout.code(tag.stray.found_in)}, and is down for {@layout.code(tag.stray.belongs_in)}. Tap its right cage."
     </p>

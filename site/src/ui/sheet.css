@@ -1,7 +1,9 @@
-/* A sheet lines up with the page that asks. The widget sets its own size and place in a style attribute. */
-.slip { max-width: 32rem !important; padding: 0.75rem 1rem 1.25rem; border-top: 4px double var(--red) }
-:global(.spread) .slip { max-width: min(31rem, 50%) !important; margin-inline: 50% auto !important }
-:global(.left-page) .slip { margin-inline: auto 50% !important }
+/* The widget sets its own size and place in a style attribute. */
+.slip { max-width: 28rem !important; padding: 0.75rem 1rem 1.25rem; border-top: 4px double var(--red) }
+
+.on_its_page { max-width: 32rem !important }
+:global(.spread) .on_its_page { max-width: min(31rem, 50%) !important; margin-inline: 50% auto !important }
+:global(.left-page) .on_its_page { margin-inline: auto 50% !important }
 
 /* That's as high as the big button reaches on a sideways phone, an upright one and a very tall screen. */
 .raised {

@@ -1,13 +1,17 @@
 import icons { Icon }
 import widgets/dialog
 
-// A question that rises from the bottom of the screen, where a thumb can answer it. One that
-// `is_raised` stands clear of the big button, so a tap there only closes it.
-pub view Sheet(title: Str, is_raised: Bool = false, on.close, children: view()) {
+// An answer that takes a parcel out of a cage, or adds a stray, has to keep off the big button.
+pub type Position =
+  | centered
+  | on_its_page  // It lines up with the page that asks.
+  | raised       // It stands above the big button, so a tap there only closes it.
+
+// A question that rises from the bottom of the screen, where a thumb can answer it.
+pub view Sheet(title: Str, position: Position = :centered, on.close, children: view()) {
   <dialog.Sheet
     side={:bottom}
-    class="slip"
-    class.raised={is_raised}
+    class="slip {position.name}"
     aria-label={title}
     on.close={on.close()}
   >

@@ -27,7 +27,11 @@ pub view StartAgain(dropped_here: Int) {
 view Question(route: Route, dropped_here: Int, on.close) {
   live counted = desk.count.in_cage(route) - dropped_here
 
-  <Sheet title="Start {desk.todays_floor.code(route)} again?" on.close={on.close()}>
+  <Sheet
+    title="Start {desk.todays_floor.code(route)} again?"
+    position={:on_its_page}
+    on.close={on.close()}
+  >
     <p class="aside">
       if @counted > 0 {
         "This wipes the {@counted.with_noun("parcel", "parcels")} that you counted here. "

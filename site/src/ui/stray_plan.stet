@@ -87,7 +87,7 @@ view LateStray(stray: Stray, on.close) {
     on.close()
   }
 
-  <Sheet title="{@here} is already checked" is_raised={true} on.close={on.close()}>
+  <Sheet title="{@here} is already checked" position={:raised} on.close={on.close()}>
     <div class="answers">
       <button
         class="primary"
