@@ -212,7 +212,7 @@ says so. Any other wrong figure on a filed page isn't noticed.
 ## Limits
 
 - **A stray can't be sent on to the cage that it's already for, or the one that it was found in.** If
-  it did belong where you found it, only Undo takes it back.
+  it did belong where you found it, only Undo takes it back, along with every entry since.
 - **The page counts entries, and can't see parcels.** It asks nothing more about these, each of which
   counts one parcel as two:
   - You drop a stray in an unchecked cage, and then press Belongs for it. You're warned on the tag and
@@ -224,12 +224,19 @@ says so. Any other wrong figure on a filed page isn't noticed.
   Send on.
 - **A slip on Change cage or Cage checked can send the next taps to another cage.** They're counted
   there, until you undo them.
+- **A checked cage's question lies over the plan,** so a slow second tap there can answer it.
+- **With routes numbered R01 to R07, every pair looks alike,** so Closing never says "Move a cage".
+- **The headline goes by one page,** so a pair that's confused once a day is "No pattern on this page".
+- **"Kiln Lane" typed with two spaces is a different place,** and a place can be invisible.
+- **Count doesn't fit every screen.** At 740 by 360, the second row and Undo need scrolling. With text
+  at 200% on a small phone, the sign is blank and Belongs runs off the side.
 - **The sample's jobs go with the sample,** unasked, like everything else that's done in it.
 - **One person counts at a time.** Of two entries made within a few milliseconds in two windows, one
   can be lost.
+- **A tab that failed to save stays unsaved once another has saved.**
 - **A release from before you could set out the floor can't read this book,** and sets it aside. So
   does one from before Start again, if today's page has that entry. Close or reload any tab that still
-  has the older page.
+  has the older page. A book that an older release set aside doesn't come back after an entry there.
 - **A damaged book is set aside whole,** where only the browser's developer tools can reach it.
 
 ## The code
