@@ -1,6 +1,7 @@
 import test_tabs { css, open_blank_tab }
 import ./helpers {
-  confuse, count_parcels, go_to, on_every_screen, open_phone, take_step, text_of, turn_to,
+  check_and_close, confuse, count_parcels, go_to, on_every_screen, open_phone, take_step, text_of,
+  turn_to,
 }
 
 with test_tabs
@@ -68,8 +69,7 @@ test "a cage is checked, closed and left for the next, and keeps its own count" 
 
 test "a double tap on the way to the next cage counts nothing there" {
   tab = open_phone()
-  tab.click("Cage checked")
-  take_step(tab, "Close K14")
+  check_and_close(tab, "K14")
   tab.double_click("On to M6")
   expect text_of(tab, ".sign") == "M6" and text_of(tab, ".figure") == "0"
 }
@@ -106,8 +106,7 @@ test "tapping the cage in hand records nothing, and says so" {
 
 test "a later stray reopens a closed cage, and one Undo reverses all of that" {
   tab = open_phone()
-  tab.click("Cage checked")
-  take_step(tab, "Close K14")
+  check_and_close(tab, "K14")
   take_step(tab, "On to M6")
   tab.click("Belongs in K14")
   expect text_of(tab, ".stray-plan .closed .code") == ""

@@ -17,6 +17,11 @@ const book_with_a_tie: [u8] = embed "golden/book_with_a_tie.json"
 
 fn day(text: Str) -> Date { Date.parse(text) else panic("not a date") }
 
+// Each page's parcels, strays, pile and closed cages, with the newest first.
+fn figures(book: Book) -> List<(Int, Int, Int, Int)> {
+  book.pages().map(it => (it.parcels(), Int(it.strays.size), it.on_pile, it.closed()))
+}
+
 test "a day is dated by its first entry, even if the check runs past midnight" {
   var book = Book()
   expect book.write(:belongs(:harbor), day("2027-01-07"))
@@ -45,8 +50,7 @@ test "the book keeps its thirty newest pages" {
 
 test "a book that the first release saved still loads, with the same figures" {
   book = json.decode<Book>(first_book.utf8_lossy())
-  figures = book.pages().map(it => (it.parcels(), Int(it.strays.size), it.on_pile, it.closed()))
-  expect figures == [(3, 2, 1, 0), (2, 1, 0, 1)]
+  expect figures(book) == [(3, 2, 1, 0), (2, 1, 0, 1)]
   expect book.pages().map(it => it.date) == [day("2027-01-08"), day("2027-01-07")]
   expect book.next_floor.jobs_since(book.floor()) == ["Kiln Lane: rewrite K14 as KILN."]
   expect book.journal().entries.size == 8 and book.cage_in_hand == :tannery
@@ -62,8 +66,7 @@ test "a book from before jobs could wait has its planned floor taken as done" {
 
 test "a book of ten fixed cages loads whole, with its waiting jobs" {
   book = json.decode<Book>(book_with_jobs.utf8_lossy())
-  figures = book.pages().map(it => (it.parcels(), Int(it.strays.size), it.on_pile, it.closed()))
-  expect figures == [(3, 2, 2, 0), (3, 2, 0, 1)] and book.cage_in_hand == :harbor
+  expect figures(book) == [(3, 2, 2, 0), (3, 2, 0, 1)] and book.cage_in_hand == :harbor
   floors = [book.past[0].floor, book.floor(), book.next_floor, book.plan()]
   expect floors.map(floor => floor.walking_order().map(it => floor.code(it)).join(" ")) == [
     "K14 M6 N6 T29 B80 S25 K41 H7 B30 S52",
@@ -82,16 +85,15 @@ test "a book of ten fixed cages loads whole, with its waiting jobs" {
 
 test "a book from before a cage could be started again loads whole" {
   book = json.decode<Book>(book_with_added_cages.utf8_lossy())
-  figures = book.pages().map(it => (it.parcels(), Int(it.strays.size), it.on_pile, it.closed()))
-  expect figures == [(5, 2, 1, 1), (3, 1, 0, 0)] and book.journal().tally.in_cage(:kiln_lane) == 4
+  expect figures(book) == [(5, 2, 1, 1), (3, 1, 0, 0)]
+    and book.journal().tally.in_cage(:kiln_lane) == 4
   expect book.jobs() == ["Wharf: set up R21 in bay 7 by the van doors."]
   expect json.encode(book) == book_with_added_cages.utf8_lossy().replace("\n", "")
 }
 
 test "a book with miscounts loads whole, its filed page keeps its order, and Undo works on it" {
   var book = json.decode<Book>(book_with_a_tie.utf8_lossy())
-  figures = book.pages().map(it => (it.parcels(), Int(it.strays.size), it.on_pile, it.closed()))
-  expect figures == [(7, 4, 2, 0), (7, 4, 0, 0)] and book.jobs().size == 1
+  expect figures(book) == [(7, 4, 2, 0), (7, 4, 0, 0)] and book.jobs().size == 1
   expect book.past[0].strays.map(it => it.belongs_in)
     == [:kingsway, :kingsway, :bell_hill, :bell_hill]
   expect book.pages()[0].strays.map(it => it.belongs_in)

@@ -79,9 +79,23 @@ pub fn go_to(tab: BrowserTab, code: Str) {
   tab.click("Go to {code}")
 }
 
+// A wide screen has no tab for Count, since that's always showing.
 pub fn turn_to(tab: BrowserTab, title: Str) {
-  position = ["Count", "Carry", "Closing", "Floor"].find(title) else panic("no such tab")
-  tab.click(css("[role=tab]:nth-of-type({position + 1})"))
+  if title == "Count" and tab.count(css(".left-page")) > 0 { return }
+  tab.click(css("[role=tab]", showing: title))
+}
+
+// `code` is that of the cage in hand.
+pub fn check_and_close(tab: BrowserTab, code: Str) {
+  take_step(tab, "Cage checked")
+  take_step(tab, "Close {code}")
+}
+
+// The lines of Closing's table by their codes, in the order shown. Each gives Holds, From, For and
+// State, as in "5 4 1 Open".
+pub fn ledger(tab: BrowserTab) -> Map<Text, Text> {
+  cells = tab.texts(css(".ledger tbody td"))
+  Map.of(cells.chunks(5).list(), line => (line[0], line[1..].join(" ")))
 }
 
 pub fn change_on_floor(tab: BrowserTab, code: Str, field: Str, answer: Str) {

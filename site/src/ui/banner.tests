@@ -125,7 +125,7 @@ test "no warning moves a button of the count, alone or with others, on any scree
   wait(6m)
   expect tab.count(css(".banner")) == 1 + Int(is_full) + Int(is_full and is_damaged)
   expect places_of_buttons(tab) == unwarned
-  tab.click(css("[role=tab]", text: "Floor"))
+  turn_to(tab, "Floor")
   tab.click("Open the sample book")
   tab.resize(390, 740)
   turn_to(tab, "Count")

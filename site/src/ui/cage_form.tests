@@ -1,7 +1,7 @@
 import test_tabs { BrowserTab, css }
 import ../helpers {
-  add_cage, change_on_floor, clear_floor, confuse, forget_jobs, find_strays, go_to, open_phone,
-  take_away, take_step, text_of, turn_the_page, turn_to,
+  add_cage, change_on_floor, check_and_close, clear_floor, confuse, find_strays, forget_jobs, go_to,
+  ledger, open_phone, take_away, take_step, text_of, turn_the_page, turn_to,
 }
 
 with test_tabs
@@ -22,7 +22,7 @@ test "undoing a day whose cage has been taken away puts her at the first of the 
   tab.reload()
   turn_to(tab, "Closing")
   expect text_of(tab, ".figures dd") == "1 | 0 | 0 | 0/8"
-  expect tab.texts(css(".ledger tbody td"))[..2] == ["M6", "1"]
+  expect ledger(tab).keys()[0] == "M6" and ledger(tab)["M6"] == "1 0 0 Open"
   tab.click("Turn the page")
   expect text_of(tab, "dialog").contains("? 8 cages aren’t closed.")
 }
@@ -93,8 +93,7 @@ test "a floor of five cages is walked, closed and cleared for the vans" {
   set_up_four_more(tab)
   for i, code in ["R12", "P7", "L30", "L03", "R21"] {
     if i > 0 { take_step(tab, "On to {code}") }
-    tab.click("Cage checked")
-    take_step(tab, "Close {code}")
+    check_and_close(tab, code)
   }
 
   take_step(tab, "Closing page")
@@ -122,7 +121,7 @@ test "a day that has begun keeps a cage that's taken away, and doesn't get a new
   turn_to(tab, "Closing")
   expect text_of(tab, ".neighbors h4") == "B80 and X9 1"
   tab.click("Earlier page")
-  expect tab.texts(css(".ledger tbody td"))[45..] == ["S25", "1", "0", "1", "Open"]
+  expect ledger(tab).keys()[9..] == ["S25"] and ledger(tab)["S25"] == "1 0 1 Open"
   expect tab.is_visible("Spinney") and not tab.is_visible("X9")
 }
 

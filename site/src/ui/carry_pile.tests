@@ -38,7 +38,6 @@ test "a checked cage can be closed from the pile once its last stray is in" {
   expect text_of(tab, ".origin") == "Found in M6." and not tab.is_visible("Close cage K14")
   tab.click("Drop off parcel 1 at K14")
   tab.click("Close cage K14")
-  wait(3s)
   expect tab.is_visible("Nothing to carry. A stray waits here until you drop it off.")
   turn_to(tab, "Count")
   expect text_of(tab, ".stray-plan .closed .code") == "K14"
@@ -62,16 +61,14 @@ test "after a drop-off, a tap where the next Drop off was drops that parcel" {
   tab = open_phone()
   tab.resize(width, height)
   find_strays(tab, "K14", ["M6", "N6", "T29"])
-  carry = css("[role=tab]:has(.pile-size)")
-  tab.click(carry)
+  turn_to(tab, "Carry")
   spot = corners(tab.bounding_box("Drop off parcel 2 at N6"))[0]
   tab.click("Drop off parcel 1 at M6")
   wait(pause)
   tap_at(tab, spot)
   expect text_of(tab, ".undo-line .last") == "No. 5 Dropped off at N6"
   expect text_of(tab, ".pile-size") == "1" and text_of(tab, ".tag:has(button) b") == "T29"
-  tab.click("Floor")
-  tab.click(carry)
+  for title in ["Floor", "Carry"] { turn_to(tab, title) }
   expect text_of(tab, ".tag b") == "T29" and text_of(tab, ".dropped b") == "M6 | N6"
 }
 

@@ -1,7 +1,7 @@
 import test_tabs { css }
 import ../helpers {
-  count_a_muddled_morning, count_parcels, find_strays, go_to, open_phone, take_step, text_of,
-  turn_the_page, turn_to,
+  check_and_close, count_a_muddled_morning, count_parcels, find_strays, go_to, ledger, open_phone,
+  take_step, text_of, turn_the_page, turn_to,
 }
 
 with test_tabs
@@ -41,9 +41,8 @@ test "a delivery moves a parcel between the figures, and leaves the mistake on t
   turn_to(tab, "Closing")
   expect text_of(tab, ".figures dd") == "15 | 10 | 9 | 0/10"
   expect text_of(tab, ".look_alike h4") == "K14 and K41 4"
-  cells = tab.texts(css(".ledger tbody td"))
-  expect cells[..5] == ["K14", "5", "4", "1", "Open"]
-  expect cells[40..45] == ["K41", "1", "2", "3", "Open"]
+  expect ledger(tab).keys().join(" ") == "K14 M6 N6 T29 B80 S52 B30 H7 K41 S25"
+  expect ledger(tab)["K14"] == "5 4 1 Open" and ledger(tab)["K41"] == "1 2 3 Open"
 }
 
 test "the verdict owns up to single strays and to ties" {
@@ -110,8 +109,7 @@ test "the big button leads round the whole floor to the closing page" {
   for i, code in ["K14", "M6", "N6", "T29", "B80", "S25", "K41", "H7", "B30", "S52"] {
     if i > 0 { take_step(tab, "On to {code}") }
     tab.click("Belongs")
-    tab.click("Cage checked")
-    take_step(tab, "Close {code}")
+    check_and_close(tab, code)
   }
 
   take_step(tab, "Closing page")
@@ -147,7 +145,7 @@ test "a cage that's only checked is ticked on the plan, and isn't counted as clo
   expect text_of(tab, ".wire:has(.stage) .code") == "K14"
   turn_to(tab, "Closing")
   expect text_of(tab, ".figures dd") == "0 | 0 | 0 | 0/10"
-  expect tab.texts(css(".ledger tbody td:last-child"))[..2] == ["Checked", "Open"]
+  expect ledger(tab)["K14"] == "0 0 0 Checked" and ledger(tab)["M6"] == "0 0 0 Open"
 }
 
 test "with one cage still to close, the vans aren't cleared, and turning the page warns of it" {
@@ -163,7 +161,7 @@ test "with one cage still to close, the vans aren't cleared, and turning the pag
   turn_to(tab, "Closing")
   expect text_of(tab, ".figures dd") == "0 | 0 | 0 | 9/10"
     and not tab.is_visible("Clear for the vans")
-  expect tab.texts(css(".ledger tbody td:last-child"))[..2] == ["Checked", "Closed"]
+  expect ledger(tab)["K14"] == "0 0 0 Checked" and ledger(tab)["M6"] == "0 0 0 Closed"
   tab.click("Turn the page")
   expect text_of(tab, "dialog").contains("? 1 cage isn’t closed.")
 }

@@ -1,7 +1,9 @@
 // Plays random taps on the page, and on a plain model of README.md that shares none of its code.
 import random
 import test_tabs { BrowserTab, css }
-import ../helpers { go_to, open_phone, start_again, take_step, text_of, turn_to }
+import ../helpers {
+  check_and_close, go_to, ledger, open_phone, screens, start_again, take_step, text_of, turn_to,
+}
 
 // With only three cages, taps often meet at the same one.
 table Cage | code: Str {
@@ -185,9 +187,9 @@ fn Model.expect_closing_page(self, tab: BrowserTab) {
   (strays, pile) = (@lines.sum(it => it.taken_out), @lines.sum(it => it.owed))
   closed = @lines.count(it => it.stage == "Closed")
   expect text_of(tab, ".figures dd") == "{parcels} | {strays} | {pile} | {closed}/10"
-  cells = tab.texts(css(".ledger tbody td"))
+  shown = ledger(tab).values()
   for i, line in @lines {
-    expect cells[5 * i + 1..5 * i + 5].join(" ")
+    expect shown[i]
       == "{line.counted + line.dropped} {line.taken_out} {line.owed + line.dropped} {line.stage}"
   }
 }

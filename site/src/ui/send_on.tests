@@ -1,25 +1,9 @@
-import test_tabs { BrowserTab, css, wait }
+import test_tabs { css, wait }
 import ../helpers {
-  confuse, count_parcels, find_strays, go_to, open_phone, take_step, text_of, turn_to,
+  check_and_close, confuse, count_parcels, find_strays, go_to, ledger, open_phone, text_of, turn_to,
 }
 
 with test_tabs
-
-fn check_and_close(tab: BrowserTab, codes: [Str]) {
-  turn_to(tab, "Count")
-  for code in codes {
-    go_to(tab, code)
-    take_step(tab, "Cage checked")
-    take_step(tab, "Close {code}")
-  }
-}
-
-// What the closing page says that a cage holds, and its state.
-fn ledger_line(tab: BrowserTab, code: Str) -> Text {
-  cells = tab.texts(css(".ledger tbody td"))
-  start = cells.find(code) else panic("no such cage")
-  "{cells[start + 1]} {cells[start + 4]}"
-}
 
 test "a stray that was dropped in the wrong cage is still one parcel and one mistake" {
   tab = open_phone()
@@ -37,7 +21,12 @@ test "sending on reopens the cage that it leaves and the one that it's for, unti
   tab.click("Belongs in S25")
   turn_to(tab, "Carry")
   tab.click("Drop off parcel 3 at S25")
-  check_and_close(tab, ["S25", "S52"])
+  turn_to(tab, "Count")
+  for code in ["S25", "S52"] {
+    go_to(tab, code)
+    check_and_close(tab, code)
+  }
+
   turn_to(tab, "Carry")
   tab.click("Send on parcel 3, for S25, found in K14")
   tab.click("Send to S52")
@@ -50,14 +39,14 @@ test "sending on reopens the cage that it leaves and the one that it's for, unti
     expect text_of(tab, ".undo-line del") == "Stray in K14, sent on to S52"
     turn_to(tab, "Closing")
     expect text_of(tab, ".figures dd") == "3 | 1 | 0 | 2/10"
-    expect ["K14", "S25", "S52"].map(it => ledger_line(tab, it))
-      == ["2 Open", "1 Closed", "0 Closed"]
+    expect ["K14", "S25", "S52"].map(it => ledger(tab)[it])
+      == ["2 1 0 Open", "1 0 1 Closed", "0 0 0 Closed"]
     expect text_of(tab, ".finding h4") == "K14 and S25 1"
   } else {
     turn_to(tab, "Closing")
     expect text_of(tab, ".figures dd") == "3 | 1 | 1 | 0/10"
-    expect ["K14", "S25", "S52"].map(it => ledger_line(tab, it))
-      == ["2 Open", "0 Checked", "0 Checked"]
+    expect ["K14", "S25", "S52"].map(it => ledger(tab)[it])
+      == ["2 1 0 Open", "0 0 0 Checked", "0 0 1 Checked"]
     expect text_of(tab, ".finding h4") == "K14 and S52 1"
     expect tab.name_of(css(".aisle")) == "Strays between K14 and S52: 1"
     turn_to(tab, "Carry")
@@ -79,7 +68,7 @@ test "of two strays in one cage, only the one that's picked is sent on" {
   tab.click("Drop off parcel 1 at K41")
   turn_to(tab, "Closing")
   expect text_of(tab, ".figures dd") == "2 | 2 | 0 | 0/10"
-  expect ["S25", "K41"].map(it => ledger_line(tab, it)) == ["1 Open", "1 Open"]
+  expect ["S25", "K41"].map(it => ledger(tab)[it]) == ["1 0 1 Open", "1 0 1 Open"]
   expect text_of(tab, ".look_alike h4") == "K14 and K41 1"
   expect text_of(tab, ".neither h4") == "M6 and S25 1"
 }
@@ -87,7 +76,11 @@ test "of two strays in one cage, only the one that's picked is sent on" {
 test "a stray that's sent on from the pile reopens only its new cage" {
   tab = open_phone()
   tab.click("Belongs in S25")
-  check_and_close(tab, ["K14", "S52"])
+  for code in ["K14", "S52"] {
+    go_to(tab, code)
+    check_and_close(tab, code)
+  }
+
   go_to(tab, "S25")
   tab.click("Cage checked")
   turn_to(tab, "Carry")
@@ -97,7 +90,7 @@ test "a stray that's sent on from the pile reopens only its new cage" {
   expect text_of(tab, ".tag p") == "S52 Saltmarsh | Found in K14."
   expect text_of(tab, ".pile .row button") == "Close cage S25"
   turn_to(tab, "Closing")
-  expect ["K14", "S52"].map(it => ledger_line(tab, it)) == ["0 Closed", "0 Checked"]
+  expect ["K14", "S52"].map(it => ledger(tab)[it]) == ["0 1 0 Closed", "0 0 1 Checked"]
 }
 
 test "the question goes if another tab takes its stray away, and isn't asked of the next one" {

@@ -40,7 +40,11 @@ test "where the big button was, no question has an answer that changes the book,
   for (width, height) in screens {
     if question.tab is not none and width < 900 { continue }
     tab.resize(width, height)
-    if question.tab is some(title) { take_step(tab, css("[role=tab]", text: title)) }
+    if question.tab is some(title) {
+      turn_to(tab, title)
+      wait(500ms)
+    }
+
     take_step(tab, question.button)
     in_the_way = answers_under_her_thumb(tab).filter(it => not ways_out.has(it))
     expect (width, height, in_the_way) == (width, height, [])

@@ -1,23 +1,17 @@
 import test_tabs { BrowserTab, css, wait }
 import ../helpers {
-  confuse, corners, count_parcels, go_to, open_phone, start_again, take_step, tap_at, text_of,
-  turn_the_page, turn_to,
+  check_and_close, confuse, corners, count_parcels, go_to, ledger, open_phone, start_again,
+  take_step, tap_at, text_of, turn_the_page, turn_to,
 }
 
 with test_tabs
 
-fn check_and_close(tab: BrowserTab, code: Str) {
-  take_step(tab, "Cage checked")
-  take_step(tab, "Close {code}")
-}
-
 // Closing's parcels, strays, pile and closed cages, and then what K14 and M6 hold.
-fn closing(tab: BrowserTab) -> Text {
+fn day_so_far(tab: BrowserTab) -> Text {
   turn_to(tab, "Closing")
-  holds = tab.texts(css(".ledger tbody td:nth-child(2)"))
-  figures = "{text_of(tab, ".figures dd")}, K14 {holds[0]}, M6 {holds[1]}"
+  (figures, lines) = (text_of(tab, ".figures dd"), ledger(tab))
   turn_to(tab, "Count")
-  figures
+  "{figures}, K14 {lines["K14"].cut(' ').0}, M6 {lines["M6"].cut(' ').0}"
 }
 
 test "starting again takes two taps and is one entry, and backing out changes nothing" {
@@ -38,7 +32,7 @@ test "starting again takes two taps and is one entry, and backing out changes no
   expect text_of(tab, ".undo-line .last") == "No. 8 K14 started again"
   expect tab.is_disabled("Start again")
   count_parcels(tab, 5)
-  expect closing(tab) == "5 | 0 | 0 | 0/10, K14 5, M6 0"
+  expect day_so_far(tab) == "5 | 0 | 0 | 0/10, K14 5, M6 0"
 }
 
 test "a cage that was counted since is left alone, and Undo works after a reload" {
@@ -49,11 +43,11 @@ test "a cage that was counted since is left alone, and Undo works after a reload
   check_and_close(tab, "M6")
   go_to(tab, "K14")
   start_again(tab)
-  expect closing(tab) == "4 | 0 | 0 | 1/10, K14 0, M6 4"
+  expect day_so_far(tab) == "4 | 0 | 0 | 1/10, K14 0, M6 4"
   tab.reload()
   tab.click("Undo")
   expect text_of(tab, ".undo-line del") == "K14 started again" and text_of(tab, ".figure") == "3"
-  expect closing(tab) == "7 | 0 | 0 | 1/10, K14 3, M6 4"
+  expect day_so_far(tab) == "7 | 0 | 0 | 1/10, K14 3, M6 4"
 }
 
 test "a closed cage is opened, and Undo closes it again" {
@@ -63,7 +57,7 @@ test "a closed cage is opened, and Undo closes it again" {
   start_again(tab)
   expect tab.count(css(".cage-card .stamp, .stage")) == 0
   expect text_of(tab, ".sign, .figure, .big b") == "K14 | 0 | Belongs"
-  expect closing(tab) == "0 | 0 | 0 | 0/10, K14 0, M6 0"
+  expect day_so_far(tab) == "0 | 0 | 0 | 0/10, K14 0, M6 0"
   tab.click("Undo")
   expect text_of(tab, ".figure, .cage-card .stamp") == "4 | Closed"
   expect tab.count(css(".stage")) == 1
@@ -75,7 +69,7 @@ test "the carry pile stays as it was" {
   tab.click("Belongs in K41")
   count_parcels(tab, 1)
   start_again(tab)
-  expect text_of(tab, ".figure") == "0" and closing(tab) == "1 | 1 | 1 | 0/10, K14 0, M6 0"
+  expect text_of(tab, ".figure") == "0" and day_so_far(tab) == "1 | 1 | 1 | 0/10, K14 0, M6 0"
   turn_to(tab, "Carry")
   expect text_of(tab, ".address") == "K41 Kingsway"
   expect tab.is_visible("Drop off parcel 3 at K41")
@@ -92,13 +86,13 @@ test "nothing is brought forward, only the last count is filed, and a filed page
   start_again(tab)
   count_parcels(tab, 2)
   turn_the_page(tab)
-  expect closing(tab) == "2 | 0 | 0 | 0/10, K14 2, M6 0"
+  expect day_so_far(tab) == "2 | 0 | 0 | 0/10, K14 2, M6 0"
   count_parcels(tab, 1)
   start_again(tab)
-  expect closing(tab) == "0 | 0 | 0 | 0/10, K14 0, M6 0"
+  expect day_so_far(tab) == "0 | 0 | 0 | 0/10, K14 0, M6 0"
   turn_to(tab, "Closing")
   tab.click("Earlier page")
-  expect closing(tab) == "2 | 0 | 0 | 0/10, K14 2, M6 0"
+  expect day_so_far(tab) == "2 | 0 | 0 | 0/10, K14 2, M6 0"
 }
 
 test "a stray that was dropped off stays counted, stays a mistake, and can be sent on" {
@@ -114,13 +108,13 @@ test "a stray that was dropped off stays counted, stays a mistake, and can be se
     expect text_of(tab, "dialog p") == words + warning
     tab.click("Yes, start again")
     expect text_of(tab, ".figure, .reminder") == "1 | Skip the 1 dropped off: already counted."
-    expect closing(tab) == "1 | 1 | 0 | 0/10, K14 1, M6 0"
+    expect day_so_far(tab) == "1 | 1 | 0 | 0/10, K14 1, M6 0"
   }
 
   turn_to(tab, "Carry")
   tab.click("Send on parcel 1, for K14, found in M6")
   tab.click("Send to K41")
-  expect closing(tab) == "1 | 1 | 1 | 0/10, K14 0, M6 0"
+  expect day_so_far(tab) == "1 | 1 | 1 | 0/10, K14 0, M6 0"
 }
 
 test "the question follows another tab's count, and goes if that tab leaves or empties the cage" {

@@ -1,7 +1,7 @@
 import test_tabs { css, wait }
 import ../helpers {
-  confuse, count_parcels, find_strays, go_to, open_phone, take_step, text_of, turn_the_page,
-  turn_to,
+  First, check_and_close, confuse, count_parcels, find_strays, go_to, ledger, open_phone, text_of,
+  turn_the_page, turn_to,
 }
 
 with test_tabs
@@ -55,8 +55,7 @@ test "a filed page keeps its figures, through a reload and a later day" {
   confuse(tab, "K14", "M6", 2)
   turn_to(tab, "Count")
   count_parcels(tab, 3)
-  tab.click("Cage checked")
-  take_step(tab, "Close K14")
+  check_and_close(tab, "K14")
   turn_the_page(tab)
   count_parcels(tab, 1)
   turn_the_page(tab)
@@ -65,7 +64,8 @@ test "a filed page keeps its figures, through a reload and a later day" {
   expect text_of(tab, ".figures dd") == "1 | 0 | 0 | 0/10" and not tab.is_visible("Turn the page")
   tab.click("Earlier page")
   expect text_of(tab, ".figures dd") == "5 | 2 | 0 | 1/10"
-  expect tab.texts(css(".ledger tbody td"))[..10].join(" ") == "K14 3 2 0 Closed M6 2 0 2 Open"
+  expect ledger(tab).keys()[..2] == ["K14", "M6"]
+  expect ledger(tab)["K14"] == "3 2 0 Closed" and ledger(tab)["M6"] == "2 0 2 Open"
 }
 
 test "a mix-up shows its count on earlier pages, which can still be read" {
