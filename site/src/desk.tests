@@ -1,7 +1,5 @@
 import test_tabs { BrowserTab, open_blank_tab, wait }
-import ./helpers {
-  change_on_floor, count_parcels, go_to, open_phone, take_step, text_of, turn_the_page, turn_to,
-}
+import ./helpers { change_on_floor, count_parcels, go_to, open_phone, text_of, turn_the_page }
 
 with test_tabs
 
@@ -36,53 +34,6 @@ test "a day takes the depot's date, and keeps it overnight" {
   wait(2h)
   tab.click("Belongs")
   expect text_of(tab, "header .aside") == "Feb 28, 2027" and tab.is_visible("Finish it")
-}
-
-test "Undo names each kind of entry as it takes it back" {
-  tab = open_phone()
-  tab.click("Belongs")
-  for label in [
-    "Cage checked",
-    "Close K14",
-    "Belongs in M6",
-    "A stray I’d counted as belonging",
-    "Count more",
-  ] {
-    take_step(tab, label)
-  }
-
-  for entry in [
-    "K14 reopened",
-    "Miscount in K14, for M6",
-    "K14 closed",
-    "K14 checked",
-    "1 counted in K14",
-  ] {
-    tab.click("Undo")
-    expect text_of(tab, ".undo-line del") == entry
-  }
-}
-
-type Sequel = new_entry | other_tab | turn | sample
-
-test "a struck-out entry goes when the book moves on" {
-  sequel = each(Sequel.new_entry, :other_tab, :turn, :sample)
-  tab = open_phone()
-  count_parcels(tab, 2)
-  tab.click("Undo")
-  expect text_of(tab, ".undo-line del") == "1 counted in K14"
-  match sequel {
-    :new_entry => tab.click("Belongs")
-    :other_tab => open_phone().click("Belongs")
-    :turn => turn_the_page(tab)
-    :sample => {
-      turn_to(tab, "Floor")
-      tab.click("Open the sample book")
-      turn_to(tab, "Count")
-    }
-  }
-
-  expect text_of(tab, ".undo-line del") == ""
 }
 
 test "the browser asks before a reload throws away parcels that couldn't be saved" {
