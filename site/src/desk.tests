@@ -1,7 +1,22 @@
 import test_tabs { BrowserTab, open_blank_tab, wait }
-import ./helpers { change_on_floor, count_parcels, go_to, open_phone, text_of, turn_the_page }
+import ./helpers {
+  change_on_floor, count_parcels, go_to, open_phone, text_of, turn_the_page, turn_to,
+}
 
 with test_tabs
+
+test "the count and its Undo outlast a reload, and two tabs share them" {
+  tab = open_phone()
+  other = open_phone()
+  for _ in 0..3 {
+    tab.click("Belongs")
+    other.click("Belongs")
+  }
+
+  tab.reload()
+  tab.click("Undo")
+  expect text_of(tab, ".figure") == "5" and text_of(other, ".figure") == "5"
+}
 
 test "a tab that slept through another's entries catches up before Undo can be pressed" {
   tab = open_phone()
@@ -13,6 +28,19 @@ test "a tab that slept through another's entries catches up before Undo can be p
   tab.store(:unsent, "daybook", with_a_stray, is_heard: false)
   tab.show()
   expect text_of(tab, ".undo-line p") == "No. 2 Stray in K14, for M6"
+}
+
+test "when storage is full, the count goes on, and is saved once there's room" {
+  tab = open_phone()
+  count_parcels(tab, 1)
+  tab.set_storage_full(true)
+  count_parcels(tab, 2)
+  expect text_of(tab, ".figure") == "3"
+  expect text_of(tab, ".banner") == "This browser isn’t saving the book. Keep the page open."
+  tab.set_storage_full(false)
+  count_parcels(tab, 1)
+  tab.reload()
+  expect text_of(tab, ".figure") == "4" and text_of(tab, ".banner") == ""
 }
 
 test "coming back to a tab keeps the entries that it couldn't save" {
@@ -83,4 +111,24 @@ test "trying to save again erases neither tab's parcels" {
   other.reload()
   expect text_of(tab, ".figure") == "3" and text_of(other, ".figure") == "1"
   expect text_of(tab, ".banner") == "This browser isn’t saving the book. Keep the page open."
+}
+
+test "a damaged book is reported, and set aside when the new one is saved" {
+  tab = open_phone()
+  tab.store(:unsent, "daybook", "smudged")
+  tab.reload()
+  expect text_of(tab, ".banner") == "The saved book couldn’t be read, so this is a new one."
+  count_parcels(tab, 1)
+  expect tab.stored(:unsent, "daybook.unread") == "smudged"
+}
+
+test "a filed page whose figures are too large to add up is reported, and doesn't panic" {
+  tab = open_phone()
+  tab.click("Belongs")
+  turn_the_page(tab)
+  book = tab.stored(:unsent, "daybook") else panic("nothing was saved")
+  tab.store(:unsent, "daybook", book.replace(`"in_cage":0`, `"in_cage":9223372036854775807`))
+  tab.reload()
+  turn_to(tab, "Closing")
+  expect text_of(tab, ".banner") == "The saved book couldn’t be read, so this is a new one."
 }

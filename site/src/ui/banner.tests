@@ -1,5 +1,7 @@
 import test_tabs { BoundingBox, BrowserTab, css, open_blank_tab, wait }
-import ../helpers { corners, go_to, on_every_screen, tap_at, text_of, turn_to }
+import ../helpers {
+  corners, go_to, on_every_screen, open_phone, tap_at, text_of, turn_the_page, turn_to,
+}
 
 with test_tabs
 
@@ -9,6 +11,30 @@ fn open_an_hour_before_midnight() -> BrowserTab {
   tab.visit("/")
   tab.resize(390, 740)
   tab
+}
+
+test "a page that's left open overnight says so" {
+  tab = open_phone()
+  tab.click("Belongs")
+  expect not tab.is_visible("Finish it")
+  tab.hide()
+  wait(24h)
+  tab.show()
+  tab.click("Finish it")
+  expect tab.is_visible("Turn the page")
+}
+
+test "Finish it goes to the open page, even from an earlier one" {
+  tab = open_phone()
+  tab.click("Belongs")
+  turn_the_page(tab)
+  tab.click("Belongs")
+  wait(24h)
+  tab.reload()
+  turn_to(tab, "Closing")
+  tab.click("Earlier page")
+  tab.click("Finish it")
+  expect tab.is_visible("Turn the page")
 }
 
 test "a screen that stays on overnight warns before the next day's first parcel" {

@@ -88,30 +88,6 @@ test "a mix-up shows its count on earlier pages, which can still be read" {
   expect tab.is_disabled("Earlier page") and not tab.is_visible("Turn the page")
 }
 
-test "a page that's left open overnight says so" {
-  tab = open_phone()
-  tab.click("Belongs")
-  expect not tab.is_visible("Finish it")
-  tab.hide()
-  wait(24h)
-  tab.show()
-  tab.click("Finish it")
-  expect tab.is_visible("Turn the page")
-}
-
-test "Finish it goes to the open page, even from an earlier one" {
-  tab = open_phone()
-  tab.click("Belongs")
-  turn_the_page(tab)
-  tab.click("Belongs")
-  wait(24h)
-  tab.reload()
-  turn_to(tab, "Closing")
-  tab.click("Earlier page")
-  tab.click("Finish it")
-  expect tab.is_visible("Turn the page")
-}
-
 test "a mix-up is set beside five earlier pages, and the arrows go one page at a time" {
   tab = open_phone()
   for times in [1, 3, 1, 2, 1, 2, 1] {
@@ -123,17 +99,6 @@ test "a mix-up is set beside five earlier pages, and the arrows go one page at a
   expect text_of(tab, ".history b") == "3 | 1 | 2 | 1 | 2"
   for label in ["Earlier page", "Earlier page", "Later page"] { tab.click(label) }
   expect text_of(tab, ".history b") == "1 | 3 | 1 | 2 | 1"
-}
-
-test "a filed page whose figures are too large to add up is reported, and doesn't panic" {
-  tab = open_phone()
-  tab.click("Belongs")
-  turn_the_page(tab)
-  book = tab.stored(:unsent, "daybook") else panic("nothing was saved")
-  tab.store(:unsent, "daybook", book.replace(`"in_cage":0`, `"in_cage":9223372036854775807`))
-  tab.reload()
-  turn_to(tab, "Closing")
-  expect text_of(tab, ".banner") == "The saved book couldn’t be read, so this is a new one."
 }
 
 const not_turned = "The page wasn’t turned, because another tab changed it."
