@@ -128,6 +128,22 @@ pub fn forget_jobs(tab: BrowserTab) {
   for label in ["Forget these jobs", "Yes, forget them"] { take_step(tab, label) }
 }
 
+// A depot of her own, in two halves: first one cage on a cleared floor, and then four more.
+pub fn plan_oakfield_alone(tab: BrowserTab) {
+  turn_to(tab, "Floor")
+  clear_floor(tab)
+  add_cage(tab, "R12", "Oakfield", "1 on the back wall")
+}
+
+pub fn set_up_four_more(tab: BrowserTab) {
+  add_cage(tab, "P7", "Quarry", "2 on the back wall")
+  add_cage(tab, "L30", "St Ives", "4 on the back wall")
+  add_cage(tab, "R21", "Wharf", "1 by the van doors")
+  add_cage(tab, "L03", "St Anne", "3 by the van doors")
+  tab.click("Jobs done")
+  turn_to(tab, "Count")
+}
+
 pub fn find_strays(tab: BrowserTab, found_in: Str, belong_in: [Str]) {
   go_to(tab, found_in)
   for code in belong_in { tab.click("Belongs in {code}") }

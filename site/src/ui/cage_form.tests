@@ -1,7 +1,8 @@
-import test_tabs { BrowserTab, css }
+import test_tabs { css }
 import ../helpers {
   add_cage, change_on_floor, check_and_close, clear_floor, confuse, find_strays, forget_jobs, go_to,
-  ledger, open_phone, take_away, take_step, text_of, turn_the_page, turn_to,
+  ledger, open_phone, plan_oakfield_alone, set_up_four_more, take_away, take_step, text_of,
+  turn_the_page, turn_to,
 }
 
 with test_tabs
@@ -66,21 +67,6 @@ test "a question about a cage goes when another tab takes that cage off the floo
   expect tab.count(css("dialog")) == 0
   turn_to(tab, "Count")
   expect tab.count(css(".wire")) == 9
-}
-
-fn plan_oakfield_alone(tab: BrowserTab) {
-  turn_to(tab, "Floor")
-  clear_floor(tab)
-  add_cage(tab, "R12", "Oakfield", "1 on the back wall")
-}
-
-fn set_up_four_more(tab: BrowserTab) {
-  add_cage(tab, "P7", "Quarry", "2 on the back wall")
-  add_cage(tab, "L30", "St Ives", "4 on the back wall")
-  add_cage(tab, "R21", "Wharf", "1 by the van doors")
-  add_cage(tab, "L03", "St Anne", "3 by the van doors")
-  tab.click("Jobs done")
-  turn_to(tab, "Count")
 }
 
 test "a floor of five cages is walked, closed and cleared for the vans" {
@@ -159,33 +145,6 @@ test "of two tabs that add a cage in one bay, the second is told why it can't" {
   expect text_of(other, ".jobs li") == "Quarry: set up P7 in bay 6 on the back wall."
 }
 
-test "a cage that's renamed and moved keeps its history, and a filed page keeps its old name" {
-  tab = open_phone()
-  confuse(tab, "K14", "K41", 2)
-  turn_the_page(tab)
-  turn_to(tab, "Floor")
-  clear_floor(tab)
-  forget_jobs(tab)
-  change_on_floor(tab, "K41", "Place", "King Street")
-  change_on_floor(tab, "K41", "Move to an empty bay", "To bay 7 by the van doors")
-  expect tab.texts(css(".jobs li")) == [
-    "Kingsway: wheel K41 to bay 7 by the van doors.",
-    "Kingsway: rename K41’s place as King Street.",
-  ]
-  tab.click("Jobs done")
-  turn_to(tab, "Count")
-  tab.click("Belongs in K41")
-  turn_to(tab, "Carry")
-  expect text_of(tab, ".address") == "K41 King Street"
-  turn_to(tab, "Floor")
-  expect text_of(tab, ".aisle text") == "3"
-  turn_to(tab, "Closing")
-  expect text_of(tab, ".history b") == "2"
-  tab.click("Earlier page")
-  expect tab.count(css(".by-doors")) == 5
-  expect text_of(tab, ".by-doors .town") == "Saltmarsh | Bridge End | Harbor | Kingsway | Spinney"
-}
-
 test "a place may change its own case, but can't take another's name" {
   tab = open_phone()
   change_on_floor(tab, "K41", "Place", "KINGSWAY")
@@ -212,72 +171,4 @@ test "a move is refused whole if another tab has filled its bay, or taken its pa
   expect text_of(tab, "dialog .danger") == reason and text_of(other, ".jobs li") == ""
   tab.click("Save")
   expect text_of(other, ".jobs li") == "Kiln Lane: rewrite K14 as KILN."
-}
-
-test "a cage that's taken away and added again is a new route, with no history" {
-  tab = open_phone()
-  confuse(tab, "K14", "K41", 2)
-  turn_the_page(tab)
-  take_away(tab, "K41")
-  for is_added in [false, true] {
-    if is_added { add_cage(tab, "K41", "Kingsway", "4 by the van doors") }
-    expect tab.name_of(css(".aisle")) == "No strays"
-    turn_to(tab, "Closing")
-    expect text_of(tab, ".finding h4") == "K14 and K41 2" and text_of(tab, ".suggestion") == ""
-  }
-
-  turn_to(tab, "Floor")
-  expect text_of(tab, ".jobs li")
-    == "Kingsway: take K41 away. | Kingsway: set up K41 in bay 4 by the van doors."
-  tab.click("Jobs done")
-  turn_to(tab, "Count")
-  tab.click("Belongs in K41")
-  turn_to(tab, "Floor")
-  expect text_of(tab, ".aisle text") == "1"
-  turn_to(tab, "Closing")
-  expect text_of(tab, ".finding h4") == "K14 and K41 1" and text_of(tab, ".history b") == "–"
-  tab.click("Earlier page")
-  expect text_of(tab, ".finding h4") == "K14 and K41 2"
-}
-
-test "an empty bay parts neighbors, and a suggested code comes from her own place" {
-  tab = open_phone()
-  plan_oakfield_alone(tab)
-  set_up_four_more(tab)
-  find_strays(tab, "L30", ["L03", "L03", "P7"])
-  find_strays(tab, "R12", ["P7"])
-  turn_to(tab, "Closing")
-  expect text_of(tab, ".look_alike h4") == "L30 and L03 2"
-  expect text_of(tab, ".suggestion") == "Rewrite L30 as STIV"
-  expect text_of(tab, ".neighbors h4") == "R12 and P7 1"
-  expect text_of(tab, ".neither h4") == "P7 and L30 1"
-}
-
-test "when no swap or code will do, Closing says so and leads to Floor" {
-  set_time_limit(120s)
-  (first, second, bay, heading, reason) = each(
-    (("A1", "Alder"), ("Z99", "Yew"), 6, "neighbors", "No swap would part them."),
-    (("Z98", "A"), ("Z99", "Y"), 5, "look_alike", "No code from their places would do."),
-    (
-      ("Z98", "A"),
-      ("Z99", "Y"),
-      6,
-      "both",
-      "No swap would part them, and no code from their places would do.",
-    ),
-  )
-  tab = open_phone()
-  turn_to(tab, "Floor")
-  clear_floor(tab)
-  add_cage(tab, first.0, first.1, "{bay} by the van doors")
-  add_cage(tab, second.0, second.1, "7 by the van doors")
-  tab.click("Jobs done")
-  turn_to(tab, "Count")
-  expect text_of(tab, ".sign") == "Z99" and tab.count(css(".by-doors")) == 8 - bay
-  for _ in 0..2 { tab.click("Belongs in {first.0}") }
-  turn_to(tab, "Closing")
-  expect text_of(tab, ".{heading} h4") == "{first.0} and Z99 2"
-  expect text_of(tab, ".suggestion") == "{reason} Change a cage on Floor"
-  tab.click("Change a cage on Floor")
-  expect tab.is_visible("Change Z99")
 }

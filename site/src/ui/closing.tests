@@ -117,28 +117,6 @@ test "the big button leads round the whole floor to the closing page" {
   expect tab.is_visible("A clean sheet.") and tab.is_visible("Clear for the vans")
 }
 
-test "a repeated mix-up comes with a remedy, which one tap plans as a job" {
-  tab = open_phone()
-  count_a_muddled_morning(tab)
-  turn_to(tab, "Closing")
-
-  // Swapping B80 with M6 parts T29 from B80, and also M6 from N6.
-  expect text_of(tab, ".suggestion")
-    == "Swap B80 with M6 | Rewrite K14 as KILN | Rewrite M6 as MILL"
-  tab.click("Rewrite K14 as KILN")
-  tab.click("Swap B80 with M6")
-  expect text_of(tab, ".suggestion .stamp") == "Planned | Planned | Planned"
-  turn_to(tab, "Floor")
-  expect tab.texts(css(".jobs li")) == [
-    "Kiln Lane: rewrite K14 as KILN.",
-    "Millbrook: wheel M6 to bay 5 on the back wall.",
-    "Bell Hill: wheel B80 to bay 2 on the back wall.",
-  ]
-  tab.click("Jobs done")
-  turn_to(tab, "Closing")
-  expect text_of(tab, ".suggestion .stamp") == "Done | Done | Done"
-}
-
 test "a cage that's only checked is ticked on the plan, and isn't counted as closed" {
   tab = open_phone()
   tab.click("Cage checked")

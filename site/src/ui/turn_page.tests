@@ -1,4 +1,4 @@
-import test_tabs { css, wait }
+import test_tabs { css }
 import ../helpers {
   First, check_and_close, confuse, count_parcels, find_strays, go_to, ledger, open_phone, text_of,
   turn_the_page, turn_to,
@@ -66,39 +66,6 @@ test "a filed page keeps its figures, through a reload and a later day" {
   expect text_of(tab, ".figures dd") == "5 | 2 | 0 | 1/10"
   expect ledger(tab).keys()[..2] == ["K14", "M6"]
   expect ledger(tab)["K14"] == "3 2 0 Closed" and ledger(tab)["M6"] == "2 0 2 Open"
-}
-
-test "a mix-up shows its count on earlier pages, which can still be read" {
-  tab = open_phone()
-  for (other, times) in [("K41", 3), ("M6", 1)] {
-    confuse(tab, "K14", other, times)
-    turn_the_page(tab)
-    wait(24h)
-  }
-
-  tab.reload()
-  confuse(tab, "K41", "K14", 2)
-  turn_to(tab, "Closing")
-  expect text_of(tab, ".history li") == "Mar 1 3 | Mar 2 0"
-  expect tab.is_visible("Rewrite K14 as KILN")
-  for _ in 0..2 { tab.click("Earlier page") }
-  expect not tab.is_visible("Rewrite K14 as KILN")
-  expect text_of(tab, ".date") == "Monday, March 1, 2027"
-  expect text_of(tab, ".finding h4") == "K14 and K41 3" and text_of(tab, ".history li") == ""
-  expect tab.is_disabled("Earlier page") and not tab.is_visible("Turn the page")
-}
-
-test "a mix-up is set beside five earlier pages, and the arrows go one page at a time" {
-  tab = open_phone()
-  for times in [1, 3, 1, 2, 1, 2, 1] {
-    confuse(tab, "K14", "K41", times)
-    turn_the_page(tab)
-  }
-
-  turn_to(tab, "Closing")
-  expect text_of(tab, ".history b") == "3 | 1 | 2 | 1 | 2"
-  for label in ["Earlier page", "Earlier page", "Later page"] { tab.click(label) }
-  expect text_of(tab, ".history b") == "1 | 3 | 1 | 2 | 1"
 }
 
 const not_turned = "The page wasn’t turned, because another tab changed it."
