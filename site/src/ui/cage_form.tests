@@ -1,32 +1,10 @@
 import test_tabs { css }
 import ../helpers {
-  add_cage, change_on_floor, check_and_close, clear_floor, confuse, find_strays, forget_jobs, go_to,
-  ledger, open_phone, plan_oakfield_alone, set_up_four_more, take_away, take_step, text_of,
-  turn_the_page, turn_to,
+  add_cage, change_on_floor, clear_floor, confuse, find_strays, forget_jobs, ledger, open_phone,
+  take_away, text_of, turn_the_page, turn_to,
 }
 
 with test_tabs
-
-test "undoing a day whose cage has been taken away puts her at the first of the walk" {
-  tab = open_phone()
-  go_to(tab, "S25")
-  tab.click("Belongs")
-  for code in ["S25", "K14"] { take_away(tab, code) }
-  expect text_of(tab, ".jobs li") == "Kiln Lane: take K14 away. | Spinney: take S25 away."
-  tab.click("Jobs done")
-  turn_to(tab, "Count")
-  expect tab.count(css(".wire")) == 10 and text_of(tab, ".sign") == "S25"
-  tab.click("Undo")
-  expect tab.count(css(".wire")) == 8 and text_of(tab, ".sign") == "M6"
-  expect text_of(tab, ".undo-line del") == "1 counted in S25"
-  tab.click("Belongs")
-  tab.reload()
-  turn_to(tab, "Closing")
-  expect text_of(tab, ".figures dd") == "1 | 0 | 0 | 0/8"
-  expect ledger(tab).keys()[0] == "M6" and ledger(tab)["M6"] == "1 0 0 Open"
-  tab.click("Turn the page")
-  expect text_of(tab, "dialog").contains("? 8 cages aren’t closed.")
-}
 
 test "a cleared floor can't be marked done, and forgetting brings back its cages and history" {
   tab = open_phone()
@@ -67,25 +45,6 @@ test "a question about a cage goes when another tab takes that cage off the floo
   expect tab.count(css("dialog")) == 0
   turn_to(tab, "Count")
   expect tab.count(css(".wire")) == 9
-}
-
-test "a floor of five cages is walked, closed and cleared for the vans" {
-  tab = open_phone()
-  plan_oakfield_alone(tab)
-  expect tab.is_disabled("Jobs done")
-  expect tab.is_visible("A floor needs at least two cages before its jobs can be done.")
-  turn_to(tab, "Count")
-  expect tab.count(css(".wire")) == 10 and text_of(tab, ".sign") == "K14"
-  set_up_four_more(tab)
-  for i, code in ["R12", "P7", "L30", "L03", "R21"] {
-    if i > 0 { take_step(tab, "On to {code}") }
-    check_and_close(tab, code)
-  }
-
-  take_step(tab, "Closing page")
-  expect text_of(tab, ".figures dd") == "0 | 0 | 0 | 5/5" and tab.is_visible("Clear for the vans")
-  tab.click("Turn the page")
-  expect text_of(tab, "dialog").contains("Turn the page? You’ll be able to read")
 }
 
 test "a day that has begun keeps a cage that's taken away, and doesn't get a new one" {

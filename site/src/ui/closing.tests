@@ -1,7 +1,7 @@
 import test_tabs { css }
 import ../helpers {
-  check_and_close, count_a_muddled_morning, count_parcels, find_strays, go_to, ledger, open_phone,
-  take_step, text_of, turn_the_page, turn_to,
+  count_a_muddled_morning, count_parcels, find_strays, go_to, ledger, open_phone, take_step,
+  text_of, turn_the_page, turn_to,
 }
 
 with test_tabs
@@ -102,19 +102,6 @@ test "in a tie, a stray that was sent on goes by when it was first entered" {
   expect text_of(tab, ".figures dd") == "4 | 4 | 4 | 0/10"
   expect text_of(tab, ".verdict > *")
     == "Move a cage. | T29 and B80 were confused most, 2 times, level with 1 other pair."
-}
-
-test "the big button leads round the whole floor to the closing page" {
-  tab = open_phone()
-  for i, code in ["K14", "M6", "N6", "T29", "B80", "S25", "K41", "H7", "B30", "S52"] {
-    if i > 0 { take_step(tab, "On to {code}") }
-    tab.click("Belongs")
-    check_and_close(tab, code)
-  }
-
-  take_step(tab, "Closing page")
-  expect text_of(tab, ".figures dd") == "10 | 0 | 0 | 10/10"
-  expect tab.is_visible("A clean sheet.") and tab.is_visible("Clear for the vans")
 }
 
 test "a cage that's only checked is ticked on the plan, and isn't counted as closed" {

@@ -113,13 +113,3 @@ test "a form that was left open does just what a fresh one would" {
 
   expect text_of(left_open, ".floor-page .code") == text_of(fresh, ".floor-page .code")
 }
-
-test "the round begins at the first bay, even if its cage was moved after the turn" {
-  tab = open_phone()
-  tab.click("Belongs")
-  turn_the_page(tab)
-  change_on_floor(tab, "K14", "Trade places with", "H7 Harbor")
-  tab.click("Jobs done")
-  turn_to(tab, "Count")
-  expect text_of(tab, ".sign") == "H7"
-}

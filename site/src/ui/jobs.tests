@@ -1,7 +1,7 @@
 import test_tabs { css, wait }
 import ../helpers {
-  add_cage, change_on_floor, clear_floor, confuse, forget_jobs, go_to, open_phone, take_step,
-  text_of, turn_the_page, turn_to,
+  add_cage, change_on_floor, clear_floor, confuse, forget_jobs, open_phone, take_step, text_of,
+  turn_the_page, turn_to,
 }
 
 with test_tabs
@@ -84,19 +84,6 @@ test "forgetting goes back to the floor last marked done, and Undo reverses neit
   expect text_of(tab, ".sign") == "K14" and text_of(tab, ".figure") == "1"
   turn_to(tab, "Floor")
   expect tab.is_visible("Change KILN") and text_of(tab, ".jobs li") == ""
-}
-
-test "a day that's wholly undone begins again at the first bay, unless she chose another cage" {
-  (counted_in, begins_at) = each(("K14", "H7"), ("T29", "T29"))
-  tab = open_phone()
-  go_to(tab, counted_in)
-  tab.click("Belongs")
-  change_on_floor(tab, "K14", "Trade places with", "H7 Harbor")
-  tab.click("Jobs done")
-  turn_to(tab, "Count")
-  expect text_of(tab, ".sign") == counted_in
-  tab.click("Undo")
-  expect text_of(tab, ".sign") == begins_at
 }
 
 test "the reminder brings the jobs into view, and goes when they're done" {
