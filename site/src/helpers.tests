@@ -6,6 +6,9 @@ import ./tally { Stray }
 // Picks one of the ten routes that a book begins with.
 pub type First = Int where 0 <= it < 10
 
+// Those ten codes as a plan shows them, along the back wall and then the van doors.
+pub const first_codes = "K14 | M6 | N6 | T29 | B80 | S52 | B30 | H7 | K41 | S25"
+
 pub fn first_route(which: First) -> Route { Floor().routes()[which] }
 
 pub fn strays_between(ends: [(First, First)]) -> List<Stray> {

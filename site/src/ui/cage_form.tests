@@ -1,73 +1,30 @@
 import test_tabs { css }
 import ../helpers {
-  add_cage, change_on_floor, clear_floor, confuse, find_strays, forget_jobs, ledger, open_phone,
-  take_away, text_of, turn_the_page, turn_to,
+  add_cage, change_on_floor, first_codes, open_phone, take_away, text_of, turn_to,
 }
 
 with test_tabs
 
-test "a cleared floor can't be marked done, and forgetting brings back its cages and history" {
+test "a bad code is refused with its reason, and half a form changes nothing" {
   tab = open_phone()
-  confuse(tab, "K14", "K41", 2)
-  turn_the_page(tab)
   turn_to(tab, "Floor")
-  clear_floor(tab)
-  expect tab.count(css(".wire, .aisle path")) == 0 and tab.count(css(".jobs li")) == 10
-  expect tab.is_disabled("Jobs done")
-  turn_to(tab, "Closing")
-  expect text_of(tab, ".finding h4") == "K14 and K41 2" and text_of(tab, ".suggestion") == ""
-  turn_to(tab, "Floor")
-  forget_jobs(tab)
-  expect tab.count(css(".wire")) == 10 and text_of(tab, ".aisle text") == "2"
-  turn_to(tab, "Closing")
-  expect text_of(tab, ".suggestion") == "Rewrite K14 as KILN"
-}
-
-type Question = cage_form | late_stray | send_on
-
-test "a question about a cage goes when another tab takes that cage off the floor" {
-  (tab, other) = (open_phone(), open_phone())
-  for label in ["Belongs in S25", "Cage checked"] { tab.click(label) }
-  (title, label) = match each(Question.all) {
-    :cage_form => ("Floor", "Change S25")
-    :late_stray => ("Count", "Belongs in S25")
-    :send_on => ("Carry", "Send on parcel 1, for S25, found in K14")
+  tab.click("Change H7")
+  tab.type("Code on its sign", "t92")
+  expect text_of(tab, ".code-hint") == "That looks like T29."
+  tab.type("Trade places with", "M6 Millbrook")
+  for (typed, problem) in [
+    ("", "Use 2 to 4 letters or digits."),
+    ("k14", "Kiln Lane already has that code."),
+  ] {
+    tab.type("Code on its sign", typed)
+    tab.click("Save")
+    expect text_of(tab, ".code-hint") == problem
   }
 
-  turn_to(tab, title)
-  tab.click(label)
-  expect tab.count(css("dialog")) == 1
-  take_away(other, "S25")
-  other.click("Jobs done")
-  turn_to(other, "Carry")
-  other.click("Drop off parcel 1 at S25")
-  turn_the_page(other)
-  expect tab.count(css("dialog")) == 0
-  turn_to(tab, "Count")
-  expect tab.count(css(".wire")) == 9
-}
-
-test "a day that has begun keeps a cage that's taken away, and doesn't get a new one" {
-  tab = open_phone()
-  tab.click("Belongs in S25")
-  take_away(tab, "S25")
-  add_cage(tab, "X9", "Foundry", "6 on the back wall")
-  tab.click("Jobs done")
-  tab.reload()
-  expect tab.is_visible("Belongs in S25") and not tab.is_visible("Belongs in X9")
-  turn_to(tab, "Carry")
-  tab.click("Send on parcel 1, for S25, found in K14")
-  expect tab.is_visible("Send to B80") and not tab.is_visible("Send to X9")
   tab.click("Cancel")
-  tab.click("Drop off parcel 1 at S25")
-  turn_the_page(tab)
-  expect tab.is_visible("Belongs in X9") and not tab.is_visible("Belongs in S25")
-  find_strays(tab, "B80", ["X9"])
-  turn_to(tab, "Closing")
-  expect text_of(tab, ".neighbors h4") == "B80 and X9 1"
-  tab.click("Earlier page")
-  expect ledger(tab).keys()[9..] == ["S25"] and ledger(tab)["S25"] == "1 0 1 Open"
-  expect tab.is_visible("Spinney") and not tab.is_visible("X9")
+  expect text_of(tab, ".floor-page .code") == first_codes
+  tab.click("Change H7")
+  expect tab.value("Code on its sign") == "H7"
 }
 
 test "a new cage is refused with its reason, and one that's added and taken away leaves no job" {
@@ -130,4 +87,36 @@ test "a move is refused whole if another tab has filled its bay, or taken its pa
   expect text_of(tab, "dialog .danger") == reason and text_of(other, ".jobs li") == ""
   tab.click("Save")
   expect text_of(other, ".jobs li") == "Kiln Lane: rewrite K14 as KILN."
+}
+
+test "moving a cage doesn't put back a sign that another tab has rewritten since" {
+  tab = open_phone()
+  turn_to(tab, "Floor")
+  tab.click("Change K14")
+  change_on_floor(open_phone(), "K14", "Code on its sign", "KILN")
+  tab.type("Trade places with", "H7 Harbor")
+  tab.click("Save")
+  expect text_of(tab, ".by-doors .code") == "S52 | B30 | KILN | K41 | S25"
+}
+
+test "a form that was left open does just what a fresh one would" {
+  set_time_limit(120s)
+  theirs = each(("Code on its sign", "KILN"), ("Trade places with", "N6 Northgate"))
+  mine = each(
+    ("Code on its sign", "LANE"),
+    ("Trade places with", "H7 Harbor"),
+    ("Trade places with", "Leave it where it is"),
+  )
+  kiln_lane = css(".floor-page button", showing: "Kiln Lane")
+  (left_open, fresh) = (open_phone(), open_phone(browser: "another"))
+  turn_to(left_open, "Floor")
+  left_open.click(kiln_lane)
+  for tab in [open_phone(), fresh] { change_on_floor(tab, "K14", theirs.0, theirs.1) }
+  fresh.click(kiln_lane)
+  for tab in [left_open, fresh] {
+    tab.type(mine.0, mine.1)
+    tab.click("Save")
+  }
+
+  expect text_of(left_open, ".floor-page .code") == text_of(fresh, ".floor-page .code")
 }

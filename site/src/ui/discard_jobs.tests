@@ -1,6 +1,7 @@
 import test_tabs { BrowserTab, css, wait }
 import ../helpers {
-  add_cage, change_on_floor, clear_floor, open_phone, screens, take_step, text_of, turn_to,
+  add_cage, change_on_floor, clear_floor, confuse, first_codes, forget_jobs, open_phone, screens,
+  take_step, text_of, turn_the_page, turn_to,
 }
 
 with test_tabs
@@ -15,6 +16,29 @@ fn question(tab: BrowserTab, discard: Discard) -> Text {
   words = text_of(tab, "dialog p")
   take_step(tab, discard.no)
   words
+}
+
+test "forgetting the jobs and clearing the floor ask first, and backing out changes nothing" {
+  tab = open_phone()
+  add_cage(tab, "L30", "St Ives", "6 by the van doors")
+  saved = tab.stored(:unsent, "daybook")
+  for (button, keep) in [
+    ("Forget these jobs", "Keep the jobs"), ("Clear the floor", "Keep the floor"),
+  ] {
+    take_step(tab, button)
+    expect text_of(tab, ".jobs li") == "St Ives: set up L30 in bay 6 by the van doors."
+    take_step(tab, keep)
+    take_step(tab, button)
+    tab.press("escape")
+    expect tab.count(css("dialog")) == 0 and tab.count(css(".wire")) == 11
+    expect tab.stored(:unsent, "daybook") == saved
+  }
+
+  clear_floor(tab)
+  expect tab.count(css(".wire")) == 0 and tab.count(css(".jobs li")) == 10
+  forget_jobs(tab)
+  expect text_of(tab, ".code") == first_codes
+  expect tab.count(css(".jobs li")) == 0
 }
 
 test "each question says what would be lost" {
@@ -73,4 +97,21 @@ test "Yes never comes up where the button that asked could be, however the page 
     expect not answer.overlaps(tab.bounding_box(css("[role=tabpanel]")))
     expect answer.y + answer.height <= F64(height)
   }
+}
+
+test "a cleared floor can't be marked done, and forgetting brings back its cages and history" {
+  tab = open_phone()
+  confuse(tab, "K14", "K41", 2)
+  turn_the_page(tab)
+  turn_to(tab, "Floor")
+  clear_floor(tab)
+  expect tab.count(css(".wire, .aisle path")) == 0 and tab.count(css(".jobs li")) == 10
+  expect tab.is_disabled("Jobs done")
+  turn_to(tab, "Closing")
+  expect text_of(tab, ".finding h4") == "K14 and K41 2" and text_of(tab, ".suggestion") == ""
+  turn_to(tab, "Floor")
+  forget_jobs(tab)
+  expect tab.count(css(".wire")) == 10 and text_of(tab, ".aisle text") == "2"
+  turn_to(tab, "Closing")
+  expect text_of(tab, ".suggestion") == "Rewrite K14 as KILN"
 }

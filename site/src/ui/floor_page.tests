@@ -1,11 +1,10 @@
-import test_tabs { css }
+import test_tabs
 import ../helpers {
-  change_on_floor, confuse, find_strays, open_phone, take_step, text_of, turn_the_page, turn_to,
+  change_on_floor, confuse, find_strays, first_codes, open_phone, take_step, text_of, turn_the_page,
+  turn_to,
 }
 
 with test_tabs
-
-const first_floor = "K14 | M6 | N6 | T29 | B80 | S52 | B30 | H7 | K41 | S25"
 
 test "changes wait for the next page, and never change why a past stray happened" {
   tab = open_phone()
@@ -21,34 +20,12 @@ test "changes wait for the next page, and never change why a past stray happened
   expect text_of(tab, ".floor-page .aisle .neither text") == "2"
   tab.click("Jobs done")
   turn_to(tab, "Count")
-  expect text_of(tab, ".stray-plan .code") == first_floor
+  expect text_of(tab, ".stray-plan .code") == first_codes
   turn_the_page(tab)
   expect text_of(tab, ".stray-plan .code")
     == "K14 | H7 | N6 | T29 | B80 | S52 | B30 | MILL | K41 | S25"
   turn_to(tab, "Closing")
   expect text_of(tab, ".both h4") == "M6 and N6 2"
-}
-
-test "a bad code is refused with its reason, and half a form changes nothing" {
-  tab = open_phone()
-  turn_to(tab, "Floor")
-  tab.click("Change H7")
-  tab.type("Code on its sign", "t92")
-  expect text_of(tab, ".code-hint") == "That looks like T29."
-  tab.type("Trade places with", "M6 Millbrook")
-  for (typed, problem) in [
-    ("", "Use 2 to 4 letters or digits."),
-    ("k14", "Kiln Lane already has that code."),
-  ] {
-    tab.type("Code on its sign", typed)
-    tab.click("Save")
-    expect text_of(tab, ".code-hint") == problem
-  }
-
-  tab.click("Cancel")
-  expect text_of(tab, ".floor-page .code") == first_floor
-  tab.click("Change H7")
-  expect tab.value("Code on its sign") == "H7"
 }
 
 test "the floor shows the strays of the last five pages" {
@@ -79,37 +56,5 @@ test "today's round goes by the signs and bays as they stand, whatever is planne
   turn_to(tab, "Carry")
   expect text_of(tab, ".address b") == "M6 | N6 | T29"
   turn_to(tab, "Closing")
-  expect text_of(tab, ".overview .code") == first_floor
-}
-
-test "moving a cage doesn't put back a sign that another tab has rewritten since" {
-  tab = open_phone()
-  turn_to(tab, "Floor")
-  tab.click("Change K14")
-  change_on_floor(open_phone(), "K14", "Code on its sign", "KILN")
-  tab.type("Trade places with", "H7 Harbor")
-  tab.click("Save")
-  expect text_of(tab, ".by-doors .code") == "S52 | B30 | KILN | K41 | S25"
-}
-
-test "a form that was left open does just what a fresh one would" {
-  set_time_limit(120s)
-  theirs = each(("Code on its sign", "KILN"), ("Trade places with", "N6 Northgate"))
-  mine = each(
-    ("Code on its sign", "LANE"),
-    ("Trade places with", "H7 Harbor"),
-    ("Trade places with", "Leave it where it is"),
-  )
-  kiln_lane = css(".floor-page button", showing: "Kiln Lane")
-  (left_open, fresh) = (open_phone(), open_phone(browser: "another"))
-  turn_to(left_open, "Floor")
-  left_open.click(kiln_lane)
-  for tab in [open_phone(), fresh] { change_on_floor(tab, "K14", theirs.0, theirs.1) }
-  fresh.click(kiln_lane)
-  for tab in [left_open, fresh] {
-    tab.type(mine.0, mine.1)
-    tab.click("Save")
-  }
-
-  expect text_of(left_open, ".floor-page .code") == text_of(fresh, ".floor-page .code")
+  expect text_of(tab, ".overview .code") == first_codes
 }

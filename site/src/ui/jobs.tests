@@ -1,7 +1,7 @@
 import test_tabs { css, wait }
 import ../helpers {
-  add_cage, change_on_floor, clear_floor, confuse, forget_jobs, open_phone, take_step, text_of,
-  turn_the_page, turn_to,
+  add_cage, change_on_floor, confuse, find_strays, forget_jobs, ledger, open_phone, take_away,
+  text_of, turn_the_page, turn_to,
 }
 
 with test_tabs
@@ -139,25 +139,25 @@ test "when one cage takes another's old code, each job says whose sign it means"
   ]
 }
 
-test "forgetting the jobs and clearing the floor ask first, and backing out changes nothing" {
+test "a day that has begun keeps a cage that's taken away, and doesn't get a new one" {
   tab = open_phone()
-  add_cage(tab, "L30", "St Ives", "6 by the van doors")
-  saved = tab.stored(:unsent, "daybook")
-  for (button, keep) in [
-    ("Forget these jobs", "Keep the jobs"), ("Clear the floor", "Keep the floor"),
-  ] {
-    take_step(tab, button)
-    expect text_of(tab, ".jobs li") == "St Ives: set up L30 in bay 6 by the van doors."
-    take_step(tab, keep)
-    take_step(tab, button)
-    tab.press("escape")
-    expect tab.count(css("dialog")) == 0 and tab.count(css(".wire")) == 11
-    expect tab.stored(:unsent, "daybook") == saved
-  }
-
-  clear_floor(tab)
-  expect tab.count(css(".wire")) == 0 and tab.count(css(".jobs li")) == 10
-  forget_jobs(tab)
-  expect text_of(tab, ".code") == "K14 | M6 | N6 | T29 | B80 | S52 | B30 | H7 | K41 | S25"
-  expect tab.count(css(".jobs li")) == 0
+  tab.click("Belongs in S25")
+  take_away(tab, "S25")
+  add_cage(tab, "X9", "Foundry", "6 on the back wall")
+  tab.click("Jobs done")
+  tab.reload()
+  expect tab.is_visible("Belongs in S25") and not tab.is_visible("Belongs in X9")
+  turn_to(tab, "Carry")
+  tab.click("Send on parcel 1, for S25, found in K14")
+  expect tab.is_visible("Send to B80") and not tab.is_visible("Send to X9")
+  tab.click("Cancel")
+  tab.click("Drop off parcel 1 at S25")
+  turn_the_page(tab)
+  expect tab.is_visible("Belongs in X9") and not tab.is_visible("Belongs in S25")
+  find_strays(tab, "B80", ["X9"])
+  turn_to(tab, "Closing")
+  expect text_of(tab, ".neighbors h4") == "B80 and X9 1"
+  tab.click("Earlier page")
+  expect ledger(tab).keys()[9..] == ["S25"] and ledger(tab)["S25"] == "1 0 1 Open"
+  expect tab.is_visible("Spinney") and not tab.is_visible("X9")
 }

@@ -1,6 +1,6 @@
 import test_tabs { BrowserTab, css, wait }
 import ../helpers {
-  confuse, count_parcels, go_to, open_phone, screens, take_away, take_step, turn_to,
+  confuse, count_parcels, go_to, open_phone, screens, take_away, take_step, turn_the_page, turn_to,
 }
 
 with test_tabs
@@ -51,4 +51,28 @@ test "where the big button was, no question has an answer that changes the book,
     tab.press("escape")
     wait(500ms)
   }
+}
+
+type AboutACage = cage_form | late_stray | send_on
+
+test "a question about a cage goes when another tab takes that cage off the floor" {
+  (tab, other) = (open_phone(), open_phone())
+  for label in ["Belongs in S25", "Cage checked"] { tab.click(label) }
+  (title, label) = match each(AboutACage.all) {
+    :cage_form => ("Floor", "Change S25")
+    :late_stray => ("Count", "Belongs in S25")
+    :send_on => ("Carry", "Send on parcel 1, for S25, found in K14")
+  }
+
+  turn_to(tab, title)
+  tab.click(label)
+  expect tab.count(css("dialog")) == 1
+  take_away(other, "S25")
+  other.click("Jobs done")
+  turn_to(other, "Carry")
+  other.click("Drop off parcel 1 at S25")
+  turn_the_page(other)
+  expect tab.count(css("dialog")) == 0
+  turn_to(tab, "Count")
+  expect tab.count(css(".wire")) == 9
 }
