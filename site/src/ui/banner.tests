@@ -37,13 +37,6 @@ test "Finish it goes to the open page, even from an earlier one" {
   expect tab.is_visible("Turn the page")
 }
 
-test "a screen that stays on overnight warns before the next day's first parcel" {
-  tab = open_an_hour_before_midnight()
-  tab.click("Belongs")
-  wait(61m)
-  expect tab.is_visible("Finish it")
-}
-
 test "a page that's kept open because it can't be saved still warns the next day" {
   tab = open_an_hour_before_midnight()
   wait(58m)

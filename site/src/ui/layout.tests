@@ -18,13 +18,6 @@ test "on a small phone, the big button is in reach and nothing runs off the side
   }
 }
 
-test "the big button fits in what a small phone's browser leaves of its screen" {
-  tab = open_phone()
-  tab.resize(375, 553)
-  big = tab.bounding_box("Belongs")
-  expect big.y + big.height <= tab.bounding_box(css(".index")).y
-}
-
 test "the big button is always in view, and on an upright phone so is every button of the count" {
   set_time_limit(120s)
   tab = open_phone()

@@ -14,16 +14,6 @@ test "the page can't be turned on a parcel that's being carried" {
   expect text_of(tab, ".turn-page p") == "First drop off the 1 parcel on the carry pile."
 }
 
-test "a stray from another tab stops a turn that's waiting for its answer" {
-  tab = open_phone()
-  tab.click("Belongs")
-  turn_to(tab, "Closing")
-  tab.click("Turn the page")
-  open_phone().click("Belongs in M6")
-  tab.click("Turn it")
-  expect text_of(tab, ".figures dd") == "2 | 1 | 1 | 0/10" and tab.is_disabled("Turn the page")
-}
-
 test "a yes that was left waiting doesn't end a day that another tab has begun since" {
   tab = open_phone()
   other = open_phone()
@@ -68,19 +58,7 @@ test "a filed page keeps its figures, through a reload and a later day" {
   expect ledger(tab)["K14"] == "3 2 0 Closed" and ledger(tab)["M6"] == "2 0 2 Open"
 }
 
-const not_turned = "The page wasn’t turned, because another tab changed it."
-
-test "she's told when her yes didn't turn the page" {
-  tab = open_phone()
-  tab.click("Belongs")
-  turn_to(tab, "Closing")
-  tab.click("Turn the page")
-  open_phone().click("Belongs")
-  tab.click("Turn it")
-  expect tab.has_text(css("body"), not_turned)
-}
-
-type Meanwhile = nothing | walk | entry | undo | new_day
+type Meanwhile = nothing | walk | parcel | stray | undo | new_day
 
 test "a yes either files the page, or says that it didn't" {
   set_time_limit(120s)
@@ -92,7 +70,8 @@ test "a yes either files the page, or says that it didn't" {
   match meanwhile {
     :nothing => {}
     :walk => go_to(other, "H7")
-    :entry => other.click("Belongs in M6")
+    :parcel => other.click("Belongs")
+    :stray => other.click("Belongs in M6")
     :undo => other.click("Undo")
     :new_day => {
       turn_the_page(other)
@@ -103,5 +82,9 @@ test "a yes either files the page, or says that it didn't" {
   tab.click("Turn it")
   is_unchanged = meanwhile is :nothing | :walk
   expect (text_of(tab, "header .aside") == "A fresh page") == is_unchanged
-  expect tab.has_text(css("body"), not_turned) != is_unchanged
+  apology = "The page wasn’t turned, because another tab changed it."
+  expect tab.has_text(css("body"), apology) != is_unchanged
+  if meanwhile == :stray {
+    expect text_of(tab, ".figures dd") == "3 | 1 | 1 | 0/10" and tab.is_disabled("Turn the page")
+  }
 }
