@@ -1,6 +1,16 @@
 import test_tabs { css }
 import ./helpers { count_parcels, open_phone, text_of, turn_the_page, turn_to }
 
+test "a blank closing page offers the sample, and looking at it saves nothing" with test_tabs {
+  tab = open_phone()
+  turn_to(tab, "Closing")
+  tab.click("See a sample")
+  expect text_of(tab, ".figures dd") == "318 | 19 | 4 | 7/10"
+  expect text_of(tab, ".verdict p") == "K14 and K41 were confused most, 7 times."
+  tab.click("Back to my book")
+  expect tab.is_visible("See a sample") and tab.stored(:unsent, "daybook") is none
+}
+
 test "the sample can be played with, and leaves the real book alone" with test_tabs {
   tab = open_phone()
   count_parcels(tab, 2)

@@ -5,6 +5,29 @@ import ../helpers {
 
 with test_tabs
 
+test "the hint names every sign that a code looks like" {
+  tab = open_phone()
+  turn_to(tab, "Floor")
+  tab.click("Change H7")
+  tab.type("Code on its sign", "K11")
+  expect text_of(tab, ".code-hint") == "That looks like K14 and K41."
+  tab.type("Code on its sign", "HARB")
+  expect text_of(tab, ".code-hint") == "That looks like no other sign."
+}
+
+test "choosing an empty bay replaces a trade, and a code that's put back leaves no job" {
+  tab = open_phone()
+  turn_to(tab, "Floor")
+  tab.click("Change H7")
+  for code in ["HARB", "H7"] { tab.type("Code on its sign", code) }
+  tab.type("Trade places with", "M6 Millbrook")
+  expect text_of(tab, "option:checked") == "No, trade places | M6 Millbrook"
+  tab.type("Move to an empty bay", "To bay 6 by the van doors")
+  expect text_of(tab, "option:checked") == "To bay 6 by the van doors | No other cage"
+  tab.click("Save")
+  expect text_of(tab, ".jobs li") == "Harbor: wheel H7 to bay 6 by the van doors."
+}
+
 test "a bad code is refused with its reason, and half a form changes nothing" {
   tab = open_phone()
   turn_to(tab, "Floor")

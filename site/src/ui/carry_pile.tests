@@ -43,6 +43,18 @@ test "a checked cage can be closed from the pile once its last stray is in" {
   expect text_of(tab, ".stray-plan .closed .code") == "K14"
 }
 
+test "a double tap closes one cage, and not the next, whose button takes its place" {
+  tab = open_phone()
+  for code in ["K14", "M6"] {
+    go_to(tab, code)
+    take_step(tab, "Cage checked")
+  }
+
+  turn_to(tab, "Carry")
+  tab.double_click("Close cage K14")
+  expect text_of(tab, ".undo-line .last") == "No. 3 K14 closed" and tab.is_visible("Close cage M6")
+}
+
 test "a double tap drops one parcel, and Undo puts it back on the pile" {
   tab = open_phone()
   find_strays(tab, "K14", ["M6", "M6"])

@@ -3,6 +3,16 @@ import ../helpers { check_and_close, count_parcels, go_to, open_phone, take_step
 
 with test_tabs
 
+test "the big button says what its next press will do" {
+  tab = open_phone()
+  for label in ["Belongs in M6", "Undo"] { tab.click(label) }
+  expect text_of(tab, ".big > *") == "Belongs | count one parcel in K14"
+  take_step(tab, "Cage checked")
+  expect text_of(tab, ".big > *") == "Close K14 | checked, and none on the pile"
+  take_step(tab, "Close K14")
+  expect text_of(tab, ".big > *") == "On to M6 | Millbrook is next"
+}
+
 test "a cage is checked, closed and left for the next, and keeps its own count" {
   tab = open_phone()
   count_parcels(tab, 2)

@@ -68,6 +68,17 @@ test "a yes doesn't cover a job that another tab has added since the question" {
   expect tab.screen().contains("because another tab changed")
 }
 
+test "a yes doesn't clear a floor whose jobs another tab has marked done since the question" {
+  (tab, other) = (open_phone(), open_phone())
+  add_cage(tab, "L30", "St Ives", "6 by the van doors")
+  take_step(tab, "Clear the floor")
+  turn_to(other, "Floor")
+  other.click("Jobs done")
+  take_step(tab, "Yes, clear it")
+  expect tab.is_visible("The floor wasn’t cleared, because another tab changed its jobs.")
+  expect tab.count(css(".wire")) == 11 and tab.count(css(".jobs li")) == 0
+}
+
 test "a double tap loses nothing" {
   discard = each(Discard.all)
   tab = open_phone()

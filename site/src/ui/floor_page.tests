@@ -1,7 +1,7 @@
 import test_tabs
 import ../helpers {
-  change_on_floor, confuse, find_strays, first_codes, open_phone, take_step, text_of, turn_the_page,
-  turn_to,
+  change_on_floor, confuse, find_strays, first_codes, open_phone, take_away, take_step, text_of,
+  turn_the_page, turn_to,
 }
 
 with test_tabs
@@ -57,4 +57,16 @@ test "today's round goes by the signs and bays as they stand, whatever is planne
   expect text_of(tab, ".address b") == "M6 | N6 | T29"
   turn_to(tab, "Closing")
   expect text_of(tab, ".overview .code") == first_codes
+}
+
+test "Floor says when no signs look alike, and when its changes will begin" {
+  tab = open_phone()
+  for code in ["K41", "N6", "B30", "S25"] { take_away(tab, code) }
+  expect text_of(tab, ".look-alikes li") == "None. Every sign is distinct."
+  expect text_of(tab, ".floor-page h2 + p").ends_with("when you mark their jobs done.")
+  turn_to(tab, "Count")
+  tab.click("Belongs")
+  turn_to(tab, "Floor")
+  expect text_of(tab, ".floor-page h2 + p")
+    .ends_with("when you mark their jobs done and turn the page.")
 }

@@ -1,4 +1,4 @@
-import test_tabs { css }
+import test_tabs { css, wait }
 import ../helpers { check_and_close, count_parcels, go_to, open_phone, take_step, text_of }
 
 with test_tabs
@@ -23,6 +23,18 @@ test "tapping the cage in hand records nothing, and says so" {
   tab.click("Belongs in K14")
   expect tab.is_disabled("Undo")
   expect text_of(tab, ".prompt") == "That’s the cage you’re at. Nothing was counted."
+}
+
+test "the prompt comes back after three seconds, or at once with a stray" {
+  prompt = "A stray? Tap the cage it belongs in."
+  tab = open_phone()
+  tab.click("Belongs in K14")
+  wait(2900ms)
+  expect text_of(tab, ".prompt") != prompt
+  wait(200ms)
+  expect text_of(tab, ".prompt") == prompt
+  for code in ["K14", "M6"] { tab.click("Belongs in {code}") }
+  expect text_of(tab, ".prompt") == prompt
 }
 
 test "a later stray reopens a closed cage, and one Undo reverses all of that" {

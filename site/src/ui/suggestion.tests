@@ -1,10 +1,28 @@
 import test_tabs { css }
 import ../helpers {
-  add_cage, clear_floor, count_a_muddled_morning, find_strays, open_phone, plan_oakfield_alone,
-  set_up_four_more, text_of, turn_to,
+  add_cage, clear_floor, count_a_muddled_morning, count_parcels, find_strays, open_phone,
+  plan_oakfield_alone, set_up_four_more, text_of, turn_to,
 }
 
 with test_tabs
+
+// This is the morning that README.md walks through.
+test "two strays for a look-alike lead to a new sign, which is planned and then done" {
+  tab = open_phone()
+  count_parcels(tab, 3)
+  for _ in 0..2 { tab.click("Belongs in K41") }
+  turn_to(tab, "Closing")
+  expect text_of(tab, ".figures dd") == "5 | 2 | 2 | 0/10"
+  expect text_of(tab, ".verdict > *")
+    == "Rewrite a sign. | K14 and K41 were confused most, 2 times."
+  expect text_of(tab, ".findings.neighbors .heading > *") == "Neighboring cages | None."
+  tab.click("Rewrite K14 as KILN")
+  expect text_of(tab, ".suggestion span") == "Planned | The job is listed under Floor."
+  turn_to(tab, "Floor")
+  tab.click("Jobs done")
+  turn_to(tab, "Closing")
+  expect text_of(tab, ".suggestion span") == "Done | It applies from the next page."
+}
 
 test "a repeated mix-up comes with a remedy, which one tap plans as a job" {
   tab = open_phone()
