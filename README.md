@@ -201,7 +201,7 @@ says so. Any other wrong figure on a filed page isn't noticed.
   planning a job, Jobs done or Forget these jobs.
 - If another tab changes the page while you're being asked about turning it, it isn't turned. You're
   told so, and can ask again. The same goes for the jobs, while you're asked about forgetting them or
-  clearing the floor.
+  clearing the floor. If it leaves no job waiting, the question about forgetting them just goes.
 - A cage that holds only dropped-off strays can be started again. That opens it, and wipes nothing.
 - The question about starting again goes if another tab empties the cage or walks to a different one.
 - A page that's still open after midnight says so, and takes entries until you turn it.

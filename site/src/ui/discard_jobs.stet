@@ -4,8 +4,11 @@ import widgets/toasts
 import ../desk
 
 pub view ForgetJobs() {
-  action ask() {
-    skip if running
+  var is_asking = false
+
+  // This view goes when no job is left. A task stops with it, and so takes its question away.
+  task ask {
+    run while @is_asking
 
     asked_about = copy desk.jobs
     jobs = asked_about.size.with_noun("waiting job", "waiting jobs")
@@ -21,9 +24,11 @@ pub view ForgetJobs() {
     if is_agreed and not desk.forget_jobs(asked_about) {
       toasts.show("The jobs weren’t forgotten, because another tab changed them.", kind: :warning)
     }
+
+    @is_asking = false
   }
 
-  <button on.click={ask()}>"Forget these jobs"</button>
+  <button on.click={@is_asking = true}>"Forget these jobs"</button>
 }
 
 pub view ClearFloor() {

@@ -68,6 +68,18 @@ test "a yes doesn't cover a job that another tab has added since the question" {
   expect tab.screen().contains("because another tab changed")
 }
 
+test "the question about forgetting goes when another tab marks the jobs done, and stays gone" {
+  (tab, other) = (open_phone(), open_phone())
+  add_cage(tab, "L30", "St Ives", "6 by the van doors")
+  take_step(tab, "Forget these jobs")
+  expect tab.count(css("dialog")) == 1
+  turn_to(other, "Floor")
+  other.click("Jobs done")
+  expect tab.count(css("dialog")) == 0 and tab.count(css(".wire")) == 11
+  add_cage(other, "P7", "Quarry", "6 on the back wall")
+  expect tab.count(css("dialog")) == 0 and tab.count(css(".jobs li")) == 1
+}
+
 test "a yes doesn't clear a floor whose jobs another tab has marked done since the question" {
   (tab, other) = (open_phone(), open_phone())
   add_cage(tab, "L30", "St Ives", "6 by the van doors")
