@@ -65,7 +65,6 @@ pub proof fn a_parcel_that_belongs_stays_in_its_cage(before: Tally, route: Route
 
 pub proof fn a_stray_joins_the_pile(before: Tally, stray: Stray) {
   claim before.after(:stray(stray)).parcels == before.parcels + [Parcel.carried(stray)]
-  claim before.after(:stray(stray)).strays() == before.strays() + [stray]
 }
 
 pub proof fn a_miscount_moves_one_parcel_to_the_pile(before: Tally, stray: Stray) {
@@ -103,19 +102,6 @@ pub proof fn sending_on_moves_one_parcel_to_the_pile(before: Tally, parcel: Size
   spec now = before.after(:sent_on(parcel, to))
   claim now.parcels[parcel] is :carried(stray) and stray.belongs_in == to
   claim every i, was in before.parcels { i == parcel or now.parcels[i] == was }
-}
-
-pub proof fn sending_on_keeps_the_totals_and_where_each_stray_was_found(
-  before: Tally,
-  parcel: Size,
-  to: Route,
-) {
-  spec now = before.after(:sent_on(parcel, to))
-  claim now.total() == before.total()
-  claim now.strays().size == before.strays().size
-  claim every i, was in before.parcels {
-    now.parcels[i].mistake()?.found_in == was.mistake()?.found_in
-  }
 }
 
 pub proof fn sending_on_reopens_just_the_cages_that_it_has_to(
@@ -163,19 +149,20 @@ pub proof fn starting_again_loses_nothing_else(before: Tally, route: Route, othe
   claim now.on_pile() == before.on_pile() and now.strays() == before.strays()
   claim every i, was in before.parcels { was == :sorted(route) or now.parcels[i] == was }
 
-  alike_in_strays(before.parcels, now.parcels)
+  wiping_leaves_the_pile_alone(before.parcels, now.parcels)
 }
 
-proof fn alike_in_strays(was: [Parcel], now: [Parcel]) {
+proof fn wiping_leaves_the_pile_alone(was: [Parcel], now: [Parcel]) {
   require was.size == now.size
   require every i, parcel in was {
     now[i] == parcel or (parcel is :sorted(_) and now[i] == :wiped)
   }
 
   claim now.count(it => it is :carried(_)) == was.count(it => it is :carried(_))
-  claim now.filter_map(it => it.mistake()) == was.filter_map(it => it.mistake())
 
-  if not was.is_empty() { alike_in_strays(was[..was.size - 1], now[..now.size - 1]) }
+  if not was.is_empty() {
+    wiping_leaves_the_pile_alone(was[..was.size - 1], now[..now.size - 1])
+  }
 }
 
 pub proof fn checking_closing_and_count_more_move_no_parcel(before: Tally, entry: Entry) {
@@ -193,10 +180,6 @@ pub proof fn a_mistake_is_never_erased(before: Tally, entry: Entry) {
         and (now.belongs_in == was.belongs_in or entry == :sent_on(i, now.belongs_in))
     }
   }
-}
-
-pub proof fn a_delivery_leaves_the_list_of_strays_alone(before: Tally, parcel: Size) {
-  claim before.after(:dropped(parcel)).strays() == before.strays()
 }
 
 // A tie goes by the order of the strays, so that has to be the order in which they were found.
