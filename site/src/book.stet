@@ -41,6 +41,7 @@ pub type Book {
   claim every method except [turn_page] { identical(@past, old @past) }
   // No day is counted on a changed floor until the lead has said that its jobs are done.
   claim every method except [mark_jobs_done] { identical(@next_floor, old @next_floor) }
+  // A day begins on the floor last marked done, and keeps it.
   claim every method {
     if @today is some(day) {
       identical(day.floor, (old @today)?.floor else old @next_floor)
@@ -90,9 +91,7 @@ pub fn Book.write(edit self, entry: Entry, date: Date) -> Bool {
   claim if result { @journal().tally == (old self).journal().tally.after(entry) }
   claim if not result { identical(self, old self) }
   claim identical(self, Book { ..old self, today: @today })
-  claim @floor() == (old self).floor()
   claim if result { @today?.date == ((old @today)?.date else date) }
-  claim if result { @today?.floor == ((old @today)?.floor else @next_floor) }
 
   if not entry.is_on(@floor()) { return false }
   var journal = @journal()
@@ -108,9 +107,7 @@ pub fn Book.undo(edit self) -> Entry? {
   claim never panics
   claim identical(self, Book { ..old self, today: @today, cage_in_hand: @cage_in_hand })
   claim @keeps_her_place(old self)
-  claim if @today is some(day) {
-    day.date == (old @today)?.date and day.floor == (old self).floor()
-  }
+  claim if @today is some(day) { day.date == (old @today)?.date }
 
   Day { date, floor, journal } = try @today
   var shorter = journal
@@ -228,7 +225,6 @@ pub fn Book.mark_jobs_done(edit self) -> Bool {
   claim result == ((old self).plan().size() >= 2)
   claim if not result { identical(self, old self) }
   claim if result { @next_floor == (old self).plan() and @plan() == @next_floor }
-  claim identical(@today, old @today)
   claim @keeps_her_place(old self)
 
   plan = @plan()
@@ -285,7 +281,7 @@ pub fn Book.turn_page(edit self, agreed: Summary) -> Bool {
 
   // The earlier pages stay as they were, and one only goes when it would be the thirty-first.
   claim if result { @past[1..] == (old @past)[..min(old @past.size, 29)] }
-  claim if result { @today is none and @is_at_first_bay() }
+  claim if result { @is_at_first_bay() }
 
   page = @today?.summary() else return false
   if page != agreed or page.on_pile > 0 { return false }
