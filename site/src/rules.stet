@@ -1,25 +1,12 @@
-// The brief's rules about counting and closing, each proved for every tally and every entry.
+// The rules about counting and closing from the brief, SPEC.md, each proved for every tally and
+// every entry. Under each rule's heading, its main claim comes first.
 import ./floor { Floor, Route }
 import ./tally { Entry, Parcel, Stray, Tally }
 
+// ---- Where a day begins, and which entries are allowed ----
+
 pub proof fn a_day_starts_with_every_cage_open_and_empty(route: Route) {
   claim Tally().parcels.is_empty() and Tally().stage(route) == :open
-}
-
-// The cages' figures and the pile's add up to the number of parcels.
-pub proof fn each_parcel_counts_once(count: Tally, floor: Floor) {
-  require count.is_on(floor)
-  claim floor.routes().sum(route => count.in_cage(route)) + count.on_pile() == count.total()
-
-  cages_share_out(count.parcels, floor.routes())
-}
-
-proof fn cages_share_out(parcels: [Parcel], routes: [Route]) {
-  require every i, route in routes { not routes[..i].has(route) }
-  claim routes.sum(route => parcels.count(it => it.cage() == route))
-    == parcels.count(it => it.cage() is some(route) and routes.has(route))
-
-  if not routes.is_empty() { cages_share_out(parcels, routes[..routes.size - 1]) }
 }
 
 // Other claims speak of the entries that are allowed, so this one says which those are.
@@ -45,8 +32,26 @@ spec fn is_owed_a_parcel(count: Tally, route: Route) -> Bool {
   any parcel in count.parcels { parcel is :carried(stray) and stray.belongs_in == route }
 }
 
+// ---- Rule 1: each parcel counts once, whether it's in a cage or on the carry pile ----
+
+// The cages' figures and the pile's add up to the number of parcels.
+pub proof fn each_parcel_counts_once(count: Tally, floor: Floor) {
+  require count.is_on(floor)
+  claim floor.routes().sum(route => count.in_cage(route)) + count.on_pile() == count.total()
+
+  cages_share_out(count.parcels, floor.routes())
+}
+
+proof fn cages_share_out(parcels: [Parcel], routes: [Route]) {
+  require every i, route in routes { not routes[..i].has(route) }
+  claim routes.sum(route => parcels.count(it => it.cage() == route))
+    == parcels.count(it => it.cage() is some(route) and routes.has(route))
+
+  if not routes.is_empty() { cages_share_out(parcels, routes[..routes.size - 1]) }
+}
+
 // Only the big button and a new stray add a parcel, and only starting again takes any away.
-pub proof fn only_a_new_parcel_adds_to_the_total(before: Tally, entry: Entry) {
+pub proof fn the_total_changes_only_by_a_new_parcel_or_a_wipe(before: Tally, entry: Entry) {
   spec is_new = before.allows(entry) and entry is :belongs(_) | :stray(_)
   spec wiped = if entry is :started_again(route) { counted_in(before, route) } else { 0 }
   claim before.after(entry).total() == before.total() + Int(is_new) - wiped
@@ -104,20 +109,6 @@ pub proof fn sending_on_moves_one_parcel_to_the_pile(before: Tally, parcel: Size
   claim every i, was in before.parcels { i == parcel or now.parcels[i] == was }
 }
 
-pub proof fn sending_on_reopens_just_the_cages_that_it_has_to(
-  before: Tally,
-  parcel: Size,
-  to: Route,
-  route: Route,
-) {
-  require before.allows(:sent_on(parcel, to))
-
-  spec is_involved =
-    route == to or (before.parcels[parcel] is :delivered(stray) and stray.belongs_in == route)
-  claim before.after(:sent_on(parcel, to)).stage(route)
-    == if is_involved and before.stage(route) == :closed { :checked } else { before.stage(route) }
-}
-
 // Whatever has become of a stray, the lead never has to enter it again to give it its right cage.
 pub proof fn one_entry_can_put_any_stray_right(before: Tally, parcel: Size, right: Stray) {
   require parcel < before.parcels.size
@@ -129,46 +120,12 @@ pub proof fn one_entry_can_put_any_stray_right(before: Tally, parcel: Size, righ
   claim now.total() == before.total() and now.parcels[parcel] == :carried(right)
 }
 
-// All that's left in the cage is the strays that were dropped off there.
-pub proof fn starting_again_wipes_the_count_and_opens_the_cage(before: Tally, route: Route) {
-  require before.in_cage(route) > 0
-
-  spec now = before.after(:started_again(route))
-  claim now.in_cage(route)
-    == before.parcels.count(it => it is :delivered(stray) and stray.belongs_in == route)
-  claim before.total() - now.total() == before.in_cage(route) - now.in_cage(route)
-  claim now.stage(route) == :open
-}
-
-// Recounting one cage mustn't cost her another's count, a tag on the pile or the record of a stray.
-pub proof fn starting_again_loses_nothing_else(before: Tally, route: Route, other: Route) {
-  require other != route
-
-  spec now = before.after(:started_again(route))
-  claim now.in_cage(other) == before.in_cage(other) and now.stage(other) == before.stage(other)
-  claim now.on_pile() == before.on_pile() and now.strays() == before.strays()
-  claim every i, was in before.parcels { was == :sorted(route) or now.parcels[i] == was }
-
-  wiping_leaves_the_pile_alone(before.parcels, now.parcels)
-}
-
-proof fn wiping_leaves_the_pile_alone(was: [Parcel], now: [Parcel]) {
-  require was.size == now.size
-  require every i, parcel in was {
-    now[i] == parcel or (parcel is :sorted(_) and now[i] == :wiped)
-  }
-
-  claim now.count(it => it is :carried(_)) == was.count(it => it is :carried(_))
-
-  if not was.is_empty() {
-    wiping_leaves_the_pile_alone(was[..was.size - 1], now[..now.size - 1])
-  }
-}
-
 pub proof fn checking_closing_and_count_more_move_no_parcel(before: Tally, entry: Entry) {
   require entry is :checked(_) | :closed(_) | :reopened(_)
   claim before.after(entry).parcels == before.parcels
 }
+
+// ---- Rule 2: delivering a stray never erases the mistake ----
 
 // No entry, a delivery included, changes where a stray was found. Only sending that very stray on
 // changes where it belongs.
@@ -206,6 +163,8 @@ pub proof fn a_stray_keeps_its_place_in_the_list(before: Tally, entry: Entry) {
   }
 }
 
+// ---- Rule 3: a cage closes only when it's checked and nothing on the pile belongs in it ----
+
 // A cage closes when it's asked to, if it's checked and nothing on the pile is for it, and in no
 // other way.
 pub proof fn a_cage_closes_only_when_ready(before: Tally, entry: Entry, route: Route) {
@@ -219,14 +178,6 @@ pub proof fn a_cage_closes_only_when_ready(before: Tally, entry: Entry, route: R
 pub proof fn only_the_lead_marks_a_cage_checked(before: Tally, entry: Entry, route: Route) {
   require before.stage(route) == :open
   claim (before.after(entry).stage(route) != :open) == (entry == :checked(route))
-}
-
-pub proof fn a_later_stray_reopens_a_cage(before: Tally, entry: Entry, stray: Stray, route: Route) {
-  require entry == :stray(stray) or (entry == :miscounted(stray) and before.allows(entry))
-  require before.stage(route) == :closed
-
-  spec is_involved = route == stray.belongs_in or route == stray.found_in
-  claim before.after(entry).stage(route) == if is_involved { :checked } else { :closed }
 }
 
 pub proof fn count_more_opens_its_own_cage(before: Tally, route: Route) {
@@ -255,4 +206,71 @@ pub proof fn an_entry_leaves_other_cages_stages_alone(before: Tally, entry: Entr
   }
 
   claim may_change or before.after(entry).stage(route) == before.stage(route)
+}
+
+// ---- Rule 4: a later stray reopens a closed cage ----
+
+pub proof fn a_later_stray_reopens_a_cage(before: Tally, entry: Entry, stray: Stray, route: Route) {
+  require entry == :stray(stray) or (entry == :miscounted(stray) and before.allows(entry))
+  require before.stage(route) == :closed
+
+  spec is_involved = route == stray.belongs_in or route == stray.found_in
+  claim before.after(entry).stage(route) == if is_involved { :checked } else { :closed }
+}
+
+pub proof fn sending_on_reopens_just_the_cages_that_it_has_to(
+  before: Tally,
+  parcel: Size,
+  to: Route,
+  route: Route,
+) {
+  require before.allows(:sent_on(parcel, to))
+
+  spec is_involved =
+    route == to or (before.parcels[parcel] is :delivered(stray) and stray.belongs_in == route)
+  claim before.after(:sent_on(parcel, to)).stage(route)
+    == if is_involved and before.stage(route) == :closed { :checked } else { before.stage(route) }
+}
+
+// ---- Rule 5: Undo reverses one whole entry ----
+
+// A tally has no Undo, so this is proved by `undo_reverses_one_whole_entry` in journal.stet, and by
+// `undo_restores_the_whole_book` in book.stet.
+
+// ---- Beyond the brief: starting a cage again ----
+
+// All that's left in the cage is the strays that were dropped off there.
+pub proof fn starting_again_wipes_the_count_and_opens_the_cage(before: Tally, route: Route) {
+  require before.in_cage(route) > 0
+
+  spec now = before.after(:started_again(route))
+  claim now.in_cage(route)
+    == before.parcels.count(it => it is :delivered(stray) and stray.belongs_in == route)
+  claim before.total() - now.total() == before.in_cage(route) - now.in_cage(route)
+  claim now.stage(route) == :open
+}
+
+// Recounting one cage mustn't cost her another's count, a tag on the pile or the record of a stray.
+pub proof fn starting_again_loses_nothing_else(before: Tally, route: Route, other: Route) {
+  require other != route
+
+  spec now = before.after(:started_again(route))
+  claim now.in_cage(other) == before.in_cage(other) and now.stage(other) == before.stage(other)
+  claim now.on_pile() == before.on_pile() and now.strays() == before.strays()
+  claim every i, was in before.parcels { was == :sorted(route) or now.parcels[i] == was }
+
+  wiping_leaves_the_pile_alone(before.parcels, now.parcels)
+}
+
+proof fn wiping_leaves_the_pile_alone(was: [Parcel], now: [Parcel]) {
+  require was.size == now.size
+  require every i, parcel in was {
+    now[i] == parcel or (parcel is :sorted(_) and now[i] == :wiped)
+  }
+
+  claim now.count(it => it is :carried(_)) == was.count(it => it is :carried(_))
+
+  if not was.is_empty() {
+    wiping_leaves_the_pile_alone(was[..was.size - 1], now[..now.size - 1])
+  }
 }
