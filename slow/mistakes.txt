@@ -1,5 +1,5 @@
 The first cage by the doors is drawn on the back wall
-ui/plan.stet: test site/src/app.tests
+ui/plan.stet: test site/src/ui/stray_plan.tests
 - bay >= bays_in_row
 + bay > bays_in_row
 
@@ -24,7 +24,7 @@ summary.stet: test site/src/ui/floor_page.tests
 + min(pages.size, 6)
 
 An earlier page offers suggestions
-ui/closing.stet: test site/src/ui/turn_page.tests
+ui/closing.stet: test site/src/ui/findings.tests
 - is_latest={@shown == 0}
 + is_latest={true}
 
@@ -164,7 +164,7 @@ summary.stet: prove
 + if not @floor.has(pair.first)
 
 An undone entry is named by a floor that may not have its cage
-desk.stet: test site/src/ui/cage_form.tests
+desk.stet: test site/src/ui/walk.tests
 - made_on = it.floor()
 + made_on = it.plan()
 
