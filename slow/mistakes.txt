@@ -120,8 +120,8 @@ tally.stet: prove
 
 Sending on leaves closed the cage that the parcel was taken out of
 tally.stet: prove
-- { @reopen(taken_from) }
-+ { if taken_from == to { @reopen(taken_from) } }
+- { @unclose(taken_from) }
++ { if taken_from == to { @unclose(taken_from) } }
 
 A new day begins on the planned floor, though its jobs are waiting
 book.stet: prove
@@ -230,5 +230,5 @@ tally.stet: prove
 
 A tie goes to the older route
 mix_ups.stet: prove
-- found.sorted_by(mix_up => -mix_up.strays)
-+ found.sorted_by(mix_up => (-mix_up.strays, mix_up.pair.first.number()))
+- unranked.sorted_by(mix_up => -mix_up.strays)
++ unranked.sorted_by(mix_up => (-mix_up.strays, mix_up.pair.first.number()))

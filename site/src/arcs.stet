@@ -31,14 +31,14 @@ pub fn Columns.bays(self) -> List<Bay> {
   List.filled_by(2 * @count, i => Bay(i / @count * bays_in_row + @first + i % @count))
 }
 
-pub fn lay_out(found: [MixUp], floor: Floor, columns: Columns) -> List<Arc> {
-  ends = found.map(it => {
+pub fn lay_out(ranked: [MixUp], floor: Floor, columns: Columns) -> List<Arc> {
+  ends = ranked.map(it => {
     (columns.front_of(floor.bay(it.pair.first)), columns.front_of(floor.bay(it.pair.second)))
   })
 
   spines = ends[..min(ends.size, arcs_numbered)].map(((from, to)) => curve(from, to, 0.0))
   var laid = List<Arc>()
-  for i, mix_up in found {
+  for i, mix_up in ranked {
     (from, to) = ends[i]
     threads = List.filled_by(mix_up.strays, it => curve(from, to, fan_out(it, mix_up.strays)))
     label = spines.get(i).map(spine => place_label(spine, spines, laid.filter_map(it => it.label)))

@@ -58,11 +58,11 @@ test "on any floor, threads stay in the aisle and end at their own cages' column
   var floor = Floor.empty()
   floor.put(:added(0), Cage { bay: from, code: "A1", place: "Alder" })
   floor.put(:added(1), Cage { bay: to, code: "Z99", place: "Yew" })
-  found =
+  ranked =
     mix_ups.gather(List.filled(strays, Stray { found_in: :added(0), belongs_in: :added(1) }), floor)
   expect columns_in_use(floor).count == (from % 7 - to % 7).abs() + 1
   for columns in [every_column, columns_in_use(floor)] {
-    for thread in lay_out(found, floor, columns).flat_map(it => it.threads) {
+    for thread in lay_out(ranked, floor, columns).flat_map(it => it.threads) {
       expect 0.0 < thread.point_at(0.5).y < 150.0
       for (end, bay) in [(thread.start, from), (thread.end, to)] {
         cell = (end.x / 500.0 * F64(columns.count)).floor() + end.y / 150.0 * F64(columns.count)

@@ -242,22 +242,22 @@ pub fn Book.forget_jobs(edit self) {
   @planned = none
 }
 
-fn Book.is_at_first_bay(self) -> Bool { @cage_in_hand == @floor().first_cage() }
+fn Book.is_at_first_cage(self) -> Bool { @cage_in_hand == @floor().first_cage() }
 
 // Where the lead stands once `floor` has come into force.
 fn Book.cage_in_hand_on(self, floor: Floor) -> Route {
-  if floor.has(@cage_in_hand) and not @is_at_first_bay() {
+  if floor.has(@cage_in_hand) and not @is_at_first_cage() {
     @cage_in_hand
   } else {
     floor.first_cage()
   }
 }
 
-// A round that's waiting to begin does so at the first bay, whichever cage now stands there. If the
-// lead has chosen another cage, she keeps it for as long as it's on the floor.
+// A round that's waiting to begin does so at the first cage of the walk, whichever that now is. If
+// the lead has chosen another cage, she keeps it for as long as it's on the floor.
 spec fn Book.keeps_her_place(self, before: Book) -> Bool {
-  if before.is_at_first_bay() or not @floor().has(before.cage_in_hand) {
-    @is_at_first_bay()
+  if before.is_at_first_cage() or not @floor().has(before.cage_in_hand) {
+    @is_at_first_cage()
   } else {
     @cage_in_hand == before.cage_in_hand
   }
@@ -281,7 +281,7 @@ pub fn Book.turn_page(edit self, agreed: Summary) -> Bool {
 
   // The earlier pages stay as they were, and one only goes when it would be the thirty-first.
   claim if result { @past[1..] == (old @past)[..min(old @past.size, 29)] }
-  claim if result { @is_at_first_bay() }
+  claim if result { @is_at_first_cage() }
 
   page = @today?.summary() else return false
   if page != agreed or page.on_pile > 0 { return false }

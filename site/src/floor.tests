@@ -1,14 +1,14 @@
 import ./helpers { First, first_route, rewrite_sign }
 
 fn pairs_where(is_pair: fn(Route, Route) -> Bool) -> List<Text> {
-  var found = List<Text>()
+  var pairs = List<Text>()
   for i, a in Floor().routes() {
     for b in Floor().routes()[i + 1..] {
-      if is_pair(a, b) { found.push("{Floor().code(a)} {Floor().code(b)}") }
+      if is_pair(a, b) { pairs.push("{Floor().code(a)} {Floor().code(b)}") }
     }
   }
 
-  found
+  pairs
 }
 
 test "neighbors stand side by side, and not across the aisle or round the end of a row" {

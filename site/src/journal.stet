@@ -38,7 +38,7 @@ pub fn Journal.write(edit self, entry: Entry) -> Bool {
 }
 
 // Takes back the last entry, and returns it. The tally is worked out afresh, so whatever else the
-// entry did, such as reopening a cage, goes with it.
+// entry did, such as unclosing a cage, goes with it.
 pub fn Journal.undo(edit self) -> Entry? {
   claim result == (old @entries).last()
   claim @entries == (old @entries)[..max(0, old @entries.size - 1)]

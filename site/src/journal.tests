@@ -53,7 +53,7 @@ test "Undo agrees with a stack of copies, and a saved journal reads back" (steps
   expect json.try_decode<Journal>(json.encode(journal)) == journal
 }
 
-test "undoing a stray closes the cage that it reopened" {
+test "undoing a stray closes the cage that it unclosed" {
   late = Stray { found_in: :tannery, belongs_in: :harbor }
   var journal = Journal()
   for entry in [Entry.checked(:harbor), :closed(:harbor), :stray(late)] {

@@ -98,14 +98,14 @@ pub fn gather(strays: [Stray], floor: Floor) -> List<MixUp> {
     counts.get_or_insert(Pair.of(stray), 0) += 1
   }
 
-  found = counts.map((pair, count) => MixUp { pair, strays: count, cause: pair.cause(floor) })
-  prove every j in 0..found.size {
-    every i in 0..j { comes_before(found[i].pair, found[j].pair, strays) }
+  unranked = counts.map((pair, count) => MixUp { pair, strays: count, cause: pair.cause(floor) })
+  prove every j in 0..unranked.size {
+    every i in 0..j { comes_before(unranked[i].pair, unranked[j].pair, strays) }
   }
 
   // The sort is stable, so those that tie stay in that order.
-  spec as_met = found
-  ranked = found.sorted_by(mix_up => -mix_up.strays)
+  spec as_met = unranked
+  ranked = unranked.sorted_by(mix_up => -mix_up.strays)
   prove every i in 1..ranked.size {
     ranked[i - 1].strays > ranked[i].strays or appears_before(as_met, ranked[i - 1], ranked[i])
   } by {

@@ -6,8 +6,8 @@ test "strays in both directions make one mix-up, and each has its cause" {
     Stray { found_in: :bell_hill, belongs_in: :tannery },
     Stray { found_in: :northgate, belongs_in: :millbrook },
   ]
-  found = gather(strays, Floor()).map(it => "{it.pair.name(Floor())}: {it.strays} {it.cause.name}")
-  expect found == [
+  ranked = gather(strays, Floor()).map(it => "{it.pair.name(Floor())}: {it.strays} {it.cause.name}")
+  expect ranked == [
     "T29 and B80: 2 neighbors",
     "K14 and H7: 1 neither",
     "K14 and K41: 1 look_alike",

@@ -85,8 +85,8 @@ fn best_trade(pair: Pair, floor: Floor, strays: [Stray]) -> (Route, Route)? {
     trades.has((pair.first, other)) and trades.has((pair.second, other))
   }
 
-  found = mix_ups.gather(strays, floor)
-  parting.min_by(((a, b)) => risk(traded(copy floor, a, b), found))
+  ranked = mix_ups.gather(strays, floor)
+  parting.min_by(((a, b)) => risk(traded(copy floor, a, b), ranked))
 }
 
 fn traded(take floor: Floor, a: Route, b: Route) -> Floor {
@@ -99,7 +99,7 @@ fn traded(take floor: Floor, a: Route, b: Route) -> Floor {
   floor
 }
 
-fn risk(floor: Floor, found: [MixUp]) -> Int {
+fn risk(floor: Floor, ranked: [MixUp]) -> Int {
   look_alikes = floor.routes().sum(a => {
     floor.routes().count(
       b => a.number() < b.number()
@@ -108,6 +108,6 @@ fn risk(floor: Floor, found: [MixUp]) -> Int {
     )
   })
 
-  found.filter(it => floor.are_neighbors(it.pair.first, it.pair.second)).sum(it => it.strays)
+  ranked.filter(it => floor.are_neighbors(it.pair.first, it.pair.second)).sum(it => it.strays)
     + look_alike_risk * look_alikes
 }

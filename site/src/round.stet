@@ -58,21 +58,21 @@ pub fn tags(count: Tally, floor: Floor) -> List<Tag> {
     }
   }
 
-  var found = List<Tag>()
+  var by_number = List<Tag>()
   for parcel, state in count.parcels {
-    invariant found.size == count.parcels[..parcel].count(it => it.mistake() is not none)
+    invariant by_number.size == count.parcels[..parcel].count(it => it.mistake() is not none)
     invariant every i, earlier in count.parcels[..parcel] {
       if earlier.mistake() is some(seen) {
-        found.has(Tag { parcel: i, stray: seen, is_carried: earlier == :carried(seen) })
+        by_number.has(Tag { parcel: i, stray: seen, is_carried: earlier == :carried(seen) })
       }
     }
 
     stray = state.mistake() else continue
-    found.push(Tag { parcel, stray, is_carried: state is :carried(_) })
+    by_number.push(Tag { parcel, stray, is_carried: state is :carried(_) })
   }
 
   order = floor.walking_order()
-  found.sorted_by(it => order.find(it.stray.belongs_in) else panic("every cage is on the walk"))
+  by_number.sorted_by(it => order.find(it.stray.belongs_in) else panic("every cage is on the walk"))
 }
 
 // The tags of the strays that have been dropped off. Those that went between the same two cages

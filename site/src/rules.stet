@@ -210,7 +210,14 @@ pub proof fn an_entry_leaves_other_cages_stages_alone(before: Tally, entry: Entr
 
 // ---- Rule 4: a later stray reopens a closed cage ----
 
-pub proof fn a_later_stray_reopens_a_cage(before: Tally, entry: Entry, stray: Stray, route: Route) {
+// The cage goes back to checked, which the code calls unclosing, since the entry `reopened` goes
+// further and makes a cage open.
+pub proof fn a_later_stray_uncloses_a_cage(
+  before: Tally,
+  entry: Entry,
+  stray: Stray,
+  route: Route,
+) {
   require entry == :stray(stray) or (entry == :miscounted(stray) and before.allows(entry))
   require before.stage(route) == :closed
 
@@ -218,7 +225,7 @@ pub proof fn a_later_stray_reopens_a_cage(before: Tally, entry: Entry, stray: St
   claim before.after(entry).stage(route) == if is_involved { :checked } else { :closed }
 }
 
-pub proof fn sending_on_reopens_just_the_cages_that_it_has_to(
+pub proof fn sending_on_uncloses_just_the_cages_that_it_has_to(
   before: Tally,
   parcel: Size,
   to: Route,

@@ -25,7 +25,7 @@ pub type Entry =
   | dropped(parcel: Size)
   | checked(Route)
   | closed(Route)
-  | reopened(Route)
+  | reopened(Route)  // This is Count more, which takes a checked or closed cage back to open.
   | sent_on(parcel: Size, to: Route)  // A stray turns out to belong in another cage.
   | started_again(Route)
 
@@ -140,12 +140,12 @@ pub fn Tally.apply(edit self, entry: Entry) -> Bool {
   match entry {
     :belongs(route) => @parcels.push(:sorted(route))
     :stray(stray) => {
-      @reopen_for(stray)
+      @unclose_for(stray)
       @found.push(@parcels.size)
       @parcels.push(:carried(stray))
     }
     :miscounted(stray) => {
-      @reopen_for(stray)
+      @unclose_for(stray)
       parcel = @parcels.find_last_where(it => it == :sorted(stray.found_in))
         else panic("a miscount needs a counted parcel")
       @found.push(parcel)
@@ -160,8 +160,8 @@ pub fn Tally.apply(edit self, entry: Entry) -> Bool {
     :reopened(route) => @stages[route] = :open
     :sent_on(parcel, to) => {
       stray = @parcels[parcel].mistake() else panic("only a stray can be sent on")
-      if @parcels[parcel].cage() is some(taken_from) { @reopen(taken_from) }
-      @reopen(to)
+      if @parcels[parcel].cage() is some(taken_from) { @unclose(taken_from) }
+      @unclose(to)
       @parcels[parcel] = :carried(Stray { ..stray, belongs_in: to })
     }
     :started_again(route) => {
@@ -181,12 +181,13 @@ pub fn Tally.after(self, entry: Entry) -> Tally {
   changed
 }
 
-// One cage has been opened to take the stray out, and the other has to be opened to take it in.
-fn Tally.reopen_for(edit self, stray: Stray) {
-  @reopen(stray.found_in)
-  @reopen(stray.belongs_in)
+// One cage has had the stray taken out, and the other has to take it in.
+fn Tally.unclose_for(edit self, stray: Stray) {
+  @unclose(stray.found_in)
+  @unclose(stray.belongs_in)
 }
 
-fn Tally.reopen(edit self, route: Route) {
+// A closed cage goes back to checked. Its count still stands, so it isn't open.
+fn Tally.unclose(edit self, route: Route) {
   if @stage(route) == :closed { @stages[route] = :checked }
 }

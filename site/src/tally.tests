@@ -25,7 +25,7 @@ test "a miscounted parcel moves to the pile, and isn't counted again" {
   expect not count.apply(:miscounted(to_harbor))
 }
 
-test "a cage waits for its check and its strays, and a later stray reopens it" {
+test "a cage waits for its check and its strays, and a later stray uncloses it" {
   var count = tally_of([:stray(to_harbor)])
   expect not count.apply(:closed(:spinney))
   expect count.apply(:checked(:harbor)) and not count.apply(:closed(:harbor))

@@ -54,10 +54,10 @@ pub view Closing(on.turn, on.show_floor) {
 }
 
 view Report(day: Summary, earlier: [Summary], is_latest: Bool, on.show_floor) {
-  live found = mix_ups.gather(day.strays, day.floor)
+  live ranked = mix_ups.gather(day.strays, day.floor)
 
   <section class="part overview">
-    <Verdict day={day} found={@found}/>
+    <Verdict day={day} ranked={@ranked}/>
     <Figures day={day}/>
     <Plan layout={day.floor} strays={day.strays} shows_causes={true}>
       view cage(route) { <Cage layout={day.floor} route={route}/> }
@@ -65,7 +65,7 @@ view Report(day: Summary, earlier: [Summary], is_latest: Bool, on.show_floor) {
     if not day.strays.is_empty() { <Split day={day}/> }
   </section>
   for cause in Cause.all {
-    of_cause = @found.filter(it => it.cause == cause)
+    of_cause = @ranked.filter(it => it.cause == cause)
 
     // That one of the two main causes is absent is a finding in itself.
     if cause is :neighbors | :look_alike or not of_cause.is_empty() {
@@ -73,7 +73,7 @@ view Report(day: Summary, earlier: [Summary], is_latest: Bool, on.show_floor) {
         day={day}
         earlier={earlier}
         cause={cause}
-        found={of_cause}
+        ranked={of_cause}
         is_latest={is_latest}
         on.show_floor={on.show_floor()}
       />
@@ -82,9 +82,9 @@ view Report(day: Summary, earlier: [Summary], is_latest: Bool, on.show_floor) {
   <CageLedger day={day}/>
 }
 
-view Verdict(day: Summary, found: [MixUp]) {
+view Verdict(day: Summary, ranked: [MixUp]) {
   <div class="verdict">
-    match found.first() {
+    match ranked.first() {
       none => {
         <h2>"A clean sheet."</h2>
         <p>"No strays have been found."</p>
@@ -94,7 +94,7 @@ view Verdict(day: Summary, found: [MixUp]) {
         <p>"No two cages were confused more than once."</p>
       }
       some(worst) => {
-        ties = found.count(it => it.strays == worst.strays) - 1
+        ties = ranked.count(it => it.strays == worst.strays) - 1
         <h2 class={worst.cause.name}>{worst.cause.advice}</h2>
         <p>
           "{worst.pair.name(day.floor)} were confused most, {worst.strays} times"

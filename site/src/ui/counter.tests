@@ -120,7 +120,7 @@ fn Model.find_stray(edit self, tab: BrowserTab, cage: Cage, belongs_in: Cage, wa
 
   line.taken_out += 1
   @lines[Int(belongs_in)].owed += 1
-  for involved in [cage, belongs_in] { @reopen(involved) }
+  for involved in [cage, belongs_in] { @unclose(involved) }
 }
 
 fn Model.send_on(edit self, tab: BrowserTab, pick: Int, to: Cage) {
@@ -147,11 +147,11 @@ fn Model.send_on(edit self, tab: BrowserTab, pick: Int, to: Cage) {
     @lines[Int(from)].owed -= 1
   } else {
     @lines[Int(from)].dropped -= 1
-    @reopen(from)
+    @unclose(from)
   }
 
   @lines[Int(to)].owed += 1
-  @reopen(to)
+  @unclose(to)
 }
 
 fn Model.wipe(edit self, tab: BrowserTab, cage: Cage) {
@@ -163,7 +163,7 @@ fn Model.wipe(edit self, tab: BrowserTab, cage: Cage) {
   @lines[Int(cage)].stage = "Open"
 }
 
-fn Model.reopen(edit self, cage: Cage) {
+fn Model.unclose(edit self, cage: Cage) {
   if @lines[Int(cage)].stage == "Closed" { @lines[Int(cage)].stage = "Checked" }
 }
 

@@ -10,7 +10,7 @@ pub view Findings(
   day: Summary,
   earlier: [Summary],
   cause: Cause,
-  found: [MixUp],
+  ranked: [MixUp],
   is_latest: Bool,
   on.show_floor,
 ) {
@@ -18,10 +18,10 @@ pub view Findings(
     <div class="heading">
       <h3>{cause.title}</h3>
       <p>
-        if found.is_empty() { "None." } else { {cause.advice} }
+        if ranked.is_empty() { "None." } else { {cause.advice} }
       </p>
     </div>
-    for mix_up in found key mix_up.pair {
+    for mix_up in ranked key mix_up.pair {
       <Finding day={day} earlier={earlier} mix_up={mix_up}/>
 
       // One stray may be bad luck, and is no reason to rearrange the depot.

@@ -15,7 +15,7 @@ test "a stray that was dropped in the wrong cage is still one parcel and one mis
   expect text_of(tab, ".finding h4") == "K14 and S52 1"
 }
 
-test "sending on reopens the cage that it leaves and the one that it's for, until one Undo" {
+test "sending on uncloses the cage that it leaves and the one that it's for, until one Undo" {
   tab = open_phone()
   count_parcels(tab, 2)
   tab.click("Belongs in S25")
@@ -73,7 +73,7 @@ test "of two strays in one cage, only the one that's picked is sent on" {
   expect text_of(tab, ".neither h4") == "M6 and S25 1"
 }
 
-test "a stray that's sent on from the pile reopens only its new cage" {
+test "a stray that's sent on from the pile uncloses only its new cage" {
   tab = open_phone()
   tab.click("Belongs in S25")
   for code in ["K14", "S52"] {

@@ -37,7 +37,7 @@ test "the prompt comes back after three seconds, or at once with a stray" {
   expect text_of(tab, ".prompt") == prompt
 }
 
-test "a later stray reopens a closed cage, and one Undo reverses all of that" {
+test "a later stray uncloses a closed cage, and one Undo reverses all of that" {
   tab = open_phone()
   check_and_close(tab, "K14")
   take_step(tab, "On to M6")

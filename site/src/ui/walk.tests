@@ -39,7 +39,7 @@ test "a floor of five cages is walked, closed and cleared for the vans" {
   expect text_of(tab, "dialog").contains("Turn the page? You’ll be able to read")
 }
 
-test "the round begins at the first bay, even if its cage was moved after the turn" {
+test "the round begins at the walk's first cage, even if that has changed since the turn" {
   tab = open_phone()
   tab.click("Belongs")
   turn_the_page(tab)
@@ -49,7 +49,7 @@ test "the round begins at the first bay, even if its cage was moved after the tu
   expect text_of(tab, ".sign") == "H7"
 }
 
-test "a day that's wholly undone begins again at the first bay, unless she chose another cage" {
+test "a day that's wholly undone begins again at the first cage, unless she chose another" {
   (counted_in, begins_at) = each(("K14", "H7"), ("T29", "T29"))
   tab = open_phone()
   go_to(tab, counted_in)
