@@ -126,7 +126,7 @@ tally.stet: prove
 A new day begins on the planned floor, though its jobs are waiting
 book.stet: prove
 - { @today?.floor else @next_floor }
-+ { @today?.floor else @plan() }
++ { @today?.floor else @planned_floor() }
 
 Turning the page forgets the jobs
 book.stet: prove
@@ -140,8 +140,8 @@ desk.stet: check
 
 A route that's taken away gives its number to the next
 book.stet: prove
-- plan.take_away(route)
-+ plan.take_away(route); if route is :added(number) { @routes_added = number }
+- planned.take_away(route)
++ planned.take_away(route); if route is :added(number) { @routes_added = number }
 
 A new cage takes entries on a day that began without it
 book.stet: prove
@@ -166,7 +166,7 @@ summary.stet: prove
 An undone entry is named by a floor that may not have its cage
 desk.stet: test site/src/ui/walk.tests
 - made_on = it.floor()
-+ made_on = it.plan()
++ made_on = it.planned_floor()
 
 Starting again wipes the strays that were dropped off
 tally.stet: prove

@@ -31,7 +31,7 @@ pub type Book {
 }
   // The next route to be added is on none of the book's floors, so it has no strays to inherit.
   claim has_no_route_from(@routes_added, @next_floor)
-  claim if @planned is some(plan) { has_no_route_from(@routes_added, plan) }
+  claim if @planned is some(planned) { has_no_route_from(@routes_added, planned) }
   claim if @today is some(day) { has_no_route_from(@routes_added, day.floor) }
   claim every page in @past { has_no_route_from(@routes_added, page.floor) }
   claim @next_floor.size() >= 2
@@ -77,12 +77,12 @@ pub fn Book.new() -> Book {
 
 pub fn Book.floor(self) -> Floor { @today?.floor else @next_floor }
 pub fn Book.journal(self) -> Journal { @today?.journal else Journal() }
-pub fn Book.plan(self) -> Floor { @planned else @next_floor }
+pub fn Book.planned_floor(self) -> Floor { @planned else @next_floor }
 
 pub fn Book.jobs(self) -> List<Text> {
-  claim result.is_empty() == (@plan() == @next_floor)
+  claim result.is_empty() == (@planned_floor() == @next_floor)
 
-  @plan().jobs_since(@next_floor)
+  @planned_floor().jobs_since(@next_floor)
 }
 
 pub fn Book.write(edit self, entry: Entry, date: Date) -> Bool {
@@ -133,13 +133,13 @@ pub fn Book.walk_to(edit self, route: Route) {
 
 // Plans a cage for a new route, and returns that route.
 pub fn Book.add_cage(edit self, cage: Cage) -> Route {
-  spec before = (old self).plan()
+  spec before = (old self).planned_floor()
   claim fails == before.clashes(:added(old @routes_added), cage)
   claim if fails { identical(self, old self) }
   claim identical(self, Book { ..old self, planned: @planned, routes_added: @routes_added })
   claim if succeeds {
     every route: Route {
-      @plan().cage(route) == if route == result { some(cage) } else { before.cage(route) }
+      @planned_floor().cage(route) == if route == result { some(cage) } else { before.cage(route) }
     }
   }
 
@@ -153,9 +153,9 @@ pub fn Book.add_cage(edit self, cage: Cage) -> Route {
   }
 
   route = Route.added(@routes_added)
-  var plan = @plan()
-  plan.put(route, cage)
-  @planned = plan
+  var planned = @planned_floor()
+  planned.put(route, cage)
+  @planned = planned
   @routes_added += 1
   route
 }
@@ -163,9 +163,9 @@ pub fn Book.add_cage(edit self, cage: Cage) -> Route {
 pub type Move = stay | to(Bay) | trade(Route)
 
 // Plans a change, which waits as a job. Fails, and changes nothing, if it names a cage that isn't
-// on the plan, or takes another's bay, code or place.
+// on the planned floor, or takes another's bay, code or place.
 pub fn Book.change_cage(edit self, route: Route, code: Code, place: Place, move: Move) {
-  spec before = (old self).plan()
+  spec before = (old self).planned_floor()
   spec other = if move is :trade(partner) { partner } else { route }
   claim succeeds
     == (before.has(route) and before.has(other) and not before.clashes(route, Cage {
@@ -179,64 +179,69 @@ pub fn Book.change_cage(edit self, route: Route, code: Code, place: Place, move:
 
   // The change is added to those that were waiting.
   claim if succeeds {
-    @plan().cage(route)
+    @planned_floor().cage(route)
       == Cage { bay: if move is :to(bay) { bay } else { before.bay(other) }, code, place }
   }
 
   claim if succeeds and other != route {
-    @plan().cage(other) == before.cage(other).map(it => Cage { ..it, bay: before.bay(route) })
+    @planned_floor().cage(other)
+      == before.cage(other).map(it => Cage { ..it, bay: before.bay(route) })
   }
 
   claim every rest: Route {
-    rest == route or rest == other or @plan().cage(rest) == before.cage(rest)
+    rest == route or rest == other or @planned_floor().cage(rest) == before.cage(rest)
   }
 
-  var plan = @plan()
-  was = plan.cage(route) else fail Refusal.cage_gone
-  plan.put(route, Cage { bay: if move is :to(bay) { bay } else { was.bay }, code, place })
+  var planned = @planned_floor()
+  was = planned.cage(route) else fail Refusal.cage_gone
+  planned.put(route, Cage { bay: if move is :to(bay) { bay } else { was.bay }, code, place })
   if move is :trade(partner) {
-    if not plan.has(partner) { fail Refusal.cage_gone }
-    plan.swap(route, partner)
+    if not planned.has(partner) { fail Refusal.cage_gone }
+    planned.swap(route, partner)
   }
 
-  @planned = plan
+  @planned = planned
 }
 
 pub fn Book.take_away(edit self, route: Route) {
   claim identical(self, Book { ..old self, planned: @planned })
   claim every other: Route {
-    @plan().cage(other) == if other == route { none } else { (old self).plan().cage(other) }
+    @planned_floor().cage(other)
+      == if other == route { none } else { (old self).planned_floor().cage(other) }
   }
 
-  var plan = @plan()
-  plan.take_away(route)
-  @planned = plan
+  var planned = @planned_floor()
+  planned.take_away(route)
+  @planned = planned
 }
 
 pub fn Book.clear_floor(edit self) {
   claim identical(self, Book { ..old self, planned: @planned })
-  claim every route: Route { not @plan().has(route) }
+  claim every route: Route { not @planned_floor().has(route) }
 
   @planned = Floor.empty()
 }
 
-// Returns false, and changes nothing, if the plan has too few cages to count on.
+// Returns false, and changes nothing, if the planned floor has too few cages to count on.
 pub fn Book.mark_jobs_done(edit self) -> Bool {
-  claim result == ((old self).plan().size() >= 2)
+  claim result == ((old self).planned_floor().size() >= 2)
   claim if not result { identical(self, old self) }
-  claim if result { @next_floor == (old self).plan() and @plan() == @next_floor }
+  claim if result {
+    @next_floor == (old self).planned_floor() and @planned_floor() == @next_floor
+  }
+
   claim @keeps_her_place(old self)
 
-  plan = @plan()
-  if plan.size() < fewest_cages { return false }
-  if @today is none { @cage_in_hand = @cage_in_hand_on(plan) }
-  @next_floor = plan
+  planned = @planned_floor()
+  if planned.size() < fewest_cages { return false }
+  if @today is none { @cage_in_hand = @cage_in_hand_on(planned) }
+  @next_floor = planned
   @planned = none
   true
 }
 
 pub fn Book.forget_jobs(edit self) {
-  claim @plan() == old @next_floor
+  claim @planned_floor() == old @next_floor
   claim identical(self, Book { ..old self, planned: @planned })
 
   @planned = none

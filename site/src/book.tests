@@ -67,7 +67,7 @@ test "a book from before jobs could wait has its planned floor taken as done" {
 test "a book of ten fixed cages loads whole, with its waiting jobs" {
   book = json.decode<Book>(book_with_jobs.utf8_lossy())
   expect figures(book) == [(3, 2, 2, 0), (3, 2, 0, 1)] and book.cage_in_hand == :harbor
-  floors = [book.past[0].floor, book.floor(), book.next_floor, book.plan()]
+  floors = [book.past[0].floor, book.floor(), book.next_floor, book.planned_floor()]
   expect floors.map(floor => floor.walking_order().map(it => floor.code(it)).join(" ")) == [
     "K14 M6 N6 T29 B80 S25 K41 H7 B30 S52",
     "K14 M6 N6 S52 B80 S25 K41 H7 B30 T29",
@@ -147,7 +147,7 @@ data ModelCage { made: Int, bay: Int, code: Text, place: Text }
 data ModelPage { cages: List<ModelCage>, strays: List<(Int, Int)> = [] }
 
 type Model {
-  plan: List<ModelCage>,
+  planned: List<ModelCage>,
   done: List<ModelCage>,
   today: ModelPage? = none,
   past: List<ModelPage> = [],
@@ -163,7 +163,7 @@ fn Model.standing(self) -> List<ModelCage> { walk(@today?.cages else @done) }
 // Adds a cage if `from` is empty, and otherwise changes the one that's there.
 fn Model.put(edit self, edit book: Book, step: Int, from: Bay, cage: Cage) {
   was_refused = {
-    match book.plan().route_in(from) {
+    match book.planned_floor().route_in(from) {
       some(route) => book.change_cage(route, cage.code, cage.place, :to(cage.bay))
       none => _ = book.add_cage(cage)
     }
@@ -173,14 +173,14 @@ fn Model.put(edit self, edit book: Book, step: Int, from: Bay, cage: Cage) {
     true
   }
 
-  others = @plan.filter(it => it.bay != from)
+  others = @planned.filter(it => it.bay != from)
   expect was_refused == others.any(it => {
     it.bay == cage.bay or it.code == cage.code or it.place.equals_no_case_ascii(cage.place)
   })
 
   if was_refused { return }
-  made = @plan.first_where(it => it.bay == from)?.made else step
-  @plan = others + [ModelCage { made, bay: cage.bay, code: cage.code, place: cage.place }]
+  made = @planned.first_where(it => it.bay == from)?.made else step
+  @planned = others + [ModelCage { made, bay: cage.bay, code: cage.code, place: cage.place }]
 }
 
 // Finds a stray in the cage in hand, and drops it off.
@@ -211,20 +211,20 @@ fn Model.take_step(edit self, edit book: Book, step: Int, edit rng: random.Rng) 
       @put(edit book, step, bay, cage)
     }
     11..=13 => {
-      if book.plan().route_in(bay) is some(route) { book.take_away(route) }
-      @plan.retain(it => it.bay != bay)
+      if book.planned_floor().route_in(bay) is some(route) { book.take_away(route) }
+      @planned.retain(it => it.bay != bay)
     }
     14 => {
       book.clear_floor()
-      @plan = []
+      @planned = []
     }
     15 => {
       book.forget_jobs()
-      @plan = @done
+      @planned = @done
     }
     16..=18 => {
-      expect book.mark_jobs_done() == (@plan.size > 1)
-      if @plan.size > 1 { @done = @plan }
+      expect book.mark_jobs_done() == (@planned.size > 1)
+      if @planned.size > 1 { @done = @planned }
     }
     19..=23 => @confuse(edit book, pick)
     24 | 25 => {
@@ -254,9 +254,9 @@ fn expect_same_floor(floor: Floor, cages: [ModelCage]) {
 }
 
 fn Model.expect_to_match(self, book: Book) {
-  expect_same_floor(book.plan(), @plan)
+  expect_same_floor(book.planned_floor(), @planned)
   expect_same_floor(book.floor(), @standing())
-  expect book.jobs().is_empty() == (walk(@plan) == walk(@done))
+  expect book.jobs().is_empty() == (walk(@planned) == walk(@done))
   expect book.floor().walking_order().find(book.cage_in_hand)
     == @standing().find_where(it => it.made == @in_hand)
 
@@ -267,10 +267,10 @@ fn Model.expect_to_match(self, book: Book) {
     expect_same_floor(page.floor, pages[i].cages)
 
     // Each planned cage has its own strays on this page, and no others.
-    expect book.plan().walking_order().map(route => {
+    expect book.planned_floor().walking_order().map(route => {
       page.strays.count(it => it.found_in == route or it.belongs_in == route)
     })
-      == walk(@plan)
+      == walk(@planned)
         .map(cage => pages[i].strays.count(it => it.0 == cage.made or it.1 == cage.made))
   }
 }
@@ -285,7 +285,7 @@ test "as routes come and go, the book agrees with a plain model, and reads back"
     place: first.place(it),
   })
 
-  var model = Model { plan: ten, done: ten, in_hand: -1 }
+  var model = Model { planned: ten, done: ten, in_hand: -1 }
   for step in 0..120 {
     model.take_step(edit book, step, edit rng)
     book = json.decode<Book>(json.encode(book))

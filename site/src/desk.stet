@@ -32,7 +32,7 @@ pub live daybook = @specimen else @saved.value
 pub live is_unreadable = @saved.is_unreadable
 pub live is_unsaved = @saved.has_failed
 pub live todays_floor = @daybook.floor()
-pub live planned_floor = @daybook.plan()
+pub live planned_floor = @daybook.planned_floor()
 pub live jobs = @daybook.jobs()
 pub live entries = @daybook.journal().entries
 pub live count = @daybook.journal().tally

@@ -57,20 +57,24 @@ type Change =
   | take_away(First)
   | add(Bay, code: Sign, place: Sign)
 
-fn make(edit plan: Floor, change: Change, number: Size) -> ()? {
+fn make(edit planned: Floor, change: Change, number: Size) -> ()? {
   match change {
-    :rewrite(which, sign) =>
-      plan.put(first_route(which), Cage { ..try plan.cage(first_route(which)), code: sign.code })
-    :rename(which, sign) =>
-      plan.put(first_route(which), Cage { ..try plan.cage(first_route(which)), place: sign.place })
+    :rewrite(which, sign) => planned.put(first_route(which), Cage {
+      ..try planned.cage(first_route(which)),
+      code: sign.code,
+    })
+    :rename(which, sign) => planned.put(first_route(which), Cage {
+      ..try planned.cage(first_route(which)),
+      place: sign.place,
+    })
     :move(which, bay) =>
-      plan.put(first_route(which), Cage { ..try plan.cage(first_route(which)), bay })
-    :trade(a, b) => if plan.has(first_route(a)) and plan.has(first_route(b)) {
-      plan.swap(first_route(a), first_route(b))
+      planned.put(first_route(which), Cage { ..try planned.cage(first_route(which)), bay })
+    :trade(a, b) => if planned.has(first_route(a)) and planned.has(first_route(b)) {
+      planned.swap(first_route(a), first_route(b))
     }
-    :take_away(which) => plan.take_away(first_route(which))
+    :take_away(which) => planned.take_away(first_route(which))
     :add(bay, code, place) =>
-      plan.put(:added(number), Cage { bay, code: code.code, place: place.place })
+      planned.put(:added(number), Cage { bay, code: code.code, place: place.place })
   }
 
   some(())
@@ -112,18 +116,18 @@ fn follow(jobs: [Text]) -> List<Cage> {
 test "someone who finds each job's cage by its place ends up with the planned floor" (
   changes: List<Change>,
 ) {
-  var plan = Floor()
+  var planned = Floor()
   for number, change in changes {
-    _ = make(edit plan, change, number) catch Refusal(_) {}
+    _ = make(edit planned, change, number) catch Refusal(_) {}
   }
 
-  expect follow(plan.jobs_since(Floor())) == plan.cages.values().sorted_by(it => it.bay)
+  expect follow(planned.jobs_since(Floor())) == planned.cages.values().sorted_by(it => it.bay)
 }
 
 test "jobs can be followed when two cages trade both their codes and their places" {
-  var plan = Floor()
-  plan.put(:kiln_lane, Cage { bay: 5, code: "X9", place: "Foundry" })
-  plan.put(:millbrook, Cage { bay: 6, code: "K14", place: "Kiln Lane" })
-  plan.put(:kiln_lane, Cage { bay: 5, code: "M6", place: "Millbrook" })
-  expect follow(plan.jobs_since(Floor())) == plan.cages.values().sorted_by(it => it.bay)
+  var planned = Floor()
+  planned.put(:kiln_lane, Cage { bay: 5, code: "X9", place: "Foundry" })
+  planned.put(:millbrook, Cage { bay: 6, code: "K14", place: "Kiln Lane" })
+  planned.put(:kiln_lane, Cage { bay: 5, code: "M6", place: "Millbrook" })
+  expect follow(planned.jobs_since(Floor())) == planned.cages.values().sorted_by(it => it.bay)
 }

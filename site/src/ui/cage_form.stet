@@ -27,14 +27,14 @@ pub view CageForm(subject: Subject, on.close) {
   var move = Move.stay
   var problem: Problem? = none
 
-  live layout = desk.planned_floor
+  live floor = desk.planned_floor
   live own_route: Route? = if subject is :cage(route) { route } else { none }
 
   // Until she types, a field follows the cage, which another tab may change.
-  live typed: Text = @retyped else if subject is :cage(route) { @layout.code(route) } else { "" }
-  live named: Text = @renamed else if subject is :cage(route) { @layout.place(route) } else { "" }
+  live typed: Text = @retyped else if subject is :cage(route) { @floor.code(route) } else { "" }
+  live named: Text = @renamed else if subject is :cage(route) { @floor.place(route) } else { "" }
   live similar =
-    @layout.look_alikes(@own_route, codes.read(@typed) else "").map(it => @layout.code(it))
+    @floor.look_alikes(@own_route, codes.read(@typed) else "").map(it => @floor.code(it))
 
   fn save() {
     code = codes.read(@typed) else {
@@ -64,7 +64,7 @@ pub view CageForm(subject: Subject, on.close) {
   }
 
   title = match subject {
-    :cage(route) => "The {@layout.place(route)} cage"
+    :cage(route) => "The {@floor.place(route)} cage"
     :empty_bay(bay) => "A new cage in {bay_name(bay)}"
   }
 
@@ -129,12 +129,12 @@ pub view CageForm(subject: Subject, on.close) {
 
 // A choice in either list replaces one in the other.
 view MoveFields(route: Route, edit move: Move) {
-  live layout = desk.planned_floor
+  live floor = desk.planned_floor
   live partner: Int? = if @move is :trade(other) { other.number() } else { none }
   live new_bay: Bay? = if @move is :to(bay) { bay } else { none }
 
   fn trade_with(number: Int?) {
-    chosen = @layout.routes().first_where(it => it.number() == number)
+    chosen = @floor.routes().first_where(it => it.number() == number)
     @move = if chosen is some(other) { :trade(other) } else { :stay }
   }
 
@@ -144,7 +144,7 @@ view MoveFields(route: Route, edit move: Move) {
       <option value="">
         if @partner is none { "Leave it where it is" } else { "No, trade places" }
       </option>
-      for bay in @layout.empty_bays() { <option value={bay}>"To {bay_name(bay)}"</option> }
+      for bay in @floor.empty_bays() { <option value={bay}>"To {bay_name(bay)}"</option> }
     </select>
   </label>
   <label>
@@ -153,8 +153,8 @@ view MoveFields(route: Route, edit move: Move) {
       <option value="">
         if @new_bay is none { "Leave it where it is" } else { "No other cage" }
       </option>
-      for other in @layout.walking_order() if other != route key other {
-        <option value={other.number()}>"{@layout.code(other)} {@layout.place(other)}"</option>
+      for other in @floor.walking_order() if other != route key other {
+        <option value={other.number()}>"{@floor.code(other)} {@floor.place(other)}"</option>
       }
     </select>
   </label>

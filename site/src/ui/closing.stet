@@ -59,8 +59,8 @@ view Report(day: Summary, earlier: [Summary], is_latest: Bool, on.show_floor) {
   <section class="part overview">
     <Verdict day={day} ranked={@ranked}/>
     <Figures day={day}/>
-    <Plan layout={day.floor} strays={day.strays} shows_causes={true}>
-      view cage(route) { <Cage layout={day.floor} route={route}/> }
+    <Plan floor={day.floor} strays={day.strays} shows_causes={true}>
+      view cage(route) { <Cage floor={day.floor} route={route}/> }
     </Plan>
     if not day.strays.is_empty() { <Split day={day}/> }
   </section>

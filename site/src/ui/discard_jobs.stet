@@ -59,11 +59,11 @@ pub view ClearFloor() {
   <button class="link" on.click={ask()}>"Clear the floor"</button>
 }
 
-// A cage that's only on the plan would have to be typed in again.
+// A cage that's only planned would have to be typed in again.
 fn cages_lost() -> Text {
-  plan = desk.planned_floor
-  added = plan.walking_order().filter(it => not desk.daybook.next_floor.has(it))
+  planned = desk.planned_floor
+  added = planned.walking_order().filter(it => not desk.daybook.next_floor.has(it))
   if added.is_empty() { return "" }
-  codes = added.map(it => plan.code(it)).join(", ")
+  codes = added.map(it => planned.code(it)).join(", ")
   " You’d lose {added.size.with_noun("new cage", "new cages")}: {codes}."
 }

@@ -9,10 +9,10 @@ import ./plan { Cage, Plan }
 pub view FloorPage() {
   var editing: Subject? = none
 
-  live layout = desk.planned_floor
+  live floor = desk.planned_floor
 
   // Another tab can take away the cage that's being changed.
-  live is_gone = @editing is some(:cage(route)) and not @layout.has(route)
+  live is_gone = @editing is some(:cage(route)) and not @floor.has(route)
 
   task close_if_gone {
     run while @is_gone
@@ -28,7 +28,7 @@ pub view FloorPage() {
     </p>
     <p class="wall caps">"Back wall"</p>
     <Plan
-      layout={@layout}
+      floor={@floor}
       strays={desk.recent_strays}
       shows_causes={true}
       shows_every_bay={true}
@@ -37,10 +37,10 @@ pub view FloorPage() {
       view cage(route) {
         <button
           class="plain"
-          aria-label="Change {@layout.code(route)}"
+          aria-label="Change {@floor.code(route)}"
           on.click={@editing = :cage(route)}
         >
-          <Cage layout={@layout} route={route}/>
+          <Cage floor={@floor} route={route}/>
         </button>
       }
     </Plan>
@@ -57,7 +57,7 @@ pub view FloorPage() {
     if not desk.jobs.is_empty() { <Jobs/> }
     <h3 class="caps">"Signs that look alike"</h3>
     <LookAlikes/>
-    if @layout.size() > 0 {
+    if @floor.size() > 0 {
       <p class="aside">
         "Setting out your own depot? "
         <ClearFloor/>
@@ -76,17 +76,16 @@ pub view FloorPage() {
 }
 
 view LookAlikes() {
-  live layout = desk.planned_floor
-  live pairs = @layout.routes().flat_map(first => {
-    later =
-      @layout.look_alikes(first, @layout.code(first)).filter(it => first.number() < it.number())
+  live floor = desk.planned_floor
+  live pairs = @floor.routes().flat_map(first => {
+    later = @floor.look_alikes(first, @floor.code(first)).filter(it => first.number() < it.number())
     later.map(second => Pair { first, second })
   })
 
   <ul class="look-alikes">
     for pair in @pairs key pair {
-      likeness = @layout.likeness(pair.first, pair.second) else continue
-      <li><b>"{pair.name(@layout)}. "</b>{likeness.reason}</li>
+      likeness = @floor.likeness(pair.first, pair.second) else continue
+      <li><b>"{pair.name(@floor)}. "</b>{likeness.reason}</li>
     }
     if @pairs.is_empty() { <li>"None. Every sign is distinct."</li> }
   </ul>

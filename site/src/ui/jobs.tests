@@ -56,7 +56,7 @@ test "a job in a new book waits through days and reloads" {
   }
 }
 
-test "Undo neither forgets a job nor does it, and forgetting puts the plan back" {
+test "Undo neither forgets a job nor does it, and forgetting puts the floor back" {
   tab = open_phone()
   tab.click("Belongs")
   change_on_floor(tab, "K14", "Code on its sign", "KILN")

@@ -1,4 +1,4 @@
-// The plan of the floor: two rows of cages, and the strays' arcs in the aisle between them.
+// A plan is a picture of any floor: its two rows of cages, and the strays' arcs in the aisle.
 import icons { Icon }
 import ../arcs { aisle_length, aisle_width }
 import ../codes
@@ -9,7 +9,7 @@ import ../tally { Stray }
 // `carried` are those of the strays that are still on the pile, whose threads are dotted. With
 // `shows_every_bay`, each empty one is a button that sends `on.add`.
 pub view Plan(
-  layout: Floor,
+  floor: Floor,
   strays: [Stray],
   carried: [Stray] = [],
   shows_causes: Bool = false,
@@ -17,14 +17,14 @@ pub view Plan(
   cage: view(Route),
   on.add: Bay,
 ) {
-  live columns = if shows_every_bay { arcs.every_column } else { arcs.columns_in_use(layout) }
-  live laid = arcs.lay_out(mix_ups.gather(strays, layout), layout, @columns)
-  live spoken = @laid.map(it => "{it.mix_up.pair.name(layout)}: {it.mix_up.strays}").join(", ")
+  live columns = if shows_every_bay { arcs.every_column } else { arcs.columns_in_use(floor) }
+  live laid = arcs.lay_out(mix_ups.gather(strays, floor), floor, @columns)
+  live spoken = @laid.map(it => "{it.mix_up.pair.name(floor)}: {it.mix_up.strays}").join(", ")
 
   <div class="plan" style.--columns={@columns.count}>
     for bay in @columns.bays() {
       <div class="bay" class.by-doors={bay >= bays_in_row}>
-        if layout.route_in(bay) is some(route) {
+        if floor.route_in(bay) is some(route) {
           cage(route)
         } else if shows_every_bay {
           <button
@@ -66,10 +66,10 @@ pub view Plan(
 }
 
 // A wire cage with its sign. `children` are marks for its corners.
-pub view Cage(layout: Floor, route: Route, children: view(), ...span) {
+pub view Cage(floor: Floor, route: Route, children: view(), ...span) {
   <span class="wire" ...>
-    <b class="code" style.--ems={codes.width(layout.code(route))}>{layout.code(route)}</b>
-    <span class="town">{layout.place(route)}</span>
+    <b class="code" style.--ems={codes.width(floor.code(route))}>{floor.code(route)}</b>
+    <span class="town">{floor.place(route)}</span>
     children()
   </span>
 }

@@ -28,7 +28,7 @@ fn open_with_signs(signs: [Text]) -> BrowserTab {
   var signed = Book()
   for i, sign in signs {
     (route, code) = (first_route(i), codes.read(sign) else panic("that isn't a code"))
-    signed.change_cage(route, code, signed.plan().place(route), :stay)
+    signed.change_cage(route, code, signed.planned_floor().place(route), :stay)
   }
 
   expect signed.mark_jobs_done()

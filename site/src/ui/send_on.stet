@@ -5,7 +5,7 @@ import ./plan { Cage, Plan }
 import ./sheet { Sheet }
 
 pub view SendOn(tag: Tag, on.close) {
-  live layout = desk.todays_floor
+  live floor = desk.todays_floor
 
   // Another tab can take this stray away, and then give its number to a different parcel.
   task close_if_changed {
@@ -14,23 +14,23 @@ pub view SendOn(tag: Tag, on.close) {
     on.close()
   }
 
-  if not tag.stray.is_on(@layout) { return }
+  if not tag.stray.is_on(@floor) { return }
   <Sheet title="Where does it belong?" position={:on_its_page} on.close={on.close()}>
     <p class="aside">
-      "This stray was found in {@layout.code(tag.stray.found_in)}, and is down for {@layout.code(tag.stray.belongs_in)}. Tap its right cage."
+      "This stray was found in {@floor.code(tag.stray.found_in)}, and is down for {@floor.code(tag.stray.belongs_in)}. Tap its right cage."
     </p>
-    <Plan layout={@layout} strays={[tag.stray]}>
+    <Plan floor={@floor} strays={[tag.stray]}>
       view cage(route) {
         <button
           class="plain"
-          aria-label="Send to {@layout.code(route)}"
+          aria-label="Send to {@floor.code(route)}"
           disabled={not desk.count.allows(:sent_on(tag.parcel, route))}
           on.click={
             desk.write(:sent_on(tag.parcel, route))
             on.close()
           }
         >
-          <Cage layout={@layout} route={route}/>
+          <Cage floor={@floor} route={route}/>
         </button>
       }
     </Plan>

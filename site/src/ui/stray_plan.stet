@@ -38,7 +38,7 @@ pub view StrayPlan() {
         "A stray? Tap the cage it belongs in."
       }
     </p>
-    <Plan layout={desk.todays_floor} strays={desk.count.strays()} carried={desk.count.pile()}>
+    <Plan floor={desk.todays_floor} strays={desk.count.strays()} carried={desk.count.pile()}>
       view cage(route) { <CageButton route={route} on.tap={tap(route)}/> }
     </Plan>
     if @in_doubt is some(stray) and stray.is_on(desk.todays_floor) {
@@ -58,7 +58,7 @@ view CageButton(route: Route, on.tap) {
     on.click={on.tap()}
   >
     <Cage
-      layout={desk.todays_floor}
+      floor={desk.todays_floor}
       route={route}
       class.closed={@stage == :closed}
       class.in-hand={route == desk.cage}

@@ -6,10 +6,10 @@ import ../summary { Summary }
 
 // A button that plans the remedy for a mix-up, or a stamp once there's one planned or done.
 pub view Suggestion(day: Summary, mix_up: MixUp, on.show_floor) {
-  live layout = desk.planned_floor
+  live floor = desk.planned_floor
 
-  if not mix_up.pair.is_on(@layout) { return }
-  if mix_up.pair.is_eased(day.floor, @layout) {
+  if not mix_up.pair.is_on(@floor) { return }
+  if mix_up.pair.is_eased(day.floor, @floor) {
     <p class="suggestion">
       if mix_up.pair.is_eased(day.floor, desk.daybook.next_floor) {
         <span class="stamp">"Done"</span>
@@ -19,28 +19,23 @@ pub view Suggestion(day: Summary, mix_up: MixUp, on.show_floor) {
         <span class="aside">"The job is listed under Floor."</span>
       }
     </p>
-  } else if remedy.propose(mix_up.pair, @layout, desk.recent_strays) is some(proposed) {
+  } else if remedy.propose(mix_up.pair, @floor, desk.recent_strays) is some(proposed) {
     <p class="suggestion">
       match proposed {
         :trade(route, other) => <button
-          on.click={desk.change_cage(
-            route,
-            @layout.code(route),
-            @layout.place(route),
-            :trade(other),
-          )}
+          on.click={desk.change_cage(route, @floor.code(route), @floor.place(route), :trade(other))}
         >
           <Icon name={icons.arrow_left_right}/>
-          "Swap {@layout.code(route)} with {@layout.code(other)}"
+          "Swap {@floor.code(route)} with {@floor.code(other)}"
         </button>
         :rewrite(route, code) => <button
-          on.click={desk.change_cage(route, code, @layout.place(route), :stay)}
+          on.click={desk.change_cage(route, code, @floor.place(route), :stay)}
         >
-          <Icon name={icons.pen_line}/>"Rewrite {@layout.code(route)} as {code}"
+          <Icon name={icons.pen_line}/>"Rewrite {@floor.code(route)} as {code}"
         </button>
       }
     </p>
-  } else if why_none(mix_up.pair.cause(@layout)) is some(reason) {
+  } else if why_none(mix_up.pair.cause(@floor)) is some(reason) {
     <p class="suggestion">
       <span class="aside">
         "{reason} "
