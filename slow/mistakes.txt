@@ -186,11 +186,11 @@ tally.stet: prove
 Start again wipes the first cage, and not the one in hand
 ui/start_again.stet: test site/src/ui/counter.tests
 - :started_again(route)
-+ :started_again(if route == desk.cage { :kiln_lane } else { route })
++ :started_again(if route == desk.route_in_hand { :kiln_lane } else { route })
 
 The question stays open for whichever cage another tab walks to
 ui/start_again.stet: test site/src/ui/start_again.tests
-- @asked_about == desk.cage
+- @asked_about == desk.route_in_hand
 + @asked_about is not none
 
 A badge sinks onto its cage's code

@@ -20,7 +20,7 @@ live saved = storage.slot(
 )
 
 // While the sample is open, it stands in for the saved book.
-pub var specimen: Book? = none
+pub var sample_book: Book? = none
 
 // The entry that Undo has just taken back, until the next one is made. It comes with its own floor,
 // since undoing a day's only entry can bring in one that doesn't have its cage.
@@ -28,7 +28,7 @@ pub var undone: (Entry, Floor)? = none
 
 pub var date_now = local_date()
 
-pub live daybook = @specimen else @saved.value
+pub live daybook = @sample_book else @saved.value
 pub live is_unreadable = @saved.is_unreadable
 pub live is_unsaved = @saved.has_failed
 pub live todays_floor = @daybook.floor()
@@ -41,12 +41,13 @@ pub live pages = @daybook.pages()
 pub live recent_strays =
   summary.recent(@pages).flat_map(it => it.strays).filter(it => it.is_on(@planned_floor))
 
-pub live cage = @daybook.cage_in_hand
+// The book has this under the name that it's saved by.
+pub live route_in_hand = @daybook.cage_in_hand
 
 fn local_date() -> Date { locale.local_date(Clock.now()) else time.date(Clock.now()) }
 
 fn change<R: Owned, E>(make_change: pure fn(edit Book) -> R fails E) -> R fails E {
-  if edit @specimen is some(open) { return make_change(edit open) }
+  if edit @sample_book is some(open) { return make_change(edit open) }
   @saved.change(make_change)
 }
 
@@ -99,12 +100,12 @@ pub fn turn_page(agreed: Summary) -> Bool {
 }
 
 pub fn open_sample() {
-  @specimen = sample.week(@date_now)
+  @sample_book = sample.week(@date_now)
   @undone = none
 }
 
 pub fn close_sample() {
-  @specimen = none
+  @sample_book = none
   @undone = none
 }
 

@@ -5,7 +5,7 @@ pub view Banner(on.finish) {
   if desk.is_unsaved {
     <p class="banner" role="alert">"This browser isn’t saving the book. Keep the page open."</p>
   }
-  if desk.specimen is not none {
+  if desk.sample_book is not none {
     <p class="banner">
       "A sample. Nothing here is saved. "
       <button class="link" on.click={desk.close_sample()}>"Back to my book"</button>

@@ -11,9 +11,9 @@ const stroke_rows = 2
 pub view CageCard(on.show_jobs) {
   var is_picking = false
 
-  live code = desk.todays_floor.code(desk.cage)
-  live stage = desk.count.stage(desk.cage)
-  live parcels = desk.count.parcels.filter(it => it.cage() == desk.cage)
+  live code = desk.todays_floor.code(desk.route_in_hand)
+  live stage = desk.count.stage(desk.route_in_hand)
+  live parcels = desk.count.parcels.filter(it => it.cage() == desk.route_in_hand)
   live dropped_here = @parcels.count(it => it is :delivered(_))
 
   // When the rows are full, their total is brought forward and they start again.
@@ -32,12 +32,13 @@ pub view CageCard(on.show_jobs) {
       >
         <b class="sign" id="cage-name" style.--ems={codes.width(@code)}>{@code}</b>
         <span class="name">
-          <span class="place">{desk.todays_floor.place(desk.cage)}</span>
+          <span class="place">{desk.todays_floor.place(desk.route_in_hand)}</span>
           <span class="change aside">"change cage"<Icon name={icons.chevron_down}/></span>
         </span>
       </button>
       <p class="total">
-        <span class="caps">"In cage"</span><b class="figure">{desk.count.in_cage(desk.cage)}</b>
+        <span class="caps">"In cage"</span>
+        <b class="figure">{desk.count.in_cage(desk.route_in_hand)}</b>
       </p>
     </div>
     <div class="rows">

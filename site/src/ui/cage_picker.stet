@@ -11,7 +11,7 @@ pub view CagePicker(on.close) {
           class="plain {stage.name}"
           aria-label="Go to {code}"
           aria-describedby="state-{route.number()}"
-          aria-current={if route == desk.cage { "true" }}
+          aria-current={if route == desk.route_in_hand { "true" }}
           on.click={
             desk.walk_to(route)
             on.close()

@@ -2,14 +2,14 @@
 // The strays that she has dropped off are listed below it, so that any of them can be sent on.
 import ../desk
 import ../floor { Route }
-import ../round
+import ../round { Tag }
 import ./send_on { SendOn }
 import ./undo_line { UndoLine }
 
 pub view CarryPile(has_undo: Bool) {
   // A tag keeps its place until she leaves, so that no other slides under her thumb.
   var seen_on_pile = Set<Size>()
-  var sending: round.Tag? = none
+  var sending: Tag? = none
 
   live all_tags = round.tags(desk.count, desk.todays_floor)
   live tags = @all_tags.filter(it => it.is_carried or @seen_on_pile.has(it.parcel))
@@ -38,7 +38,11 @@ pub view CarryPile(has_undo: Bool) {
     if not @tags.is_empty() {
       <ul class="tags">
         for tag in @tags key tag.parcel {
-          <Tag tag={tag} on.drop={desk.write(:dropped(tag.parcel))} on.send={@sending = tag}/>
+          <LuggageTag
+            tag={tag}
+            on.drop={desk.write(:dropped(tag.parcel))}
+            on.send={@sending = tag}
+          />
         }
       </ul>
     }
@@ -66,7 +70,7 @@ pub view CarryPile(has_undo: Bool) {
   if @sending is some(tag) { <SendOn tag={tag} on.close={@sending = none}/> }
 }
 
-view Tag(tag: round.Tag, on.drop, on.send) {
+view LuggageTag(tag: Tag, on.drop, on.send) {
   live code = desk.todays_floor.code(tag.stray.belongs_in)
 
   <li class="tag">
@@ -90,7 +94,7 @@ view Tag(tag: round.Tag, on.drop, on.send) {
   </li>
 }
 
-view DroppedStrays(tag: round.Tag, count: Int, on.send) {
+view DroppedStrays(tag: Tag, count: Int, on.send) {
   <li>
     <p>
       <b>{desk.todays_floor.code(tag.stray.belongs_in)}</b>
@@ -101,7 +105,7 @@ view DroppedStrays(tag: round.Tag, count: Int, on.send) {
   </li>
 }
 
-view SendOnButton(tag: round.Tag, on.send) {
+view SendOnButton(tag: Tag, on.send) {
   live code = desk.todays_floor.code(tag.stray.belongs_in)
   live origin = desk.todays_floor.code(tag.stray.found_in)
 

@@ -6,7 +6,7 @@ import ../mix_ups { Cause, MixUp }
 import ../summary { Summary }
 import ./cage_ledger { CageLedger }
 import ./findings { Findings }
-import ./plan { Cage, Plan }
+import ./plan { Plan, WireCage }
 import ./turn_page { TurnPage }
 
 pub view Closing(on.turn, on.show_floor) {
@@ -60,7 +60,7 @@ view Report(day: Summary, earlier: [Summary], is_latest: Bool, on.show_floor) {
     <Verdict day={day} ranked={@ranked}/>
     <Figures day={day}/>
     <Plan floor={day.floor} strays={day.strays} shows_causes={true}>
-      view cage(route) { <Cage floor={day.floor} route={route}/> }
+      view cage(route) { <WireCage floor={day.floor} route={route}/> }
     </Plan>
     if not day.strays.is_empty() { <Split day={day}/> }
   </section>

@@ -7,8 +7,8 @@ import ../round { Step }
 const settling_time = 400ms
 
 pub view Controls(on.finish) {
-  live step = round.next_step(desk.count, desk.todays_floor, desk.cage)
-  live words = wording(@step, desk.todays_floor.code(desk.cage))
+  live step = round.next_step(desk.count, desk.todays_floor, desk.route_in_hand)
+  live words = wording(@step, desk.todays_floor.code(desk.route_in_hand))
 
   action settle() {
     restart if running
@@ -19,7 +19,9 @@ pub view Controls(on.finish) {
   action toggle_checked() {
     skip if running
 
-    desk.write(if @step == :count { :checked(desk.cage) } else { :reopened(desk.cage) })
+    desk.write(
+      if @step == :count { :checked(desk.route_in_hand) } else { :reopened(desk.route_in_hand) }
+    )
     await sleep(settling_time)
   }
 
@@ -28,9 +30,9 @@ pub view Controls(on.finish) {
     if @step != :count { settle() }
     buzz()
     match @step {
-      :count => desk.write(:belongs(desk.cage))
+      :count => desk.write(:belongs(desk.route_in_hand))
       :drop(parcel) => desk.write(:dropped(parcel))
-      :close => desk.write(:closed(desk.cage))
+      :close => desk.write(:closed(desk.route_in_hand))
       :walk_to(route) => desk.walk_to(route)
       :finish => on.finish()
     }
@@ -55,8 +57,10 @@ pub view Controls(on.finish) {
 fn wording(step: Step, code: Str) -> (Text, Text) {
   match step {
     :count => ("Belongs", "count one parcel in {code}")
-    :drop(_) =>
-      ("Drop one off", "{desk.count.waiting_for(desk.cage)} on the pile before {code} can close")
+    :drop(_) => (
+      "Drop one off",
+      "{desk.count.waiting_for(desk.route_in_hand)} on the pile before {code} can close",
+    )
     :close => ("Close {code}", "checked, and none on the pile")
     :walk_to(route) =>
       ("On to {desk.todays_floor.code(route)}", "{desk.todays_floor.place(route)} is next")

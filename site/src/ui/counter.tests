@@ -6,31 +6,31 @@ import ../helpers {
 }
 
 // With only three cages, taps often meet at the same one.
-table Cage | code: Str {
-  k14      | "K14"
-  m6       | "M6"
-  n6       | "N6"
+table ModelCage | code: Str {
+  k14           | "K14"
+  m6            | "M6"
+  n6            | "N6"
 }
 
 type Tap =
-  | big_button(Cage)
-  | small_button(Cage)
-  | check_and_close(Cage)
-  | stray(Cage, belongs_in: Cage, was_counted: Bool)
-  | send_on(pick: Int, to: Cage)
-  | start_again(Cage)
+  | big_button(ModelCage)
+  | small_button(ModelCage)
+  | check_and_close(ModelCage)
+  | stray(ModelCage, belongs_in: ModelCage, was_counted: Bool)
+  | send_on(pick: Int, to: ModelCage)
+  | start_again(ModelCage)
   | undo
   | reload
 
 fn random_taps(seed: u64) -> List<Tap> {
   var rng = random.new(seed)
   List.filled_by(80, _ => {
-    cage = Cage.all[rng.below(3)]
+    cage = ModelCage.all[rng.below(3)]
     match rng.below(16) {
       0..=2 => Tap.big_button(cage)
       3 | 4 => :small_button(cage)
       5 => :check_and_close(cage)
-      6..=8 => :stray(cage, Cage.all[rng.below(3)], rng.below(2) == 0)
+      6..=8 => :stray(cage, ModelCage.all[rng.below(3)], rng.below(2) == 0)
       9 | 10 => :undo
       11 | 12 => :send_on(rng.below(60), cage)
       13 | 14 => :start_again(cage)
@@ -70,11 +70,11 @@ fn Model.play(edit self, tab: BrowserTab, tap: Tap) {
   }
 }
 
-fn stand_at(tab: BrowserTab, cage: Cage) {
+fn stand_at(tab: BrowserTab, cage: ModelCage) {
   if text_of(tab, ".sign") != cage.code { go_to(tab, cage.code) }
 }
 
-fn Model.press_big(edit self, tab: BrowserTab, cage: Cage) {
+fn Model.press_big(edit self, tab: BrowserTab, cage: ModelCage) {
   stand_at(tab, cage)
   if @lines[Int(cage)].stage == "Closed" { return }
   @begin_entry()
@@ -93,7 +93,7 @@ fn Model.press_big(edit self, tab: BrowserTab, cage: Cage) {
   }
 }
 
-fn Model.press_small(edit self, tab: BrowserTab, cage: Cage) {
+fn Model.press_small(edit self, tab: BrowserTab, cage: ModelCage) {
   stand_at(tab, cage)
   @begin_entry()
   edit line = @lines[Int(cage)]
@@ -101,7 +101,13 @@ fn Model.press_small(edit self, tab: BrowserTab, cage: Cage) {
   line.stage = if line.stage == "Open" { "Checked" } else { "Open" }
 }
 
-fn Model.find_stray(edit self, tab: BrowserTab, cage: Cage, belongs_in: Cage, was_counted: Bool) {
+fn Model.find_stray(
+  edit self,
+  tab: BrowserTab,
+  cage: ModelCage,
+  belongs_in: ModelCage,
+  was_counted: Bool,
+) {
   stand_at(tab, cage)
   tab.click("Belongs in {belongs_in.code}")
   if belongs_in == cage { return }
@@ -123,7 +129,7 @@ fn Model.find_stray(edit self, tab: BrowserTab, cage: Cage, belongs_in: Cage, wa
   for involved in [cage, belongs_in] { @unclose(involved) }
 }
 
-fn Model.send_on(edit self, tab: BrowserTab, pick: Int, to: Cage) {
+fn Model.send_on(edit self, tab: BrowserTab, pick: Int, to: ModelCage) {
   (strays, pile) = (@lines.sum(it => it.taken_out), @lines.sum(it => it.owed))
   if strays == 0 { return }
   turn_to(tab, "Carry")
@@ -154,7 +160,7 @@ fn Model.send_on(edit self, tab: BrowserTab, pick: Int, to: Cage) {
   @unclose(to)
 }
 
-fn Model.wipe(edit self, tab: BrowserTab, cage: Cage) {
+fn Model.wipe(edit self, tab: BrowserTab, cage: ModelCage) {
   stand_at(tab, cage)
   if @lines[Int(cage)].counted + @lines[Int(cage)].dropped == 0 { return }
   @begin_entry()
@@ -163,12 +169,12 @@ fn Model.wipe(edit self, tab: BrowserTab, cage: Cage) {
   @lines[Int(cage)].stage = "Open"
 }
 
-fn Model.unclose(edit self, cage: Cage) {
+fn Model.unclose(edit self, cage: ModelCage) {
   if @lines[Int(cage)].stage == "Closed" { @lines[Int(cage)].stage = "Checked" }
 }
 
-fn cage_named(code: Str) -> Cage {
-  Cage.all.first_where(it => it.code == code) else panic("that's another cage")
+fn cage_named(code: Str) -> ModelCage {
+  ModelCage.all.first_where(it => it.code == code) else panic("that's another cage")
 }
 
 fn Model.expect_count_screen(self, tab: BrowserTab) {

@@ -4,7 +4,7 @@ import ../mix_ups { Pair }
 import ./cage_form { CageForm, Subject }
 import ./discard_jobs { ClearFloor }
 import ./jobs { Jobs }
-import ./plan { Cage, Plan }
+import ./plan { Plan, WireCage }
 
 pub view FloorPage() {
   var editing: Subject? = none
@@ -40,7 +40,7 @@ pub view FloorPage() {
           aria-label="Change {@floor.code(route)}"
           on.click={@editing = :cage(route)}
         >
-          <Cage floor={@floor} route={route}/>
+          <WireCage floor={@floor} route={route}/>
         </button>
       }
     </Plan>
@@ -63,7 +63,7 @@ pub view FloorPage() {
         <ClearFloor/>
       </p>
     }
-    if desk.specimen is none {
+    if desk.sample_book is none {
       <p class="aside">
         "Showing someone round? "
         <button class="link" on.click={desk.open_sample()}>"Open the sample book"</button>

@@ -66,7 +66,7 @@ pub view Plan(
 }
 
 // A wire cage with its sign. `children` are marks for its corners.
-pub view Cage(floor: Floor, route: Route, children: view(), ...span) {
+pub view WireCage(floor: Floor, route: Route, children: view(), ...span) {
   <span class="wire" ...>
     <b class="code" style.--ems={codes.width(floor.code(route))}>{floor.code(route)}</b>
     <span class="town">{floor.place(route)}</span>

@@ -1,7 +1,7 @@
 // Asks which cage a stray really belongs in.
 import ../desk
 import ../round { Tag }
-import ./plan { Cage, Plan }
+import ./plan { Plan, WireCage }
 import ./sheet { Sheet }
 
 pub view SendOn(tag: Tag, on.close) {
@@ -30,7 +30,7 @@ pub view SendOn(tag: Tag, on.close) {
             on.close()
           }
         >
-          <Cage floor={@floor} route={route}/>
+          <WireCage floor={@floor} route={route}/>
         </button>
       }
     </Plan>

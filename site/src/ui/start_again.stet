@@ -6,8 +6,8 @@ import ./sheet { Sheet }
 pub view StartAgain(dropped_here: Int) {
   var asked_about: Route? = none
 
-  live is_allowed = desk.count.allows(:started_again(desk.cage))
-  live is_asking = @is_allowed and @asked_about == desk.cage
+  live is_allowed = desk.count.allows(:started_again(desk.route_in_hand))
+  live is_asking = @is_allowed and @asked_about == desk.route_in_hand
 
   // Another tab can empty the cage, or walk to a different one.
   task close_if_changed {
@@ -16,11 +16,19 @@ pub view StartAgain(dropped_here: Int) {
     @asked_about = none
   }
 
-  <button class="plain start-again" disabled={not @is_allowed} on.click={@asked_about = desk.cage}>
+  <button
+    class="plain start-again"
+    disabled={not @is_allowed}
+    on.click={@asked_about = desk.route_in_hand}
+  >
     <span>"Start again"</span>
   </button>
   if @is_asking {
-    <Question route={desk.cage} dropped_here={dropped_here} on.close={@asked_about = none}/>
+    <Question
+      route={desk.route_in_hand}
+      dropped_here={dropped_here}
+      on.close={@asked_about = none}
+    />
   }
 }
 

@@ -4,7 +4,7 @@ import ../desk
 import ../floor { Route }
 import ../round
 import ../tally { Entry, Stray }
-import ./plan { Cage, Plan }
+import ./plan { Plan, WireCage }
 import ./sheet { Sheet }
 
 pub view StrayPlan() {
@@ -24,10 +24,14 @@ pub view StrayPlan() {
   }
 
   fn tap(route: Route) {
-    if route == desk.cage { return point_to_big_button() }
+    if route == desk.route_in_hand { return point_to_big_button() }
     point_to_big_button.stop()
-    stray = Stray { found_in: desk.cage, belongs_in: route }
-    if desk.count.stage(desk.cage) == :open { desk.write(:stray(stray)) } else { @in_doubt = stray }
+    stray = Stray { found_in: desk.route_in_hand, belongs_in: route }
+    if desk.count.stage(desk.route_in_hand) == :open {
+      desk.write(:stray(stray))
+    } else {
+      @in_doubt = stray
+    }
   }
 
   <section class="stray-plan" aria-label="Floor plan">
@@ -57,11 +61,11 @@ view CageButton(route: Route, on.tap) {
     title="{desk.todays_floor.place(route)}: {@stage.name}, with {@waiting} on the pile"
     on.click={on.tap()}
   >
-    <Cage
+    <WireCage
       floor={desk.todays_floor}
       route={route}
       class.closed={@stage == :closed}
-      class.in-hand={route == desk.cage}
+      class.in-hand={route == desk.route_in_hand}
     >
       if @stage != :open {
         <span class="mark stage">
@@ -69,7 +73,7 @@ view CageButton(route: Route, on.tap) {
         </span>
       }
       if @waiting > 0 { <span class="mark waiting">{@waiting}</span> }
-    </Cage>
+    </WireCage>
   </button>
 }
 
