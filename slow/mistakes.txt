@@ -199,7 +199,7 @@ ui/stray_plan.css: test site/src/ui/plan.tests
 + bottom: -4px
 
 A warning takes its room from the count
-app.css: test site/src/ui/banner.tests
+ui/warnings.css: test site/src/ui/warnings.tests
 - .warnings { position: absolute;
 + .warnings { position: relative;
 

@@ -26,10 +26,6 @@ h1 {
   text-transform: uppercase;
 }
 
-/* A warning lies over the title, and on a phone several cover the date too, so that none moves anything. */
-.warnings { position: absolute; z-index: 1; grid-column: 1 / 2; inset: 0 0.4rem auto -0.875rem; display: grid; min-height: 100% }
-.daybook:not(.spread) .warnings:has(> :global(:nth-child(2))) { grid-column: 1 / 3; right: -0.875rem }
-
 main { display: grid; flex: 1; grid-template: minmax(0, 1fr) auto / minmax(0, 1fr); min-height: 0 }
 .leaf { position: relative; margin: 0; padding: 0; overflow-y: auto; scroll-padding-bottom: 5rem; scrollbar-width: thin; scrollbar-color: var(--rule) transparent }
 
@@ -83,7 +79,6 @@ main { display: grid; flex: 1; grid-template: minmax(0, 1fr) auto / minmax(0, 1f
 
 .spread { max-width: 62rem; height: min(100dvh - 2rem, 56rem); margin-top: max(1.5rem, 50dvh - 28rem); border-radius: 10px 10px 0 0 }
 .spread header { margin-inline: 1.875rem; padding-top: 0.9rem }
-.spread .warnings { left: 0 }
 .spread main { grid-template-columns: repeat(2, minmax(0, 1fr)) }
 .spread .leaf { padding: 0.5rem 1rem; box-shadow: inset 1.25rem 0 1.25rem -1.25rem #6b4e1c66 }
 .spread .left-page { padding-bottom: 0; box-shadow: inset -1.25rem 0 1.25rem -1.25rem #6b4e1c66 }

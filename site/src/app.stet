@@ -7,12 +7,12 @@ import widgets/toasts
 import ./book
 import ./desk
 import ./sample
-import ./ui/banner { Banner }
 import ./ui/carry_pile { CarryPile }
 import ./ui/closing { Closing }
 import ./ui/counter { Counter }
 import ./ui/floor_page { FloorPage }
 import ./ui/jobs
+import ./ui/warnings { Warnings }
 
 // A depot's signal can be poor, so the page keeps a copy of itself on the phone.
 const config = site.Config { offline: site.Offline {} }
@@ -64,7 +64,7 @@ view Page() {
       <p class="aside">
         if desk.daybook.today is some(day) { {locale.date(day.date)} } else { "A fresh page" }
       </p>
-      <div class="warnings"><Banner on.finish={finish()}/></div>
+      <Warnings on.finish={finish()}/>
     </header>
     <main>
       if @is_spread {

@@ -36,11 +36,11 @@ test "when storage is full, the count goes on, and is saved once there's room" {
   tab.set_storage_full(true)
   count_parcels(tab, 2)
   expect text_of(tab, ".figure") == "3"
-  expect text_of(tab, ".banner") == "This browser isn’t saving the book. Keep the page open."
+  expect text_of(tab, ".warnings p") == "This browser isn’t saving the book. Keep the page open."
   tab.set_storage_full(false)
   count_parcels(tab, 1)
   tab.reload()
-  expect text_of(tab, ".figure") == "4" and text_of(tab, ".banner") == ""
+  expect text_of(tab, ".figure") == "4" and text_of(tab, ".warnings p") == ""
 }
 
 test "coming back to a tab keeps the entries that it couldn't save" {
@@ -51,7 +51,7 @@ test "coming back to a tab keeps the entries that it couldn't save" {
   tab.hide()
   tab.show()
   expect text_of(tab, ".figure") == "3"
-  expect text_of(tab, ".banner") == "This browser isn’t saving the book. Keep the page open."
+  expect text_of(tab, ".warnings p") == "This browser isn’t saving the book. Keep the page open."
 }
 
 test "a day takes the depot's date, and keeps it overnight" {
@@ -110,14 +110,14 @@ test "trying to save again erases neither tab's parcels" {
   wait(10s)
   other.reload()
   expect text_of(tab, ".figure") == "3" and text_of(other, ".figure") == "1"
-  expect text_of(tab, ".banner") == "This browser isn’t saving the book. Keep the page open."
+  expect text_of(tab, ".warnings p") == "This browser isn’t saving the book. Keep the page open."
 }
 
 test "a damaged book is reported, and set aside when the new one is saved" {
   tab = open_phone()
   tab.store(:unsent, "daybook", "smudged")
   tab.reload()
-  expect text_of(tab, ".banner") == "The saved book couldn’t be read, so this is a new one."
+  expect text_of(tab, ".warnings p") == "The saved book couldn’t be read, so this is a new one."
   count_parcels(tab, 1)
   expect tab.stored(:unsent, "daybook.unread") == "smudged"
 }
@@ -130,5 +130,5 @@ test "a filed page whose figures are too large to add up is reported, and doesn'
   tab.store(:unsent, "daybook", book.replace(`"in_cage":0`, `"in_cage":9223372036854775807`))
   tab.reload()
   turn_to(tab, "Closing")
-  expect text_of(tab, ".banner") == "The saved book couldn’t be read, so this is a new one."
+  expect text_of(tab, ".warnings p") == "The saved book couldn’t be read, so this is a new one."
 }

@@ -21,8 +21,8 @@ test "on a small phone, the big button is in reach and nothing runs off the side
 test "the big button is always in view, and on an upright phone so is every button of the count" {
   set_time_limit(120s)
   tab = open_phone()
-  for has_banner in [false, true] {
-    if has_banner { tab.click("Try a sample") }
+  for has_warning in [false, true] {
+    if has_warning { tab.click("Try a sample") }
     for (width, height) in [
       (667, 330), (932, 400), (320, 520), (375, 553), (412, 625), (430, 660),
     ] {

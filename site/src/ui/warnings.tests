@@ -48,7 +48,7 @@ test "a page that's kept open because it can't be saved still warns the next day
   expect tab.is_visible("Finish it")
 }
 
-test "the banners are just those that apply, in every combination" {
+test "the warnings are just those that apply, in every combination" {
   set_time_limit(120s)
   (is_full, is_in_sample, is_next_day) = (each(false, true), each(false, true), each(false, true))
   tab = open_an_hour_before_midnight()
@@ -61,12 +61,13 @@ test "the banners are just those that apply, in every combination" {
   }
 
   wait(if is_next_day { 3m } else { 1m })
-  banners = [
+  warnings = [
     (is_full, "This browser isn’t saving the book. Keep the page open."),
     (is_in_sample, "A sample. Nothing here is saved. Back to my book"),
     (is_next_day and not is_in_sample, "An earlier day’s page is still open. Finish it"),
   ]
-  expect tab.texts(css(".banner")).join(" ") == banners.filter(it => it.0).map(it => it.1).join(" ")
+  expect tab.texts(css(".warnings p")).join(" ")
+    == warnings.filter(it => it.0).map(it => it.1).join(" ")
 }
 
 test "a thumb that goes on counting past midnight loses nothing" {
@@ -96,10 +97,10 @@ test "a thumb that goes on counting while two warnings come and one goes loses n
   tap_at(tab, spot, times: 5)
   wait(3m)
   tap_at(tab, spot, times: 5)
-  expect tab.count(css(".banner")) == 2
+  expect tab.count(css(".warnings p")) == 2
   tab.set_storage_full(false)
   wait(3s)
-  expect text_of(tab, ".banner") == "An earlier day’s page is still open. Finish it"
+  expect text_of(tab, ".warnings p") == "An earlier day’s page is still open. Finish it"
   tap_at(tab, spot, times: 5)
   expect text_of(tab, ".figure") == "35" and text_of(tab, ".pile-size") == ""
   tab.reload()
@@ -108,13 +109,13 @@ test "a thumb that goes on counting while two warnings come and one goes loses n
 
 // Each warning is whole and uppermost, and the buttons that count are clear of them all.
 fn expect_legible_warnings(tab: BrowserTab) {
-  if tab.count(css(".banner")) == 0 { return }
-  expect not tab.overflows_horizontally(css("html, .banner"))
+  if tab.count(css(".warnings p")) == 0 { return }
+  expect not tab.overflows_horizontally(css("html, .warnings p"))
   buttons = tab.bounding_boxes(css(".start-again, .bay button, .controls button"))
-  for i, warning in tab.bounding_boxes(css(".banner")) {
+  for i, warning in tab.bounding_boxes(css(".warnings p")) {
     expect warning.y >= 0.0 and not buttons.any(it => it.overlaps(warning))
     for y in [1.0, warning.height - 1.0] {
-      tab.point_at(css(".banner:nth-of-type({i + 1})"), warning.width / 2.0, y)
+      tab.point_at(css(".warnings p:nth-of-type({i + 1})"), warning.width / 2.0, y)
     }
   }
 }
@@ -134,7 +135,7 @@ test "no warning moves a button of the count, alone or with others, on any scree
   if is_damaged {
     tab.store(:unsent, "daybook", "smudged")
     tab.reload()
-    expect tab.count(css(".banner")) == 1 and places_of_buttons(tab) == unwarned
+    expect tab.count(css(".warnings p")) == 1 and places_of_buttons(tab) == unwarned
   }
 
   wait(55m)
@@ -142,7 +143,7 @@ test "no warning moves a button of the count, alone or with others, on any scree
   tab.click("Belongs")
   expect places_of_buttons(tab) == unwarned
   wait(6m)
-  expect tab.count(css(".banner")) == 1 + Int(is_full) + Int(is_full and is_damaged)
+  expect tab.count(css(".warnings p")) == 1 + Int(is_full) + Int(is_full and is_damaged)
   expect places_of_buttons(tab) == unwarned
   turn_to(tab, "Floor")
   tab.click("Open the sample book")
