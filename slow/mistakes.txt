@@ -219,9 +219,9 @@ ui/stray_plan.stet: test site/src/ui/sheet.tests
 + position={:centered}
 
 Keep the jobs forgets them
-ui/discard_jobs.stet: prove
-- is_agreed and not desk.forget_jobs(asked_about)
-+ not desk.forget_jobs(asked_about) and is_agreed
+ui/confirm.stet: prove
+- is_destructive) { return false }
++ is_destructive) and agreed is not :forget_jobs(_) { return false }
 
 A miscount is listed before the strays that were found first
 tally.stet: prove

@@ -58,15 +58,6 @@ main { display: grid; flex: 1; grid-template: minmax(0, 1fr) auto / minmax(0, 1f
 
 .index :global([role=tab][aria-selected=true]) { background: var(--paper); box-shadow: none; font-weight: 700 }
 
-/* Yes lies on the tabs, where no button that asks can be, so the second of two taps never says it. */
-.confirm :global(dialog) {
-  margin-bottom: 0;
-  padding: 1rem 1rem max(0.35rem, env(safe-area-inset-bottom));
-  border-top: 4px double var(--red);
-  border-bottom: 0;
-  border-radius: 4px 4px 0 0;
-}
-
 .pile-size {
   min-width: 1.35rem;
   padding: 0 0.3rem;

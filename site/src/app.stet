@@ -9,6 +9,7 @@ import ./desk
 import ./sample
 import ./ui/carry_pile { CarryPile }
 import ./ui/closing { Closing }
+import ./ui/confirm { ConfirmDialog }
 import ./ui/counter { Counter }
 import ./ui/floor_page { FloorPage }
 import ./ui/jobs
@@ -17,15 +18,12 @@ import ./ui/warnings { Warnings }
 // A depot's signal can be poor, so the page keeps a copy of itself on the phone.
 const config = site.Config { offline: site.Offline {} }
 
-// Turning the page can't be undone, so it's always asked about first.
-claim before desk.turn_page(_) { dialog.confirm returned true }
-claim never uses book.Book.turn_page except [desk.turn_page, sample.week]
-
-// Nor can throwing away the waiting jobs, and book.stet proves that no other method does that.
-claim before desk.forget_jobs(_) { dialog.confirm returned true }
-claim before desk.clear_floor(_) { dialog.confirm returned true }
-claim never uses book.Book.forget_jobs except [desk.forget_jobs]
-claim never uses book.Book.clear_floor except [desk.clear_floor]
+// Turning the page and throwing away the waiting jobs can't be undone, so they always wait for a
+// yes. book.stet proves that no other method does either.
+claim before desk.make_final_change(_) { dialog.confirm returned true }
+claim never uses book.Book.turn_page except [desk.make_final_change, sample.week]
+claim never uses book.Book.forget_jobs except [desk.make_final_change]
+claim never uses book.Book.clear_floor except [desk.make_final_change]
 
 // Only the list's own button marks jobs done.
 claim never uses book.Book.mark_jobs_done except [jobs.Jobs]
@@ -94,7 +92,7 @@ view Page() {
         }
       </tabs.Tabs>
     </main>
-    <div class="confirm"><dialog.ConfirmDialog/></div>
+    <ConfirmDialog/>
     <toasts.ToastList/>
   </div>
 }

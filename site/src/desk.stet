@@ -77,26 +77,22 @@ pub fn change_cage(route: Route, code: Code, place: Place, move: Move) {
 pub fn take_away(route: Route) { change(it => it.take_away(route)) }
 pub fn mark_jobs_done() { _ = change(it => it.mark_jobs_done()) }
 
-// These two return false, and change nothing, if the jobs aren't those that she agreed to lose.
-pub fn forget_jobs(agreed: [Text]) -> Bool {
+// A change that Undo can't take back. It holds the jobs or the page that the lead was asked about.
+pub type FinalChange = forget_jobs(List<Text>) | clear_floor(List<Text>) | turn_page(Summary)
+
+// Returns false, and leaves the book alone, if that no longer has what she was asked about.
+pub fn make_final_change(agreed: FinalChange) -> Bool {
+  if agreed is :turn_page(_) { @undone = none }
   change(it => {
-    if it.jobs() != agreed { return false }
-    it.forget_jobs()
+    match agreed {
+      :turn_page(page) => return it.turn_page(page)
+      :forget_jobs(jobs) | :clear_floor(jobs) if jobs != it.jobs() => return false
+      :forget_jobs(_) => it.forget_jobs()
+      :clear_floor(_) => it.clear_floor()
+    }
+
     true
   })
-}
-
-pub fn clear_floor(agreed: [Text]) -> Bool {
-  change(it => {
-    if it.jobs() != agreed { return false }
-    it.clear_floor()
-    true
-  })
-}
-
-pub fn turn_page(agreed: Summary) -> Bool {
-  @undone = none
-  change(it => it.turn_page(agreed))
 }
 
 pub fn open_sample() {

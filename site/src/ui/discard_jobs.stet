@@ -1,7 +1,6 @@
 // The two buttons that throw away all the waiting jobs, and the questions that they ask first.
-import widgets/dialog
-import widgets/toasts
 import ../desk
+import ./confirm
 
 pub view ForgetJobs() {
   var is_asking = false
@@ -10,20 +9,15 @@ pub view ForgetJobs() {
   task ask {
     run while @is_asking
 
-    asked_about = copy desk.jobs
-    jobs = asked_about.size.with_noun("waiting job", "waiting jobs")
-    detail = "This throws away {jobs}, and goes back to the floor last marked done.{cages_lost()}"
-    is_agreed = await dialog.confirm(
+    jobs = desk.jobs.size.with_noun("waiting job", "waiting jobs")
+    _ = await confirm.ask(
+      :forget_jobs(desk.jobs),
       "Forget these jobs?",
-      detail,
+      "This throws away {jobs}, and goes back to the floor last marked done.{cages_lost()}",
       accept: "Yes, forget them",
       decline: "Keep the jobs",
-      is_destructive: true,
+      apology: "The jobs weren’t forgotten, because another tab changed them.",
     )
-
-    if is_agreed and not desk.forget_jobs(asked_about) {
-      toasts.show("The jobs weren’t forgotten, because another tab changed them.", kind: :warning)
-    }
 
     @is_asking = false
   }
@@ -35,25 +29,21 @@ pub view ClearFloor() {
   action ask() {
     skip if running
 
-    asked_about = copy desk.jobs
     cages = desk.planned_floor.size().with_noun("cage", "cages")
-    changes = if asked_about.is_empty() {
+    changes = if desk.jobs.is_empty() {
       ""
     } else {
       ", with any new sign, name or bay that’s waiting"
     }
 
-    is_agreed = await dialog.confirm(
+    _ = await confirm.ask(
+      :clear_floor(desk.jobs),
       "Clear the floor?",
       "This takes {cages} off the plan{changes}.{cages_lost()}",
       accept: "Yes, clear it",
       decline: "Keep the floor",
-      is_destructive: true,
+      apology: "The floor wasn’t cleared, because another tab changed its jobs.",
     )
-
-    if is_agreed and not desk.clear_floor(asked_about) {
-      toasts.show("The floor wasn’t cleared, because another tab changed its jobs.", kind: :warning)
-    }
   }
 
   <button class="link" on.click={ask()}>"Clear the floor"</button>

@@ -1,8 +1,6 @@
-import widgets/dialog
-import widgets/toasts
 import ../book { pages_kept }
-import ../desk
 import ../summary { Summary }
+import ./confirm
 
 // Ends the day, at the foot of its closing page.
 pub view TurnPage(day: Summary, on.turn) {
@@ -11,22 +9,22 @@ pub view TurnPage(day: Summary, on.turn) {
   action ask() {
     skip if running
 
-    // Another tab may change the page, or begin a new day, while the question waits.
-    asked_about = copy day
-    warning = if @unclosed > 0 {
+    not_closed = if @unclosed > 0 {
       "{@unclosed.with_noun("cage isn’t", "cages aren’t")} closed. "
     } else {
       ""
     }
 
-    detail = "{warning}You’ll be able to read this page afterward, but not to change it."
-    if await dialog.confirm("Turn the page?", detail, accept: "Turn it", decline: "Not yet") {
-      if desk.turn_page(asked_about) {
-        await on.turn()
-      } else {
-        toasts.show("The page wasn’t turned, because another tab changed it.", kind: :warning)
-      }
-    }
+    is_turned = await confirm.ask(
+      :turn_page(day),
+      "Turn the page?",
+      "{not_closed}You’ll be able to read this page afterward, but not to change it.",
+      accept: "Turn it",
+      decline: "Not yet",
+      apology: "The page wasn’t turned, because another tab changed it.",
+    )
+
+    if is_turned { await on.turn() }
   }
 
   <section class="part turn-page">
