@@ -190,8 +190,8 @@ ui/start_again.stet: test site/src/ui/counter.tests
 
 The question stays open for whichever cage another tab walks to
 ui/start_again.stet: test site/src/ui/start_again.tests
-- @asked_about == desk.route_in_hand
-+ @asked_about is not none
+- @is_allowed and route == desk.route_in_hand
++ @is_allowed
 
 A badge sinks onto its cage's code
 ui/stray_plan.css: test site/src/ui/plan.tests

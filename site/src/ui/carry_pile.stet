@@ -4,6 +4,7 @@ import ../desk
 import ../floor { Route }
 import ../round { Tag }
 import ./send_on { SendOn }
+import ./sheet { AskWhile }
 import ./undo_line { UndoLine }
 
 pub view CarryPile(has_undo: Bool) {
@@ -67,7 +68,13 @@ pub view CarryPile(has_undo: Bool) {
     }
     if has_undo { <div class="foot"><UndoLine/></div> }
   </section>
-  if @sending is some(tag) { <SendOn tag={tag} on.close={@sending = none}/> }
+  if @sending is some(tag) {
+    // If its stray is taken away, a tag's number can go to a different parcel.
+    is_same_stray = desk.count.parcels.get(tag.parcel)?.mistake() == tag.stray
+    <AskWhile applies={is_same_stray} on.close={@sending = none}>
+      <SendOn tag={tag} on.close={@sending = none}/>
+    </AskWhile>
+  }
 }
 
 view LuggageTag(tag: Tag, on.drop, on.send) {

@@ -5,20 +5,12 @@ import ./cage_form { CageForm, Subject }
 import ./discard_jobs { ClearFloor }
 import ./jobs { Jobs }
 import ./plan { Plan, WireCage }
+import ./sheet { AskWhile }
 
 pub view FloorPage() {
   var editing: Subject? = none
 
   live floor = desk.planned_floor
-
-  // Another tab can take away the cage that's being changed.
-  live is_gone = @editing is some(:cage(route)) and not @floor.has(route)
-
-  task close_if_gone {
-    run while @is_gone
-
-    @editing = none
-  }
 
   <section class="part floor-page">
     <h2>"The floor"</h2>
@@ -70,8 +62,11 @@ pub view FloorPage() {
       </p>
     }
   </section>
-  if @editing is some(subject) and not @is_gone {
-    <CageForm subject={subject} on.close={@editing = none}/>
+  if @editing is some(subject) {
+    is_gone = subject is :cage(route) and not @floor.has(route)
+    <AskWhile applies={not is_gone} on.close={@editing = none}>
+      <CageForm subject={subject} on.close={@editing = none}/>
+    </AskWhile>
   }
 }
 

@@ -7,14 +7,6 @@ import ./sheet { Sheet }
 pub view SendOn(tag: Tag, on.close) {
   live floor = desk.todays_floor
 
-  // Another tab can take this stray away, and then give its number to a different parcel.
-  task close_if_changed {
-    run while desk.count.parcels.get(tag.parcel)?.mistake() != tag.stray
-
-    on.close()
-  }
-
-  if not tag.stray.is_on(@floor) { return }
   <Sheet title="Where does it belong?" position={:on_its_page} on.close={on.close()}>
     <p class="aside">
       "This stray was found in {@floor.code(tag.stray.found_in)}, and is down for {@floor.code(tag.stray.belongs_in)}. Tap its right cage."

@@ -24,3 +24,15 @@ pub view Sheet(title: Str, position: Position = :centered, on.close, children: v
     children()
   </dialog.Sheet>
 }
+
+// Another tab can take away what a sheet asks about. This draws the sheet only while it `applies`,
+// and then closes it, so that it doesn't come back by itself.
+pub view AskWhile(applies: Bool, on.close, children: view()) {
+  task close_if_gone {
+    run while not applies
+
+    on.close()
+  }
+
+  if applies { children() }
+}

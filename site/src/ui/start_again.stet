@@ -1,20 +1,12 @@
 // The button that wipes the count of the cage in hand, and the question that it asks first.
 import ../desk
 import ../floor { Route }
-import ./sheet { Sheet }
+import ./sheet { AskWhile, Sheet }
 
 pub view StartAgain(dropped_here: Int) {
   var asked_about: Route? = none
 
   live is_allowed = desk.count.allows(:started_again(desk.route_in_hand))
-  live is_asking = @is_allowed and @asked_about == desk.route_in_hand
-
-  // Another tab can empty the cage, or walk to a different one.
-  task close_if_changed {
-    run while @asked_about is not none and not @is_asking
-
-    @asked_about = none
-  }
 
   <button
     class="plain start-again"
@@ -23,12 +15,10 @@ pub view StartAgain(dropped_here: Int) {
   >
     <span>"Start again"</span>
   </button>
-  if @is_asking {
-    <Question
-      route={desk.route_in_hand}
-      dropped_here={dropped_here}
-      on.close={@asked_about = none}
-    />
+  if @asked_about is some(route) {
+    <AskWhile applies={@is_allowed and route == desk.route_in_hand} on.close={@asked_about = none}>
+      <Question route={route} dropped_here={dropped_here} on.close={@asked_about = none}/>
+    </AskWhile>
   }
 }
 

@@ -5,7 +5,7 @@ import ../floor { Route }
 import ../round
 import ../tally { Entry, Stray }
 import ./plan { Plan, WireCage }
-import ./sheet { Sheet }
+import ./sheet { AskWhile, Sheet }
 
 pub view StrayPlan() {
   var in_doubt: Stray? = none
@@ -14,13 +14,6 @@ pub view StrayPlan() {
     restart if running
 
     await sleep(3s)
-  }
-
-  // Another tab can bring in a floor without one of the cages that she's being asked about.
-  task close_if_gone {
-    run while @in_doubt is some(stray) and not stray.is_on(desk.todays_floor)
-
-    @in_doubt = none
   }
 
   fn tap(route: Route) {
@@ -45,8 +38,10 @@ pub view StrayPlan() {
     <Plan floor={desk.todays_floor} strays={desk.count.strays()} carried={desk.count.pile()}>
       view cage(route) { <CageButton route={route} on.tap={tap(route)}/> }
     </Plan>
-    if @in_doubt is some(stray) and stray.is_on(desk.todays_floor) {
-      <LateStray stray={stray} on.close={@in_doubt = none}/>
+    if @in_doubt is some(stray) {
+      <AskWhile applies={stray.is_on(desk.todays_floor)} on.close={@in_doubt = none}>
+        <LateStray stray={stray} on.close={@in_doubt = none}/>
+      </AskWhile>
     }
   </section>
 }
