@@ -3,6 +3,7 @@
 import ../desk
 import ../floor { Route }
 import ../round { Tag }
+import ./controls { settling_time }
 import ./send_on { SendOn }
 import ./sheet { AskWhile }
 import ./undo_line { UndoLine }
@@ -31,7 +32,7 @@ pub view CarryPile(has_undo: Bool) {
     skip if running
 
     desk.write(:closed(route))
-    await sleep(400ms)
+    await sleep(settling_time)
   }
 
   <section class="part pile" tabindex="-1">

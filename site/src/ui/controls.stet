@@ -4,7 +4,7 @@ import ../desk
 import ../round { Step }
 
 // For this long after a button has changed its job, a press is taken for a double tap.
-const settling_time = 400ms
+pub const settling_time = 400ms
 
 pub view Controls(on.finish) {
   live step = round.next_step(desk.count, desk.todays_floor, desk.route_in_hand)
