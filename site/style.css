@@ -34,6 +34,17 @@
   --radius: 4px;
 }
 
+/* These sizes place the big button. The sheets go by them too, to keep their answers off it. */
+:root {
+  --page-width: 32rem;
+  --spread-width: 62rem;
+  --spread-height: 56rem;
+  --small-button-width: 5.5rem;
+  --controls-gap: 0.5rem;
+  --big-button-min-height: 3.5rem;
+  --big-button-max-height: 10rem;
+}
+
 html, body { background: var(--cloth) }
 h1, h2, h3, h4, p, ul, ol, dl, dd { margin: 0 }
 ul, ol { padding: 0; list-style: none }

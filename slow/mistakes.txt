@@ -210,7 +210,7 @@ ui/carry_pile.stet: test site/src/ui/carry_pile.tests
 
 A sheet is narrower than its page
 ui/sheet.css: test site/src/ui/sheet.tests
-- max-width: 32rem
+- max-width: var(--page-width)
 + max-width: 28rem
 
 A checked cage's question lies over the big button

@@ -1,7 +1,7 @@
 .daybook {
   display: flex;
   flex-direction: column;
-  max-width: 32rem;
+  max-width: var(--page-width);
   height: 100dvh;
   margin: auto;
   background: var(--paper);
@@ -68,7 +68,13 @@ main { display: grid; flex: 1; grid-template: minmax(0, 1fr) auto / minmax(0, 1f
   line-height: 1.35rem;
 }
 
-.spread { max-width: 62rem; height: min(100dvh - 2rem, 56rem); margin-top: max(1.5rem, 50dvh - 28rem); border-radius: 10px 10px 0 0 }
+.spread {
+  max-width: var(--spread-width);
+  height: min(100dvh - 2rem, var(--spread-height));
+  margin-top: max(1.5rem, 50dvh - var(--spread-height) / 2);
+  border-radius: 10px 10px 0 0;
+}
+
 .spread header { margin-inline: 1.875rem; padding-top: 0.9rem }
 .spread main { grid-template-columns: repeat(2, minmax(0, 1fr)) }
 .spread .leaf { padding: 0.5rem 1rem; box-shadow: inset 1.25rem 0 1.25rem -1.25rem #6b4e1c66 }

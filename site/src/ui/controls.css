@@ -3,10 +3,10 @@
   position: sticky;
   bottom: 0;
   display: grid;
-  flex: 1 0 3.5rem;
-  grid-template-columns: 5.5rem 1fr;
-  gap: 0.5rem;
-  max-height: 10rem;
+  flex: 1 0 var(--big-button-min-height);
+  grid-template-columns: var(--small-button-width) 1fr;
+  gap: var(--controls-gap);
+  max-height: var(--big-button-max-height);
   margin-top: 0.25rem;
   background: var(--paper);
 }

@@ -1,13 +1,22 @@
 /* The widget sets its own size and place in a style attribute. */
 .slip { max-width: 28rem !important; padding: 0.75rem 1rem 1.25rem; border-top: 4px double var(--red) }
 
-.on_its_page { max-width: 32rem !important }
-:global(.spread) .on_its_page { max-width: min(31rem, 50%) !important; margin-inline: 50% auto !important }
+.on_its_page { max-width: var(--page-width) !important }
+:global(.spread) .on_its_page { max-width: min(var(--spread-width) / 2, 50%) !important; margin-inline: 50% auto !important }
 :global(.left-page) .on_its_page { margin-inline: auto 50% !important }
 
-/* That's as high as the big button reaches on a sideways phone, an upright one and a very tall screen. */
+/* The clearance is the highest that the big button reaches above the foot of the screen. */
 .raised {
-  --clearance: max(7.25rem, 40dvh, 50dvh - 13rem);
+  /* On a short screen it's at its least, over the tabs and margins, which take up to 3.6rem. */
+  --short-screen: calc(var(--big-button-min-height) + 3.75rem);
+
+  /* It then grows with the screen, and its top was measured at up to 37% of the way up. */
+  --taller-screen: 40dvh;
+
+  /* The open book stops growing, and is centered. Its tabs and margins take under 5rem. */
+  --tallest-screen: calc(50dvh - var(--spread-height) / 2 + var(--big-button-max-height) + 5rem);
+
+  --clearance: max(var(--short-screen), var(--taller-screen), var(--tallest-screen));
   margin-bottom: var(--clearance) !important;
   max-height: calc(100dvh - var(--clearance)) !important;
   padding-block: 0.25rem 0.75rem;

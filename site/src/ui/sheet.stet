@@ -7,7 +7,8 @@ pub type Position =
   | on_its_page  // It lines up with the page that asks.
   | raised       // It stands above the big button, so a tap there only closes it.
 
-// A question that rises from the bottom of the screen, where a thumb can answer it.
+// A question that stands low on the screen, where a thumb can answer it. It rises from the bottom
+// edge unless it's `raised`, and then it appears in place.
 pub view Sheet(title: Str, position: Position = :centered, on.close, children: view()) {
   <dialog.Sheet
     side={:bottom}

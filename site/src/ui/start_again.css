@@ -15,6 +15,11 @@ span { padding: 0.1rem 0.6rem; border: 1px solid; border-radius: 4px; font-size:
 .aside { margin-bottom: 0.7rem; line-height: 1.3 }
 
 /* These line up with Cage checked and Belongs, so a thumb that goes on pressing keeps the count. */
-.answers { display: grid; grid-template: minmax(3.5rem, auto) / 5.5rem 1fr; gap: 0.5rem }
+.answers {
+  display: grid;
+  grid-template: minmax(var(--big-button-min-height), auto) / var(--small-button-width) 1fr;
+  gap: var(--controls-gap);
+}
+
 .answers button { padding: 0.25rem; line-height: 1.15 }
 .answers .danger { background: var(--red) }
