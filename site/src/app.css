@@ -29,9 +29,6 @@ h1 {
 main { display: grid; flex: 1; grid-template: minmax(0, 1fr) auto / minmax(0, 1fr); min-height: 0 }
 .leaf { position: relative; margin: 0; padding: 0; overflow-y: auto; scroll-padding-bottom: 5rem; scrollbar-width: thin; scrollbar-color: var(--rule) transparent }
 
-/* After a drop-off, the browser mustn't move Carry's tags for a new scrollbar, or by anchoring the scroll. */
-.leaf:has(> :global(.pile)) { scrollbar-gutter: stable; overflow-anchor: none }
-
 /* The tabs hang from the foot of the page, like a ledger's index. */
 .index {
   display: flex;

@@ -1,5 +1,8 @@
 section.pile { display: flex; flex-direction: column; min-height: 100%; padding-bottom: 0 }
 
+/* After a drop-off, the browser mustn't move Carry's tags for a new scrollbar, or by anchoring the scroll. */
+:global(.leaf):has(> .pile) { scrollbar-gutter: stable; overflow-anchor: none }
+
 .foot {
   position: sticky;
   bottom: 0;

@@ -38,8 +38,6 @@ text { fill: currentColor; font-size: 19px; font-weight: 700; text-anchor: middl
 /* A wide code shrinks to fit its cage, which is one column of the plan less the gaps and borders. */
 .code { padding-top: 1px; font-size: min(5.2cqw, (100cqw / var(--columns) - 8px) / var(--ems)); line-height: 5.72cqw }
 .town { padding-bottom: 2px; overflow: hidden; font-size: min(3.2cqw, 20cqw / var(--columns)); text-overflow: ellipsis }
-.closed { --mesh: #2c5f4166; --sign: #dfe5c9; color: var(--green) }
-.in-hand { --mesh: #f5ecd655; --sign: var(--ink); border-color: var(--ink); background-color: var(--ink); color: var(--paper) }
 
 @keyframes appear { from { opacity: 0; stroke-width: 9 } }
 

@@ -3,6 +3,9 @@
 button.plain { display: block }
 button.plain:active { scale: 0.94 }
 
+.wire.closed { --mesh: #2c5f4166; --sign: #dfe5c9; color: var(--green) }
+.wire.in-hand { --mesh: #f5ecd655; --sign: var(--ink); border-color: var(--ink); background-color: var(--ink); color: var(--paper) }
+
 /* The marks stand in a row of their own above the code. What doesn't fit there rises out of the cage. */
 .stray-plan :global(.wire) { grid-template-rows: minmax(0, 0.8rem) max-content max-content }
 .stray-plan :global(.code) { grid-row: 2 }
