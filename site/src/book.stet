@@ -2,7 +2,7 @@
 import json { Json }
 import time { Date }
 import ./codes { Code }
-import ./floor { Bay, Cage, Floor, Refusal, Route }
+import ./floor { Bay, Cage, Floor, Job, Refusal, Route }
 import ./journal { Journal }
 import ./places { Place }
 import ./summary { Summary }
@@ -79,7 +79,7 @@ pub fn Book.floor(self) -> Floor { @today?.floor else @next_floor }
 pub fn Book.journal(self) -> Journal { @today?.journal else Journal() }
 pub fn Book.planned_floor(self) -> Floor { @planned else @next_floor }
 
-pub fn Book.jobs(self) -> List<Text> {
+pub fn Book.jobs(self) -> List<Job> {
   claim result.is_empty() == (@planned_floor() == @next_floor)
 
   @planned_floor().jobs_since(@next_floor)

@@ -1,5 +1,6 @@
 import random
 import ./tally { Stray }
+import ./wording { describe_job }
 
 // The first release saved this, with an entry of every kind. Don't write it afresh.
 const first_book: [u8] = embed "golden/first_book.json"
@@ -52,7 +53,8 @@ test "a book that the first release saved still loads, with the same figures" {
   book = json.decode<Book>(first_book.utf8_lossy())
   expect figures(book) == [(3, 2, 1, 0), (2, 1, 0, 1)]
   expect book.pages().map(it => it.date) == [day("2027-01-08"), day("2027-01-07")]
-  expect book.next_floor.jobs_since(book.floor()) == ["Kiln Lane: rewrite K14 as KILN."]
+  expect book.next_floor.jobs_since(book.floor()).map(describe_job)
+    == ["Kiln Lane: rewrite K14 as KILN."]
   expect book.journal().entries.size == 8 and book.cage_in_hand == :tannery
   expect json.try_decode<Book>(json.encode(book)) == book
 }
@@ -75,7 +77,7 @@ test "a book of ten fixed cages loads whole, with its waiting jobs" {
     "S25 MILL N6 S52 B80 KILN K41 H7 B30 T29",
   ]
   expect book.past[0].floor == Floor()
-  expect book.jobs() == [
+  expect book.jobs().map(describe_job) == [
     "Kiln Lane: rewrite K14 as KILN.",
     "Kiln Lane: wheel KILN to bay 5 by the van doors.",
     "Spinney: wheel S25 to bay 1 on the back wall.",
@@ -87,7 +89,7 @@ test "a book from before a cage could be started again loads whole" {
   book = json.decode<Book>(book_with_added_cages.utf8_lossy())
   expect figures(book) == [(5, 2, 1, 1), (3, 1, 0, 0)]
     and book.journal().tally.in_cage(:kiln_lane) == 4
-  expect book.jobs() == ["Wharf: set up R21 in bay 7 by the van doors."]
+  expect book.jobs().map(describe_job) == ["Wharf: set up R21 in bay 7 by the van doors."]
   expect json.encode(book) == book_with_added_cages.utf8_lossy().replace("\n", "")
 }
 

@@ -5,7 +5,7 @@ import storage
 import time { Date }
 import ./book { Book, Move }
 import ./codes { Code }
-import ./floor { Cage, Floor, Route }
+import ./floor { Cage, Floor, Job, Route }
 import ./places { Place }
 import ./sample
 import ./summary { Summary }
@@ -78,7 +78,7 @@ pub fn take_away(route: Route) { change(it => it.take_away(route)) }
 pub fn mark_jobs_done() { _ = change(it => it.mark_jobs_done()) }
 
 // A change that Undo can't take back. It holds the jobs or the page that the lead was asked about.
-pub type FinalChange = forget_jobs(List<Text>) | clear_floor(List<Text>) | turn_page(Summary)
+pub type FinalChange = forget_jobs(List<Job>) | clear_floor(List<Job>) | turn_page(Summary)
 
 // Returns false, and leaves the book alone, if that no longer has what she was asked about.
 pub fn make_final_change(agreed: FinalChange) -> Bool {

@@ -65,12 +65,6 @@ pub type Refusal = bay_taken(by: Place) | code_taken(by: Place) | place_taken(by
 pub fn Floor.new() -> Floor { Floor { cages: FloorV1().by_route() } }
 pub fn Floor.empty() -> Floor { Floor { cages: Map() } }
 
-// As in "bay 3 by the van doors".
-pub fn bay_name(bay: Bay) -> Text {
-  row = if bay < bays_in_row { "on the back wall" } else { "by the van doors" }
-  "bay {bay % bays_in_row + 1} {row}"
-}
-
 // The oldest route is first.
 pub fn Floor.routes(self) -> List<Route> { @cages.keys() }
 pub fn Floor.size(self) -> Int { @cages.size }
@@ -173,42 +167,47 @@ pub spec fn Floor.clashes(self, route: Route, cage: Cage) -> Bool {
 
 pub fn Floor.take_away(edit self, route: Route) { @cages.retain((other, _) => other != route) }
 
-// What someone has to do in the depot to make the floor `before` into this one. Each job names its
-// cage's place, since one cage may be taking another's old code. For the same reason, places are
-// renamed only once the signs are right, and new cages come last.
-pub fn Floor.jobs_since(self, before: Floor) -> List<Text> {
+pub type Work = take_away | rewrite(Code) | wheel(Bay) | rename(Place) | set_up(Bay)
+
+// A job names its cage by its place as well as its code, since one cage may be taking another's old
+// code. They're those that the cage has when the jobs before this one are done.
+pub data Job { place: Place, code: Code, work: Work }
+
+// What someone has to do in the depot to make the floor `before` into this one. So that each job
+// names just one cage, places are renamed only once the signs are right, and new cages come last.
+pub fn Floor.jobs_since(self, before: Floor) -> List<Job> {
   claim result.is_empty() == (self == before)
 
-  var removals = List<Text>(), changes = List<Text>(), renamings = List<Text>()
+  var removals = List<Job>(), changes = List<Job>(), renamings = List<Job>()
   for route, was in before.cages {
     invariant (removals.is_empty() and changes.is_empty() and renamings.is_empty())
       == every done, cage in before.cages { _rest.has(done) or @cage(done) == cage }
 
     now = @cage(route) else {
-      removals.push("{was.place}: take {was.code} away.")
+      removals.push(Job { place: was.place, code: was.code, work: :take_away })
       continue
     }
 
     if now.code != was.code {
-      changes.push("{was.place}: rewrite {was.code} as {now.code}.")
+      changes.push(Job { place: was.place, code: was.code, work: :rewrite(now.code) })
     }
 
     if now.bay != was.bay {
-      changes.push("{was.place}: wheel {now.code} to {bay_name(now.bay)}.")
+      changes.push(Job { place: was.place, code: now.code, work: :wheel(now.bay) })
     }
 
     if now.place != was.place {
-      renamings.push("{was.place}: rename {now.code}’s place as {now.place}.")
+      renamings.push(Job { place: was.place, code: now.code, work: :rename(now.place) })
     }
   }
 
-  var additions = List<Text>()
+  var additions = List<Job>()
   for route, now in @cages {
     invariant additions.is_empty()
       == every done, _ in @cages { _rest.has(done) or before.has(done) }
 
     if not before.has(route) {
-      additions.push("{now.place}: set up {now.code} in {bay_name(now.bay)}.")
+      additions.push(Job { place: now.place, code: now.code, work: :set_up(now.bay) })
     }
   }
 

@@ -1,4 +1,5 @@
 import ./helpers { First, first_route, rewrite_sign }
+import ./wording { describe_job }
 
 fn pairs_where(is_pair: fn(Route, Route) -> Bool) -> List<Text> {
   var pairs = List<Text>()
@@ -121,7 +122,8 @@ test "someone who finds each job's cage by its place ends up with the planned fl
     _ = make(edit planned, change, number) catch Refusal(_) {}
   }
 
-  expect follow(planned.jobs_since(Floor())) == planned.cages.values().sorted_by(it => it.bay)
+  expect follow(planned.jobs_since(Floor()).map(describe_job))
+    == planned.cages.values().sorted_by(it => it.bay)
 }
 
 test "jobs can be followed when two cages trade both their codes and their places" {
@@ -129,5 +131,6 @@ test "jobs can be followed when two cages trade both their codes and their place
   planned.put(:kiln_lane, Cage { bay: 5, code: "X9", place: "Foundry" })
   planned.put(:millbrook, Cage { bay: 6, code: "K14", place: "Kiln Lane" })
   planned.put(:kiln_lane, Cage { bay: 5, code: "M6", place: "Millbrook" })
-  expect follow(planned.jobs_since(Floor())) == planned.cages.values().sorted_by(it => it.bay)
+  expect follow(planned.jobs_since(Floor()).map(describe_job))
+    == planned.cages.values().sorted_by(it => it.bay)
 }

@@ -1,8 +1,9 @@
 import ../book { Move }
 import ../codes
 import ../desk
-import ../floor { Bay, Cage, Refusal, Route, bay_name }
+import ../floor { Bay, Cage, Refusal, Route }
 import ../places
+import ../wording { bay_name }
 import ./sheet { Sheet }
 
 const code_rule = "Use 2 to 4 letters or digits."

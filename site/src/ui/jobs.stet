@@ -1,5 +1,6 @@
 import ../book { fewest_cages }
 import ../desk
+import ../wording { describe_job }
 import ./discard_jobs { ForgetJobs }
 
 // What has to be done in the depot before a day can be counted on the planned floor.
@@ -9,7 +10,7 @@ pub view Jobs() {
   <section class="jobs" id="jobs" tabindex="-1" aria-label="Jobs waiting">
     <h3 class="caps">"Jobs waiting"</h3>
     <ul>
-      for job in desk.jobs { <li>{job}</li> }
+      for job in desk.jobs key job { <li>{describe_job(job)}</li> }
     </ul>
     if @has_too_few {
       <p class="too-few aside">"A floor needs at least two cages before its jobs can be done."</p>

@@ -2,9 +2,10 @@
 import icons { Icon }
 import ../arcs { aisle_length, aisle_width }
 import ../codes
-import ../floor { Bay, Floor, bay_name, Route, bays_in_row }
+import ../floor { Bay, Floor, Route, bays_in_row }
 import ../mix_ups { Pair }
 import ../tally { Stray }
+import ../wording { bay_name }
 
 // `carried` are those of the strays that are still on the pile, whose threads are dotted. With
 // `shows_every_bay`, each empty one is a button that sends `on.add`.

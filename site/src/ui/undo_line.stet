@@ -1,6 +1,6 @@
 import icons { Icon }
 import ../desk
-import ../wording { describe }
+import ../wording { describe_entry }
 
 // The last entry, beside the button that takes it back.
 pub view UndoLine() {
@@ -9,13 +9,13 @@ pub view UndoLine() {
       if desk.undone is some((entry, made_on)) {
         <span class="undone">
           <span class="sr-only">"Undone: "</span>
-          <del>{describe(entry, desk.count, made_on)}</del>
+          <del>{describe_entry(entry, desk.count, made_on)}</del>
         </span>
       }
       if desk.entries.last() is some(entry) {
         <span class="last">
           <span class="caps">"No. {desk.entries.size} "</span>
-          {describe(entry, desk.count, desk.todays_floor)}
+          {describe_entry(entry, desk.count, desk.todays_floor)}
         </span>
       } else {
         <span class="last aside">
