@@ -1,53 +1,19 @@
-// The ten cages that a book begins with, in two full rows of five. Every floor was saved in this
-// form until the lead could set out her own.
-import json { Json }
-import ./codes { Code }
-import ./floor { Cage, Route, bays_in_row }
-import ./places { Place }
+// The ten cages that a book begins with, in bays 1 to 5 of each row.
+import ./floor { Cage, Route }
 
-pub type FloorV1 { cages: [CageV1; 10] }
-  // allow(slow-guard): There are only ten cages.
-  claim every i, a in @cages {
-    every j, b in @cages { i == j or (a.bay != b.bay and a.code != b.code) }
-  }
+const standing: List<(Route, Cage)> = [
+  // Along the back wall.
+  (:kiln_lane, Cage { bay: 0, code: "K14", place: "Kiln Lane" }),
+  (:millbrook, Cage { bay: 1, code: "M6", place: "Millbrook" }),
+  (:northgate, Cage { bay: 2, code: "N6", place: "Northgate" }),
+  (:tannery, Cage { bay: 3, code: "T29", place: "Tannery" }),
+  (:bell_hill, Cage { bay: 4, code: "B80", place: "Bell Hill" }),
+  // Along the van doors.
+  (:saltmarsh, Cage { bay: 7, code: "S52", place: "Saltmarsh" }),
+  (:bridge_end, Cage { bay: 8, code: "B30", place: "Bridge End" }),
+  (:harbor, Cage { bay: 9, code: "H7", place: "Harbor" }),
+  (:kingsway, Cage { bay: 10, code: "K41", place: "Kingsway" }),
+  (:spinney, Cage { bay: 11, code: "S25", place: "Spinney" }),
+]
 
-pub FloorV1 is Json
-
-type BayV1 = Int where 0 <= it < 10
-data CageV1 { bay: BayV1, code: Code }
-
-pub fn FloorV1.new() -> FloorV1 {
-  FloorV1 {
-    cages: [
-      CageV1 { bay: 0, code: "K14" },
-      CageV1 { bay: 1, code: "M6" },
-      CageV1 { bay: 2, code: "N6" },
-      CageV1 { bay: 3, code: "T29" },
-      CageV1 { bay: 4, code: "B80" },
-      CageV1 { bay: 5, code: "S52" },
-      CageV1 { bay: 6, code: "B30" },
-      CageV1 { bay: 7, code: "H7" },
-      CageV1 { bay: 8, code: "K41" },
-      CageV1 { bay: 9, code: "S25" },
-    ],
-  }
-}
-
-fn CageV1.named(self, place: Place) -> Cage {
-  Cage { bay: if @bay < 5 { @bay } else { @bay - 5 + bays_in_row }, code: @code, place }
-}
-
-pub fn FloorV1.by_route(self) -> Map<Route, Cage> {
-  var cages = Map<Route, Cage>()
-  cages[:kiln_lane] = @cages[0].named("Kiln Lane")
-  cages[:millbrook] = @cages[1].named("Millbrook")
-  cages[:northgate] = @cages[2].named("Northgate")
-  cages[:tannery] = @cages[3].named("Tannery")
-  cages[:bell_hill] = @cages[4].named("Bell Hill")
-  cages[:saltmarsh] = @cages[5].named("Saltmarsh")
-  cages[:bridge_end] = @cages[6].named("Bridge End")
-  cages[:harbor] = @cages[7].named("Harbor")
-  cages[:kingsway] = @cages[8].named("Kingsway")
-  cages[:spinney] = @cages[9].named("Spinney")
-  cages
-}
+pub const cages = Map.of(standing, it => it)

@@ -2,7 +2,8 @@
 // or is empty.
 import json { Json }
 import ./codes { Code }
-import ./first_floor { FloorV1 }
+import ./first_floor
+import ./floor_v1 { FloorV1 }
 import ./places { Place }
 
 pub const bays_in_row = 7
@@ -62,7 +63,7 @@ pub Floor is Json {
 
 pub type Refusal = bay_taken(by: Place) | code_taken(by: Place) | place_taken(by: Code) | cage_gone
 
-pub fn Floor.new() -> Floor { Floor { cages: FloorV1().by_route() } }
+pub fn Floor.new() -> Floor { Floor { cages: first_floor.cages } }
 pub fn Floor.empty() -> Floor { Floor { cages: Map() } }
 
 // The oldest route is first.
