@@ -232,3 +232,13 @@ A tie goes to the older route
 mix_ups.stet: prove
 - unranked.sorted_by(mix_up => -mix_up.strays)
 + unranked.sorted_by(mix_up => (-mix_up.strays, mix_up.pair.first.number()))
+
+A yes covers jobs that another tab has changed since
+desk.stet: test site/src/ui/discard_jobs.tests
+- jobs != it.jobs()
++ jobs.size > it.jobs().size
+
+A sheet whose subject went comes back by itself
+ui/sheet.stet: test site/src/ui/start_again.tests
+- run while not applies
++ run while not applies and applies
