@@ -4,13 +4,13 @@ import ./confirm
 
 // Ends the day, at the foot of its closing page.
 pub view TurnPage(day: Summary, on.turn) {
-  live unclosed = day.cages.size - day.closed()
+  live not_closed = day.cages.size - day.closed()
 
   action ask() {
     skip if running
 
-    not_closed = if @unclosed > 0 {
-      "{@unclosed.with_noun("cage isn’t", "cages aren’t")} closed. "
+    caution = if @not_closed > 0 {
+      "{@not_closed.with_noun("cage isn’t", "cages aren’t")} closed. "
     } else {
       ""
     }
@@ -18,7 +18,7 @@ pub view TurnPage(day: Summary, on.turn) {
     is_turned = await confirm.ask(
       :turn_page(day),
       "Turn the page?",
-      "{not_closed}You’ll be able to read this page afterward, but not to change it.",
+      "{caution}You’ll be able to read this page afterward, but not to change it.",
       accept: "Turn it",
       decline: "Not yet",
       apology: "The page wasn’t turned, because another tab changed it.",
